@@ -1,0 +1,89 @@
+// The units in carts, and a tally of which ones are gone.
+//
+// Every unit has an identity: the addition that made it, and its index in that addition. Removals
+// and checkouts use up an addition from index 0 upward, so one number says which of its units are
+// gone, and two such numbers merge by taking the larger.
+
+// When and where a change was made. A device never uses the same time twice.
+pub data Stamp { time: Int, device: Text }
+pub Stamp is Ordered
+
+pub type Cart = shopper(Text) | guest(Text)
+pub type Count = Int where it > 0
+
+// One press of "add to cart".
+pub data Addition { stamp: Stamp, cart: Cart, item: Text, count: Count }
+
+pub data Unit { addition: Addition, index: Int } where 0 <= index < addition.count
+
+// An addition as somebody saw it: the units below `gone` had been removed or bought.
+pub data Line { addition: Addition, gone: Int } where 0 <= gone <= addition.count
+
+pub fn Line.quantity(self) -> Int { @addition.count - @gone }
+
+pub spec fn Line.holds(self, unit: Unit) -> Bool {
+  unit.addition == @addition and unit.index >= @gone
+}
+
+pub spec fn Line.has_lost(self, unit: Unit) -> Bool {
+  unit.addition == @addition and unit.index < @gone
+}
+
+pub spec fn has_no_repeats(lines: [Line]) -> Bool {
+  every j in 0..lines.size {
+    every i in 0..j { lines[i].addition != lines[j].addition }
+  }
+}
+
+// Additions that are used up are kept apart, so that showing a cart doesn't read its whole history.
+pub type Tally { open: Map<Cart, Map<Addition, Int>> = Map(), spent: Set<Addition> = Set() }
+  claim every cart, additions in @open {
+    every addition, gone in additions {
+      addition.cart == cart and 0 <= gone < addition.count and not @spent.has(addition)
+    }
+  }
+
+pub fn Tally.new() -> Tally {
+  claim every addition: Addition { result.gone(addition) is none }
+
+  Tally {}
+}
+
+// How many of the addition's units are gone, or none if it hasn't been heard of.
+pub fn Tally.gone(self, addition: Addition) -> Int? {
+  claim if result is some(gone) { 0 <= gone <= addition.count }
+
+  if @spent.has(addition) { return addition.count }
+  (try @open.get(addition.cart)).get(addition)
+}
+
+// A line carries its whole addition, so a removal can arrive before the addition does.
+pub fn Tally.merge(edit self, line: Line) {
+  claim @gone(line.addition) == max((old self).gone(line.addition) else 0, line.gone)
+  claim every other: Addition {
+    other == line.addition or @gone(other) == (old self).gone(other)
+  }
+
+  addition = line.addition
+  gone = max(@gone(addition) else 0, line.gone)
+  edit additions = @open.get_or_insert(addition.cart, Map())
+  if gone < addition.count {
+    additions[addition] = gone
+  } else {
+    additions.swap_remove(addition)
+    @spent.add(addition)
+  }
+}
+
+// What's left of the additions that were made to this cart, in no particular order.
+pub fn Tally.lines(self, cart: Cart) -> List<Line> {
+  claim every line: Line {
+    result.has(line)
+      == (line.addition.cart == cart and @gone(line.addition) == line.gone and line.quantity() > 0)
+  }
+
+  claim has_no_repeats(result)
+
+  additions = @open.get(cart) else return []
+  additions.map((addition, gone) => Line { addition, gone })
+}
