@@ -1,0 +1,93 @@
+// What a shopper can do to a cart. A removal or a checkout names the units that it had seen, so it
+// means the same thing in every region, whenever it arrives.
+import ./units { Addition, Cart, Count, Line, Stamp, Unit }
+
+// The first `count` units of a line.
+pub data Cut { line: Line, count: Count } where count <= line.quantity()
+
+// Buys all that's left of each line.
+pub data Checkout { stamp: Stamp, cart: Cart, lines: List<Line> }
+
+pub type Change = add(Addition) | remove(List<Cut>) | checkout(Checkout)
+
+pub spec fn Cut.holds(self, unit: Unit) -> Bool {
+  @line.holds(unit) and unit.index < @line.gone + @count
+}
+
+// Whether the change tells a replica that this unit was added.
+pub spec fn Change.mentions(self, unit: Unit) -> Bool {
+  match self {
+    :add(addition) => addition == unit.addition
+    :remove(cuts) => any cut in cuts { cut.line.addition == unit.addition }
+    :checkout(checkout) => any line in checkout.lines { line.addition == unit.addition }
+  }
+}
+
+// Whether the change takes this unit out of its cart, or had seen that it was already gone.
+pub spec fn Change.ends(self, unit: Unit) -> Bool {
+  match self {
+    :add(_) => false
+    :remove(cuts) => any cut in cuts { cut.holds(unit) or cut.line.has_lost(unit) }
+    :checkout(checkout) => any line in checkout.lines { line.holds(unit) or line.has_lost(unit) }
+  }
+}
+
+// How each addition that the change names stands after it.
+pub fn Change.lines_after(self) -> List<Line> {
+  claim every unit: Unit {
+    @mentions(unit) == any line in result { line.addition == unit.addition }
+  }
+
+  claim every unit: Unit {
+    @ends(unit) == any line in result { line.has_lost(unit) }
+  }
+
+  match self {
+    :add(addition) => [Line { addition, gone: 0 }]
+    :remove(cuts) => cuts.map(cut => Line { ..cut.line, gone: cut.line.gone + cut.count })
+    :checkout(checkout) => checkout.lines.map(line => Line { ..line, gone: line.addition.count })
+  }
+}
+
+pub spec fn shown_quantity(lines: [Line], item: Str) -> Int {
+  lines.sum(line => if line.addition.item == item { line.addition.count - line.gone } else { 0 })
+}
+
+pub fn quantity(lines: [Line], item: Str) -> i128 {
+  claim result == shown_quantity(lines, item)
+
+  var total: i128 = 0
+  for line in lines {
+    if line.addition.item == item { total += line.quantity() }
+  }
+
+  total
+}
+
+// Chooses `count` units of an item from a screen, from the top. Screens list their oldest lines
+// first, so two devices that lower a quantity choose the same units, even if one has seen newer
+// additions than the other. Returns none if the screen shows too few.
+pub fn choose_units(screen: [Line], item: Str, count: Count) -> List<Cut>? {
+  claim (result is none) == (shown_quantity(screen, item) < count)
+  claim if result is some(cuts) { cuts.sum(cut => cut.count) == count }
+  claim if result is some(cuts) {
+    every cut in cuts { screen.has(cut.line) and cut.line.addition.item == item }
+  }
+
+  claim if screen.first_where(line => line.addition.item == item) is some(top) {
+    if count <= top.quantity() { result == [Cut { line: top, count }] }
+  }
+
+  var cuts = List<Cut>(), missing: Int = count
+  for at, line in screen {
+    invariant missing == max(count - shown_quantity(screen[..at], item), 0)
+    invariant cuts.sum(cut => cut.count) + missing == count
+
+    taken = min(missing, line.quantity())
+    if line.addition.item != item or taken == 0 { continue }
+    cuts.push(Cut { line, count: taken })
+    missing -= taken
+  }
+
+  if missing == 0 { cuts } else { none }
+}
