@@ -1,8 +1,9 @@
 // One replica of the carts. Changes can be applied in any order, and any number of times.
 import ./changes { Change }
+import ./guests { Guests }
 import ./units { Cart, Line, Tally, Unit }
 
-pub type Carts { tally: Tally }
+pub type Carts { pub readonly tally: Tally, pub readonly guests: Guests }
   // A unit that was bought or removed stays gone.
   claim every method {
     every unit: Unit {
@@ -17,13 +18,14 @@ pub spec fn Carts.is_gone(self, unit: Unit) -> Bool {
 }
 
 pub spec fn Carts.holds(self, cart: Cart, unit: Unit) -> Bool {
-  @knows(unit) and not @is_gone(unit) and unit.addition.cart == cart
+  @knows(unit) and not @is_gone(unit) and @guests.home(unit.addition.cart) == cart
 }
 
 pub fn Carts.new() -> Carts {
   claim every unit: Unit { not result.knows(unit) }
+  claim every guest: Text { result.guests.winner(guest) is none }
 
-  Carts { tally: Tally.new() }
+  Carts { tally: Tally.new(), guests: Guests.new() }
 }
 
 pub fn Carts.apply(edit self, change: Change) {
@@ -35,6 +37,15 @@ pub fn Carts.apply(edit self, change: Change) {
     @is_gone(unit) == ((old self).is_gone(unit) or change.ends(unit))
   }
 
+  claim every guest: Text {
+    if change is :sign_in(sign_in) and sign_in.guest == guest {
+      @guests.winner(guest) == guests.earlier((old self).guests.winner(guest), sign_in)
+    } else {
+      @guests.winner(guest) == (old self).guests.winner(guest)
+    }
+  }
+
+  if change is :sign_in(sign_in) { @guests.fold(sign_in) }
   @merge_lines(change.lines_after())
 }
 
@@ -47,23 +58,53 @@ fn Carts.merge_lines(edit self, lines: [Line]) {
     @is_gone(unit) == ((old self).is_gone(unit) or any line in lines { line.has_lost(unit) })
   }
 
+  claim identical(@guests, old @guests)
+
   for line in lines { @tally.merge(line) }
+}
+
+pub spec fn Carts.shows(self, cart: Cart, line: Line) -> Bool {
+  @guests.home(line.addition.cart) == cart
+    and @tally.gone(line.addition) == line.gone
+    and line.gone < line.addition.count
+}
+
+fn Carts.unsorted_lines(self, cart: Cart) -> List<Line> {
+  claim every line: Line { result.has(line) == @shows(cart, line) }
+  claim units.has_no_repeats(result)
+
+  var lines = List<Line>()
+  sources = @guests.sources(cart).keys()
+  for at, source in sources {
+    invariant every line: Line {
+      lines.has(line) == (@shows(cart, line) and sources[..at].has(line.addition.cart))
+    }
+
+    invariant units.has_no_repeats(lines)
+
+    lines.append(@tally.lines(source))
+  }
+
+  lines
 }
 
 // What the cart holds, with its oldest additions first.
 pub fn Carts.screen(self, cart: Cart) -> List<Line> {
+  claim every line: Line { result.has(line) == @shows(cart, line) }
   claim every unit: Unit {
     @holds(cart, unit) == any line in result { line.holds(unit) }
-  }
-
-  claim every line in result {
-    line.quantity() > 0 and @tally.gone(line.addition) == line.gone
   }
 
   claim units.has_no_repeats(result)
   claim every i in 1..result.size { result[i - 1].addition.stamp <= result[i].addition.stamp }
 
-  var lines = @tally.lines(cart)
+  var lines = @unsorted_lines(cart)
   lines.sort_by(line => line.addition.stamp)
+  prove every unit: Unit {
+    if @holds(cart, unit) and @tally.gone(unit.addition) is some(gone) {
+      lines.has(Line { addition: unit.addition, gone })
+    }
+  }
+
   lines
 }

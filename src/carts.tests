@@ -42,3 +42,37 @@ test "a removal that had seen another removal takes a second unit" {
   first = remove_one([three])
   expect milk_after([three, first, remove_one([three, first])]) == 1
 }
+
+const visitor: Cart = :guest("visitor")
+const guest_milk: Change = :add(addition(3, 2, "milk", visitor))
+
+fn sign_in(time: Int, shopper: Str) -> Change {
+  :sign_in(guests.SignIn { stamp: at(time), shopper, guest: "visitor" })
+}
+
+test "signing in moves a guest's units to the shopper's cart" {
+  history = [three, guest_milk, sign_in(4, "ann")]
+  expect milk_after(history) == 5 and milk_after(history, visitor) == 0
+}
+
+test "a guest's units that the sign-in hadn't seen follow it" {
+  expect milk_after([sign_in(4, "ann"), guest_milk]) == 2
+}
+
+test "folding a guest cart in twice adds nothing, even after its units were bought" {
+  first = sign_in(4, "ann")
+  expect milk_after([guest_milk, first, sign_in(5, "ann")]) == 2
+  expect milk_after([guest_milk, first, check_out([guest_milk, first]), sign_in(5, "ann")]) == 0
+}
+
+test "of two shoppers, the one who signed in first gets the guest's units" {
+  var history = [guest_milk, sign_in(4, "bob"), sign_in(5, "ann")]
+  if each(false, true) { history.reverse() }
+  expect milk_after(history, :shopper("bob")) == 2 and milk_after(history, ann) == 0
+}
+
+test "sign-ins at the same time are settled the same way in either order" {
+  var history = [guest_milk, sign_in(4, "bob"), sign_in(4, "ann")]
+  if each(false, true) { history.reverse() }
+  expect milk_after(history, :shopper("bob")) == 0 and milk_after(history, ann) == 2
+}

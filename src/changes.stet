@@ -1,5 +1,6 @@
 // What a shopper can do to a cart. A removal or a checkout names the units that it had seen, so it
 // means the same thing in every region, whenever it arrives.
+import ./guests { SignIn }
 import ./units { Addition, Cart, Count, Line, Stamp, Unit }
 
 // The first `count` units of a line.
@@ -8,7 +9,7 @@ pub data Cut { line: Line, count: Count } where count <= line.quantity()
 // Buys all that's left of each line.
 pub data Checkout { stamp: Stamp, cart: Cart, lines: List<Line> }
 
-pub type Change = add(Addition) | remove(List<Cut>) | checkout(Checkout)
+pub type Change = add(Addition) | remove(List<Cut>) | checkout(Checkout) | sign_in(SignIn)
 
 pub spec fn Cut.holds(self, unit: Unit) -> Bool {
   @line.holds(unit) and unit.index < @line.gone + @count
@@ -20,13 +21,14 @@ pub spec fn Change.mentions(self, unit: Unit) -> Bool {
     :add(addition) => addition == unit.addition
     :remove(cuts) => any cut in cuts { cut.line.addition == unit.addition }
     :checkout(checkout) => any line in checkout.lines { line.addition == unit.addition }
+    :sign_in(_) => false
   }
 }
 
 // Whether the change takes this unit out of its cart, or had seen that it was already gone.
 pub spec fn Change.ends(self, unit: Unit) -> Bool {
   match self {
-    :add(_) => false
+    :add(_) | :sign_in(_) => false
     :remove(cuts) => any cut in cuts { cut.holds(unit) or cut.line.has_lost(unit) }
     :checkout(checkout) => any line in checkout.lines { line.holds(unit) or line.has_lost(unit) }
   }
@@ -46,6 +48,7 @@ pub fn Change.lines_after(self) -> List<Line> {
     :add(addition) => [Line { addition, gone: 0 }]
     :remove(cuts) => cuts.map(cut => Line { ..cut.line, gone: cut.line.gone + cut.count })
     :checkout(checkout) => checkout.lines.map(line => Line { ..line, gone: line.addition.count })
+    :sign_in(_) => []
   }
 }
 

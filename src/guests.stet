@@ -1,0 +1,66 @@
+// Which shopper each guest cart has been folded into.
+//
+// Folding copies nothing. It only says that the guest's units now count as the shopper's, so they
+// keep their identities, and those that arrive after the sign-in follow the rest.
+import ./units { Cart, Stamp }
+
+// Of two sign-ins from one guest cart, the lesser wins.
+pub data SignIn { stamp: Stamp, shopper: Text, guest: Text }
+pub SignIn is Ordered
+
+pub spec fn earlier(known: SignIn?, other: SignIn) -> SignIn {
+  if known is some(sign_in) and sign_in <= other { sign_in } else { other }
+}
+
+// `by_shopper` may still list a guest whose sign-in has since lost to an earlier one.
+pub type Guests { winners: Map<Text, SignIn> = Map(), by_shopper: Map<Text, Set<Text>> = Map() }
+  claim every guest, sign_in in @winners {
+    sign_in.guest == guest and @by_shopper.get(sign_in.shopper) is some(names) and names.has(guest)
+  }
+
+pub fn Guests.new() -> Guests {
+  claim every guest: Text { result.winner(guest) is none }
+
+  Guests {}
+}
+
+pub fn Guests.winner(self, guest: Str) -> SignIn? { @winners.get(guest) }
+
+pub fn Guests.fold(edit self, sign_in: SignIn) {
+  claim @winner(sign_in.guest) == earlier((old self).winner(sign_in.guest), sign_in)
+  claim every other: Text {
+    other == sign_in.guest or @winner(other) == (old self).winner(other)
+  }
+
+  if @winner(sign_in.guest) is some(winner) and winner <= sign_in { return }
+  @winners[sign_in.guest] = sign_in
+  @by_shopper.get_or_insert(sign_in.shopper, Set()).add(sign_in.guest)
+}
+
+// The cart that shows the units that were added to this one.
+pub fn Guests.home(self, cart: Cart) -> Cart {
+  if cart is :guest(name) and @winner(name) is some(sign_in) { return :shopper(sign_in.shopper) }
+
+  cart
+}
+
+// The carts whose units this one shows.
+pub fn Guests.sources(self, cart: Cart) -> Set<Cart> {
+  claim every source: Cart { result.has(source) == (@home(source) == cart) }
+
+  var sources = Set<Cart>()
+  if @home(cart) == cart { sources.add(cart) }
+  if cart is :shopper(shopper) and @by_shopper.get(shopper) is some(names) {
+    for name in names {
+      invariant every source in sources { @home(source) == cart }
+      invariant sources.has(cart)
+      invariant every done in names {
+        if not _rest.has(done) and @home(:guest(done)) == cart { sources.has(:guest(done)) }
+      }
+
+      if @home(:guest(name)) == cart { sources.add(:guest(name)) }
+    }
+  }
+
+  sources
+}
