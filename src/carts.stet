@@ -21,6 +21,26 @@ pub spec fn Carts.holds(self, cart: Cart, unit: Unit) -> Bool {
   @knows(unit) and not @is_gone(unit) and @guests.home(unit.addition.cart) == cart
 }
 
+// The replica knows what these changes say, and nothing else. Their order and repeats don't matter.
+pub spec fn Carts.reflects(self, history: [Change]) -> Bool {
+  (every unit: Unit {
+    @knows(unit) == any change in history { change.mentions(unit) }
+  })
+    and (every unit: Unit {
+      @is_gone(unit) == any change in history { change.ends(unit) }
+    })
+    and (every guest: Text {
+      if @guests.winner(guest) is some(first) {
+        history.has(:sign_in(first)) and first.guest == guest
+      }
+    })
+    and every change in history {
+      if change is :sign_in(sign_in) {
+        @guests.winner(sign_in.guest) is some(first) and first <= sign_in
+      }
+    }
+}
+
 pub fn Carts.new() -> Carts {
   claim every unit: Unit { not result.knows(unit) }
   claim every guest: Text { result.guests.winner(guest) is none }
@@ -28,22 +48,46 @@ pub fn Carts.new() -> Carts {
   Carts { tally: Tally.new(), guests: Guests.new() }
 }
 
-pub fn Carts.apply(edit self, change: Change) {
-  claim every unit: Unit {
-    @knows(unit) == ((old self).knows(unit) or change.mentions(unit))
+pub fn Carts.of(history: [Change]) -> Carts {
+  claim result.reflects(history)
+
+  var carts = Carts.new()
+  for at, change in history {
+    invariant carts.reflects(history[..at])
+
+    spec before = carts
+    carts.apply(change)
+    prove history[..at + 1] == history[..at] + [change]
+    proof one_more_change(before, carts, history[..at], change)
   }
 
-  claim every unit: Unit {
-    @is_gone(unit) == ((old self).is_gone(unit) or change.ends(unit))
-  }
+  carts
+}
 
-  claim every guest: Text {
-    if change is :sign_in(sign_in) and sign_in.guest == guest {
-      @guests.winner(guest) == guests.earlier((old self).guests.winner(guest), sign_in)
-    } else {
-      @guests.winner(guest) == (old self).guests.winner(guest)
+pub spec fn Carts.follows(self, before: Carts, change: Change) -> Bool {
+  (every unit: Unit {
+    @knows(unit) == (before.knows(unit) or change.mentions(unit))
+  })
+    and (every unit: Unit {
+      @is_gone(unit) == (before.is_gone(unit) or change.ends(unit))
+    })
+    and every guest: Text {
+      if change is :sign_in(sign_in) and sign_in.guest == guest {
+        @guests.winner(guest) == guests.earlier(before.guests.winner(guest), sign_in)
+      } else {
+        @guests.winner(guest) == before.guests.winner(guest)
+      }
     }
-  }
+}
+
+pub proof fn one_more_change(before: Carts, after: Carts, history: [Change], change: Change) {
+  require before.reflects(history), after.follows(before, change)
+
+  claim after.reflects(history + [change])
+}
+
+pub fn Carts.apply(edit self, change: Change) {
+  claim @follows(old self, change)
 
   if change is :sign_in(sign_in) { @guests.fold(sign_in) }
   @merge_lines(change.lines_after())

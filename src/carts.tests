@@ -1,22 +1,16 @@
 import ./changes { Checkout, choose_units, quantity }
 import ./samples { addition, ann, at }
 
-fn after(history: [Change]) -> Carts {
-  var carts = Carts.new()
-  for change in history { carts.apply(change) }
-  carts
-}
-
 fn milk_after(history: [Change], cart: Cart = ann) -> i128 {
-  quantity(after(history).screen(cart), "milk")
+  quantity(Carts.of(history).screen(cart), "milk")
 }
 
 fn remove_one(seen: [Change]) -> Change {
-  :remove(choose_units(after(seen).screen(ann), "milk", 1) else panic("there's no milk"))
+  :remove(choose_units(Carts.of(seen).screen(ann), "milk", 1) else panic("there's no milk"))
 }
 
 fn check_out(seen: [Change]) -> Change {
-  :checkout(Checkout { stamp: at(99), cart: ann, lines: after(seen).screen(ann) })
+  :checkout(Checkout { stamp: at(99), cart: ann, lines: Carts.of(seen).screen(ann) })
 }
 
 const three: Change = :add(addition(1, 3, "milk"))

@@ -71,3 +71,23 @@ pub proof fn same_unit_is_removed_once(
     one_unit_gone(before, after, cart, top)
   }
 }
+
+// Replicas that have heard the same changes, in any order and any number of times, show the same
+// lines in every cart.
+pub proof fn replicas_agree(
+  a: Carts,
+  a_heard: [Change],
+  b: Carts,
+  b_heard: [Change],
+  cart: Cart,
+  line: Line,
+) {
+  require a.reflects(a_heard), b.reflects(b_heard)
+  require every change in a_heard { b_heard.has(change) }
+  require every change in b_heard { a_heard.has(change) }
+
+  claim a.screen(cart).has(line) == b.screen(cart).has(line)
+
+  same_units_same_count(a, b, line.addition)
+  if line.addition.cart is :guest(guest) { prove a.guests.winner(guest) == b.guests.winner(guest) }
+}
