@@ -15,6 +15,10 @@ pub spec fn Cut.holds(self, unit: Unit) -> Bool {
   @line.holds(unit) and unit.index < @line.gone + @count
 }
 
+pub spec fn Checkout.buys(self, unit: Unit) -> Bool {
+  any line in @lines { line.holds(unit) }
+}
+
 // Whether the change tells a replica that this unit was added.
 pub spec fn Change.mentions(self, unit: Unit) -> Bool {
   match self {
