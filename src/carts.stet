@@ -1,7 +1,7 @@
 // One replica of the carts. Changes can be applied in any order, and any number of times.
 import ./changes { Change }
-import ./guests { Guests }
-import ./units { Cart, Line, Tally, Unit }
+import ./guests { Guests, SignIn }
+import ./units { Addition, Cart, Line, Tally, Unit }
 
 pub type Carts { pub readonly tally: Tally, pub readonly guests: Guests }
   // A unit that was bought or removed stays gone.
@@ -151,4 +151,25 @@ pub fn Carts.screen(self, cart: Cart) -> List<Line> {
   }
 
   lines
+}
+
+// The part of a replica that a device needs in order to show one cart.
+pub data Summary { lines: List<Line>, sign_ins: List<SignIn> }
+
+// Covers what the cart holds, and also the `remembered` additions, which may have left it.
+pub fn Carts.summary(self, cart: Cart, remembered: [Addition]) -> Summary {
+  var additions = Set.of(remembered)
+  for line in @unsorted_lines(cart) { additions.add(line.addition) }
+
+  var sources = Set.of([cart])
+  for addition in additions { sources.add(addition.cart) }
+
+  Summary {
+    lines: additions.filter_map(addition => Line { addition, gone: try @tally.gone(addition) }),
+    sign_ins: sources.filter_map(source => if source is :guest(name) {
+      @guests.winner(name)
+    } else {
+      none
+    }),
+  }
 }

@@ -1,0 +1,17 @@
+// The messages that devices and regions exchange. Any of them may be lost, repeated or late.
+import ./carts { Summary }
+import ./changes { Change }
+import ./units { Addition, Cart }
+
+pub data Request {
+  number: Int,  // A device repeats a request with the same number until it's answered.
+  cart: Cart,
+  remembered: List<Addition>,  // The device wants to know what has become of these.
+  change: Change?,             // None just looks at the cart.
+}
+
+pub type Refusal =
+  | out_of_date  // Some of the checkout's units have been bought or removed.
+  | already_folded(shopper: Text)
+
+pub data Reply { number: Int, refusal: Refusal?, summary: Summary }

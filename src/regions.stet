@@ -1,0 +1,98 @@
+// The rules that a region follows. It answers devices without waiting for any other region.
+import ./carts { Carts }
+import ./changes { Change, Checkout }
+import ./protocol { Refusal, Reply, Request }
+import ./units { Unit }
+
+// All that survives a crash. The journal has every change that the region has heard of.
+pub type Disk { pub readonly journal: List<Change> = [] }
+  claim @journal.all_distinct(change => change)
+
+pub fn Disk.new() -> Disk { Disk {} }
+
+pub type Region { pub readonly disk: Disk, pub readonly carts: Carts, saved: Set<Change> }
+  // A region shows just what's on its disk, so a crash loses nothing that anyone was shown.
+  claim @carts.reflects(@disk.journal)
+  claim every change: Change { @saved.has(change) == @disk.journal.has(change) }
+  claim every method { (old @disk.journal).is_prefix_of(@disk.journal) }
+
+pub fn Region.start(take disk: Disk) -> Region {
+  claim result.disk.journal == old disk.journal
+
+  Region { carts: Carts.of(disk.journal), saved: Set.of(disk.journal), disk }
+}
+
+fn Region.record(edit self, change: Change) {
+  spec journal = old @disk.journal
+  claim @disk.journal == if journal.has(change) { journal } else { journal + [change] }
+
+  if not @saved.add(change) { return }
+  spec before = @carts
+  @disk.journal.push(change)
+  @carts.apply(change)
+  proof carts.one_more_change(before, @carts, journal, change)
+}
+
+fn Region.is_out_of_date(self, checkout: Checkout) -> Bool {
+  claim result == any unit: Unit { checkout.buys(unit) and @carts.is_gone(unit) }
+
+  prove every line in checkout.lines {
+    if line.quantity() > 0 {
+      checkout.buys(Unit { addition: line.addition, index: line.gone })
+    }
+  }
+
+  checkout.lines.any(line => @carts.tally.gone(line.addition) is some(gone) and gone > line.gone)
+}
+
+// Neither reason for refusing can stop being true, so a late copy of a refused request is refused
+// too. A copy of an accepted request is accepted again, in case the first reply was lost.
+fn Region.refusal(self, change: Change) -> Refusal? {
+  if @saved.has(change) { return none }
+  match change {
+    :add(_) | :remove(_) => none
+    :checkout(checkout) => if @is_out_of_date(checkout) { :out_of_date } else { none }
+    :sign_in(sign_in) => :already_folded((try @carts.guests.winner(sign_in.guest)).shopper)
+  }
+}
+
+pub fn Region.serve(edit self, request: Request) -> Reply {
+  spec journal = old @disk.journal
+
+  // A change is saved, once, before it's reported as done. Nothing else is saved.
+  claim if request.change is some(change) and result.refusal is none and not journal.has(change) {
+    @disk.journal == journal + [change]
+  } else {
+    @disk.journal == journal
+  }
+
+  // Additions and removals are never refused, and nor is a repeat of anything that was accepted.
+  claim if request.change is some(change)
+      and (change is :add(_) | :remove(_) or journal.has(change)) {
+    result.refusal is none
+  }
+
+  // A new checkout is refused just if the region knows that one of its units is gone.
+  claim if request.change is some(:checkout(checkout)) and not journal.has(:checkout(checkout)) {
+    (result.refusal is not none)
+      == any unit: Unit { checkout.buys(unit) and (old @carts).is_gone(unit) }
+  }
+
+  // A region never sells a unit if it has heard of another checkout that bought it.
+  claim if request.change is some(:checkout(checkout)) and @disk.journal != journal {
+    every unit: Unit {
+      every change in journal {
+        if change is :checkout(earlier) { not (earlier.buys(unit) and checkout.buys(unit)) }
+      }
+    }
+  }
+
+  var refusal: Refusal? = none
+  if request.change is some(change) {
+    refusal = @refusal(change)
+    if refusal is none { @record(change) }
+  }
+
+  summary = @carts.summary(request.cart, request.remembered)
+  Reply { number: request.number, refusal, summary }
+}
