@@ -15,3 +15,14 @@ pub type Refusal =
   | already_folded(shopper: Text)
 
 pub data Reply { number: Int, refusal: Refusal?, summary: Summary }
+
+// Asks a region for its journal from this position on. The position also acknowledges all before
+// it.
+pub data Fetch { start: Size }
+
+pub data Batch { start: Size, changes: List<Change> }
+
+pub spec fn Batch.is_part_of(self, journal: [Change]) -> Bool {
+  @start + @changes.size <= journal.size
+    and every i in 0..@changes.size { @changes[i] == journal[@start + i] }
+}

@@ -1,14 +1,17 @@
 // The rules that a region follows. It answers devices without waiting for any other region.
 import ./carts { Carts }
 import ./changes { Change, Checkout }
-import ./protocol { Refusal, Reply, Request }
+import ./protocol { Batch, Fetch, Refusal, Reply, Request }
 import ./units { Unit }
 
-// All that survives a crash. The journal has every change that the region has heard of.
-pub type Disk { pub readonly journal: List<Change> = [] }
+// All that survives a crash. The journal has every change that the region has heard of, and
+// `copied` says how much of each peer's journal is in it.
+pub type Disk { pub readonly journal: List<Change> = [], copied: Map<Text, Size> = Map() }
   claim @journal.all_distinct(change => change)
 
 pub fn Disk.new() -> Disk { Disk {} }
+
+pub fn Disk.copied_from(self, peer: Str) -> Size { @copied.get(peer) else 0 }
 
 pub type Region { pub readonly disk: Disk, pub readonly carts: Carts, saved: Set<Change> }
   // A region shows just what's on its disk, so a crash loses nothing that anyone was shown.
@@ -25,6 +28,7 @@ pub fn Region.start(take disk: Disk) -> Region {
 fn Region.record(edit self, change: Change) {
   spec journal = old @disk.journal
   claim @disk.journal == if journal.has(change) { journal } else { journal + [change] }
+  claim identical(@disk.copied, old @disk.copied)
 
   if not @saved.add(change) { return }
   spec before = @carts
@@ -95,4 +99,45 @@ pub fn Region.serve(edit self, request: Request) -> Reply {
 
   summary = @carts.summary(request.cart, request.remembered)
   Reply { number: request.number, refusal, summary }
+}
+
+pub fn Region.fetch_from(self, peer: Str) -> Fetch { Fetch { start: @disk.copied_from(peer) } }
+
+// The journal includes what other regions sent, so changes find their way around a broken link.
+pub fn Region.answer(self, fetch: Fetch) -> Batch? {
+  claim (result is none) == (fetch.start >= @disk.journal.size)
+  claim if result is some(batch) { batch.is_part_of(@disk.journal) }
+
+  if fetch.start >= @disk.journal.size { return none }
+  Batch { start: fetch.start, changes: @disk.journal[fetch.start..] }
+}
+
+// Whether all that the region counts as copied from this peer's journal is really in its own.
+spec fn Region.has_copied(self, peer: Str, journal: [Change]) -> Bool {
+  @disk.copied_from(peer) <= journal.size
+    and every i in 0..@disk.copied_from(peer) { @disk.journal.has(journal[i]) }
+}
+
+pub fn Region.learn(edit self, peer: Str, batch: Batch) {
+  // No change is skipped, in whatever order the batches come, and none is made up.
+  claim every journal: List<Change> {
+    if (old self).has_copied(peer, journal) and batch.is_part_of(journal) {
+      @has_copied(peer, journal)
+    }
+  }
+
+  claim every change in @disk.journal {
+    (old @disk.journal).has(change) or batch.changes.has(change)
+  }
+
+  claim if batch.start <= (old @disk).copied_from(peer) {
+    @disk.copied_from(peer) == max((old @disk).copied_from(peer), batch.start + batch.changes.size)
+  }
+
+  copied = @disk.copied_from(peer)
+  end = batch.start + batch.changes.size
+  if not batch.start <= copied < end { return }
+
+  for change in batch.changes[copied - batch.start..] { @record(change) }
+  @disk.copied[peer] = end
 }

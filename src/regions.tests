@@ -46,3 +46,31 @@ test "a device with a slow clock can't take a guest cart that's already folded i
   expect region.ask(:sign_in(SignIn { stamp: at(1), shopper: "bob", guest: "visitor" })).refusal
     == :already_folded("ann")
 }
+
+fn Region.batch_for(self, name: Str, asker: Region) -> Batch {
+  @answer(asker.fetch_from(name)) else panic("there's nothing to send")
+}
+
+test "late and repeated batches change nothing" {
+  var east = region_after([milk]), west = region_after([])
+  early = east.batch_for("east", west)
+  _ = east.ask(checkout(2))
+  late = east.batch_for("east", west)
+  for batch in [early, late, early, late] { west.learn("east", batch) }
+  expect west.disk.journal == [milk, checkout(2)]
+  expect east.answer(west.fetch_from("east")) is none
+}
+
+test "a region passes on what it learned, and carries on from there after a crash" {
+  var west = region_after([]), north = region_after([])
+  west.learn("east", region_after([milk]).batch_for("east", west))
+  west = Region.start(west.disk)
+  north.learn("west", west.batch_for("west", north))
+  expect north.disk.journal == [milk] and west.fetch_from("east") == Fetch { start: 1 }
+}
+
+test "a batch that would leave a gap is left to be fetched again" {
+  var west = region_after([])
+  west.learn("east", Batch { start: 1, changes: [milk] })
+  expect west.fetch_from("east") == Fetch { start: 0 }
+}
