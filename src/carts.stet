@@ -173,3 +173,13 @@ pub fn Carts.summary(self, cart: Cart, remembered: [Addition]) -> Summary {
     }),
   }
 }
+
+pub fn Carts.merge(edit self, summary: Summary) {
+  claim every unit: Unit {
+    @is_gone(unit)
+      == ((old self).is_gone(unit) or any line in summary.lines { line.has_lost(unit) })
+  }
+
+  for sign_in in summary.sign_ins { @guests.fold(sign_in) }
+  @merge_lines(summary.lines)
+}

@@ -87,3 +87,10 @@ pub fn Tally.lines(self, cart: Cart) -> List<Line> {
   additions = @open.get(cart) else return []
   additions.map((addition, gone) => Line { addition, gone })
 }
+
+// The additions that have units left, in every cart.
+pub fn Tally.open_additions(self) -> List<Addition> {
+  var all = List<Addition>()
+  for _, additions in @open { all.append(additions.keys()) }
+  all
+}

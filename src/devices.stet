@@ -1,0 +1,101 @@
+// The rules that a phone or a laptop follows. It has one request open at a time.
+import ./carts { Carts }
+import ./changes { Change, Checkout }
+import ./guests { SignIn }
+import ./protocol { Reply, Request }
+import ./units { Addition, Cart, Count, Line, Stamp, Unit }
+
+pub type Action =
+  | look
+  | add(count: Count, item: Text)
+  | remove(count: Count, item: Text)
+  | checkout
+  | sign_in(shopper: Text)
+  | move_to(region: Text)
+
+// Why a device turns an action down without asking its region.
+pub type Mistake = too_few(shown: i128) | empty_cart | no_guest_cart
+
+// A device merges each reply into a replica of its own. If it just showed the latest reply, units
+// would come back when it moved to a region that hadn't heard they were gone.
+pub type Device {
+  name: Text,
+  opened_with: Cart,
+  pub readonly cart: Cart,
+  pub readonly region: Text,
+  pub readonly carts: Carts,
+  pub readonly clock: Int = 0,
+  pub readonly pending: Request? = none,
+}
+  claim every method {
+    every unit: Unit {
+      if (old @carts).is_gone(unit) { @carts.is_gone(unit) }
+    }
+  }
+
+pub fn Device.new(name: Str, cart: Cart, region: Str) -> Device {
+  Device { name, opened_with: cart, cart, region, carts: Carts.new() }
+}
+
+pub fn Device.screen(self) -> List<Line> { @carts.screen(@cart) }
+
+fn Device.change_for(self, action: Action, stamp: Stamp) -> Change? {
+  match action {
+    :look | :move_to(_) => none
+    :add(count, item) => :add(Addition { stamp, cart: @cart, item, count })
+    :remove(count, item) => {
+      screen = @screen()
+      cuts = changes.choose_units(screen, item, count)
+        else fail Mistake.too_few(changes.quantity(screen, item))
+      :remove(cuts)
+    }
+    :checkout => {
+      lines = @screen()
+      if lines.is_empty() { fail Mistake.empty_cart }
+      :checkout(Checkout { stamp, cart: @cart, lines })
+    }
+    :sign_in(shopper) => {
+      :guest(guest) = @opened_with else fail Mistake.no_guest_cart
+      :sign_in(SignIn { stamp, shopper, guest })
+    }
+  }
+}
+
+// Opens a request, which is to be sent to the device's region until `finish` takes a reply. The
+// units are chosen here, once, so that a repeat can't take any others.
+pub fn Device.begin(edit self, action: Action, now: Int) {
+  require @pending is none
+
+  claim if fails { identical(self, old self) }
+
+  // No two requests share a time, even if the device's clock stops or goes back.
+  claim if succeeds {
+    @clock > old @clock and @pending is some(request) and request.number == @clock
+  }
+
+  // A checkout is for exactly what's on the screen.
+  claim if succeeds and action is :checkout {
+    @pending is some(request)
+      and request.change is some(:checkout(checkout))
+      and every unit: Unit { checkout.buys(unit) == (old @carts).holds(old @cart, unit) }
+  }
+
+  time = max(now, @clock + 1)
+  change = @change_for(action, Stamp { time, device: @name })
+  if action is :sign_in(shopper) { @cart = :shopper(shopper) }
+  if action is :move_to(region) { @region = region }
+  @clock = time
+  @pending = Request {
+    number: time,
+    cart: @cart,
+    remembered: @carts.tally.open_additions(),
+    change,
+  }
+}
+
+// Returns the request that the reply answers, or none if the reply is a late or repeated one.
+pub fn Device.finish(edit self, reply: Reply) -> Request? {
+  if @pending?.number != reply.number { return none }
+  @carts.merge(reply.summary)
+  @pending.take()
+}

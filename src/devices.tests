@@ -1,0 +1,55 @@
+import ./regions { Disk, Region }
+import ./samples { ann }
+
+// The clock is stuck at 0 in these tests.
+fn Device.ask(edit self, edit region: Region, action: Action) -> Reply {
+  @begin(action, 0)
+  region.serve(@pending else panic("an action opens a request"))
+}
+
+fn Device.act(edit self, edit region: Region, action: Action) {
+  reply = @ask(edit region, action)
+  expect @finish(reply) is not none
+}
+
+fn Device.milk(self) -> i128 { changes.quantity(@screen(), "milk") }
+
+test "two additions in the same tick both count" {
+  var phone = Device("phone", ann, "east"), east = Region.start(Disk.new())
+  for _ in 0..2 { phone.act(edit east, :add(2, "milk")) }
+  expect phone.milk() == 4
+}
+
+test "two devices in one region that remove the same unit lower the quantity by one" {
+  var phone = Device("phone", ann, "east"), laptop = Device("laptop", ann, "east")
+  var east = Region.start(Disk.new())
+  phone.act(edit east, :add(3, "milk"))
+  laptop.act(edit east, :look)
+  phone.act(edit east, :remove(1, "milk"))
+  laptop.act(edit east, :remove(1, "milk"))
+  expect phone.milk() == 2 and laptop.milk() == 2
+}
+
+test "bought units don't come back on moving to a region that hasn't heard" {
+  var phone = Device("phone", ann, "east"), east = Region.start(Disk.new())
+  phone.act(edit east, :add(3, "milk"))
+  var west = Region.start(east.disk)
+  phone.act(edit east, :checkout)
+  phone.act(edit west, :move_to("west"))
+  expect phone.milk() == 0 and not west.carts.screen(ann).is_empty()
+}
+
+test "a late reply doesn't answer the next request" {
+  var phone = Device("phone", ann, "east"), east = Region.start(Disk.new())
+  late = phone.ask(edit east, :look)
+  expect phone.finish(late) is not none and phone.finish(late) is none
+  phone.begin(:add(1, "milk"), 0)
+  expect phone.finish(late) is none and phone.pending is not none
+}
+
+test "a device turns down what its screen rules out" {
+  var phone = Device("phone", ann, "east")
+  expect phone.begin(:remove(1, "milk"), 0) fails :too_few(0)
+  expect phone.begin(:checkout, 0) fails :empty_cart
+  expect phone.begin(:sign_in("bob"), 0) fails :no_guest_cart
+}
