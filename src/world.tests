@@ -1,0 +1,69 @@
+import ./changes
+import ./samples { ann }
+
+const stormy = Faults { loss: 40, repeats: 40, crashes: 20 }
+
+fn three_regions(seed: Int) -> World {
+  var world = World(["east", "west", "north"], stormy, seed)
+  world.open("phone", ann, "east")
+  world.open("laptop", ann, "west")
+  world
+}
+
+fn World.milk_in(self, name: Str) -> i128 {
+  region = @region(name) else panic("the region is down")
+  changes.quantity(region.carts.screen(ann), "milk")
+}
+
+test "each addition counts once, through losses, repeats and crashes" (seed: Int) {
+  var world = three_regions(seed)
+  for _ in 0..10 {
+    world.start("phone", :add(1, "milk"))
+    world.start("laptop", :add(100, "milk"))
+  }
+
+  world.settle()
+  expect world.region_names.all(name => world.milk_in(name) == 1010)
+  expect changes.quantity(world.device("phone").screen(), "milk") == 1010
+}
+
+test "a change goes around one cut link, and waits behind two" (seed: Int) {
+  var world = three_regions(seed)
+  world.cut("east", "west")
+  world.start("phone", :add(1, "milk"))
+  world.sync()
+  expect world.milk_in("west") == 1
+
+  world.cut("west", "north")
+  world.start("phone", :add(1, "milk"))
+  world.sync()
+  expect world.milk_in("west") == 1 and world.milk_in("north") == 2
+}
+
+test "a device waits for a region that's held down" (seed: Int) {
+  var world = three_regions(seed)
+  world.crash("east")
+  world.start("phone", :add(1, "milk"))
+  expect not world.wait_for("phone")
+  world.sync()
+  expect world.milk_in("west") == 0
+
+  world.restart("east")
+  world.sync()
+  expect world.wait_for("phone") and world.milk_in("west") == 1
+}
+
+test "of two checkouts that race in one region, just one goes through" (seed: Int) {
+  var world = three_regions(seed)
+  world.start("phone", :add(1, "milk"))
+  world.sync()
+  world.start("laptop", :move_to("east"))
+  world.sync()
+  for device in ["phone", "laptop"] { world.start(device, :checkout) }
+  world.settle()
+
+  answers =
+    world.take_events().filter_map(event => if event is :answered(answer) { answer } else { none })
+  expect answers.count(answer => answer.action is :checkout and answer.refusal is none) == 1
+  expect answers.count(answer => answer.refusal == :out_of_date) == 1
+}
