@@ -141,3 +141,14 @@ pub fn Region.learn(edit self, peer: Str, batch: Batch) {
   for change in batch.changes[copied - batch.start..] { @record(change) }
   @disk.copied[peer] = end
 }
+
+// Every checkout that the region has heard of, once each.
+pub fn Region.checkouts(self) -> List<Checkout> {
+  claim every checkout: Checkout {
+    result.has(checkout) == @disk.journal.has(:checkout(checkout))
+  }
+
+  claim result.all_distinct(checkout => checkout)
+
+  @disk.journal.filter_map(change => if change is :checkout(checkout) { checkout } else { none })
+}

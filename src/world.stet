@@ -106,7 +106,7 @@ pub fn World.crash(edit self, region: Str, restart_at: Int? = none) {
 }
 
 pub fn World.restart(edit self, region: Str) {
-  if @nodes[region] is :down(disk, _) { @nodes[region] = :up(Region.start(disk)) }
+  if @nodes[region] is :down(disk, _) { @nodes[region] = :up(Region.start(copy disk)) }
 }
 
 // Runs until the device has finished its actions. Returns false if its region is held down first.
