@@ -1,0 +1,110 @@
+// Reads a story, which says what the shoppers do and what goes wrong. README.md has the format.
+import ./devices { Action }
+import ./units { Cart, Count }
+
+pub type Step =
+  | open(device: Text, Cart, region: Text)
+  | act(device: Text, Action, waits: Bool)
+  | cut(Text, Text)
+  | heal(Text, Text)
+  | heal_all
+  | crash(region: Text)
+  | restart(region: Text)
+  | sync
+  | show
+
+// Every step names only these regions, and devices that an earlier step opened.
+pub type Story { pub readonly regions: List<Text>, pub readonly steps: List<Step> }
+
+pub table Problem | message: Str {
+  not_text        | "the line isn't printable UTF-8"
+  no_regions      | "a story begins with its regions, as in: regions east west"
+  repeated_region | "a region is named twice"
+  unknown_region  | "there's no such region"
+  repeated_device | "that device is already open"
+  unknown_device  | "that device hasn't been opened"
+  bad_count       | "a count is a whole number from 1 to 9223372036854775807"
+  unknown_action  | "expected add N ITEM, remove N ITEM, checkout, look, sign in as NAME or move to REGION"
+  unknown_step    | "expected DEVICE: ACTION, open DEVICE as [guest] NAME in REGION, cut A B, heal [A B], crash REGION, restart REGION, sync or show"
+}
+
+pub data BadLine { number: Int, problem: Problem }
+
+type Parser { regions: Set<Text> = Set(), devices: Set<Text> = Set(), steps: List<Step> = [] }
+
+pub fn parse(text: [u8]) -> Story {
+  var parser = Parser {}, number = 0
+  for line in text.split('\n') {
+    number += 1
+    parser.read_line(line) catch problem { fail BadLine { number, problem } }
+  }
+
+  if parser.regions.is_empty() { fail BadLine { number: 1, problem: :no_regions } }
+  Story { regions: parser.regions.keys(), steps: parser.steps }
+}
+
+fn Parser.read_line(edit self, line: [u8]) {
+  (before_comment, _) = line.cut('#')
+  text = before_comment.utf8() else fail Problem.not_text
+  words = text.words().list()
+  if words.any(word => word.chars.any(char => char.is_unsafe_to_print())) { fail Problem.not_text }
+  if words.is_empty() { return }
+  if @regions.is_empty() { return @read_regions(words) }
+
+  step = @step(words)
+  if step is :open(device, _, _) and not @devices.add(device) { fail Problem.repeated_device }
+  @steps.push(step)
+}
+
+fn Parser.read_regions(edit self, words: [Str]) {
+  ["regions", _, ..] = words else fail Problem.no_regions
+  for name in words[1..] {
+    if not @regions.add(name) { fail Problem.repeated_region }
+  }
+}
+
+fn Parser.step(self, words: [Str]) -> Step {
+  if words[0].strip_suffix(":") is some(device) {
+    if not @devices.has(device) { fail Problem.unknown_device }
+    waits = words.last() != "&"
+    return :act(device, @action(words[1..if waits { words.size } else { words.size - 1 }]), waits)
+  }
+
+  match words {
+    ["open", device, "as", name, "in", region] if name != "guest" =>
+      :open(device, :shopper(name), @region(region))
+    ["open", device, "as", "guest", name, "in", region] =>
+      :open(device, :guest(name), @region(region))
+    ["cut" | "heal", a, b] if a == b => fail Problem.repeated_region
+    ["cut", a, b] => :cut(@region(a), @region(b))
+    ["heal", a, b] => :heal(@region(a), @region(b))
+    ["heal"] => :heal_all
+    ["crash", region] => :crash(@region(region))
+    ["restart", region] => :restart(@region(region))
+    ["sync"] => :sync
+    ["show"] => :show
+    else => fail Problem.unknown_step
+  }
+}
+
+fn Parser.action(self, words: [Str]) -> Action {
+  match words {
+    ["add", count, _, ..] => :add(parse_count(count), words[2..].join(" "))
+    ["remove", count, _, ..] => :remove(parse_count(count), words[2..].join(" "))
+    ["checkout"] => :checkout
+    ["look"] => :look
+    ["sign", "in", "as", shopper] => :sign_in(shopper)
+    ["move", "to", region] => :move_to(@region(region))
+    else => fail Problem.unknown_action
+  }
+}
+
+fn Parser.region(self, name: Str) -> Text {
+  if not @regions.has(name) { fail Problem.unknown_region }
+  name
+}
+
+fn parse_count(word: Str) -> Count {
+  number = word.to_int() else fail Problem.bad_count
+  Count.of(number) else fail Problem.bad_count
+}

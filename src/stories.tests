@@ -1,0 +1,53 @@
+const opening = "regions east west\nopen phone as ann in east\n"
+
+fn third_line(line: Str) -> Step { parse("{opening}{line}").steps[1] }
+
+test third_line {
+  "open tab as guest g1 in west"        => :open("tab", :guest("g1"), "west")
+  "phone: add 2 oat  milk # for Sunday" => :act("phone", :add(2, "oat milk"), true)
+  "phone: remove 1 tea &"               => :act("phone", :remove(1, "tea"), false)
+  "\tphone: checkout\r"                 => :act("phone", :checkout, true)
+  "phone: look"                         => :act("phone", :look, true)
+  "phone: sign in as bob"               => :act("phone", :sign_in("bob"), true)
+  "phone: move to west"                 => :act("phone", :move_to("west"), true)
+  "cut east west"                       => :cut("east", "west")
+  "heal west east"                      => :heal("west", "east")
+  "heal"                                => :heal_all
+  "crash east"                          => :crash("east")
+  "restart east"                        => :restart("east")
+  "sync"                                => :sync
+  "show"                                => :show
+}
+
+fn problem_with(line: [u8]) -> Problem? {
+  _ = parse(concat([opening, line])) catch bad {
+    expect bad.number == 3
+    return bad.problem
+  }
+
+  none
+}
+
+test problem_with {
+  "phone: add 0 milk"                   => :bad_count
+  "phone: remove -1 milk"               => :bad_count
+  "phone: add 9223372036854775808 milk" => :bad_count
+  "phone: add 9223372036854775807 milk" => none
+  "phone: add 1"                        => :unknown_action
+  "phone: &"                            => :unknown_action
+  "phone:"                              => :unknown_action
+  "phone: move to mars"                 => :unknown_region
+  "laptop: look"                        => :unknown_device
+  "open phone as bob in west"           => :repeated_device
+  "open tab as guest in west"           => :unknown_step
+  "cut east east"                       => :repeated_region
+  "regions north"                       => :unknown_step
+  "phone: add 1 \u{1b}[2J"              => :not_text
+  [0xff]                                => :not_text
+}
+
+test "a story begins with its regions" {
+  expect parse(each("", "sync", "regions")) fails BadLine { number: 1, problem: :no_regions }
+  expect parse("# A note\nregions a a") fails BadLine { number: 2, problem: :repeated_region }
+  expect parse("\nregions a b\n").regions == ["a", "b"]
+}
