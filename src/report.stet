@@ -1,0 +1,98 @@
+// Puts carts, checkouts and events into words.
+import ./carts { Carts }
+import ./changes { Checkout }
+import ./devices { Action, Mistake }
+import ./double_buys
+import ./units { Addition, Cart, Line }
+import ./world { Answer, Event }
+
+pub fn cart_name(cart: Cart) -> Text {
+  match cart {
+    :shopper(name) => name
+    :guest(name) => "guest {name}"
+  }
+}
+
+// Such as "12 eggs, 2 milk".
+pub fn contents(lines: [Line]) -> Text {
+  if lines.is_empty() { return "nothing" }
+  items = Set.of(lines.map(line => line.addition.item)).keys().sorted()
+  items.map(item => "{changes.quantity(lines, item)} {item}").join(", ")
+}
+
+pub fn cart_contents(replica: Carts, cart: Cart) -> Text {
+  home = replica.guests.home(cart)
+  if home == cart { contents(replica.screen(cart)) } else { "folded into {cart_name(home)}'s cart" }
+}
+
+// As a story would say it.
+pub fn action_text(action: Action) -> Text {
+  match action {
+    :look => "look"
+    :add(count, item) => "add {count} {item}"
+    :remove(count, item) => "remove {count} {item}"
+    :checkout => "checkout"
+    :sign_in(shopper) => "sign in as {shopper}"
+    :move_to(region) => "move to {region}"
+  }
+}
+
+pub fn event_text(event: Event) -> Text {
+  match event {
+    :answered(answer) => "{answer.device}: {action_text(answer.action)} -> {answer_text(answer)}"
+    :turned_down(device, action, mistake) =>
+      "{device}: {action_text(action)} -> can't, as {mistake_text(mistake)}"
+    :crashed(region) => "{region} crashed before it could reply"
+  }
+}
+
+fn answer_text(answer: Answer) -> Text {
+  shows = "shows {contents(answer.after)}"
+  match answer.refusal {
+    some(:out_of_date) => "refused, as the screen was out of date; {shows}"
+    some(:already_folded(shopper)) => "the guest cart was already {shopper}'s; {shows}"
+    none => if answer.request.change is some(:checkout(checkout)) {
+      "bought {contents(checkout.lines)}; {shows}"
+    } else {
+      shows
+    }
+  }
+}
+
+fn mistake_text(mistake: Mistake) -> Text {
+  match mistake {
+    :too_few(shown) => "the screen shows {shown}"
+    :empty_cart => "the screen shows nothing"
+    :no_guest_cart => "it wasn't opened as a guest"
+  }
+}
+
+fn section(title: Str, rows: [Text]) -> Text {
+  if rows.is_empty() { "{title}: none" } else { "{title}:\n  {rows.join("\n  ")}" }
+}
+
+pub fn carts_section(replica: Carts, names: [Cart]) -> Text {
+  section("Carts", names.map(cart => "{cart_name(cart)}: {cart_contents(replica, cart)}"))
+}
+
+// Numbers the checkouts in the order that they were made, and flags what they have in common.
+pub fn checkouts_section(unsorted: [Checkout]) -> Text {
+  checkouts = unsorted.sorted_by(checkout => checkout.stamp)
+  var rows = List<Text>(), buyers = Map<Addition, List<Text>>()
+  for at, checkout in checkouts {
+    rows.push(
+      "#{at + 1} {cart_name(checkout.cart)} on {checkout.stamp.device}: {contents(checkout.lines)}"
+    )
+    for line in checkout.lines {
+      buyers.get_or_insert(line.addition, []).push("#{at + 1} bought {line.quantity()}")
+    }
+  }
+
+  flags = double_buys.find(checkouts).sorted_by(line => line.addition.stamp).map(line => {
+    addition = line.addition
+    origin = "of the {addition.count} added on {addition.stamp.device}"
+    "{contents([line])}, {origin}: {buyers[addition].join(", ")}"
+  })
+
+  "{section("Checkouts", rows)}\n{section("Bought more than once", flags)}"
+}
