@@ -1,14 +1,20 @@
-// The command: it plays a story on a simulated network, and prints what became of each cart.
+// The command: it plays a story on a simulated network, or makes one up.
 import cli
 import io
 import system
+import ./invent
 import ./network { Percent }
 import ./play
-import ./stories { Story }
+import ./stories
+import ./units { Count }
 import ./world { Faults }
 
 // Drives shoppers through a simulated network, shows each cart, and flags units bought twice.
-data Options {
+type Command =
+  | play(PlayOptions)      // play a story
+  | invent(InventOptions)  // print a random story
+
+data PlayOptions {
   story: cli.File?,       // the story to play, or else standard input
   seed: Int = 1,          // decides which faults happen
   loss: Percent = 10,     // percent of messages that are lost
@@ -17,18 +23,17 @@ data Options {
   quiet: Bool,            // print only the closing report
 }
 
-Options is cli.Cli { story as "STORY", quiet as "-q --quiet" }
-
-fn play_story(story: Story, options: Options) {
-  faults = Faults { loss: options.loss, repeats: options.repeats, crashes: options.crashes }
-  report =
-    play.run(story, faults, options.seed, line => if not options.quiet { Console.print(line) })
-  if not options.quiet { Console.print("") }
-  Console.print(report)
+data InventOptions {
+  seed: Int = 1,        // decides the story
+  regions: Count = 3,   // how many regions there are
+  shoppers: Count = 2,  // how many shoppers there are
+  steps: Size = 100,    // how many things happen
 }
 
-fn main() -> u8 {
-  options = cli.read<Options>("carts") catch e { return cli.report(e) }
+Command is cli.Cli
+PlayOptions is cli.Cli { story as "STORY", quiet as "-q --quiet" }
+
+fn play_story(options: PlayOptions) -> u8 {
   text = io.reader_or_stdin(options.story?.path()).read_all() catch e {
     return io.report(2, "carts: {e}")
   }
@@ -37,6 +42,23 @@ fn main() -> u8 {
     return io.report(1, "carts: line {bad.number}: {system.unquoted_line(bad.problem.message)}")
   }
 
-  play_story(story, options)
+  faults = Faults { loss: options.loss, repeats: options.repeats, crashes: options.crashes }
+  report =
+    play.run(story, faults, options.seed, line => if not options.quiet { Console.print(line) })
+  if not options.quiet { Console.print("") }
+  Console.print(report)
   0
+}
+
+fn main() -> u8 {
+  command = cli.read<Command>("carts") catch e { return cli.report(e) }
+  match command {
+    :play(options) => play_story(options)
+    :invent(options) => {
+      Console.print(
+        invent.story(options.regions, options.shoppers, options.steps, options.seed).trim_end()
+      )
+      0
+    }
+  }
 }

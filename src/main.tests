@@ -16,7 +16,7 @@ fn with_tool(scene: fn()) {
 
 // The closing report without its last line, which counts messages.
 fn outcome(arguments: Str, input: Str = "") -> Text {
-  ran = run_command("{arguments} --quiet", input: input)
+  ran = run_command("play {arguments} --quiet", input: input)
   expect ran.exit_code == 0 and ran.stderr == ""
   ran.stdout.cut_text("\nNetwork: ").0
 }
@@ -70,7 +70,7 @@ test "the transcript says what each step did" with scenarios {
     show
     """
   with_tool(() => {
-    expect run_command("--crashes 0", input: story).stdout.cut_text("\nNetwork: ").0 == """
+    expect run_command("play --crashes 0", input: story).stdout.cut_text("\nNetwork: ").0 == """
       tab: look -> shows nothing
       tab: checkout -> can't, as the screen shows nothing
       tab: add 2 tea -> shows 2 tea
@@ -110,10 +110,19 @@ test "the transcript says what each step did" with scenarios {
 
 test "a mistake in the story exits with 1, and a wrong option or file with 2" with scenarios {
   with_tool(() => {
-    expect run_command("", input: "regions a\ncrash b")
+    expect run_command("play", input: "regions a\ncrash b")
       == CommandResult { exit_code: 1, stderr: "carts: line 2: there's no such region\n" }
-    expect run_command("x")
+    expect run_command("play x")
       == CommandResult { exit_code: 2, stderr: "carts: \"x\": no such file or folder\n" }
-    expect run_command("apart --loss 100").exit_code == 2
+    expect run_command("play apart --loss 100").exit_code == 2
+  })
+}
+
+test "an invented story plays the same way twice" with scenarios {
+  with_tool(() => {
+    story = run_command("invent --seed 3 --steps 40").stdout
+    ran = run_command("play", input: story)
+    expect ran.exit_code == 0 and ran == run_command("play", input: story)
+    expect run_command("invent --regions 0").exit_code == 2
   })
 }

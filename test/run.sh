@@ -2,7 +2,7 @@
 # Runs the built program, $PROGRAM, on the largest counts that a story can have.
 set -eu
 
-"$PROGRAM" --quiet > out <<'STORY'
+"$PROGRAM" play --quiet > out <<'STORY'
 regions east west
 open phone as ann in east
 phone: add 9223372036854775807 rice
