@@ -16,8 +16,8 @@ pub fn cart_name(cart: Cart) -> Text {
 // Such as "12 eggs, 2 milk".
 pub fn contents(lines: [Line]) -> Text {
   if lines.is_empty() { return "nothing" }
-  items = Set.of(lines.map(line => line.addition.item)).keys().sorted()
-  items.map(item => "{changes.quantity(lines, item)} {item}").join(", ")
+  by_item = lines.group_by(line => line.addition.item)
+  by_item.keys().sorted().map(item => "{changes.quantity(by_item[item], item)} {item}").join(", ")
 }
 
 pub fn cart_contents(replica: Carts, cart: Cart) -> Text {
