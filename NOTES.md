@@ -18,3 +18,19 @@
 5. Once the regions can talk again, every region and device shows me the same cart.
 6. A change that I was told is done survives any crash, and counts once however often it was sent.
 7. Every unit that was bought in two separate checkouts is flagged, and no other unit is.
+
+## Other rules
+- A device acts on its screen, which changes only when one of its own requests is answered. It turns
+  down a removal of more than the screen shows, and a checkout of an empty screen.
+- A region refuses a whole checkout if it knows that any of its units is gone. The device then shows
+  the cart as it is, and the shopper can check out again.
+- A unit that's removed on one device and bought on another is bought once, and isn't flagged.
+- A request stays with the region that it was first sent to, so that it can't be refused by one and
+  accepted by another. While that region is down the device waits, and so do its later actions.
+- Devices can always reach a region that's up, though messages get lost. They never crash.
+- A guest can check out. After a guest cart is folded in, it shows as empty, and whatever is added to
+  it goes to the shopper's cart.
+- Signing in always switches the device to that shopper's cart, even if the guest cart is somebody
+  else's. Only a device that was opened as a guest can sign in.
+- A checkout is judged only by its units. It goes through even if they're a guest's that have since
+  been folded into another shopper's cart, and they then leave that cart.
