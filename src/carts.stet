@@ -55,15 +55,13 @@ pub fn Carts.of(history: [Change]) -> Carts {
   for at, change in history {
     invariant carts.reflects(history[..at])
 
-    spec before = carts
     carts.apply(change)
-    prove history[..at + 1] == history[..at] + [change]
-    proof one_more_change(before, carts, history[..at], change)
   }
 
   carts
 }
 
+// The replica is `before` with this one change applied.
 pub spec fn Carts.follows(self, before: Carts, change: Change) -> Bool {
   (every unit: Unit {
     @knows(unit) == (before.knows(unit) or change.mentions(unit))
@@ -78,12 +76,6 @@ pub spec fn Carts.follows(self, before: Carts, change: Change) -> Bool {
         @guests.winner(guest) == before.guests.winner(guest)
       }
     }
-}
-
-pub proof fn one_more_change(before: Carts, after: Carts, history: [Change], change: Change) {
-  require before.reflects(history), after.follows(before, change)
-
-  claim after.reflects(history + [change])
 }
 
 pub fn Carts.apply(edit self, change: Change) {

@@ -31,10 +31,8 @@ fn Region.record(edit self, change: Change) {
   claim identical(@disk.copied, old @disk.copied)
 
   if not @saved.add(change) { return }
-  spec before = @carts
   @disk.journal.push(change)
   @carts.apply(change)
-  proof carts.one_more_change(before, @carts, journal, change)
 }
 
 fn Region.is_out_of_date(self, checkout: Checkout) -> Bool {

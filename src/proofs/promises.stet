@@ -27,8 +27,6 @@ proof fn same_lines_same_quantity(a: [Line], b: [Line], item: Str) {
 
   if a.last() is some(last) and b.find(last) is some(at) {
     same_lines_same_quantity(a[..a.size - 1], b.without(at), item)
-  } else {
-    prove if b.size > 0 { a.has(b[0]) }
   }
 }
 
