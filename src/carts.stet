@@ -148,22 +148,52 @@ pub fn Carts.screen(self, cart: Cart) -> List<Line> {
 // The part of a replica that a device needs in order to show one cart.
 pub data Summary { lines: List<Line>, sign_ins: List<SignIn> }
 
+// Whether the summary gives the replica's own line for each addition that's in the cart or is
+// remembered, and its winner for each guest cart that those concern, and makes nothing up.
+pub spec fn Summary.describes(self, replica: Carts, cart: Cart, remembered: [Addition]) -> Bool {
+  (every line: Line {
+    @lines.has(line)
+      == (replica.shows(cart, line)
+        or (remembered.has(line.addition) and replica.tally.gone(line.addition) == line.gone))
+  })
+    and (every sign_in in @sign_ins { replica.guests.winner(sign_in.guest) == sign_in })
+    and @names_winner(replica, cart)
+    and (every addition in remembered { @names_winner(replica, addition.cart) })
+    and every line in @lines { @names_winner(replica, line.addition.cart) }
+}
+
+pub spec fn Summary.names_winner(self, replica: Carts, cart: Cart) -> Bool {
+  if cart is :guest(name) and replica.guests.winner(name) is some(winner) {
+    @sign_ins.has(winner)
+  } else {
+    true
+  }
+}
+
 // Covers what the cart holds, and also the `remembered` additions, which may have left it.
 pub fn Carts.summary(self, cart: Cart, remembered: [Addition]) -> Summary {
+  claim result.describes(self, cart, remembered)
+
   var additions = Set.of(remembered)
-  for line in @unsorted_lines(cart) { additions.add(line.addition) }
+  shown = @unsorted_lines(cart)
+  for line in shown { additions.add(line.addition) }
+  prove every addition: Addition {
+    additions.has(addition)
+      == (remembered.has(addition) or any line in shown { line.addition == addition })
+  }
+
+  prove every line: Line {
+    if @tally.gone(line.addition) == line.gone {
+      additions.has(line.addition) == (remembered.has(line.addition) or @shows(cart, line))
+    }
+  }
 
   var sources = Set.of([cart])
   for addition in additions { sources.add(addition.cart) }
+  prove sources.has(cart)
+  prove every addition in additions { sources.has(addition.cart) }
 
-  Summary {
-    lines: additions.filter_map(addition => Line { addition, gone: try @tally.gone(addition) }),
-    sign_ins: sources.filter_map(source => if source is :guest(name) {
-      @guests.winner(name)
-    } else {
-      none
-    }),
-  }
+  Summary { lines: @tally.lines_of(additions), sign_ins: @guests.winners_of(sources) }
 }
 
 pub fn Carts.merge(edit self, summary: Summary) {

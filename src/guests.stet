@@ -24,7 +24,20 @@ pub fn Guests.new() -> Guests {
   Guests {}
 }
 
-pub fn Guests.winner(self, guest: Str) -> SignIn? { @winners.get(guest) }
+pub fn Guests.winner(self, guest: Str) -> SignIn? {
+  claim if result is some(sign_in) { sign_in.guest == guest }
+
+  @winners.get(guest)
+}
+
+// The winning sign-in for each of these carts that has one.
+pub fn Guests.winners_of(self, carts: Set<Cart>) -> List<SignIn> {
+  claim every sign_in: SignIn {
+    result.has(sign_in) == (carts.has(:guest(sign_in.guest)) and @winner(sign_in.guest) == sign_in)
+  }
+
+  carts.filter_map(cart => if cart is :guest(name) { @winner(name) } else { none })
+}
 
 pub fn Guests.fold(edit self, sign_in: SignIn) {
   claim @winner(sign_in.guest) == earlier((old self).winner(sign_in.guest), sign_in)

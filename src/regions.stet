@@ -89,6 +89,10 @@ pub fn Region.serve(edit self, request: Request) -> Reply {
     }
   }
 
+  // The reply is to this request, and shows the cart as it is after the change.
+  claim result.number == request.number
+  claim result.summary.describes(@carts, request.cart, request.remembered)
+
   var refusal: Refusal? = none
   if request.change is some(change) {
     refusal = @refusal(change)

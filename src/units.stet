@@ -88,9 +88,32 @@ pub fn Tally.lines(self, cart: Cart) -> List<Line> {
   additions.map((addition, gone) => Line { addition, gone })
 }
 
+// How each of these additions stands, leaving out those that haven't been heard of.
+pub fn Tally.lines_of(self, additions: Set<Addition>) -> List<Line> {
+  claim every line: Line {
+    result.has(line) == (additions.has(line.addition) and @gone(line.addition) == line.gone)
+  }
+
+  additions.filter_map(addition => Line { addition, gone: try @gone(addition) })
+}
+
 // The additions that have units left, in every cart.
 pub fn Tally.open_additions(self) -> List<Addition> {
+  claim every addition: Addition {
+    result.has(addition) == (@gone(addition) is some(gone) and gone < addition.count)
+  }
+
   var all = List<Addition>()
-  for _, additions in @open { all.append(additions.keys()) }
+  for _, additions in @open {
+    invariant every addition: Addition {
+      all.has(addition)
+        == (@open.get(addition.cart) is some(listed)
+          and listed.has(addition)
+          and not _rest.has(addition.cart))
+    }
+
+    all.append(additions.keys())
+  }
+
   all
 }
