@@ -41,6 +41,19 @@ pub spec fn Carts.reflects(self, history: [Change]) -> Bool {
     }
 }
 
+// The replica has heard all that `other` has.
+pub spec fn Carts.covers(self, other: Carts) -> Bool {
+  (every unit: Unit {
+    if other.knows(unit) { @knows(unit) }
+  })
+    and (every unit: Unit {
+      if other.is_gone(unit) { @is_gone(unit) }
+    })
+    and every guest: Text {
+      if other.guests.winner(guest) is some(sign_in) { @guests.has_heard(sign_in) }
+    }
+}
+
 pub fn Carts.new() -> Carts {
   claim every unit: Unit { not result.knows(unit) }
   claim every guest: Text { result.guests.winner(guest) is none }
@@ -196,12 +209,21 @@ pub fn Carts.summary(self, cart: Cart, remembered: [Addition]) -> Summary {
   Summary { lines: @tally.lines_of(additions), sign_ins: @guests.winners_of(sources) }
 }
 
-pub fn Carts.merge(edit self, summary: Summary) {
-  claim every unit: Unit {
-    @is_gone(unit)
-      == ((old self).is_gone(unit) or any line in summary.lines { line.has_lost(unit) })
-  }
+// The replica knows what `before` did and what the summary says, and nothing else.
+pub spec fn Carts.has_merged(self, before: Carts, summary: Summary) -> Bool {
+  (every unit: Unit {
+    @knows(unit)
+      == (before.knows(unit) or any line in summary.lines { line.addition == unit.addition })
+  })
+    and (every unit: Unit {
+      @is_gone(unit) == (before.is_gone(unit) or any line in summary.lines { line.has_lost(unit) })
+    })
+    and @guests.has_folded(before.guests, summary.sign_ins)
+}
 
-  for sign_in in summary.sign_ins { @guests.fold(sign_in) }
+pub fn Carts.merge(edit self, summary: Summary) {
+  claim @has_merged(old self, summary)
+
+  @guests.fold_all(summary.sign_ins)
   @merge_lines(summary.lines)
 }

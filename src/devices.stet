@@ -27,6 +27,21 @@ pub type Device {
   pub readonly clock: Int = 0,
   pub readonly pending: Request? = none,
 }
+  // An open request asks about the device's cart, and about all that the device could be showing.
+  claim if @pending is some(request) {
+    request.cart == @cart and every addition: Addition {
+      request.remembered.has(addition)
+        == (@carts.tally.gone(addition) is some(gone) and gone < addition.count)
+    }
+  }
+
+  // It removes or buys only units that the device knows of, so the reply will cover them.
+  claim if @pending?.change is some(change) {
+    every unit: Unit {
+      if change.ends(unit) { @carts.knows(unit) }
+    }
+  }
+
   claim every method {
     every unit: Unit {
       if (old @carts).is_gone(unit) { @carts.is_gone(unit) }
@@ -95,6 +110,14 @@ pub fn Device.begin(edit self, action: Action, now: Int) {
 
 // Returns the request that the reply answers, or none if the reply is a late or repeated one.
 pub fn Device.finish(edit self, reply: Reply) -> Request? {
+  claim if old @pending is some(request) and request.number == reply.number {
+    result == request and @pending is none and @carts.has_merged(old @carts, reply.summary)
+  } else {
+    result is none and identical(self, old self)
+  }
+
+  claim identical(self, Device { ..old self, carts: @carts, pending: @pending })
+
   if @pending?.number != reply.number { return none }
   @carts.merge(reply.summary)
   @pending.take()

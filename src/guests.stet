@@ -50,6 +50,32 @@ pub fn Guests.fold(edit self, sign_in: SignIn) {
   @by_shopper.get_or_insert(sign_in.shopper, Set()).add(sign_in.guest)
 }
 
+// Whether a sign-in from the same guest cart is known that is this one, or beats it.
+pub spec fn Guests.has_heard(self, sign_in: SignIn) -> Bool {
+  @winner(sign_in.guest) is some(first) and first <= sign_in
+}
+
+// Each winner is the earliest of the one in `before` and these sign-ins.
+pub spec fn Guests.has_folded(self, before: Guests, sign_ins: [SignIn]) -> Bool {
+  (every guest: Text {
+    if @winner(guest) is some(first) { before.winner(guest) == first or sign_ins.has(first) }
+  })
+    and (every guest: Text {
+      if before.winner(guest) is some(known) { @has_heard(known) }
+    })
+    and every sign_in in sign_ins { @has_heard(sign_in) }
+}
+
+pub fn Guests.fold_all(edit self, sign_ins: [SignIn]) {
+  claim @has_folded(old self, sign_ins)
+
+  for at, sign_in in sign_ins {
+    invariant @has_folded(old self, sign_ins[..at])
+
+    @fold(sign_in)
+  }
+}
+
 // The cart that shows the units that were added to this one.
 pub fn Guests.home(self, cart: Cart) -> Cart {
   if cart is :guest(name) and @winner(name) is some(sign_in) { return :shopper(sign_in.shopper) }

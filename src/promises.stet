@@ -1,9 +1,12 @@
 // The spec's promises, proved of the real replica. Nothing calls these functions.
-part proofs/promises
+part proofs/promises, proofs/answers
 
-import ./carts { Carts }
+import ./carts { Carts, Summary }
 import ./changes { Change, Checkout, choose_units, shown_quantity }
+import ./devices { Device }
 import ./guests { SignIn }
+import ./protocol { Reply }
+import ./regions { Region }
 import ./units { Addition, Cart, Line, Stamp, Unit, has_no_repeats }
 
 fn applied(before: Carts, change: Change) -> Carts {
@@ -90,4 +93,106 @@ pub proof fn replicas_agree(
 
   same_units_same_count(a, b, line.addition)
   if line.addition.cart is :guest(guest) { prove a.guests.winner(guest) == b.guests.winner(guest) }
+}
+
+// A device and a region just after the region has answered the device's open request.
+data Answered { device: Device, region: Region, reply: Reply }
+
+// The region may be in any state, so it may have served this request before, or crashed since.
+fn answered(device: Device, region: Region) -> Answered {
+  require device.pending is not none
+
+  claim result.device.pending is none and result.device.cart == device.cart
+  claim is_answer(result.reply.summary, device.carts, device.cart, result.region.carts)
+  claim result.device.carts.has_merged(device.carts, result.reply.summary)
+  claim if device.pending?.change is some(change) and result.reply.refusal is none {
+    result.region.disk.journal.has(change)
+  }
+
+  var asker = copy device, server = copy region
+  reply = server.serve(asker.pending else panic("a request is open"))
+  _ = asker.finish(reply)
+  Answered { device: asker, region: server, reply }
+}
+
+// An answer leaves nothing on the screen that the region knows is gone.
+pub proof fn screen_drops_what_is_gone(device: Device, region: Region, unit: Unit) {
+  require device.pending is not none
+
+  spec after = answered(device, region)
+  claim if after.region.carts.is_gone(unit) {
+    every line in after.device.screen() { not line.holds(unit) }
+  }
+
+  learns_of_unit(
+    device.carts, after.device.carts, after.region.carts, device.cart, after.reply.summary, unit,
+  )
+}
+
+// What a device was told that it bought or removed is off its screen. The device has it as gone,
+// and Device's own claim says that it never forgets that, whichever region it moves to.
+pub proof fn what_was_taken_leaves_the_screen(device: Device, region: Region, unit: Unit) {
+  require device.pending is not none
+
+  spec after = answered(device, region)
+  claim if device.pending?.change is some(change)
+      and change.ends(unit)
+      and after.reply.refusal is none {
+    after.device.carts.is_gone(unit)
+      and every line in after.device.screen() { not line.holds(unit) }
+  }
+
+  learns_of_unit(
+    device.carts, after.device.carts, after.region.carts, device.cart, after.reply.summary, unit,
+  )
+}
+
+// After an answer, the screen shows each unit that the region has in the cart, unless the device
+// had heard that it's gone, or of an earlier sign-in from its guest cart than the region has.
+pub proof fn screen_shows_what_region_holds(device: Device, region: Region, unit: Unit) {
+  require device.pending is not none
+
+  spec after = answered(device, region)
+  claim if after.region.carts.holds(device.cart, unit)
+      and not device.carts.is_gone(unit)
+      and not knows_earlier_sign_in(device.carts, after.region.carts, unit.addition.cart) {
+    any line in after.device.screen() { line.holds(unit) }
+  }
+
+  learns_of_unit(
+    device.carts, after.device.carts, after.region.carts, device.cart, after.reply.summary, unit,
+  )
+}
+
+spec fn knows_earlier_sign_in(device: Carts, region: Carts, cart: Cart) -> Bool {
+  cart is :guest(guest)
+    and device.guests.winner(guest) is some(sign_in)
+    and not region.guests.has_heard(sign_in)
+}
+
+// If the region has heard all that the device has, one answer makes them show the same lines.
+pub proof fn device_agrees_with_region(device: Device, region: Region, line: Line) {
+  require device.pending is not none
+
+  spec after = answered(device, region)
+  claim if after.region.carts.covers(device.carts) {
+    after.device.screen().has(line) == after.region.carts.screen(device.cart).has(line)
+  }
+
+  if after.region.carts.covers(device.carts) {
+    catches_up(
+      device.carts, after.device.carts, after.region.carts, device.cart, after.reply.summary, line,
+    )
+  }
+}
+
+// A device hears only what its regions have. So a region that has caught up with all of those
+// meets the condition above.
+pub proof fn device_makes_nothing_up(device: Device, region: Region, caught_up: Carts) {
+  require device.pending is not none
+
+  spec after = answered(device, region)
+  claim if caught_up.covers(device.carts) and caught_up.covers(after.region.carts) {
+    caught_up.covers(after.device.carts)
+  }
 }

@@ -89,6 +89,8 @@ pub fn Region.serve(edit self, request: Request) -> Reply {
     }
   }
 
+  claim @carts.covers(old @carts)
+
   // The reply is to this request, and shows the cart as it is after the change.
   claim result.number == request.number
   claim result.summary.describes(@carts, request.cart, request.remembered)
