@@ -60,6 +60,25 @@ pub spec fn shown_quantity(lines: [Line], item: Str) -> Int {
   lines.sum(line => if line.addition.item == item { line.addition.count - line.gone } else { 0 })
 }
 
+// The units of an item on a screen, one by one from the top.
+pub spec fn shown_units(lines: [Line], item: Str) -> [Unit] {
+  claim result.size == shown_quantity(lines, item)
+  claim every unit: Unit {
+    result.has(unit) == (unit.addition.item == item and any line in lines { line.holds(unit) })
+  }
+
+  last = lines.last() else return []
+  above = shown_units(lines[..lines.size - 1], item)
+  if last.addition.item == item { above + last.units() } else { above }
+}
+
+// Whether the cuts take the first `count` units of the item on the screen, and no others.
+pub spec fn takes_top_units(cuts: [Cut], screen: [Line], item: Str, count: Int) -> Bool {
+  0 <= count <= shown_quantity(screen, item) and every unit: Unit {
+    shown_units(screen, item)[..count].has(unit) == any cut in cuts { cut.holds(unit) }
+  }
+}
+
 pub fn quantity(lines: [Line], item: Str) -> i128 {
   claim result == shown_quantity(lines, item)
 
@@ -81,6 +100,7 @@ pub fn choose_units(screen: [Line], item: Str, count: Count) -> List<Cut>? {
     every cut in cuts { screen.has(cut.line) and cut.line.addition.item == item }
   }
 
+  claim if result is some(cuts) { takes_top_units(cuts, screen, item, count) }
   claim if screen.first_where(line => line.addition.item == item) is some(top) {
     if count <= top.quantity() { result == [Cut { line: top, count }] }
   }
@@ -89,6 +109,7 @@ pub fn choose_units(screen: [Line], item: Str, count: Count) -> List<Cut>? {
   for at, line in screen {
     invariant missing == max(count - shown_quantity(screen[..at], item), 0)
     invariant cuts.sum(cut => cut.count) + missing == count
+    invariant takes_top_units(cuts, screen[..at], item, count - missing)
 
     taken = min(missing, line.quantity())
     if line.addition.item != item or taken == 0 { continue }

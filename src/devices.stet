@@ -49,6 +49,11 @@ pub type Device {
   }
 
 pub fn Device.new(name: Str, cart: Cart, region: Str) -> Device {
+  claim result.pending is none and result.cart == cart and result.region == region
+  claim result.name == name and result.opened_with == cart
+  claim every unit: Unit { not result.carts.knows(unit) }
+  claim every guest: Text { result.carts.guests.winner(guest) is none }
+
   Device { name, opened_with: cart, cart, region, carts: Carts.new() }
 }
 
@@ -81,7 +86,23 @@ fn Device.change_for(self, action: Action, stamp: Stamp) -> Change? {
 pub fn Device.begin(edit self, action: Action, now: Int) {
   require @pending is none
 
+  spec screen = (old @carts).screen(old @cart)
   claim if fails { identical(self, old self) }
+
+  // An action is turned down just when the screen or the kind of device rules it out.
+  claim fails == match action {
+    :remove(count, item) => changes.shown_quantity(screen, item) < count
+    :checkout => screen.is_empty()
+    :sign_in(_) => @opened_with is :shopper(_)
+    :look | :add(_, _) | :move_to(_) => false
+  }
+
+  // The screen doesn't change until there's an answer, unless it's now of another cart.
+  claim identical(@carts, old @carts) and @name == old @name and @opened_with == old @opened_with
+  claim if succeeds {
+    @cart == (if action is :sign_in(shopper) { :shopper(shopper) } else { old @cart })
+      and @region == (if action is :move_to(region) { region } else { old @region })
+  }
 
   // No two requests share a time, even if the device's clock stops or goes back.
   claim if succeeds {
@@ -93,6 +114,26 @@ pub fn Device.begin(edit self, action: Action, now: Int) {
     @pending is some(request)
       and request.change is some(:checkout(checkout))
       and every unit: Unit { checkout.buys(unit) == (old @carts).holds(old @cart, unit) }
+  }
+
+  // A removal is for the units at the top of the screen, which are the oldest.
+  claim if succeeds and action is :remove(count, item) {
+    @pending?.change is some(:remove(cuts))
+      and changes.takes_top_units(cuts, screen, item, count)
+      and every cut in cuts { screen.has(cut.line) }
+  }
+
+  // The other changes say what the shopper asked for, under a stamp that's new.
+  claim if succeeds {
+    stamp = Stamp { time: @clock, device: @name }
+    match action {
+      :look | :move_to(_) => @pending?.change is none
+      :add(count, item) => @pending?.change == :add(Addition { stamp, cart: @cart, item, count })
+      :sign_in(shopper) => @opened_with is :guest(guest)
+        and @pending?.change == :sign_in(SignIn { stamp, shopper, guest })
+      :checkout => @pending?.change == :checkout(Checkout { stamp, cart: @cart, lines: screen })
+      :remove(_, _) => true
+    }
   }
 
   time = max(now, @clock + 1)

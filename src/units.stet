@@ -29,6 +29,20 @@ pub spec fn Line.has_lost(self, unit: Unit) -> Bool {
   unit.addition == @addition and unit.index < @gone
 }
 
+// The units that the line holds, one by one.
+pub spec fn Line.units(self) -> [Unit] {
+  claim result.size == @addition.count - @gone
+  claim every i, unit in result { unit.addition == @addition and unit.index == @gone + i }
+  claim every unit: Unit { result.has(unit) == @holds(unit) }
+
+  listed = range_list(@gone, @addition.count).map(index => Unit { addition: @addition, index })
+  prove every unit: Unit {
+    if @holds(unit) { listed[unit.index - @gone] == unit }
+  }
+
+  listed
+}
+
 pub spec fn has_no_repeats(lines: [Line]) -> Bool {
   every j in 0..lines.size {
     every i in 0..j { lines[i].addition != lines[j].addition }
