@@ -30,6 +30,20 @@ test "two devices in one region that remove the same unit lower the quantity by 
   expect phone.milk() == 2 and laptop.milk() == 2
 }
 
+test "removals that partly overlap lower the quantity once for each unit" {
+  var phone = Device("phone", ann, "east"), laptop = Device("laptop", ann, "east")
+  var east = Region.start(Disk.new())
+  for count in [2, 5] { phone.act(edit east, :add(count, "milk")) }
+  laptop.act(edit east, :look)
+  phone.act(edit east, :remove(1, "milk"))
+
+  // The laptop chooses the first three units, and the phone the second to the fifth.
+  from_laptop = laptop.ask(edit east, :remove(3, "milk"))
+  phone.act(edit east, :remove(4, "milk"))
+  expect phone.milk() == 2
+  expect laptop.finish(from_laptop) is not none and laptop.milk() == 4
+}
+
 test "bought units don't come back on moving to a region that hasn't heard" {
   var phone = Device("phone", ann, "east"), east = Region.start(Disk.new())
   phone.act(edit east, :add(3, "milk"))

@@ -1,13 +1,13 @@
 // The spec's promises, proved of the real replica. Nothing calls these functions.
-part proofs/promises, proofs/answers
+part proofs/promises, proofs/answers, proofs/removals
 
 import ./carts { Carts, Summary }
-import ./changes { Change, Checkout, choose_units, shown_quantity }
+import ./changes { Change, Checkout, choose_units, shown_quantity, shown_units }
 import ./devices { Device }
 import ./guests { SignIn }
 import ./protocol { Reply }
 import ./regions { Region }
-import ./units { Addition, Cart, Line, Stamp, Unit, has_no_repeats }
+import ./units { Addition, Cart, Count, Line, Stamp, Unit, has_no_repeats }
 
 fn applied(before: Carts, change: Change) -> Carts {
   var after = copy before
@@ -72,6 +72,89 @@ pub proof fn same_unit_is_removed_once(
     after = applied(applied(before, :remove(first)), :remove(second))
     prove first == [changes.Cut { line: top, count: 1 }] and second == first
     one_unit_gone(before, after, cart, top)
+  }
+}
+
+// The change that a device sends when its shopper lowers a quantity, or none if it turns that down.
+fn removal(device: Device, count: Count, item: Text, now: Int) -> Change? {
+  require device.pending is none
+
+  claim (result is none) == (shown_quantity(device.screen(), item) < count)
+  claim if result is some(change) {
+    removes_top_units(change, device.carts, device.cart, item, count)
+  }
+
+  var sender = copy device
+  sender.begin(:remove(count, item), now) catch _ { return none }
+  sender.pending?.change
+}
+
+// Wherever a device's removal is applied, the top units on its screen go. Every other unit stays,
+// unless the device knew that it was gone already.
+pub proof fn removal_takes_what_it_chose(
+  device: Device,
+  count: Count,
+  item: Text,
+  now: Int,
+  other: Carts,
+  holder: Cart,
+  unit: Unit,
+) {
+  require device.pending is none
+
+  claim if removal(device, count, item, now) returns some(change) {
+    if shown_units(device.screen(), item)[..count].has(unit) {
+      applied(other, change).is_gone(unit)
+    } else {
+      not other.holds(holder, unit)
+        or device.carts.is_gone(unit)
+        or applied(other, change).holds(holder, unit)
+    }
+  }
+}
+
+// Two devices lower a quantity by any amounts, from any screens. In a replica that has heard what
+// they had, it drops by one for each unit there that either of them chose. So if it still holds
+// them all, it drops by the two amounts less the units that both chose.
+pub proof fn shared_units_are_removed_once(
+  before: Carts,
+  cart: Cart,
+  item: Text,
+  phone: Device,
+  phone_count: Count,
+  phone_time: Int,
+  laptop: Device,
+  laptop_count: Count,
+  laptop_time: Int,
+) {
+  require phone.pending is none, laptop.pending is none
+  require before.covers(phone.carts), before.covers(laptop.carts)
+
+  claim if removal(phone, phone_count, item, phone_time) returns some(first)
+      and removal(laptop, laptop_count, item, laptop_time) returns some(second) {
+    on_phone = shown_units(phone.screen(), item)[..phone_count]
+    on_laptop = shown_units(laptop.screen(), item)[..laptop_count]
+    held = shown_units(before.screen(cart), item)
+    drop = held.size - shown_quantity(applied(applied(before, first), second).screen(cart), item)
+    drop == held.count(unit => on_phone.has(unit) or on_laptop.has(unit))
+      and if (on_phone + on_laptop).all(unit => held.has(unit)) {
+        drop == phone_count + laptop_count - on_phone.count(unit => on_laptop.has(unit))
+      } else {
+        true
+      }
+  }
+
+  if removal(phone, phone_count, item, phone_time) is some(first)
+      and removal(laptop, laptop_count, item, laptop_time) is some(second) {
+    on_phone = shown_units(phone.screen(), item)[..phone_count]
+    on_laptop = shown_units(laptop.screen(), item)[..laptop_count]
+    between = applied(before, first)
+    after = applied(between, second)
+    only_top_units_go(before, between, first, phone.carts, phone.cart, item, phone_count)
+    only_top_units_go(between, after, second, laptop.carts, laptop.cart, item, laptop_count)
+    units_are_listed_once(phone.screen(), item)
+    units_are_listed_once(laptop.screen(), item)
+    quantity_drops(before, after, cart, item, on_phone, on_laptop)
   }
 }
 
