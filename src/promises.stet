@@ -5,7 +5,7 @@ import ./carts { Carts, Summary }
 import ./changes { Change, Checkout, choose_units, shown_quantity, shown_units }
 import ./devices { Device }
 import ./guests { SignIn }
-import ./protocol { Reply }
+import ./protocol { Reply, Request }
 import ./regions { Region }
 import ./units { Addition, Cart, Count, Line, Stamp, Unit, has_no_repeats }
 
@@ -39,9 +39,11 @@ pub proof fn checkout_takes_what_it_saw(seen: Carts, cart: Cart, stamp: Stamp, o
   }
 }
 
-// Once a guest cart is a shopper's, signing in from it again changes no cart.
+// Once a guest cart is a shopper's, their signing in from it again changes no cart. Nor does any
+// sign-in that comes after another from that guest cart, whoever has won it.
 pub proof fn folding_twice_adds_nothing(before: Carts, again: SignIn, cart: Cart, line: Line) {
   require before.guests.home(:guest(again.guest)) == :shopper(again.shopper)
+    or before.guests.has_heard(again)
 
   claim applied(before, :sign_in(again)).screen(cart).has(line) == before.screen(cart).has(line)
 
@@ -176,6 +178,72 @@ pub proof fn replicas_agree(
 
   same_units_same_count(a, b, line.addition)
   if line.addition.cart is :guest(guest) { prove a.guests.winner(guest) == b.guests.winner(guest) }
+}
+
+// A region just after it has served a request, and its reply.
+data Served { region: Region, reply: Reply }
+
+fn served(region: Region, request: Request) -> Served {
+  var server = copy region
+  reply = server.serve(request)
+  Served { region: server, reply }
+}
+
+// A region accepts the first sign-in that it hears of from a guest cart. All of the guest's units
+// are then the shopper's, and every other unit is where it was.
+pub proof fn first_sign_in_folds_the_guest_cart(
+  region: Region,
+  request: Request,
+  sign_in: SignIn,
+  unit: Unit,
+) {
+  require request.change == :sign_in(sign_in)
+  require every change in region.disk.journal {
+    not (change is :sign_in(other) and other.guest == sign_in.guest)
+  }
+
+  spec after = served(region, request)
+  spec guest_cart = Cart.guest(sign_in.guest)
+  claim after.reply.refusal is none
+  claim not after.region.carts.holds(guest_cart, unit)
+  claim after.region.carts.holds(:shopper(sign_in.shopper), unit)
+    == (region.carts.holds(:shopper(sign_in.shopper), unit) or region.carts.holds(guest_cart, unit))
+  claim every other: Cart {
+    if other != guest_cart and other != :shopper(sign_in.shopper) {
+      after.region.carts.holds(other, unit) == region.carts.holds(other, unit)
+    }
+  }
+}
+
+// Once a region has heard of a sign-in from a guest cart, no request to sign in from it changes any
+// of the region's carts, whoever sends it and whatever their clock says.
+pub proof fn later_sign_in_changes_nothing(region: Region, request: Request, earlier: SignIn) {
+  require region.disk.journal.has(:sign_in(earlier))
+  require request.change is some(:sign_in(again)) and again.guest == earlier.guest
+
+  claim identical(served(region, request).region.carts, region.carts)
+}
+
+// Whatever a replica hears, a unit that a shopper added while signed in is in no other cart, and a
+// guest's is in no other guest's, nor with a shopper who never signed in from that guest cart.
+pub proof fn no_unit_goes_to_a_stranger(replica: Carts, heard: [Change], cart: Cart, unit: Unit) {
+  require replica.reflects(heard), replica.holds(cart, unit)
+
+  claim cart == unit.addition.cart or any change in heard {
+    change is :sign_in(sign_in)
+      and unit.addition.cart == :guest(sign_in.guest)
+      and cart == :shopper(sign_in.shopper)
+  }
+}
+
+// A late copy of a refused request is refused too, whatever else the region has saved by then.
+pub proof fn refusal_is_final(region: Region, later: Region, request: Request) {
+  require every change in region.disk.journal { later.disk.journal.has(change) }
+  require request.change is some(change) and not later.disk.journal.has(change)
+
+  claim if served(region, request).reply.refusal is not none {
+    served(later, request).reply.refusal is not none
+  }
 }
 
 // A device and a region just after the region has answered the device's open request.

@@ -29,6 +29,11 @@ fn Region.record(edit self, change: Change) {
   spec journal = old @disk.journal
   claim @disk.journal == if journal.has(change) { journal } else { journal + [change] }
   claim identical(@disk.copied, old @disk.copied)
+  claim if journal.has(change) {
+    identical(@carts, old @carts)
+  } else {
+    @carts.follows(old @carts, change)
+  }
 
   if not @saved.add(change) { return }
   @disk.journal.push(change)
@@ -80,6 +85,18 @@ pub fn Region.serve(edit self, request: Request) -> Reply {
       == any unit: Unit { checkout.buys(unit) and (old @carts).is_gone(unit) }
   }
 
+  // A new sign-in is refused just if the region knows whose the guest cart is, and it says whose.
+  claim if request.change is some(:sign_in(sign_in)) and not journal.has(:sign_in(sign_in)) {
+    match (old @carts).guests.winner(sign_in.guest) {
+      some(first) => result.refusal == :already_folded(first.shopper)
+      none => result.refusal is none
+    }
+  }
+
+  // A look is never refused, and a checkout for only one reason.
+  claim if request.change is none { result.refusal is none }
+  claim if request.change is some(:checkout(_)) { result.refusal is none | some(:out_of_date) }
+
   // A region never sells a unit if it has heard of another checkout that bought it.
   claim if request.change is some(:checkout(checkout)) and @disk.journal != journal {
     every unit: Unit {
@@ -89,7 +106,11 @@ pub fn Region.serve(edit self, request: Request) -> Reply {
     }
   }
 
-  claim @carts.covers(old @carts)
+  claim if request.change is some(change) and @disk.journal != journal {
+    @carts.follows(old @carts, change)
+  } else {
+    identical(@carts, old @carts)
+  }
 
   // The reply is to this request, and shows the cart as it is after the change.
   claim result.number == request.number

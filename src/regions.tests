@@ -41,6 +41,19 @@ test "a reply says that a remembered addition is used up" {
   expect region.ask(none).summary.lines == [line(1, 3, "milk", gone: 3)]
 }
 
+test "a sign-in is accepted, and again when it's repeated, but a second one is refused" {
+  first = SignIn { stamp: at(2), shopper: "ann", guest: "visitor" }
+  guest_milk = addition(1, 2, "milk", :guest("visitor"))
+  var region = region_after([:add(guest_milk)])
+  for _ in 0..2 {
+    reply = region.ask(:sign_in(first))
+    expect reply.refusal is none and reply.summary.sign_ins == [first]
+    expect reply.summary.lines == [units.Line { addition: guest_milk, gone: 0 }]
+  }
+
+  expect region.ask(:sign_in(SignIn { ..first, stamp: at(3) })).refusal == :already_folded("ann")
+}
+
 test "a device with a slow clock can't take a guest cart that's already folded in" {
   var region = region_after([:sign_in(SignIn { stamp: at(9), shopper: "ann", guest: "visitor" })])
   expect region.ask(:sign_in(SignIn { stamp: at(1), shopper: "bob", guest: "visitor" })).refusal
