@@ -9,7 +9,11 @@ import ./units { Unit }
 pub type Disk { pub readonly journal: List<Change> = [], copied: Map<Text, Size> = Map() }
   claim @journal.all_distinct(change => change)
 
-pub fn Disk.new() -> Disk { Disk {} }
+pub fn Disk.new() -> Disk {
+  claim result.journal.is_empty() and every peer: Text { result.copied_from(peer) == 0 }
+
+  Disk {}
+}
 
 pub fn Disk.copied_from(self, peer: Str) -> Size { @copied.get(peer) else 0 }
 
@@ -20,7 +24,7 @@ pub type Region { pub readonly disk: Disk, pub readonly carts: Carts, saved: Set
   claim every method { (old @disk.journal).is_prefix_of(@disk.journal) }
 
 pub fn Region.start(take disk: Disk) -> Region {
-  claim result.disk.journal == old disk.journal
+  claim identical(result.disk, old disk)
 
   Region { carts: Carts.of(disk.journal), saved: Set.of(disk.journal), disk }
 }
@@ -116,6 +120,8 @@ pub fn Region.serve(edit self, request: Request) -> Reply {
   claim result.number == request.number
   claim result.summary.describes(@carts, request.cart, request.remembered)
 
+  claim every peer: Text { @disk.copied_from(peer) == (old @disk).copied_from(peer) }
+
   var refusal: Refusal? = none
   if request.change is some(change) {
     refusal = @refusal(change)
@@ -138,7 +144,7 @@ pub fn Region.answer(self, fetch: Fetch) -> Batch? {
 }
 
 // Whether all that the region counts as copied from this peer's journal is really in its own.
-spec fn Region.has_copied(self, peer: Str, journal: [Change]) -> Bool {
+pub spec fn Region.has_copied(self, peer: Str, journal: [Change]) -> Bool {
   @disk.copied_from(peer) <= journal.size
     and every i in 0..@disk.copied_from(peer) { @disk.journal.has(journal[i]) }
 }
@@ -157,6 +163,10 @@ pub fn Region.learn(edit self, peer: Str, batch: Batch) {
 
   claim if batch.start <= (old @disk).copied_from(peer) {
     @disk.copied_from(peer) == max((old @disk).copied_from(peer), batch.start + batch.changes.size)
+  }
+
+  claim every other: Text {
+    other == peer or @disk.copied_from(other) == (old @disk).copied_from(other)
   }
 
   copied = @disk.copied_from(peer)
