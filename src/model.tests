@@ -1,24 +1,29 @@
 // Compares the whole system with a model that is written from the spec, and keeps every unit in a
-// plain set. The two regions are apart except during an `exchange`, so the model can predict every
-// screen and refusal without knowing what the network lost or repeated.
+// plain set. The three regions are apart except during an `exchange`, so the model can predict
+// every screen and refusal without knowing what the network lost or repeated.
+import random
 import ./devices { Action }
 import ./double_buys
-import ./units { Cart, Line }
+import ./protocol { Refusal }
+import ./units { Cart, Line, Stamp }
 import ./world { Faults, World }
 
 type Item = milk | tea
 type Shopper = ann | bob
+type Place = east | west | north
 type Amount = Int where 1 <= it <= 3
+type Links = List<(Place, Place)> where it.size <= 3
 
-table Gadget | region: Size | is_guest: Bool {
-  phone      | 0            | false
-  laptop     | 1            | false
-  east_tab   | 0            | true
-  west_tab   | 1            | true
+table Gadget | opens_in: Place | is_guest: Bool {
+  phone      | :east           | false
+  laptop     | :west           | false
+  east_tab   | :east           | true
+  west_tab   | :west           | true
+  north_tab  | :north          | true
 }
 
-const region_names: List<Text> = ["east", "west"]
 const everyone: List<Shopper?> = [:ann, :bob, none]
+const all_links: Links = [(:east, :west), (:west, :north), (:north, :east)]
 
 type Move =
   | add(Gadget, Amount, Item)
@@ -26,155 +31,232 @@ type Move =
   | checkout(Gadget)
   | look(Gadget)
   | sign_in(Gadget, Shopper)
-  | power_cut(Gadget)
-  | exchange
+  | move_to(Gadget, Place)
+  | power_cut(Place)
+  | exchange(Links)
 
-// An owner of none is the guest.
-data ModelUnit { serial: Int, item: Item, owner: Shopper? }
+// `press` counts the presses of "add to cart". An owner of none is the guest.
+data ModelUnit { press: Size, index: Int, item: Item, owner: Shopper? }
 
-data ModelRegion {
+// What a region or a device has heard.
+data Heard {
   added: Set<ModelUnit> = Set(),
   gone: Set<ModelUnit> = Set(),
-  first_sign_in: (Int, Shopper)? = none,
+  first_sign_in: (Int, Shopper)? = none,  // With its time.
+  sales: Set<(Int, ModelUnit)> = Set(),   // With the time of each checkout.
 }
 
-fn ModelRegion.cart(self, user: Shopper?) -> List<ModelUnit> {
+fn Heard.left(self) -> List<ModelUnit> { @added.difference(@gone).keys() }
+
+fn Heard.cart(self, user: Shopper?) -> List<ModelUnit> {
   guest_owner = @first_sign_in.map(((_, shopper)) => shopper)
-  @added.keys()
-    .filter(unit => not @gone.has(unit) and (unit.owner else guest_owner) == user)
-    .sorted_by(unit => unit.serial)
+  @left()
+    .filter(unit => (unit.owner else guest_owner) == user)
+    .sorted_by(unit => (unit.press, unit.index))
 }
+
+// Hears what `teller` knows of these units, and of the others that were added with them.
+fn Heard.hear_about(edit self, teller: Heard, named: [ModelUnit]) {
+  presses = Set.of(named.map(unit => unit.press))
+  @added.extend(teller.added.keys().filter(unit => presses.has(unit.press)))
+  @gone.extend(teller.gone.keys().filter(unit => presses.has(unit.press)))
+}
+
+fn Heard.hear_sign_in(edit self, teller: Heard) {
+  @first_sign_in =
+    [@first_sign_in, teller.first_sign_in].filter_map(known => known).min_by(((time, _)) => time)
+}
+
+fn Heard.hear_all(edit self, teller: Heard) {
+  @added.add_all(teller.added)
+  @gone.add_all(teller.gone)
+  @sales.add_all(teller.sales)
+  @hear_sign_in(teller)
+}
+
+fn Heard.bought_twice(self) -> Set<ModelUnit> {
+  var times = Map<ModelUnit, Int>()
+  for (_, unit) in @sales { times.increment(unit) }
+  Set.of(times.filter((_, count) => count > 1).keys())
+}
+
+data ModelDevice { place: Place, user: Shopper?, heard: Heard = Heard {} }
+
+fn ModelDevice.screen(self) -> List<ModelUnit> { @heard.cart(@user) }
 
 data Model {
-  regions: List<ModelRegion> = [ModelRegion {}, ModelRegion {}],
-  users: List<Shopper?> = [:ann, :ann, none, none],
-  screens: List<List<ModelUnit>> = [[], [], [], []],
-  sales: Map<ModelUnit, Int> = Map(),
-  serial: Int = 0,
+  regions: List<Heard> = Place.all.map(_ => Heard {}),
+  devices: List<ModelDevice> = Gadget.all.map(gadget => ModelDevice {
+    place: gadget.opens_in,
+    user: if gadget.is_guest { none } else { :ann },
+  }),
+  presses: Size = 0,
+  time: Int = 0,
 }
 
-type Outcome = done | refused | turned_down
+type Outcome = done | refused(Refusal) | turned_down
 
 fn Model.act(edit self, gadget: Gadget, move: Move) -> Outcome {
-  edit region = @regions[gadget.region]
-  edit user = @users[Int(gadget)]
-  edit screen = @screens[Int(gadget)]
-  var outcome = Outcome.done
+  @time += 1
+  edit device = @devices[Int(gadget)]
+  if move is :move_to(_, place) { device.place = place }
+  edit region = @regions[Int(device.place)]
+  screen = device.screen()
+  var outcome = Outcome.done, taken = List<ModelUnit>()
   match move {
-    :add(_, amount, item) => for _ in 0..amount {
-      @serial += 1
-      region.added.add(ModelUnit { serial: @serial, item, owner: user })
+    :add(_, amount, item) => {
+      for index in 0..amount {
+        region.added.add(ModelUnit { press: @presses, index, item, owner: device.user })
+      }
+
+      @presses += 1
     }
     :remove(_, amount, item) => {
       shown = screen.filter(unit => unit.item == item)
       if shown.size < amount { return :turned_down }
-      region.gone.extend(shown[..amount])
+      taken = shown[..amount]
     }
     :checkout(_) => {
       if screen.is_empty() { return :turned_down }
       if screen.any(unit => region.gone.has(unit)) {
-        outcome = :refused
+        outcome = :refused(:out_of_date)
       } else {
-        region.gone.extend(screen)
-        for unit in screen { @sales.increment(unit) }
+        taken = screen
+        for unit in screen { region.sales.add((@time, unit)) }
       }
     }
     :sign_in(_, shopper) => {
       if not gadget.is_guest { return :turned_down }
-      user = shopper
-      @serial += 1
-      if region.first_sign_in is none {
-        region.first_sign_in = (@serial, shopper)
+      device.user = shopper
+      if region.first_sign_in is some((_, owner)) {
+        outcome = :refused(:already_folded(owner.name))
       } else {
-        outcome = :refused
+        region.first_sign_in = (@time, shopper)
       }
     }
-    :look(_) | :power_cut(_) | :exchange => {}
+    :look(_) | :move_to(_, _) | :power_cut(_) | :exchange(_) => {}
   }
 
-  screen = region.cart(user)
+  // A device that has moved may take units that its new region hadn't heard of.
+  region.hear_about(device.heard, taken)
+  region.gone.extend(taken)
+
+  // It's told what's in its cart, and what has become of the units that it had been shown.
+  news = region.cart(device.user) + device.heard.left()
+  device.heard.hear_about(region, news)
+  if device.user is none or news.any(unit => unit.owner is none) {
+    device.heard.hear_sign_in(region)
+  }
+
   outcome
 }
 
-fn Model.exchange(edit self) {
-  both = ModelRegion {
-    added: @regions[0].added.union(@regions[1].added),
-    gone: @regions[0].gone.union(@regions[1].gone),
-    first_sign_in: @regions.filter_map(region => region.first_sign_in).min_by(((time, _)) => time),
+fn Model.exchange(edit self, links: Links) {
+  // The second round passes on what was heard in the first.
+  for (a, b) in links + links {
+    var both = copy @regions[Int(a)]
+    both.hear_all(@regions[Int(b)])
+    for place in [a, b] { @regions[Int(place)] = both }
   }
-
-  @regions = [both, both]
 }
-
-fn unit_by_unit(lines: [Line]) -> List<Text> {
-  lines.flat_map(line => List.filled(line.addition.count - line.gone, line.addition.item))
-}
-
-fn item_names(listed: [ModelUnit]) -> List<Text> { listed.map(unit => "{unit.item.name}") }
 
 fn cart_of(user: Shopper?) -> Cart {
   if user is some(shopper) { :shopper(shopper.name) } else { :guest("visitor") }
 }
 
-fn act_in_both(edit real: World, edit model: Model, gadget: Gadget, move: Move, action: Action) {
-  _ = real.take_events()
-  real.start(gadget.name, action)
-  expect real.wait_for(gadget.name)
-  outcomes = real.take_events().filter_map(event => match event {
-    :answered(answer) => if answer.refusal is none { Outcome.done } else { Outcome.refused }
-    :turned_down(_, _, _) => Outcome.turned_down
-    :crashed(_) => none
-  })
+// The real system beside the model. `presses` numbers the real additions as the model does.
+type Trial { real: World, model: Model = Model {}, presses: Map<Stamp, Size> = Map() }
 
-  expect outcomes == [model.act(gadget, move)]
-  expect unit_by_unit(real.device(gadget.name).screen()) == item_names(model.screens[Int(gadget)])
+fn Trial.new(seed: Int) -> Trial {
+  names: List<Text> = Place.all.map(place => "{place.name}")
+  var trial = Trial { real: World(names, Faults { loss: 30, repeats: 30, crashes: 10 }, seed) }
+  for (a, b) in all_links { trial.real.cut(a.name, b.name) }
+  for gadget in Gadget.all {
+    trial.real.open(
+      gadget.name,
+      cart_of(trial.model.devices[Int(gadget)].user),
+      gadget.opens_in.name,
+    )
+  }
+
+  trial.real.sync()
+  trial
 }
 
-fn exchange_in_both(edit real: World, edit model: Model) {
-  real.heal_all()
-  real.sync()
-  real.cut("east", "west")
-  model.exchange()
-  for at, name in region_names {
-    region = real.region(name) else panic("a sync waits for restarts")
+fn Trial.unit_by_unit(self, lines: [Line]) -> List<ModelUnit> {
+  lines.flat_map(line => List.filled_by(line.addition.count - line.gone, offset => ModelUnit {
+    press: @presses[line.addition.stamp],
+    index: line.gone + offset,
+    item: Item.from_name(line.addition.item) else panic("nobody added that item"),
+    owner: if line.addition.cart is :shopper(name) { Shopper.from_name(name) } else { none },
+  }))
+}
+
+fn Trial.act(edit self, gadget: Gadget, move: Move, action: Action) {
+  _ = @real.take_events()
+  @real.start(gadget.name, action)
+  expect @real.wait_for(gadget.name)
+
+  var outcomes = List<Outcome>()
+  for event in @real.take_events() {
+    match event {
+      :answered(answer) => {
+        if answer.request.change is some(:add(added)) { @presses[added.stamp] = @model.presses }
+        outcomes.push(if answer.refusal is some(reason) { :refused(reason) } else { :done })
+      }
+      :turned_down(_, _, _) => outcomes.push(:turned_down)
+      :crashed(_) => {}
+    }
+  }
+
+  expect outcomes == [@model.act(gadget, move)]
+  expect @unit_by_unit(@real.device(gadget.name).screen()) == @model.devices[Int(gadget)].screen()
+}
+
+fn Trial.exchange(edit self, links: Links) {
+  for (a, b) in links { @real.heal(a.name, b.name) }
+  @real.sync()
+  for (a, b) in links { @real.cut(a.name, b.name) }
+  @model.exchange(links)
+  for place in Place.all {
+    region = @real.region(place.name) else panic("a sync waits for restarts")
+    heard = @model.regions[Int(place)]
     for user in everyone {
-      expect unit_by_unit(region.carts.screen(cart_of(user)))
-        == item_names(model.regions[at].cart(user))
+      expect @unit_by_unit(region.carts.screen(cart_of(user))) == heard.cart(user)
     }
 
-    flagged = unit_by_unit(double_buys.find(region.checkouts())).sorted()
-    expect flagged == item_names(model.sales.filter((_, times) => times > 1).keys()).sorted()
+    flagged = @unit_by_unit(double_buys.find(region.checkouts()))
+    expect Set.of(flagged) == heard.bought_twice() and flagged.size == heard.bought_twice().size
+  }
+}
+
+fn Trial.make(edit self, move: Move) {
+  match move {
+    :add(gadget, amount, item) => @act(gadget, move, :add(amount, item.name))
+    :remove(gadget, amount, item) => @act(gadget, move, :remove(amount, item.name))
+    :checkout(gadget) => @act(gadget, move, :checkout)
+    :look(gadget) => @act(gadget, move, :look)
+    :sign_in(gadget, shopper) => @act(gadget, move, :sign_in(shopper.name))
+    :move_to(gadget, place) => @act(gadget, move, :move_to(place.name))
+    :power_cut(place) => {
+      @real.crash(place.name)
+      @real.restart(place.name)
+    }
+    :exchange(links) => @exchange(links)
   }
 }
 
 fn compare(moves: [Move], seed: Int) {
-  var real = World(region_names, Faults { loss: 30, repeats: 30, crashes: 10 }, seed)
-  var model = Model {}
-  real.cut("east", "west")
+  var trial = Trial(seed)
+  for move in moves { trial.make(move) }
+
+  // Once the regions can talk again, one look shows each device the cart that they all have.
+  trial.exchange(all_links)
   for gadget in Gadget.all {
-    real.open(gadget.name, cart_of(model.users[Int(gadget)]), region_names[gadget.region])
+    trial.make(:look(gadget))
+    device = trial.model.devices[Int(gadget)]
+    expect trial.model.regions.all(region => region.cart(device.user) == device.screen())
   }
-
-  real.sync()
-  for move in moves {
-    match move {
-      :add(gadget, amount, item) =>
-        act_in_both(edit real, edit model, gadget, move, :add(amount, item.name))
-      :remove(gadget, amount, item) =>
-        act_in_both(edit real, edit model, gadget, move, :remove(amount, item.name))
-      :checkout(gadget) => act_in_both(edit real, edit model, gadget, move, :checkout)
-      :look(gadget) => act_in_both(edit real, edit model, gadget, move, :look)
-      :sign_in(gadget, shopper) =>
-        act_in_both(edit real, edit model, gadget, move, :sign_in(shopper.name))
-      :power_cut(gadget) => {
-        real.crash(region_names[gadget.region])
-        real.restart(region_names[gadget.region])
-      }
-      :exchange => exchange_in_both(edit real, edit model)
-    }
-  }
-
-  exchange_in_both(edit real, edit model)
 }
 
 test "screens, refusals, carts and flags match the model" (moves: List<Move>, seed: Int) {
@@ -187,7 +269,28 @@ test "they match from a cart that every device has seen" (moves: List<Move>, see
     :add(:phone, 3, :milk),
     :add(:west_tab, 3, :milk),
     :add(:laptop, 2, :tea),
-    :exchange,
+    :exchange(all_links),
   ]
   compare(start + Gadget.all.map(gadget => Move.look(gadget)) + moves, seed)
+}
+
+// Mostly, devices go from region to region with news that those haven't heard.
+fn roaming_move(edit rng: random.Rng) -> Move {
+  gadget = Gadget.all[rng.below(Gadget.all.size)]
+  place = Place.all[rng.below(Place.all.size)]
+  item = Item.all[rng.below(Item.all.size)]
+  match rng.below(20) {
+    0..=4 => :add(gadget, rng.below(3) + 1, item)
+    5..=8 => :remove(gadget, rng.below(3) + 1, item)
+    9..=10 => :checkout(gadget)
+    11..=12 => :sign_in(gadget, Shopper.all[rng.below(Shopper.all.size)])
+    13 => :exchange([all_links[Int(place)]])
+    else => :move_to(gadget, place)
+  }
+}
+
+test "they match while devices roam between regions that seldom meet" (seed: Int) {
+  var rng = random.new(seed), moves = List<Move>()
+  for _ in 0..40 { moves.push(roaming_move(edit rng)) }
+  compare(moves, seed)
 }
