@@ -18,7 +18,7 @@ pub data Faults {
 
 type Packet =
   | request(device: Text, region: Text, Request)
-  | reply(device: Text, Reply)
+  | reply(device: Text, Reply, journal_size: Size)
   | fetch(asker: Text, peer: Text, Fetch)
   | batch(asker: Text, peer: Text, Batch)
 
@@ -28,10 +28,12 @@ type Node = up(Region) | down(Disk, restart_at: Int?)
 // A device and the shopper who is using it. The first action is the one that's under way.
 type Session { device: Device, actions: Deque<Action> = Deque(), resend_at: Int = 0 }
 
-// `before` and `after` are the device's screen.
+// `before` and `after` are the device's screen. `journal_size` says how much the region had heard
+// when it replied, so that an audit can judge the reply. The device never sees it.
 pub data Answer {
   device: Text,
   region: Text,
+  journal_size: Size,
   action: Action,
   request: Request,
   refusal: Refusal?,
@@ -197,7 +199,7 @@ fn World.begin_next(edit self, device: Str) {
 fn World.deliver(edit self, packet: Packet) {
   match packet {
     :request(device, region, request) => @deliver_request(device, region, request)
-    :reply(device, reply) => @deliver_reply(device, reply)
+    :reply(device, reply, journal_size) => @deliver_reply(device, reply, journal_size)
     :fetch(asker, peer, fetch) => {
       if @is_linked(asker, peer) and @region(peer)?.answer(fetch) is some(batch) {
         @network.send(:batch(asker, peer, batch))
@@ -213,21 +215,23 @@ fn World.deliver(edit self, packet: Packet) {
 fn World.deliver_request(edit self, device: Text, name: Text, request: Request) {
   :up(region) = edit @nodes[name] else return
   reply = region.serve(request)
+  journal_size = region.disk.journal.size
   if @rng.below(100) < @crashes {
     @crash(name, restart_at: @network.now + 1 + @rng.below(max_downtime))
     @events.push(:crashed(name))
   } else {
-    @network.send(:reply(device, reply))
+    @network.send(:reply(device, reply, journal_size))
   }
 }
 
-fn World.deliver_reply(edit self, device: Text, reply: Reply) {
+fn World.deliver_reply(edit self, device: Text, reply: Reply, journal_size: Size) {
   edit session = @sessions[device]
   before = session.device.screen()
   request = session.device.finish(reply) else return
   @events.push(:answered(Answer {
     device,
     region: session.device.region,
+    journal_size,
     action: session.actions.pop_front() else panic("an open request is for the first action"),
     request,
     refusal: reply.refusal,
