@@ -40,6 +40,18 @@ test "a change goes around one cut link, and waits behind two" (seed: Int) {
   expect world.milk_in("west") == 1 and world.milk_in("north") == 2
 }
 
+test "a batch is dropped if its link was cut while it was on the way" {
+  var world = World(["east", "west"], Faults {}, 1)
+  batch = Batch { start: 0, changes: [:add(samples.addition(1, 3, "milk"))] }
+  world.cut("east", "west")
+  world.deliver(:batch("west", "east", batch))
+  expect world.milk_in("west") == 0
+
+  world.heal("east", "west")
+  world.deliver(:batch("west", "east", batch))
+  expect world.milk_in("west") == 3
+}
+
 test "a device waits for a region that's held down" (seed: Int) {
   var world = three_regions(seed)
   world.crash("east")
