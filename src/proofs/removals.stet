@@ -68,6 +68,7 @@ proof fn quantity_drops(before: Carts, after: Carts, cart: Cart, item: Str, a: [
     held.size - left.size == a.size + b.size - a.count(unit => b.has(unit))
   }
 
+  // Neither screen lists a unit twice, so each quantity is the size of a set.
   units_are_listed_once(before.screen(cart), item)
   units_are_listed_once(after.screen(cart), item)
   count_taken(held, left, a, b)
