@@ -52,30 +52,58 @@ A story has one step on each line, and `#` begins a comment.
 At the end, every outage is ended and everything catches up before the report.
 
 ## The code
-In src/, units, changes, guests and carts make up a replica, and promises states the spec's rules
-about it. regions and devices are the rules that the nodes follow, and protocol has their messages.
-network and world simulate the rest. NOTES.md has the decisions that the spec left open.
+In src/, units, changes, guests and carts make up a replica. regions and devices are the rules that
+the nodes follow, and protocol has their messages. promises states the spec's rules about all of
+those, with its lemmas in proofs/. network and world simulate the rest. NOTES.md has the decisions
+that the spec left open.
 
 ## What's proved
-- No change puts a bought or removed unit back in a replica, and a device never forgets that a unit
-  is gone.
-- A checkout is for exactly the units on the device's screen. Wherever it's applied they go, and
-  every other unit stays, apart from those that the device knew were gone already.
-- If two screens have the same oldest line for an item, removing one from each lowers the quantity
-  by exactly one in a replica where that line is current.
-- Once a guest cart is a shopper's, folding it in for them again changes no cart.
-- Replicas that have heard the same changes, in any order and with any repeats, hold the same units
-  in every cart.
-- A region saves a change, once, before it reports it done. Its journal only grows, and its carts
-  are always what the journal says, after a restart too. Copying a peer's journal skips nothing.
-- A region refuses a new checkout just when it knows that one of its units is gone, so it never
-  sells a unit that it knows was sold.
-- Of the checkouts in a journal, a unit is flagged just when two or more bought it.
+The numbers are those of the rules in NOTES.md.
+
+1. **Gone units stay gone.** No change puts a bought or removed unit back in a replica. Once a device
+   is told that its removal or checkout is done, those units are off its screen for good, wherever
+   it moves. Any answer also clears the screen of all that the region knew was gone. This stops at
+   a device that never showed the units: it can still get them from a region that hasn't heard.
+2. **A checkout** is for exactly the units on the device's screen. Wherever it's applied they go,
+   and every other unit stays, apart from those that the device knew were gone already. A region
+   refuses a new checkout just when it knows that one of its units is gone, so it never sells a unit
+   that it knows was sold.
+3. **A removal** that a device sends is for the oldest units on its screen, and like a checkout it
+   takes no others. Two removals, of any sizes and from any screens, lower the quantity by one for
+   each unit there that either chose, in a replica that has heard what both devices had. If it still
+   held them all, that's the two amounts less the units that both chose.
+4. **A sign-in** is accepted if it's the first that the region has heard of from that guest cart,
+   and the guest's units are then the shopper's. A different one after that is refused, is told
+   whose the cart is, and changes nothing. One that arrives from another region changes no cart
+   either, unless it's earlier and by another shopper. A unit is only ever in the cart that it was
+   added to, or with a shopper who signed in from that guest cart.
+5. **Everyone agrees.** Replicas that have heard the same changes, in any order and with any
+   repeats, hold the same units in every cart. Copying a peer's journal skips nothing, and one fetch
+   that gets through brings all of it. After an answer, a device shows every unit that the region
+   had in its cart, unless the device had heard that it's gone, or of an earlier sign-in. If the
+   region had heard all that the device had, they show the same units. A device hears nothing that
+   its regions hadn't.
+6. **Done means saved.** A region saves a change, once, before it reports it done. Its journal only
+   grows, and its carts are always what the journal says, after a restart too. A repeat of an
+   accepted request is accepted, and a late copy of a refused one is refused, as long as no other
+   region was sent it. A device gives each new request a later time, builds it from what the shopper
+   asked for, and ignores a reply that has another request's number.
+7. **Flags.** Of the checkouts in a journal, a unit is flagged just when two or more bought it.
+
+A device turns an action down just when its screen shows too little, or it signs in without having
+been opened as a guest. A region never refuses an addition, a removal or a look.
+
+The proofs are about devices and regions in any state, and about calls that return. They stop at
+the simulator, which carries the messages.
 
 ## What's only tested or checked
-Tested: that changes and replies do get through, what a reply tells a device, that a device builds
-its additions, removals and sign-ins from the right values, refusing a second sign-in, the simulator,
-reading stories, and the printed words. Whole runs with faults are compared with a unit-by-unit
-model, and invented stories are audited against what each shopper did and saw.
+Tested: that requests, replies and batches get through unchanged and to the right place, that a
+request stays with one region, that a crash keeps the disk, reading stories, and the printed words.
+Two tests check whole runs with losses, repeats and crashes:
+- src/model.tests compares each screen, refusal, cart and flag with a unit-by-unit model. It has
+  three regions that meet in pairs or all together, and devices that move and act one at a time.
+- src/play.tests audits invented stories, in which devices also act at the same time. Each screen
+  and each refusal has to be exactly what follows from what the region had heard by then. It reads
+  that from the region's journal, so only the model checks how far a change has spread mid-story.
 
 Checked on every run: at the end, all regions and devices show the same carts, or the program stops.
