@@ -53,8 +53,7 @@ test "bought units don't come back on moving to a region that hasn't heard" {
   expect phone.milk() == 0 and not west.carts.screen(ann).is_empty()
 }
 
-// This is where rule 1 stops. NOTES.md has it as an open question.
-test "a device that never saw the bought units shows them until its new region hears" {
+test "nor do they on a device that first looked after they were bought" {
   var phone = Device("phone", ann, "east"), laptop = Device("laptop", ann, "east")
   var east = Region.start(Disk.new())
   phone.act(edit east, :add(3, "milk"))
@@ -64,7 +63,7 @@ test "a device that never saw the bought units shows them until its new region h
   expect laptop.milk() == 0
 
   laptop.act(edit west, :move_to("west"))
-  expect laptop.milk() == 3
+  expect laptop.milk() == 0
 
   west.learn("east", east.answer(west.fetch_from("east")) else panic("east has news"))
   laptop.act(edit west, :look)

@@ -51,6 +51,31 @@ test "the sample stories end the same way whatever the network does" (seed: Int)
   })
 }
 
+test "what was removed on one device isn't sold to another that moves" with scenarios {
+  story = """
+    regions east west
+    open laptop as ann in east
+    open phone as ann in east
+    phone: add 1 milk
+    phone: add 1 milk
+    sync
+    cut east west
+    phone: remove 1 milk
+    laptop: look
+    laptop: move to west
+    laptop: checkout
+    """
+  with_tool(() => {
+    expect outcome("", story) == """
+      Carts:
+        ann: nothing
+      Checkouts:
+        #1 ann on laptop: 1 milk
+      Bought more than once: none
+      """
+  })
+}
+
 test "the transcript says what each step did" with scenarios {
   story = """
     regions east west
