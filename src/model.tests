@@ -48,11 +48,12 @@ data Heard {
 
 fn Heard.left(self) -> List<ModelUnit> { @added.difference(@gone).keys() }
 
+fn Heard.owner(self, unit: ModelUnit) -> Shopper? {
+  unit.owner else @first_sign_in.map(((_, shopper)) => shopper)
+}
+
 fn Heard.cart(self, user: Shopper?) -> List<ModelUnit> {
-  guest_owner = @first_sign_in.map(((_, shopper)) => shopper)
-  @left()
-    .filter(unit => (unit.owner else guest_owner) == user)
-    .sorted_by(unit => (unit.press, unit.index))
+  @left().filter(unit => @owner(unit) == user).sorted_by(unit => (unit.press, unit.index))
 }
 
 // Hears what `teller` knows of these units, and of the others that were added with them.
@@ -147,6 +148,9 @@ fn Model.act(edit self, gadget: Gadget, move: Move) -> Outcome {
   if device.user is none or news.any(unit => unit.owner is none) {
     device.heard.hear_sign_in(region)
   }
+
+  // What had left the cart by then stays off its screen, whether or not it was ever there.
+  device.heard.gone.add_all(region.gone.filter(unit => region.owner(unit) == device.user))
 
   outcome
 }

@@ -46,13 +46,15 @@ fn Facts.cart(self, cart: Cart) -> List<Unit> {
   @left().filter(unit => @owner(unit) == cart).sorted_by(unit => (unit.addition.stamp, unit.index))
 }
 
+fn Facts.gone_from(self, cart: Cart) -> Set<Unit> { @gone.filter(unit => @owner(unit) == cart) }
+
 // The part that a reply tells: about the cart, and about what the device had been shown.
 fn Facts.news_for(self, device: Facts, cart: Cart) -> Facts {
   additions = Set.of((@cart(cart) + device.left()).map(unit => unit.addition))
   sources = Set.of(additions.map(addition => addition.cart) + [cart])
   Facts {
     added: @added.filter(unit => additions.has(unit.addition)),
-    gone: @gone.filter(unit => additions.has(unit.addition)),
+    gone: @gone.filter(unit => additions.has(unit.addition)).union(@gone_from(cart)),
     sign_ins: @sign_ins.filter(sign_in => sources.has(:guest(sign_in.guest))),
   }
 }
@@ -144,7 +146,7 @@ data Viewer {
   region: Text,
   actions: Deque<Action> = Deque(),
   heard: Facts = Facts {},
-  took: Set<Unit> = Set(),
+  gone_for_good: Set<Unit> = Set(),
 }
 
 fn viewers_in(story: Story) -> Map<Text, Viewer> {
@@ -184,12 +186,14 @@ fn Viewer.check_answer(edit self, answer: Answer, region: Facts) {
   expect answer.region == @region and answer.request.cart == @cart
   expect units_in(answer.before) == @screen()
 
+  // Whatever the replies are meant to tell, nothing may come back that this device took, or that
+  // had left its cart in any region that has answered it.
+  if answer.refusal is none { @gone_for_good.extend(units_taken(answer)) }
+  @gone_for_good.add_all(region.gone_from(@cart))
+  expect not units_in(answer.after).any(unit => @gone_for_good.has(unit))
+
   @heard.include(region.news_for(@heard, @cart))
   expect units_in(answer.after) == @screen()
-
-  // Whatever the replies are meant to tell, nothing that this device took may come back.
-  if answer.refusal is none { @took.extend(units_taken(answer)) }
-  expect not units_in(answer.after).any(unit => @took.has(unit))
 }
 
 // How often a story reached the cases that are easiest to get wrong.
