@@ -15,14 +15,14 @@ fn Device.act(edit self, edit region: Region, action: Action) {
 fn Device.milk(self) -> i128 { changes.quantity(@screen(), "milk") }
 
 test "two additions in the same tick both count" {
-  var phone = Device("phone", ann, "east"), east = Region.start(Disk.new())
+  var phone = Device("phone", ann, "east"), east = Region.start(Disk.new(["west"]))
   for _ in 0..2 { phone.act(edit east, :add(2, "milk")) }
   expect phone.milk() == 4
 }
 
 test "two devices in one region that remove the same unit lower the quantity by one" {
   var phone = Device("phone", ann, "east"), laptop = Device("laptop", ann, "east")
-  var east = Region.start(Disk.new())
+  var east = Region.start(Disk.new(["west"]))
   phone.act(edit east, :add(3, "milk"))
   laptop.act(edit east, :look)
   phone.act(edit east, :remove(1, "milk"))
@@ -32,7 +32,7 @@ test "two devices in one region that remove the same unit lower the quantity by 
 
 test "removals that partly overlap lower the quantity once for each unit" {
   var phone = Device("phone", ann, "east"), laptop = Device("laptop", ann, "east")
-  var east = Region.start(Disk.new())
+  var east = Region.start(Disk.new(["west"]))
   for count in [2, 5] { phone.act(edit east, :add(count, "milk")) }
   laptop.act(edit east, :look)
   phone.act(edit east, :remove(1, "milk"))
@@ -45,7 +45,7 @@ test "removals that partly overlap lower the quantity once for each unit" {
 }
 
 test "bought units don't come back on moving to a region that hasn't heard" {
-  var phone = Device("phone", ann, "east"), east = Region.start(Disk.new())
+  var phone = Device("phone", ann, "east"), east = Region.start(Disk.new(["west"]))
   phone.act(edit east, :add(3, "milk"))
   var west = Region.start(east.disk)
   phone.act(edit east, :checkout)
@@ -55,7 +55,7 @@ test "bought units don't come back on moving to a region that hasn't heard" {
 
 test "nor do they on a device that first looked after they were bought" {
   var phone = Device("phone", ann, "east"), laptop = Device("laptop", ann, "east")
-  var east = Region.start(Disk.new())
+  var east = Region.start(Disk.new(["west"]))
   phone.act(edit east, :add(3, "milk"))
   var west = Region.start(east.disk)
   phone.act(edit east, :checkout)
@@ -71,7 +71,7 @@ test "nor do they on a device that first looked after they were bought" {
 }
 
 test "a late reply doesn't answer the next request" {
-  var phone = Device("phone", ann, "east"), east = Region.start(Disk.new())
+  var phone = Device("phone", ann, "east"), east = Region.start(Disk.new(["west"]))
   late = phone.ask(edit east, :look)
   expect phone.finish(late) is not none and phone.finish(late) is none
   phone.begin(:add(1, "milk"), 0)

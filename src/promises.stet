@@ -5,7 +5,7 @@ import ./carts { Carts, Summary }
 import ./changes { Change, Checkout, choose_units, shown_quantity, shown_units }
 import ./devices { Device }
 import ./guests { SignIn }
-import ./protocol { Reply, Request }
+import ./protocol { Fetch, Reply, Request }
 import ./regions { Region }
 import ./units { Addition, Cart, Count, Line, Stamp, Unit, has_no_repeats }
 
@@ -218,6 +218,30 @@ pub proof fn regions_agree_after_fetching(
     east_after.carts, east_after.disk.journal, west_after.carts, west_after.disk.journal, cart,
     line,
   )
+}
+
+fn noted(region: Region, peer_name: Text, fetch: Fetch) -> Region {
+  require region.disk.acknowledged_by(peer_name) is not none
+
+  var told = copy region
+  told.note_fetch(peer_name, fetch)
+  told
+}
+
+// However late a fetch arrives, a region counts as acknowledged only what its sender really has.
+pub proof fn acknowledgments_are_true(
+  region: Region,
+  name: Text,
+  sender: Region,
+  sender_name: Text,
+  sender_has_now: [Change],
+) {
+  require sender.has_copied(name, region.disk.journal)
+  require every change in sender.disk.journal { sender_has_now.has(change) }
+  require region.has_handed_over(sender_name, sender_has_now)
+
+  claim noted(region, sender_name, sender.fetch_from(name))
+    .has_handed_over(sender_name, sender_has_now)
 }
 
 // A region just after it has served a request, and its reply.

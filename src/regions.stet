@@ -5,17 +5,38 @@ import ./protocol { Batch, Fetch, Refusal, Reply, Request }
 import ./units { Unit }
 
 // All that survives a crash. The journal has every change that the region has heard of, and
-// `copied` says how much of each peer's journal is in it.
-pub type Disk { pub readonly journal: List<Change> = [], copied: Map<Text, Size> = Map() }
+// `copied` says how much of each peer's journal is in it. `acknowledged` lists every peer, with how
+// much of this journal it has said that it has.
+pub type Disk {
+  pub readonly journal: List<Change> = [],
+  copied: Map<Text, Size> = Map(),
+  acknowledged: Map<Text, Size>,
+}
   claim @journal.all_distinct(change => change)
 
-pub fn Disk.new() -> Disk {
+pub fn Disk.new(peers: [Text]) -> Disk {
   claim result.journal.is_empty() and every peer: Text { result.copied_from(peer) == 0 }
+  claim every peer in peers { result.acknowledged_by(peer) == 0 }
 
-  Disk {}
+  Disk { acknowledged: Map.of(peers, peer => (peer, Size(0))) }
 }
 
 pub fn Disk.copied_from(self, peer: Str) -> Size { @copied.get(peer) else 0 }
+
+// None for a region that isn't a peer.
+pub fn Disk.acknowledged_by(self, peer: Str) -> Size? { @acknowledged.get(peer) }
+
+// How much of the journal every peer has acknowledged.
+pub fn Disk.shared_size(self) -> Size {
+  claim result <= @journal.size
+  claim every peer: Text {
+    if @acknowledged_by(peer) is some(size) { result <= size }
+  }
+
+  var shared: Size = @journal.size
+  for _, size in @acknowledged { shared = min(shared, size) }
+  shared
+}
 
 pub type Region { pub readonly disk: Disk, pub readonly carts: Carts, saved: Set<Change> }
   // A region shows just what's on its disk, so a crash loses nothing that anyone was shown.
@@ -33,6 +54,7 @@ fn Region.record(edit self, change: Change) {
   spec journal = old @disk.journal
   claim @disk.journal == if journal.has(change) { journal } else { journal + [change] }
   claim identical(@disk.copied, old @disk.copied)
+  claim identical(@disk.acknowledged, old @disk.acknowledged)
   claim if journal.has(change) {
     identical(@carts, old @carts)
   } else {
@@ -121,6 +143,9 @@ pub fn Region.serve(edit self, request: Request) -> Reply {
   claim result.summary.describes(@carts, request.cart, request.remembered)
 
   claim every peer: Text { @disk.copied_from(peer) == (old @disk).copied_from(peer) }
+  claim every peer: Text {
+    @disk.acknowledged_by(peer) == (old @disk).acknowledged_by(peer)
+  }
 
   var refusal: Refusal? = none
   if request.change is some(change) {
@@ -141,6 +166,29 @@ pub fn Region.answer(self, fetch: Fetch) -> Batch? {
 
   if fetch.start >= @disk.journal.size { return none }
   Batch { start: fetch.start, changes: @disk.journal[fetch.start..] }
+}
+
+// A fetch may be late, and ask for less than the peer has acknowledged since.
+pub fn Region.note_fetch(edit self, peer: Str, fetch: Fetch) {
+  require @disk.acknowledged_by(peer) is not none
+
+  claim @disk.acknowledged_by(peer) == max((old @disk).acknowledged_by(peer) else 0, fetch.start)
+  claim every other: Text {
+    other == peer or @disk.acknowledged_by(other) == (old @disk).acknowledged_by(other)
+  }
+
+  claim @disk.journal == old @disk.journal and identical(@carts, old @carts)
+  claim every other: Text { @disk.copied_from(other) == (old @disk).copied_from(other) }
+
+  edit size = @disk.acknowledged[peer]
+  size = max(size, fetch.start)
+}
+
+// Whether this is a peer, and all that the region counts as acknowledged is really in its journal.
+pub spec fn Region.has_handed_over(self, peer: Str, journal: [Change]) -> Bool {
+  @disk.acknowledged_by(peer) is some(size)
+    and size <= @disk.journal.size
+    and every i in 0..size { journal.has(@disk.journal[i]) }
 }
 
 // Whether all that the region counts as copied from this peer's journal is really in its own.
@@ -167,6 +215,10 @@ pub fn Region.learn(edit self, peer: Str, batch: Batch) {
 
   claim every other: Text {
     other == peer or @disk.copied_from(other) == (old @disk).copied_from(other)
+  }
+
+  claim every other: Text {
+    @disk.acknowledged_by(other) == (old @disk).acknowledged_by(other)
   }
 
   copied = @disk.copied_from(peer)

@@ -13,7 +13,7 @@ fn Region.ask(edit self, change: Change?) -> Reply {
 }
 
 fn region_after(history: [Change]) -> Region {
-  var region = Region.start(Disk.new())
+  var region = Region.start(Disk.new(["west", "north"]))
   for change in history { expect region.ask(change).refusal is none }
   region
 }
@@ -86,4 +86,14 @@ test "a batch that would leave a gap is left to be fetched again" {
   var west = region_after([])
   west.learn("east", Batch { start: 1, changes: [milk] })
   expect west.fetch_from("east") == Fetch { start: 0 }
+}
+
+test "a change counts as shared once every peer has asked for what follows it" {
+  var east = region_after([milk, checkout(2)])
+  east.note_fetch("west", Fetch { start: 2 })
+  expect east.disk.shared_size() == 0
+
+  east.note_fetch("north", Fetch { start: 1 })
+  east.note_fetch("west", Fetch { start: 0 })  // This one is late.
+  expect Region.start(east.disk).disk.shared_size() == 1
 }

@@ -65,7 +65,10 @@ pub fn World.new(region_names: [Text], faults: Faults, seed: Int) -> World {
     crashes: faults.crashes,
     network: Network.new(random.stream(seed, 1), faults.loss, faults.repeats),
     region_names,
-    nodes: Map.of(region_names, name => (name, Node.up(Region.start(Disk.new())))),
+    nodes: Map.of(region_names, name => {
+      peers = region_names.filter(peer => peer != name)
+      (name, Node.up(Region.start(Disk.new(peers))))
+    }),
   }
 }
 
@@ -201,9 +204,10 @@ fn World.deliver(edit self, packet: Packet) {
     :request(device, region, request) => @deliver_request(device, region, request)
     :reply(device, reply, journal_size) => @deliver_reply(device, reply, journal_size)
     :fetch(asker, peer, fetch) => {
-      if @is_linked(asker, peer) and @region(peer)?.answer(fetch) is some(batch) {
-        @network.send(:batch(asker, peer, batch))
-      }
+      if not @is_linked(asker, peer) { return }
+      :up(region) = edit @nodes[peer] else return
+      region.note_fetch(asker, fetch)
+      if region.answer(fetch) is some(batch) { @network.send(:batch(asker, peer, batch)) }
     }
     :batch(asker, peer, batch) => {
       if not @is_linked(asker, peer) { return }

@@ -40,6 +40,24 @@ test "a change goes around one cut link, and waits behind two" (seed: Int) {
   expect world.milk_in("west") == 1 and world.milk_in("north") == 2
 }
 
+fn World.shared_by(self, name: Str) -> Size {
+  region = @region(name) else panic("the region is down")
+  region.disk.shared_size()
+}
+
+test "a change counts as shared only once it has reached every region" {
+  var world = World(["east", "west", "north"], Faults {}, 1)
+  for peer in ["east", "west"] { world.cut("north", peer) }
+  world.open("phone", ann, "east")
+  world.start("phone", :add(1, "milk"))
+  for _ in 0..100 { world.tick() }
+  expect world.milk_in("west") == 1 and world.shared_by("east") == 0
+
+  world.heal_all()
+  for _ in 0..100 { world.tick() }
+  expect world.region_names.all(name => world.shared_by(name) == 1)
+}
+
 test "a batch is dropped if its link was cut while it was on the way" {
   var world = World(["east", "west"], Faults {}, 1)
   batch = Batch { start: 0, changes: [:add(samples.addition(1, 3, "milk"))] }
