@@ -1,11 +1,6 @@
 # Notes
 
 ## Open questions
-- **Have bought units "come back" if they appear on a device that never showed them?** Ann buys on
-  her phone in east. Her laptop first looks after that and shows nothing, and then moves to west,
-  which has the addition but not the checkout. It shows the units until west hears, just as a device
-  opened in west would, and buying them again is flagged. To stop that for a device that moves, a
-  reply would have to list all that the cart has ever used up. Today it doesn't.
 - **When are two removals "the same unit"?** A shopper lowers a quantity and doesn't pick a unit. A
   device takes the oldest units on its screen, so two devices that show the same oldest unit remove
   the same one. If they show different oldest units, the quantity drops by two.
@@ -28,7 +23,9 @@
 - A device acts on its screen, which changes only when one of its own requests is answered. It turns
   down a removal of more than the screen shows, and a checkout of an empty screen.
 - A device that moves keeps what it has heard, so it may show units that its new region hasn't heard
-  of, and can remove or buy them there.
+  of, and can remove or buy them there. It never shows a unit that had left its cart in a region that
+  has answered it. A device that has only heard from regions that are behind can still show and buy
+  such a unit.
 - A region refuses a whole checkout if it knows that any of its units is gone. The device then shows
   the cart as it is, and the shopper can check out again.
 - A unit that's removed on one device and bought on another is bought once, and isn't flagged.

@@ -28,7 +28,8 @@ The last one prints:
 The same story and seed always give the same run. It exits with 0 even if units were flagged, with 1
 for a mistake in the story, and with 2 for a wrong option or a file that can't be read. A region
 replays its whole journal after each crash, so 10,000 invented steps take about 2 seconds, and
-30,000 about 20.
+30,000 about 20. Each reply also lists what has left the cart since every region last acknowledged
+the journal, so 10,000 steps with links that never heal take about 6 seconds.
 
 ## Stories
 A story has one step on each line, and `#` begins a comment.
@@ -62,8 +63,10 @@ The numbers are those of the rules in NOTES.md.
 
 1. **Gone units stay gone.** No change puts a bought or removed unit back in a replica. Once a device
    is told that its removal or checkout is done, those units are off its screen for good, wherever
-   it moves. Any answer also clears the screen of all that the region knew was gone. This stops at
-   a device that never showed the units: it can still get them from a region that hasn't heard.
+   it moves. Any answer also clears the screen of all that the region knew was gone. What had left
+   the cart by then isn't shown by a later answer from that region or any of its peers, even if the
+   device never showed it. A region counts as acknowledged only what the peer really has. This
+   stops at a device that has only heard from regions that are behind: it can still show the units.
 2. **A checkout** is for exactly the units on the device's screen. Wherever it's applied they go,
    and every other unit stays, apart from those that the device knew were gone already. A region
    refuses a new checkout just when it knows that one of its units is gone, so it never sells a unit
@@ -98,7 +101,8 @@ the simulator, which carries the messages.
 
 ## What's only tested or checked
 Tested: that requests, replies and batches get through unchanged and to the right place, that a
-request stays with one region, that a crash keeps the disk, reading stories, and the printed words.
+request stays with one region, that every region has all the others as peers, that a crash keeps the
+disk, reading stories, and the printed words.
 Two tests check whole runs with losses, repeats and crashes:
 - src/model.tests compares each screen, refusal, cart and flag with a unit-by-unit model. It has
   three regions that meet in pairs or all together, and devices that move and act one at a time.

@@ -158,21 +158,49 @@ pub fn Carts.screen(self, cart: Cart) -> List<Line> {
   lines
 }
 
+// Whether the addition belongs in this cart, and one of the changes took its last unit.
+pub spec fn Carts.was_taken_from(self, cart: Cart, addition: Addition, recent: [Change]) -> Bool {
+  @guests.home(addition.cart) == cart
+    and any change in recent { change.ends(Unit { addition, index: addition.count - 1 }) }
+}
+
+fn Carts.taken_from(self, cart: Cart, recent: [Change]) -> List<Addition> {
+  claim every addition: Addition {
+    result.has(addition) == @was_taken_from(cart, addition, recent)
+  }
+
+  recent
+    .flat_map(change => change.lines_after())
+    .filter(line => line.quantity() == 0 and @guests.home(line.addition.cart) == cart)
+    .map(line => line.addition)
+}
+
 // The part of a replica that a device needs in order to show one cart.
 pub data Summary { lines: List<Line>, sign_ins: List<SignIn> }
 
-// Whether the summary gives the replica's own line for each addition that's in the cart or is
-// remembered, and its winner for each guest cart that those concern, and makes nothing up.
-pub spec fn Summary.describes(self, replica: Carts, cart: Cart, remembered: [Addition]) -> Bool {
+// Whether the summary gives the replica's own line for each addition that's in the cart, is
+// remembered, or left the cart in a recent change, and makes nothing up. It also gives the winner
+// for each guest cart that the device may have to show units from.
+pub spec fn Summary.describes(
+  self,
+  replica: Carts,
+  cart: Cart,
+  remembered: [Addition],
+  recent: [Change],
+) -> Bool {
   (every line: Line {
     @lines.has(line)
       == (replica.shows(cart, line)
-        or (remembered.has(line.addition) and replica.tally.gone(line.addition) == line.gone))
+        or (replica.tally.gone(line.addition) == line.gone
+          and (remembered.has(line.addition)
+            or replica.was_taken_from(cart, line.addition, recent))))
   })
     and (every sign_in in @sign_ins { replica.guests.winner(sign_in.guest) == sign_in })
     and @names_winner(replica, cart)
     and (every addition in remembered { @names_winner(replica, addition.cart) })
-    and every line in @lines { @names_winner(replica, line.addition.cart) }
+    and every line in @lines {
+      line.quantity() == 0 or @names_winner(replica, line.addition.cart)
+    }
 }
 
 pub spec fn Summary.names_winner(self, replica: Carts, cart: Cart) -> Bool {
@@ -183,9 +211,10 @@ pub spec fn Summary.names_winner(self, replica: Carts, cart: Cart) -> Bool {
   }
 }
 
-// Covers what the cart holds, and also the `remembered` additions, which may have left it.
-pub fn Carts.summary(self, cart: Cart, remembered: [Addition]) -> Summary {
-  claim result.describes(self, cart, remembered)
+// Covers what the cart holds, the `remembered` additions, which may have left it, and those that
+// the `recent` changes used up.
+pub fn Carts.summary(self, cart: Cart, remembered: [Addition], recent: [Change]) -> Summary {
+  claim result.describes(self, cart, remembered, recent)
 
   var additions = Set.of(remembered)
   shown = @unsorted_lines(cart)
@@ -206,6 +235,7 @@ pub fn Carts.summary(self, cart: Cart, remembered: [Addition]) -> Summary {
   prove sources.has(cart)
   prove every addition in additions { sources.has(addition.cart) }
 
+  additions.extend(@taken_from(cart, recent))
   Summary { lines: @tally.lines_of(additions), sign_ins: @guests.winners_of(sources) }
 }
 

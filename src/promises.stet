@@ -319,6 +319,17 @@ fn answered(device: Device, region: Region) -> Answered {
 
   claim result.device.pending is none and result.device.cart == device.cart
   claim is_answer(result.reply.summary, device.carts, device.cart, result.region.carts)
+  claim every line: Line {
+    if result.region.carts.tally.gone(line.addition) == line.gone
+        and result.region.carts.was_taken_from(
+          device.cart,
+          line.addition,
+          result.region.disk.unshared(),
+        ) {
+      result.reply.summary.lines.has(line)
+    }
+  }
+
   claim result.device.carts.has_merged(device.carts, result.reply.summary)
   claim if device.pending?.change is some(change) and result.reply.refusal is none {
     result.region.disk.journal.has(change)
@@ -342,6 +353,34 @@ pub proof fn screen_drops_what_is_gone(device: Device, region: Region, unit: Uni
   learns_of_unit(
     device.carts, after.device.carts, after.region.carts, device.cart, after.reply.summary, unit,
   )
+}
+
+spec fn has_left(replica: Carts, cart: Cart, unit: Unit) -> Bool {
+  replica.is_gone(unit) and replica.guests.home(unit.addition.cart) == cart
+}
+
+// A unit that had left the cart when a region answered a device isn't shown by any later answer,
+// from that region or from a peer, however far behind. The device needn't ever have shown the unit.
+pub proof fn moving_brings_nothing_back(
+  device: Device,
+  region: Region,
+  later_device: Device,
+  next_name: Text,
+  next: Region,
+  unit: Unit,
+) {
+  require device.pending is not none, later_device.pending is not none
+
+  spec first = answered(device, region)
+  claim if has_left(first.region.carts, device.cart, unit)
+      and later_device.carts.covers(first.device.carts)
+      and (first.region.has_handed_over(next_name, next.disk.journal)
+        or next.carts.covers(first.region.carts)) {
+    every line in answered(later_device, next).device.screen() { not line.holds(unit) }
+  }
+
+  is_told_or_shared(device, region, unit)
+  screen_drops_what_is_gone(later_device, next, unit)
 }
 
 // What a device was told that it bought or removed is off its screen. The device has it as gone,

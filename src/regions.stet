@@ -38,6 +38,9 @@ pub fn Disk.shared_size(self) -> Size {
   shared
 }
 
+// The changes that some peer may not have heard of.
+pub fn Disk.unshared(self) -> [Change] { @journal[@shared_size()..] }
+
 pub type Region { pub readonly disk: Disk, pub readonly carts: Carts, saved: Set<Change> }
   // A region shows just what's on its disk, so a crash loses nothing that anyone was shown.
   claim @carts.reflects(@disk.journal)
@@ -140,7 +143,7 @@ pub fn Region.serve(edit self, request: Request) -> Reply {
 
   // The reply is to this request, and shows the cart as it is after the change.
   claim result.number == request.number
-  claim result.summary.describes(@carts, request.cart, request.remembered)
+  claim result.summary.describes(@carts, request.cart, request.remembered, @disk.unshared())
 
   claim every peer: Text { @disk.copied_from(peer) == (old @disk).copied_from(peer) }
   claim every peer: Text {
@@ -153,7 +156,8 @@ pub fn Region.serve(edit self, request: Request) -> Reply {
     if refusal is none { @record(change) }
   }
 
-  summary = @carts.summary(request.cart, request.remembered)
+  // The device may move to a peer that's behind, which would offer it units that are gone.
+  summary = @carts.summary(request.cart, request.remembered, @disk.unshared())
   Reply { number: request.number, refusal, summary }
 }
 

@@ -41,6 +41,17 @@ test "a reply says that a remembered addition is used up" {
   expect region.ask(none).summary.lines == [line(1, 3, "milk", gone: 3)]
 }
 
+test "a reply tells of an addition that left the cart, until every peer knows that" {
+  var region = region_after([milk, checkout(2)])
+  look = Request { number: 1, cart: ann, remembered: [], change: none }
+  region.note_fetch("west", Fetch { start: 2 })
+  expect region.serve(look).summary.lines == [line(1, 3, "milk", gone: 3)]
+  expect region.serve(Request { ..look, cart: :shopper("bob") }).summary.lines == []
+
+  region.note_fetch("north", Fetch { start: 2 })
+  expect region.serve(look).summary.lines == []
+}
+
 test "a sign-in is accepted, and again when it's repeated, but a second one is refused" {
   first = SignIn { stamp: at(2), shopper: "ann", guest: "visitor" }
   guest_milk = addition(1, 2, "milk", :guest("visitor"))

@@ -8,12 +8,16 @@ spec fn remembers(device: Carts, addition: Addition) -> Bool {
 
 spec fn is_answer(summary: Summary, before: Carts, cart: Cart, region: Carts) -> Bool {
   (every line: Line {
-    summary.lines.has(line)
-      == (region.shows(cart, line)
-        or (remembers(before, line.addition) and region.tally.gone(line.addition) == line.gone))
+    if region.shows(cart, line)
+        or (remembers(before, line.addition) and region.tally.gone(line.addition) == line.gone) {
+      summary.lines.has(line)
+    }
   })
+    and (every line in summary.lines { region.tally.gone(line.addition) == line.gone })
     and (every sign_in in summary.sign_ins { region.guests.winner(sign_in.guest) == sign_in })
-    and every line in summary.lines { summary.names_winner(region, line.addition.cart) }
+    and every line in summary.lines {
+      line.quantity() == 0 or summary.names_winner(region, line.addition.cart)
+    }
 }
 
 proof fn learns_of_unit(
@@ -45,7 +49,9 @@ proof fn learns_of_unit(
     }
 
     prove line.has_lost(unit) == region.is_gone(unit)
-    if summary.lines.has(line) and not knows_earlier_sign_in(before, region, unit.addition.cart) {
+    if summary.lines.has(line)
+        and line.quantity() > 0
+        and not knows_earlier_sign_in(before, region, unit.addition.cart) {
       if unit.addition.cart is :guest(guest) {
         prove after.guests.winner(guest) == region.guests.winner(guest)
       }
@@ -85,6 +91,33 @@ proof fn same_units_same_line(a: Carts, b: Carts, cart: Cart, line: Line) {
     if line.gone > 0 {
       previous = Unit { ..first, index: line.gone - 1 }
       prove a.holds(cart, previous) == b.holds(cart, previous)
+    }
+  }
+}
+
+// If a unit has left the cart, the answer says so, or else every peer has acknowledged a change
+// that says that.
+proof fn is_told_or_shared(device: Device, region: Region, unit: Unit) {
+  require device.pending is not none
+
+  spec after = answered(device, region)
+  spec disk = after.region.disk
+  claim if has_left(after.region.carts, device.cart, unit) {
+    after.device.carts.is_gone(unit)
+      or any change in disk.journal[..disk.shared_size()] { change.ends(unit) }
+  }
+
+  addition = unit.addition
+  last = Unit { addition, index: addition.count - 1 }
+  if has_left(after.region.carts, device.cart, unit)
+      and after.region.carts.tally.gone(addition) is some(gone) {
+    line = Line { addition, gone }
+    if after.reply.summary.lines.has(line) {
+      prove line.has_lost(unit)
+    } else {
+      prove after.region.carts.is_gone(last)
+      prove not after.region.carts.was_taken_from(device.cart, addition, disk.unshared())
+      prove any change in disk.journal[..disk.shared_size()] { change.ends(last) }
     }
   }
 }
