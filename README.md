@@ -78,8 +78,9 @@ The numbers are those of the rules in NOTES.md.
 4. **A sign-in** is accepted if it's the first that the region has heard of from that guest cart,
    and the guest's units are then the shopper's. A different one after that is refused, is told
    whose the cart is, and changes nothing. One that arrives from another region changes no cart
-   either, unless it's earlier and by another shopper. A unit is only ever in the cart that it was
-   added to, or with a shopper who signed in from that guest cart.
+   either, unless it's earlier and by another shopper. The sign-in with the earliest time wins. A
+   unit is only ever in the cart that it was added to, or with a shopper who signed in from that
+   guest cart.
 5. **Everyone agrees.** Replicas that have heard the same changes, in any order and with any
    repeats, hold the same units in every cart. Copying a peer's journal skips nothing, and one fetch
    that gets through brings all of it. After an answer, a device shows every unit that the region
@@ -89,8 +90,9 @@ The numbers are those of the rules in NOTES.md.
 6. **Done means saved.** A region saves a change, once, before it reports it done. Its journal only
    grows, and its carts are always what the journal says, after a restart too. A repeat of an
    accepted request is accepted, and a late copy of a refused one is refused, as long as no other
-   region was sent it. A device gives each new request a later time, builds it from what the shopper
-   asked for, and ignores a reply that has another request's number.
+   region was sent it. A device gives each new request a later time, which is its clock's unless
+   that has stopped or gone back. It builds the request from what the shopper asked for, and ignores
+   a reply that has another request's number.
 7. **Flags.** Of the checkouts in a journal, a unit is flagged just when two or more bought it.
 
 A device turns an action down just when its screen shows too little, or it signs in without having

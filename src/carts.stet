@@ -146,6 +146,9 @@ pub fn Carts.screen(self, cart: Cart) -> List<Line> {
 
   claim units.has_no_repeats(result)
   claim every i in 1..result.size { result[i - 1].addition.stamp <= result[i].addition.stamp }
+  claim every i in 1..result.size {
+    result[i - 1].addition.stamp.time <= result[i].addition.stamp.time
+  }
 
   var lines = @unsorted_lines(cart)
   lines.sort_by(line => line.addition.stamp)

@@ -109,6 +109,9 @@ pub fn Device.begin(edit self, action: Action, now: Int) {
     @clock > old @clock and @pending is some(request) and request.number == @clock
   }
 
+  // Otherwise a request has the real time, which decides what counts as oldest and as first.
+  claim if succeeds and now > old @clock { @clock == now }
+
   // A checkout is for exactly what's on the screen.
   claim if succeeds and action is :checkout {
     @pending is some(request)

@@ -300,6 +300,17 @@ pub proof fn no_unit_goes_to_a_stranger(replica: Carts, heard: [Change], cart: C
   }
 }
 
+// Of the sign-ins that a replica has heard from a guest cart, none has an earlier time than the one
+// whose shopper has the guest's units.
+pub proof fn earliest_sign_in_wins(replica: Carts, heard: [Change], sign_in: SignIn) {
+  require replica.reflects(heard), heard.has(:sign_in(sign_in))
+
+  claim replica.guests.winner(sign_in.guest) is some(first)
+    and heard.has(:sign_in(first))
+    and first.stamp.time <= sign_in.stamp.time
+    and replica.guests.home(:guest(sign_in.guest)) == :shopper(first.shopper)
+}
+
 // A late copy of a refused request is refused too, whatever else the region has saved by then.
 pub proof fn refusal_is_final(region: Region, later: Region, request: Request) {
   require every change in region.disk.journal { later.disk.journal.has(change) }
