@@ -51,3 +51,7 @@ test "a story begins with its regions" {
   expect parse("# A note\nregions a a") fails BadLine { number: 2, problem: :repeated_region }
   expect parse("\nregions a b\n").regions == ["a", "b"]
 }
+
+test "a story may begin with a byte-order mark" {
+  expect parse("\u{feff}regions east west\n").regions == ["east", "west"]
+}
