@@ -1,3 +1,5 @@
+import ./invent
+
 const opening = "regions east west\nopen phone as ann in east\n"
 
 fn third_line(line: Str) -> Step { parse("{opening}{line}").steps[1] }
@@ -54,4 +56,13 @@ test "a story begins with its regions" {
 
 test "a story may begin with a byte-order mark" {
   expect parse("\u{feff}regions east west\n").regions == ["east", "west"]
+}
+
+test "a story reads the same however an editor saved it" (seed: Int) {
+  plain = invent.story(3, 2, 20, seed)
+  mark = each("", "\u{feff}")
+  line_end = each("\n", "\r\n")
+  heading = each("", "# A note{line_end}")
+  saved = "{mark}{heading}{plain.lines().join(line_end)}{each("", line_end)}"
+  expect parse(saved) == parse(plain)
 }
