@@ -30,11 +30,13 @@ pub table Problem | message: Str {
 
 pub data BadLine { number: Int, problem: Problem }
 
+const byte_order_mark = "\u{feff}"
+
 type Parser { regions: Set<Text> = Set(), devices: Set<Text> = Set(), steps: List<Step> = [] }
 
 pub fn parse(text: [u8]) -> Story {
   var parser = Parser {}, number = 0
-  for line in text.split('\n') {
+  for line in (text.strip_prefix(byte_order_mark) else text).split('\n') {
     number += 1
     parser.read_line(line) catch problem { fail BadLine { number, problem } }
   }
