@@ -151,3 +151,13 @@ test "an invented story plays the same way twice" with scenarios {
     expect run_command("invent --regions 0").exit_code == 2
   })
 }
+
+test "the network's counts are all plain numbers" with scenarios {
+  story = "regions east\nopen phone as ann in east\n{"phone: look\n".repeat(30)}"
+  with_tool(() => {
+    report = run_command("play --quiet --crashes 99", input: story).stdout
+    counts = report.cut_text("\nNetwork: ").1 else panic("the report ends with the network")
+    numbers = counts.split_text(", ").map(count => count.cut(' ').0.to_int())
+    expect numbers is [some(_), some(_), some(_), some(crashes)] and crashes >= 1000
+  })
+}
