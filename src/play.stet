@@ -113,9 +113,10 @@ fn Play.closing_report(self) -> Text {
   }
 
   traffic = @world.network.traffic
+  crashes = @world.crash_count
   """
     {report.carts_section(first.carts, @carts.keys())}
     {report.checkouts_section(first.checkouts())}
-    Network: {traffic.sent} sent, {traffic.lost} lost, {traffic.repeated} repeated, {@world.crash_count.with_noun("crash", "crashes")}
+    Network: {traffic.sent} sent, {traffic.lost} lost, {traffic.repeated} repeated, {crashes} {if crashes == 1 { "crash" } else { "crashes" }}
     """
 }
