@@ -1,12 +1,18 @@
 # Notes
 
 ## Open questions
+- **Which screen does a checkout buy if it had to wait?** The shopper is taken to wait for the device,
+  so it buys what the screen shows when its turn comes. That includes units from other devices that
+  the answers before it brought. It could instead buy the screen as it was at its line in the story,
+  but then `add 1 tea &` followed by `checkout` wouldn't buy the tea.
 - **When are two removals "the same unit"?** A shopper lowers a quantity and doesn't pick a unit. A
   device takes the oldest units on its screen, so two devices that show the same oldest unit remove
   the same one. If they show different oldest units, the quantity drops by two.
 - **What if two shoppers sign in from one guest cart?** The first to be folded in keeps it. If the
   regions couldn't reach each other and folded it in for both, the sign-in with the earlier device
   time wins once they can, and what's left of the guest's units leaves the other shopper's cart.
+  Until then both shoppers have the units, and if both buy them that's flagged. This happens even if
+  one device made both sign-ins, which could instead be turned down on that device.
 - **What should happen to a unit that was bought twice?** It's flagged, and both checkouts stand.
   Nothing is refunded or canceled.
 

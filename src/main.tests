@@ -76,6 +76,60 @@ test "what was removed on one device isn't sold to another that moves" with scen
   })
 }
 
+// NOTES.md has this as an open question.
+test "a checkout that had to wait buys what the screen shows when its turn comes" with scenarios {
+  story = """
+    regions east
+    open phone as ann in east
+    open laptop as ann in east
+    phone: add 1 milk
+    laptop: add 5 caviar
+    crash east
+    phone: add 1 tea
+    phone: checkout
+    """
+  with_tool(() => {
+    expect outcome("", story) == """
+      Carts:
+        ann: nothing
+      Checkouts:
+        #1 ann on phone: 5 caviar, 1 milk, 1 tea
+      Bought more than once: none
+      """
+  })
+}
+
+// NOTES.md has this as an open question.
+test "a guest cart is in two shoppers' carts while their regions are apart" with scenarios {
+  story = """
+    regions east west
+    open tab as guest g in east
+    tab: add 2 tea
+    sync
+    cut east west
+    tab: sign in as ann
+    tab: move to west
+    tab: sign in as bob
+    open phone as ann in east
+    open laptop as bob in west
+    phone: checkout
+    laptop: checkout
+    """
+  with_tool(() => {
+    expect outcome("", story) == """
+      Carts:
+        guest g: folded into ann's cart
+        ann: nothing
+        bob: nothing
+      Checkouts:
+        #1 ann on phone: 2 tea
+        #2 bob on laptop: 2 tea
+      Bought more than once:
+        2 tea, of the 2 added on tab: #1 bought 2, #2 bought 2
+      """
+  })
+}
+
 test "the transcript says what each step did" with scenarios {
   story = """
     regions east west
