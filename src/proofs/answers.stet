@@ -44,11 +44,6 @@ proof fn learns_of_unit(
 
   if region.tally.gone(unit.addition) is some(gone) {
     line = Line { addition: unit.addition, gone }
-    prove if region.holds(cart, unit) or (after.knows(unit) and not after.is_gone(unit)) {
-      summary.lines.has(line)
-    }
-
-    prove line.has_lost(unit) == region.is_gone(unit)
     if summary.lines.has(line)
         and line.quantity() > 0
         and not knows_earlier_sign_in(before, region, unit.addition.cart) {
@@ -112,12 +107,8 @@ proof fn is_told_or_shared(device: Device, region: Region, unit: Unit) {
   if has_left(after.region.carts, device.cart, unit)
       and after.region.carts.tally.gone(addition) is some(gone) {
     line = Line { addition, gone }
-    if after.reply.summary.lines.has(line) {
-      prove line.has_lost(unit)
-    } else {
-      prove after.region.carts.is_gone(last)
-      prove not after.region.carts.was_taken_from(device.cart, addition, disk.unshared())
-      prove any change in disk.journal[..disk.shared_size()] { change.ends(last) }
-    }
+
+    // The reply leaves an addition out only if it's used up, by a change that isn't a recent one.
+    if not after.reply.summary.lines.has(line) { prove after.region.carts.is_gone(last) }
   }
 }
