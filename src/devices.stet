@@ -14,7 +14,7 @@ pub type Action =
   | move_to(region: Text)
 
 // Why a device turns an action down without asking its region.
-pub type Mistake = too_few(shown: i128) | empty_cart | no_guest_cart
+pub type Mistake = too_few(shown: i128) | empty_cart | changed_while_waiting | no_guest_cart
 
 // A device merges each reply into a replica of its own. If it just showed the latest reply, units
 // would come back when it moved to a region that hadn't heard they were gone.

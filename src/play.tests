@@ -1,6 +1,7 @@
 // Plays invented stories, in which devices act at the same time and move between regions, and
 // checks the rules unit by unit. It goes by what each shopper did, saw and was told, and takes from
 // a region's journal only the order in which it heard of those things.
+import random
 import ./changes { Change }
 import ./devices { Action, Mistake }
 import ./double_buys
@@ -19,6 +20,65 @@ fn units_in(lines: [Line]) -> List<Unit> {
   }
 
   listed
+}
+
+// An event, and for a removal or a checkout, the units that counted as seen at its line.
+data Turn { event: Event, seen: Set<Unit> }
+
+// `known` has the units that the device has shown, or has finished adding. `asked` has a copy for
+// each removal or checkout that isn't over, which only the device's own additions can join.
+data Watched { known: Set<Unit> = Set(), asked: Deque<Set<Unit>> = Deque() }
+
+// Watches the screens while a story is played.
+data Witness { devices: Map<Text, Watched> = Map(), turns: List<Turn> = [] }
+
+fn takes_units(action: Action) -> Bool { action is :remove(_, _) | :checkout }
+
+fn Witness.note_line(edit self, device: Text, action: Action, screen: [Line]) {
+  edit watched = @devices.get_or_insert(device, Watched {})
+  watched.known.extend(units_in(screen))
+  if takes_units(action) { watched.asked.push_back(watched.known) }
+}
+
+fn Witness.seen_for(edit self, device: Text, action: Action) -> Set<Unit> {
+  if not takes_units(action) { return Set() }
+  @devices[device].asked.pop_front() else panic("nobody asked for that")
+}
+
+fn Witness.note_event(edit self, event: Event) {
+  if event is :answered(answer) {
+    edit watched = @devices.get_or_insert(answer.device, Watched {})
+    watched.known.extend(units_in(answer.before + answer.after))
+    if answer.request.change is some(:add(addition)) {
+      added = units_in([Line { addition, gone: 0 }])
+      watched.known.extend(added)
+      for at in 0..watched.asked.size { watched.asked[at].extend(added) }
+    }
+  }
+
+  seen = match event {
+    :answered(answer) => @seen_for(answer.device, answer.action)
+    :turned_down(device, action, _) => @seen_for(device, action)
+    :crashed(_) => Set<Unit>()
+  }
+
+  @turns.push(Turn { event, seen })
+}
+
+fn Play.watch(edit self, story: Story) -> List<Turn> {
+  var witness = Witness {}
+  for step in story.steps {
+    if step is :act(device, action, _) {
+      witness.note_line(device, action, @world.device(device).screen())
+    }
+
+    _ = @perform(step)
+    for event in @world.take_events() { witness.note_event(event) }
+  }
+
+  @world.settle()
+  for event in @world.take_events() { witness.note_event(event) }
+  witness.turns
 }
 
 // What one change says, or what a region or a device has heard.
@@ -60,8 +120,8 @@ fn Facts.news_for(self, device: Facts, cart: Cart) -> Facts {
 }
 
 // Why a region that has heard this has to refuse a new request.
-fn Facts.refusal(self, answer: Answer) -> Refusal? {
-  if answer.action is :checkout and units_in(answer.before).any(unit => @gone.has(unit)) {
+fn Facts.refusal(self, answer: Answer, seen: Set<Unit>) -> Refusal? {
+  if answer.action is :checkout and units_taken(answer, seen).any(unit => @gone.has(unit)) {
     return :out_of_date
   }
 
@@ -70,11 +130,20 @@ fn Facts.refusal(self, answer: Answer) -> Refusal? {
 }
 
 // The units that the shopper meant to remove or buy.
-fn units_taken(answer: Answer) -> List<Unit> {
-  seen = units_in(answer.before)
+fn units_taken(answer: Answer, seen: Set<Unit>) -> List<Unit> {
+  offered = units_in(answer.before).filter(unit => seen.has(unit))
   match answer.action {
-    :remove(count, item) => seen.filter(unit => unit.addition.item == item)[..count]
-    :checkout => seen
+    :remove(count, item) => offered.filter(unit => unit.addition.item == item).first_items(count)
+    :checkout => offered
+    else => []
+  }
+}
+
+// The units that the request really removes or buys.
+fn units_named(answer: Answer) -> List<Unit> {
+  match answer.request.change {
+    some(:remove(cuts)) => cuts.flat_map(cut => copy units_in([cut.line])[..cut.count])
+    some(:checkout(checkout)) => units_in(checkout.lines)
     else => []
   }
 }
@@ -86,7 +155,9 @@ data Books {
   sales: Map<Unit, Int> = Map(),
 }
 
-fn Books.note(edit self, answer: Answer) {
+fn Books.note(edit self, answer: Answer, seen: Set<Unit>) {
+  expect units_named(answer).all(unit => seen.has(unit))
+  expect units_named(answer) == units_taken(answer, seen)
   if answer.refusal is not none { return }
   var facts = Facts {}
   match (answer.action, answer.request.change) {
@@ -97,7 +168,7 @@ fn Books.note(edit self, answer: Answer) {
     }
     (:remove(_, _), some(:remove(_))) | (:checkout, some(:checkout(_))) => {
       // The change also tells of the rest of each addition, as the screen had it.
-      for unit in units_taken(answer) {
+      for unit in units_taken(answer, seen) {
         whole = units_in([Line { addition: unit.addition, gone: 0 }])
         facts.added.extend(whole)
         facts.gone.extend(whole[..=unit.index])
@@ -133,9 +204,9 @@ fn Books.history(self, journal: [Change]) -> History {
 
 // A refusal needs a reason that the region had by the time that it replied. A change that was
 // accepted must have had none when it was saved.
-fn History.check_refusal(self, answer: Answer) {
+fn History.check_refusal(self, answer: Answer, seen: Set<Unit>) {
   saved_at = @journal[..answer.journal_size].find_where(change => answer.request.change == change)
-  expect answer.refusal == @heard[saved_at else answer.journal_size].refusal(answer)
+  expect answer.refusal == @heard[saved_at else answer.journal_size].refusal(answer, seen)
   expect (saved_at is not none) == (answer.request.change is not none and answer.refusal is none)
 }
 
@@ -167,20 +238,22 @@ fn viewers_in(story: Story) -> Map<Text, Viewer> {
 
 fn Viewer.screen(self) -> List<Unit> { @heard.cart(@cart) }
 
-fn Viewer.mistake(self, action: Action) -> Mistake? {
+fn Viewer.mistake(self, action: Action, seen: Set<Unit>) -> Mistake? {
   match action {
     :remove(count, item) => {
-      shown = @screen().count(unit => unit.addition.item == item)
-      if shown < count { :too_few(shown) } else { none }
+      shown = @screen().filter(unit => unit.addition.item == item)
+      if shown.size < count { return :too_few(shown.size) }
+      if shown.count(unit => seen.has(unit)) < count { :changed_while_waiting } else { none }
     }
     :checkout if @screen().is_empty() => :empty_cart
+    :checkout if not seen.has_any(Set.of(@screen())) => :changed_while_waiting
     :sign_in(_) if @opened_with is :shopper(_) => :no_guest_cart
     else => none
   }
 }
 
-fn Viewer.check_answer(edit self, answer: Answer, region: Facts) {
-  expect @actions.pop_front() == answer.action and @mistake(answer.action) is none
+fn Viewer.check_answer(edit self, answer: Answer, seen: Set<Unit>, region: Facts) {
+  expect @actions.pop_front() == answer.action and @mistake(answer.action, seen) is none
   if answer.action is :sign_in(shopper) { @cart = :shopper(shopper) }
   if answer.action is :move_to(name) { @region = name }
   expect answer.region == @region and answer.request.cart == @cart
@@ -188,7 +261,7 @@ fn Viewer.check_answer(edit self, answer: Answer, region: Facts) {
 
   // Whatever the replies are meant to tell, nothing may come back that this device took, or that
   // had left its cart in any region that has answered it.
-  if answer.refusal is none { @gone_for_good.extend(units_taken(answer)) }
+  if answer.refusal is none { @gone_for_good.extend(units_taken(answer, seen)) }
   @gone_for_good.add_all(region.gone_from(@cart))
   expect not units_in(answer.after).any(unit => @gone_for_good.has(unit))
 
@@ -202,32 +275,34 @@ data Reached {
   out_of_date: Int = 0,
   already_folded: Int = 0,
   ahead_of_region: Int = 0,
+  left_unseen: Int = 0,
+  changed_while_waiting: Int = 0,
 }
 
-fn check_events(
-  story: Story,
-  events: [Event],
-  histories: Map<Text, History>,
-  edit reached: Reached,
-) {
+fn check_events(story: Story, turns: [Turn], histories: Map<Text, History>, edit reached: Reached) {
   var viewers = viewers_in(story)
-  for event in events {
-    match event {
+  for turn in turns {
+    match turn.event {
       :answered(answer) => {
         history = histories[answer.region]
-        history.check_refusal(answer)
+        history.check_refusal(answer, turn.seen)
         region = history.heard[answer.journal_size]
-        viewers[answer.device].check_answer(answer, region)
+        viewers[answer.device].check_answer(answer, turn.seen, region)
 
         if answer.refusal is some(:out_of_date) { reached.out_of_date += 1 }
         if answer.refusal is some(:already_folded(_)) { reached.already_folded += 1 }
         if units_in(answer.after) != region.cart(answer.request.cart) {
           reached.ahead_of_region += 1
         }
+
+        if answer.action is :checkout and units_named(answer) != units_in(answer.before) {
+          reached.left_unseen += 1
+        }
       }
       :turned_down(device, action, mistake) => {
         edit viewer = viewers[device]
-        expect viewer.actions.pop_front() == action and viewer.mistake(action) == mistake
+        expect viewer.actions.pop_front() == action and viewer.mistake(action, turn.seen) == mistake
+        if mistake is :changed_while_waiting { reached.changed_while_waiting += 1 }
       }
       :crashed(_) => {}
     }
@@ -236,19 +311,16 @@ fn check_events(
   expect viewers.all((_, viewer) => viewer.actions.is_empty())
 }
 
-fn audit(seed: Int, edit reached: Reached) {
-  story = stories.parse(invent.story(3, 2, 120, seed))
+fn audit(text: Str, seed: Int, edit reached: Reached) {
+  story = stories.parse(text)
   var play = Play {
     world: World(story.regions, Faults { loss: 25, repeats: 40, crashes: 5 }, seed),
   }
 
-  for step in story.steps { _ = play.perform(step) }
-  play.world.settle()
-
-  events = play.world.take_events()
+  turns = play.watch(story)
   var books = Books {}
-  for event in events {
-    if event is :answered(answer) { books.note(answer) }
+  for turn in turns {
+    if turn.event is :answered(answer) { books.note(answer, turn.seen) }
   }
 
   bought_twice = Set.of(books.sales.filter((_, times) => times > 1).keys())
@@ -265,17 +337,67 @@ fn audit(seed: Int, edit reached: Reached) {
     histories[name] = books.history(region.disk.journal)
   }
 
-  check_events(story, events, histories, edit reached)
+  check_events(story, turns, histories, edit reached)
 }
 
 test "every refusal, screen and final cart follows from what the shoppers did" (seed: Int) {
   var reached = Reached {}
-  audit(seed, edit reached)
+  audit(invent.story(3, 2, 120, seed), seed, edit reached)
 }
 
 test "invented stories do reach double buys, refusals, and devices that are ahead of a region" {
   var reached = Reached {}
-  for seed in 1..=5 { audit(seed, edit reached) }
+  for seed in 1..=5 { audit(invent.story(3, 2, 120, seed), seed, edit reached) }
   expect reached.bought_twice > 0 and reached.ahead_of_region > 0
   expect reached.out_of_date > 0 and reached.already_folded > 0
+}
+
+fn pick(edit rng: random.Rng, words: [Text]) -> Text { words[rng.below(words.size)] }
+
+// A few devices share one guest cart and two shoppers. They seldom wait for an answer, and any of
+// them may move or sign in at any time, which invented stories never do.
+fn restless_story(seed: Int) -> Text {
+  var rng = random.new(seed)
+  var lines: List<Text> = [
+    "regions east west north",
+    "open phone as ann in east",
+    "open laptop as bob in west",
+    "open tab as guest g in east",
+    "open pad as guest g in west",
+    "open kiosk as guest g in north",
+  ]
+
+  links: List<Text> = ["east west", "west north", "north east"]
+  if rng.below(2) == 0 { lines.append(links.map(link => "cut {link}")) }
+  for _ in 0..60 {
+    device = pick(edit rng, ["phone", "laptop", "tab", "pad", "kiosk"])
+    region = pick(edit rng, ["east", "west", "north"])
+    item = pick(edit rng, ["milk", "tea"])
+    ending = pick(edit rng, ["", " &", " &"])
+    lines.push(match rng.below(40) {
+      0..=10 => "{device}: add {rng.below(3) + 1} {item}{ending}"
+      11..=16 => "{device}: remove {rng.below(3) + 1} {item}{ending}"
+      17..=21 => "{device}: checkout{ending}"
+      22..=23 => "{device}: look{ending}"
+      24..=29 => "{device}: move to {region}{ending}"
+      30..=34 => "{device}: sign in as {pick(edit rng, ["ann", "bob"])}{ending}"
+      35 => "crash {region}"
+      36..=37 => "restart {region}"
+      38 => "cut {pick(edit rng, links)}"
+      else => "heal {pick(edit rng, links)}"
+    })
+  }
+
+  lines.join("\n")
+}
+
+test "they follow too when devices are asked to act while they're busy" (seed: Int) {
+  var reached = Reached {}
+  audit(restless_story(seed), seed, edit reached)
+}
+
+test "restless stories do reach actions whose cart changed while they waited" {
+  var reached = Reached {}
+  for seed in 1..=20 { audit(restless_story(seed), seed, edit reached) }
+  expect reached.left_unseen > 0 and reached.changed_while_waiting > 0
 }

@@ -63,6 +63,7 @@ fn mistake_text(mistake: Mistake) -> Text {
   match mistake {
     :too_few(shown) => "the screen shows {shown}"
     :empty_cart => "the screen shows nothing"
+    :changed_while_waiting => "the cart changed while it waited"
     :no_guest_cart => "it wasn't opened as a guest"
   }
 }
