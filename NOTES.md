@@ -1,10 +1,6 @@
 # Notes
 
 ## Open questions
-- **Which screen does a checkout buy if it had to wait?** The shopper is taken to wait for the device,
-  so it buys what the screen shows when its turn comes. That includes units from other devices that
-  the answers before it brought. It could instead buy the screen as it was at its line in the story,
-  but then `add 1 tea &` followed by `checkout` wouldn't buy the tea.
 - **When are two removals "the same unit"?** A shopper lowers a quantity and doesn't pick a unit. A
   device takes the oldest units on its screen, so two devices that show the same oldest unit remove
   the same one. If they show different oldest units, the quantity drops by two.
@@ -18,16 +14,25 @@
 
 ## Rules that must always hold
 1. What I bought or removed never comes back.
-2. A checkout takes exactly the units on my screen. What I added elsewhere stays in my cart.
+2. A checkout takes exactly the units on my screen that count as seen. What I added elsewhere stays in
+   my cart.
 3. If two of my devices remove the same unit, the quantity drops by exactly one.
 4. Folding in my guest cart a second time adds nothing.
 5. Once the regions can talk again, every region and device shows me the same cart.
 6. A change that I was told is done survives any crash, and counts once however often it was sent.
 7. Every unit that was bought in two separate checkouts is flagged, and no other unit is.
+8. A checkout or a removal never takes a unit that, when I asked for it, that device had neither shown
+   me nor been told to add.
 
 ## Other rules
-- A device acts on its screen, which changes only when one of its own requests is answered. It turns
-  down a removal of more than the screen shows, and a checkout of an empty screen.
+- A device acts on its screen, which changes only when one of its own requests is answered, or when
+  a sign-in begins and it shows what it knows of the shopper's cart. It turns down a removal of more
+  than the screen shows, and a checkout of an empty screen.
+- A checkout or a removal has to wait if, at its line in the story, its device hasn't finished an
+  earlier action. When its turn comes, it acts only on the units then on the screen that count as
+  seen: those that the device had shown by that line, in any cart, and those that were added on it.
+  A checkout buys all of them, and a removal takes the oldest. If the screen shows enough but too few
+  count as seen, it's turned down with `can't, as the cart changed while it waited`.
 - A device that moves keeps what it has heard, so it may show units that its new region hasn't heard
   of, and can remove or buy them there. It never shows a unit that had left its cart in a region that
   has answered it. A device that has only heard from regions that are behind can still show and buy

@@ -40,7 +40,7 @@ A story has one step on each line, and `#` begins a comment.
 | `open phone as ann in east` | A device opens a shopper's cart, and looks at it. |
 | `open tab as guest g1 in west` | A device opens a guest cart. |
 | `phone: add 3 milk`, `phone: remove 1 milk` | Changes a quantity. |
-| `phone: checkout` | Buys what's on the device's screen. |
+| `phone: checkout` | Buys what's on the device's screen. If it has to wait, it leaves what came from elsewhere meanwhile. |
 | `phone: look` | Refreshes the screen, as every answer does. |
 | `tab: sign in as ann` | Folds the device's guest cart into Ann's. |
 | `phone: move to west` | The device uses another region from now on. |
@@ -54,9 +54,9 @@ At the end, every outage is ended and everything catches up before the report.
 
 ## The code
 In src/, units, changes, guests and carts make up a replica. regions and devices are the rules that
-the nodes follow, and protocol has their messages. promises states the spec's rules about all of
-those, with its lemmas in proofs/. network and world simulate the rest. NOTES.md has the decisions
-that the spec left open.
+the nodes follow, screens is what a device has shown, and protocol has their messages. promises
+states the spec's rules about all of those, with its lemmas in proofs/. network and world simulate
+the rest. NOTES.md has the decisions that the spec left open.
 
 ## What's proved
 The numbers are those of the rules in NOTES.md.
@@ -67,14 +67,14 @@ The numbers are those of the rules in NOTES.md.
    the cart by then isn't shown by a later answer from that region or any of its peers, even if the
    device never showed it. A region counts as acknowledged only what the peer really has. This
    stops at a device that has only heard from regions that are behind: it can still show the units.
-2. **A checkout** is for exactly the units on the device's screen. Wherever it's applied they go,
-   and every other unit stays, apart from those that the device knew were gone already. A region
-   refuses a new checkout just when it knows that one of its units is gone, so it never sells a unit
-   that it knows was sold.
-3. **A removal** that a device sends is for the oldest units on its screen, and like a checkout it
-   takes no others. Two removals, of any sizes and from any screens, lower the quantity by one for
-   each unit there that either chose, in a replica that has heard what both devices had. If it still
-   held them all, that's the two amounts less the units that both chose.
+2. **A checkout** is for exactly the units on the device's screen that count as seen, which is all of
+   them if it didn't wait. Wherever it's applied they go, and every other unit stays, apart from
+   those that the device knew were gone already. A region refuses a new checkout just when it knows
+   that one of its units is gone, so it never sells a unit that it knows was sold.
+3. **A removal** that a device sends is for the oldest units on its screen that count as seen, and
+   like a checkout it takes no others. Two removals, of any sizes and from any screens, lower the
+   quantity by one for each unit there that either chose, in a replica that has heard what both
+   devices had. If it still held them all, that's the two amounts less the units that both chose.
 4. **A sign-in** is accepted if it's the first that the region has heard of from that guest cart,
    and the guest's units are then the shopper's. A different one after that is refused, is told
    whose the cart is, and changes nothing. One that arrives from another region changes no cart
@@ -95,8 +95,9 @@ The numbers are those of the rules in NOTES.md.
    a reply that has another request's number.
 7. **Flags.** Of the checkouts in a journal, a unit is flagged just when two or more bought it.
 
-A device turns an action down just when its screen shows too little, or it signs in without having
-been opened as a guest. A region never refuses an addition, a removal or a look.
+A device turns an action down just when too little on its screen counts as seen, or it signs in
+without having been opened as a guest. It blames the wait just when the screen itself shows enough.
+A region never refuses an addition, a removal or a look.
 
 The proofs are about devices and regions in any state, and about calls that return. They stop at
 the simulator, which carries the messages.
@@ -108,8 +109,9 @@ disk, reading stories, and the printed words.
 Two tests check whole runs with losses, repeats and crashes:
 - src/model.tests compares each screen, refusal, cart and flag with a unit-by-unit model. It has
   three regions that meet in pairs or all together, and devices that move and act one at a time.
-- src/play.tests audits invented stories, in which devices also act at the same time. Each screen
-  and each refusal has to be exactly what follows from what the region had heard by then. It reads
-  that from the region's journal, so only the model checks how far a change has spread mid-story.
+- src/play.tests audits drawn stories, in which devices also act at the same time and actions wait.
+  Each removal and checkout has to take just what was seen at its line. Each screen and each refusal
+  has to be exactly what follows from what the region had heard by then. It reads that from the
+  region's journal, so only the model checks how far a change has spread mid-story.
 
 Checked on every run: at the end, all regions and devices show the same carts, or the program stops.

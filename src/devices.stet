@@ -3,6 +3,7 @@ import ./carts { Carts }
 import ./changes { Change, Checkout }
 import ./guests { SignIn }
 import ./protocol { Reply, Request }
+import ./screens { Screens }
 import ./units { Addition, Cart, Count, Line, Stamp, Unit }
 
 pub type Action =
@@ -12,6 +13,9 @@ pub type Action =
   | checkout
   | sign_in(shopper: Text)
   | move_to(region: Text)
+
+// An action, with a mark of what the device had shown when the shopper asked for it.
+pub data Intent { action: Action, asked_at: Size }
 
 // Why a device turns an action down without asking its region.
 pub type Mistake = too_few(shown: i128) | empty_cart | changed_while_waiting | no_guest_cart
@@ -24,9 +28,21 @@ pub type Device {
   pub readonly cart: Cart,
   pub readonly region: Text,
   pub readonly carts: Carts,
+  pub readonly screens: Screens,
   pub readonly clock: Int = 0,
   pub readonly pending: Request? = none,
 }
+  claim @screens.latest == @carts.screen(@cart)
+
+  // What counts as shown is just what has been on the screen, and since when.
+  claim every method {
+    @screens.extends(old @screens) and every addition: Addition {
+      @screens.has_shown(addition)
+        == ((old @screens).has_shown(addition)
+          or any line in @screens.latest { line.addition == addition })
+    }
+  }
+
   // An open request asks about the device's cart, and about all that the device could be showing.
   claim if @pending is some(request) {
     request.cart == @cart and every addition: Addition {
@@ -53,25 +69,57 @@ pub fn Device.new(name: Str, cart: Cart, region: Str) -> Device {
   claim result.name == name and result.opened_with == cart
   claim every unit: Unit { not result.carts.knows(unit) }
   claim every guest: Text { result.carts.guests.winner(guest) is none }
+  claim every addition: Addition { not result.screens.has_shown(addition) }
 
-  Device { name, opened_with: cart, cart, region, carts: Carts.new() }
+  Device { name, opened_with: cart, cart, region, carts: Carts.new(), screens: Screens.new() }
 }
 
-pub fn Device.screen(self) -> List<Line> { @carts.screen(@cart) }
+pub fn Device.screen(self) -> List<Line> { @screens.latest }
 
-fn Device.change_for(self, action: Action, stamp: Stamp) -> Change? {
-  match action {
+// To be called when the shopper asks, even if the action has to wait for its turn.
+pub fn Device.intent(self, action: Action) -> Intent {
+  Intent { action, asked_at: @screens.mark() }
+}
+
+// The lines on the screen that the device had shown by `asked_at`, or that were added on it.
+pub fn Device.seen_lines(self, asked_at: Size) -> List<Line> {
+  claim every line: Line {
+    result.has(line)
+      == (@carts.screen(@cart).has(line)
+        and (@screens.had_shown(line.addition, asked_at) or line.addition.stamp.device == @name))
+  }
+
+  claim units.has_no_repeats(result)
+  claim every i in 1..result.size {
+    result[i - 1].addition.stamp.time <= result[i].addition.stamp.time
+  }
+
+  // An action that didn't wait has seen the whole screen.
+  claim if asked_at == @screens.mark() { result == @screen() }
+
+  @screens.latest.filter(line => {
+    line.addition.stamp.device == @name or @screens.had_shown(line.addition, asked_at)
+  })
+}
+
+fn Device.change_for(self, intent: Intent, stamp: Stamp) -> Change? {
+  match intent.action {
     :look | :move_to(_) => none
     :add(count, item) => :add(Addition { stamp, cart: @cart, item, count })
     :remove(count, item) => {
-      screen = @screen()
-      cuts = changes.choose_units(screen, item, count)
-        else fail Mistake.too_few(changes.quantity(screen, item))
+      cuts = changes.choose_units(@seen_lines(intent.asked_at), item, count) else {
+        shown = changes.quantity(@screen(), item)
+        fail if shown < count { Mistake.too_few(shown) } else { Mistake.changed_while_waiting }
+      }
+
       :remove(cuts)
     }
     :checkout => {
-      lines = @screen()
-      if lines.is_empty() { fail Mistake.empty_cart }
+      lines = @seen_lines(intent.asked_at)
+      if lines.is_empty() {
+        fail if @screen().is_empty() { Mistake.empty_cart } else { Mistake.changed_while_waiting }
+      }
+
       :checkout(Checkout { stamp, cart: @cart, lines })
     }
     :sign_in(shopper) => {
@@ -83,19 +131,29 @@ fn Device.change_for(self, action: Action, stamp: Stamp) -> Change? {
 
 // Opens a request, which is to be sent to the device's region until `finish` takes a reply. The
 // units are chosen here, once, so that a repeat can't take any others.
-pub fn Device.begin(edit self, action: Action, now: Int) {
+pub fn Device.begin(edit self, intent: Intent, now: Int) {
   require @pending is none
 
+  spec action = intent.action
   spec screen = (old @carts).screen(old @cart)
+  spec seen = (old self).seen_lines(intent.asked_at)
   claim if fails { identical(self, old self) }
 
-  // An action is turned down just when the screen or the kind of device rules it out.
+  // An action is turned down just when too little was seen, or the kind of device rules it out.
   claim fails == match action {
-    :remove(count, item) => changes.shown_quantity(screen, item) < count
-    :checkout => screen.is_empty()
+    :remove(count, item) => changes.shown_quantity(seen, item) < count
+    :checkout => seen.is_empty()
     :sign_in(_) => @opened_with is :shopper(_)
     :look | :add(_, _) | :move_to(_) => false
   }
+
+  // The wait is given as the reason only if the screen itself shows enough.
+  claim (fails Mistake.changed_while_waiting)
+    == (fails and match action {
+      :remove(count, item) => changes.shown_quantity(screen, item) >= count
+      :checkout => not screen.is_empty()
+      else => false
+    })
 
   // The screen doesn't change until there's an answer, unless it's now of another cart.
   claim identical(@carts, old @carts) and @name == old @name and @opened_with == old @opened_with
@@ -112,18 +170,21 @@ pub fn Device.begin(edit self, action: Action, now: Int) {
   // Otherwise a request has the real time, which decides what counts as oldest and as first.
   claim if succeeds and now > old @clock { @clock == now }
 
-  // A checkout is for exactly what's on the screen.
+  // A checkout is for exactly the units on the screen that count as seen.
   claim if succeeds and action is :checkout {
-    @pending is some(request)
-      and request.change is some(:checkout(checkout))
-      and every unit: Unit { checkout.buys(unit) == (old @carts).holds(old @cart, unit) }
+    @pending is some(request) and request.change is some(:checkout(checkout)) and every unit: Unit {
+      checkout.buys(unit)
+        == ((old @carts).holds(old @cart, unit)
+          and ((old @screens).had_shown(unit.addition, intent.asked_at)
+            or unit.addition.stamp.device == @name))
+    }
   }
 
-  // A removal is for the units at the top of the screen, which are the oldest.
+  // A removal is for the oldest of those.
   claim if succeeds and action is :remove(count, item) {
     @pending?.change is some(:remove(cuts))
-      and changes.takes_top_units(cuts, screen, item, count)
-      and every cut in cuts { screen.has(cut.line) }
+      and changes.takes_top_units(cuts, seen, item, count)
+      and every cut in cuts { seen.has(cut.line) }
   }
 
   // The other changes say what the shopper asked for, under a stamp that's new.
@@ -134,15 +195,19 @@ pub fn Device.begin(edit self, action: Action, now: Int) {
       :add(count, item) => @pending?.change == :add(Addition { stamp, cart: @cart, item, count })
       :sign_in(shopper) => @opened_with is :guest(guest)
         and @pending?.change == :sign_in(SignIn { stamp, shopper, guest })
-      :checkout => @pending?.change == :checkout(Checkout { stamp, cart: @cart, lines: screen })
+      :checkout => @pending?.change == :checkout(Checkout { stamp, cart: @cart, lines: seen })
       :remove(_, _) => true
     }
   }
 
   time = max(now, @clock + 1)
-  change = @change_for(action, Stamp { time, device: @name })
-  if action is :sign_in(shopper) { @cart = :shopper(shopper) }
-  if action is :move_to(region) { @region = region }
+  change = @change_for(intent, Stamp { time, device: @name })
+  if intent.action is :sign_in(shopper) {
+    @cart = :shopper(shopper)
+    @screens.record(@carts.screen(@cart))
+  }
+
+  if intent.action is :move_to(region) { @region = region }
   @clock = time
   @pending = Request {
     number: time,
@@ -160,9 +225,10 @@ pub fn Device.finish(edit self, reply: Reply) -> Request? {
     result is none and identical(self, old self)
   }
 
-  claim identical(self, Device { ..old self, carts: @carts, pending: @pending })
+  claim identical(self, Device { ..old self, carts: @carts, screens: @screens, pending: @pending })
 
   if @pending?.number != reply.number { return none }
   @carts.merge(reply.summary)
+  @screens.record(@carts.screen(@cart))
   @pending.take()
 }

@@ -3,7 +3,7 @@ import ./samples { ann }
 
 // The clock is stuck at 0 in these tests.
 fn Device.ask(edit self, edit region: Region, action: Action) -> Reply {
-  @begin(action, 0)
+  @begin(@intent(action), 0)
   region.serve(@pending else panic("an action opens a request"))
 }
 
@@ -74,13 +74,13 @@ test "a late reply doesn't answer the next request" {
   var phone = Device("phone", ann, "east"), east = Region.start(Disk.new(["west"]))
   late = phone.ask(edit east, :look)
   expect phone.finish(late) is not none and phone.finish(late) is none
-  phone.begin(:add(1, "milk"), 0)
+  phone.begin(phone.intent(:add(1, "milk")), 0)
   expect phone.finish(late) is none and phone.pending is not none
 }
 
 test "a device turns down what its screen rules out" {
   var phone = Device("phone", ann, "east")
-  expect phone.begin(:remove(1, "milk"), 0) fails :too_few(0)
-  expect phone.begin(:checkout, 0) fails :empty_cart
-  expect phone.begin(:sign_in("bob"), 0) fails :no_guest_cart
+  expect phone.begin(phone.intent(:remove(1, "milk")), 0) fails :too_few(0)
+  expect phone.begin(phone.intent(:checkout), 0) fails :empty_cart
+  expect phone.begin(phone.intent(:sign_in("bob")), 0) fails :no_guest_cart
 }

@@ -3,7 +3,7 @@ part proofs/promises, proofs/answers, proofs/removals
 
 import ./carts { Carts, Summary }
 import ./changes { Change, Checkout, choose_units, shown_quantity, shown_units }
-import ./devices { Device }
+import ./devices { Device, Intent }
 import ./guests { SignIn }
 import ./protocol { Fetch, Reply, Request }
 import ./regions { Region }
@@ -78,25 +78,26 @@ pub proof fn same_unit_is_removed_once(
 }
 
 // The change that a device sends when its shopper lowers a quantity, or none if it turns that down.
-fn removal(device: Device, count: Count, item: Text, now: Int) -> Change? {
+// It may or may not have had to wait.
+fn removal(device: Device, count: Count, item: Text, asked_at: Size, now: Int) -> Change? {
   require device.pending is none
 
-  claim (result is none) == (shown_quantity(device.screen(), item) < count)
-  claim if result is some(change) {
-    removes_top_units(change, device.carts, device.cart, item, count)
-  }
+  spec seen = device.seen_lines(asked_at)
+  claim (result is none) == (shown_quantity(seen, item) < count)
+  claim if result is some(change) { removes_top_units(change, seen, item, count) }
 
   var sender = copy device
-  sender.begin(:remove(count, item), now) catch _ { return none }
+  sender.begin(Intent { action: :remove(count, item), asked_at }, now) catch _ { return none }
   sender.pending?.change
 }
 
-// Wherever a device's removal is applied, the top units on its screen go. Every other unit stays,
-// unless the device knew that it was gone already.
+// Wherever a device's removal is applied, the top units that it had seen go. Every other unit
+// stays, unless the device knew that it was gone already.
 pub proof fn removal_takes_what_it_chose(
   device: Device,
   count: Count,
   item: Text,
+  asked_at: Size,
   now: Int,
   other: Carts,
   holder: Cart,
@@ -104,8 +105,8 @@ pub proof fn removal_takes_what_it_chose(
 ) {
   require device.pending is none
 
-  claim if removal(device, count, item, now) returns some(change) {
-    if shown_units(device.screen(), item)[..count].has(unit) {
+  claim if removal(device, count, item, asked_at, now) returns some(change) {
+    if shown_units(device.seen_lines(asked_at), item)[..count].has(unit) {
       applied(other, change).is_gone(unit)
     } else {
       not other.holds(holder, unit)
@@ -124,18 +125,20 @@ pub proof fn shared_units_are_removed_once(
   item: Text,
   phone: Device,
   phone_count: Count,
+  phone_asked_at: Size,
   phone_time: Int,
   laptop: Device,
   laptop_count: Count,
+  laptop_asked_at: Size,
   laptop_time: Int,
 ) {
   require phone.pending is none, laptop.pending is none
   require before.covers(phone.carts), before.covers(laptop.carts)
 
-  claim if removal(phone, phone_count, item, phone_time) returns some(first)
-      and removal(laptop, laptop_count, item, laptop_time) returns some(second) {
-    on_phone = shown_units(phone.screen(), item)[..phone_count]
-    on_laptop = shown_units(laptop.screen(), item)[..laptop_count]
+  claim if removal(phone, phone_count, item, phone_asked_at, phone_time) returns some(first)
+      and removal(laptop, laptop_count, item, laptop_asked_at, laptop_time) returns some(second) {
+    on_phone = shown_units(phone.seen_lines(phone_asked_at), item)[..phone_count]
+    on_laptop = shown_units(laptop.seen_lines(laptop_asked_at), item)[..laptop_count]
     held = shown_units(before.screen(cart), item)
     drop = held.size - shown_quantity(applied(applied(before, first), second).screen(cart), item)
     drop == held.count(unit => on_phone.has(unit) or on_laptop.has(unit))
@@ -146,16 +149,16 @@ pub proof fn shared_units_are_removed_once(
       }
   }
 
-  if removal(phone, phone_count, item, phone_time) is some(first)
-      and removal(laptop, laptop_count, item, laptop_time) is some(second) {
-    on_phone = shown_units(phone.screen(), item)[..phone_count]
-    on_laptop = shown_units(laptop.screen(), item)[..laptop_count]
+  if removal(phone, phone_count, item, phone_asked_at, phone_time) is some(first)
+      and removal(laptop, laptop_count, item, laptop_asked_at, laptop_time) is some(second) {
+    on_phone = shown_units(phone.seen_lines(phone_asked_at), item)[..phone_count]
+    on_laptop = shown_units(laptop.seen_lines(laptop_asked_at), item)[..laptop_count]
     between = applied(before, first)
     after = applied(between, second)
-    only_top_units_go(before, between, first, phone.carts, phone.cart, item, phone_count)
-    only_top_units_go(between, after, second, laptop.carts, laptop.cart, item, laptop_count)
-    units_are_listed_once(phone.screen(), item)
-    units_are_listed_once(laptop.screen(), item)
+    only_top_units_go(before, between, first, phone, phone_asked_at, item, phone_count)
+    only_top_units_go(between, after, second, laptop, laptop_asked_at, item, laptop_count)
+    units_are_listed_once(phone.seen_lines(phone_asked_at), item)
+    units_are_listed_once(laptop.seen_lines(laptop_asked_at), item)
     quantity_drops(before, after, cart, item, on_phone, on_laptop)
   }
 }

@@ -1,6 +1,6 @@
 // Runs regions and devices on the simulated network, and crashes them. A seed decides every fault.
 import random { Rng }
-import ./devices { Action, Device, Mistake }
+import ./devices { Action, Device, Intent, Mistake }
 import ./network { Network, Percent }
 import ./protocol { Batch, Fetch, Refusal, Reply, Request }
 import ./regions { Disk, Region }
@@ -25,8 +25,8 @@ type Packet =
 // A crash leaves only the disk. Without a time, the region is held down until `restart`.
 type Node = up(Region) | down(Disk, restart_at: Int?)
 
-// A device and the shopper who is using it. The first action is the one that's under way.
-type Session { device: Device, actions: Deque<Action> = Deque(), resend_at: Int = 0 }
+// A device and the shopper who is using it. The first intent is the one that's under way.
+type Session { device: Device, intents: Deque<Intent> = Deque(), resend_at: Int = 0 }
 
 // `before` and `after` are the device's screen. `journal_size` says how much the region had heard
 // when it replied, so that an audit can judge the reply. The device never sees it.
@@ -90,7 +90,8 @@ pub fn World.open(edit self, device: Str, cart: Cart, region: Str) {
 
 // The action begins once the device has finished its earlier ones.
 pub fn World.start(edit self, device: Str, action: Action) {
-  @sessions[device].actions.push_back(action)
+  edit session = @sessions[device]
+  session.intents.push_back(session.device.intent(action))
   if @busy_devices.add(device) { @begin_next(device) }
 }
 
@@ -185,10 +186,10 @@ fn World.send_request(edit self, device: Str) {
 
 fn World.begin_next(edit self, device: Str) {
   edit session = @sessions[device]
-  while session.actions.first() is some(action) {
-    session.device.begin(action, @network.now) catch mistake {
-      @events.push(:turned_down(device, action, mistake))
-      _ = session.actions.pop_front()
+  while session.intents.first() is some(intent) {
+    session.device.begin(intent, @network.now) catch mistake {
+      @events.push(:turned_down(device, intent.action, mistake))
+      _ = session.intents.pop_front()
       continue
     }
 
@@ -232,11 +233,12 @@ fn World.deliver_reply(edit self, device: Text, reply: Reply, journal_size: Size
   edit session = @sessions[device]
   before = session.device.screen()
   request = session.device.finish(reply) else return
+  intent = session.intents.pop_front() else panic("an open request is for the first intent")
   @events.push(:answered(Answer {
     device,
     region: session.device.region,
     journal_size,
-    action: session.actions.pop_front() else panic("an open request is for the first action"),
+    action: intent.action,
     request,
     refusal: reply.refusal,
     before,

@@ -1,10 +1,10 @@
 // Lemmas that count the units which removals take.
 part of promises
 
-spec fn removes_top_units(change: Change, seen: Carts, cart: Cart, item: Str, count: Int) -> Bool {
+spec fn removes_top_units(change: Change, seen: [Line], item: Str, count: Int) -> Bool {
   change is :remove(cuts)
-    and changes.takes_top_units(cuts, seen.screen(cart), item, count)
-    and every cut in cuts { seen.shows(cart, cut.line) }
+    and changes.takes_top_units(cuts, seen, item, count)
+    and every cut in cuts { seen.has(cut.line) }
 }
 
 spec fn is_distinct(listed: [Unit]) -> Bool { listed.all_distinct(unit => unit) }
@@ -35,15 +35,15 @@ proof fn only_top_units_go(
   before: Carts,
   after: Carts,
   change: Change,
-  seen: Carts,
-  cart: Cart,
+  device: Device,
+  asked_at: Size,
   item: Str,
   count: Int,
 ) {
-  require before.covers(seen), after.follows(before, change)
-  require removes_top_units(change, seen, cart, item, count)
+  require before.covers(device.carts), after.follows(before, change)
+  require removes_top_units(change, device.seen_lines(asked_at), item, count)
 
-  spec chosen = shown_units(seen.screen(cart), item)[..count]
+  spec chosen = shown_units(device.seen_lines(asked_at), item)[..count]
   claim every unit: Unit {
     every holder: Cart {
       after.holds(holder, unit) == (before.holds(holder, unit) and not chosen.has(unit))
