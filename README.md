@@ -94,6 +94,9 @@ The numbers are those of the rules in NOTES.md.
    that has stopped or gone back. It builds the request from what the shopper asked for, and ignores
    a reply that has another request's number.
 7. **Flags.** Of the checkouts in a journal, a unit is flagged just when two or more bought it.
+8. **Nothing unseen is taken.** However long a checkout or a removal waits, it takes only units that
+   were on one of the device's screens by the time that the device was asked, or were added on it.
+   That it's asked at the action's line in the story, and does its actions in order, is only tested.
 
 A device turns an action down just when too little on its screen counts as seen, or it signs in
 without having been opened as a guest. It blames the wait just when the screen itself shows enough.

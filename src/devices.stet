@@ -23,7 +23,7 @@ pub type Mistake = too_few(shown: i128) | empty_cart | changed_while_waiting | n
 // A device merges each reply into a replica of its own. If it just showed the latest reply, units
 // would come back when it moved to a region that hadn't heard they were gone.
 pub type Device {
-  name: Text,
+  pub readonly name: Text,
   opened_with: Cart,
   pub readonly cart: Cart,
   pub readonly region: Text,
@@ -78,6 +78,8 @@ pub fn Device.screen(self) -> List<Line> { @screens.latest }
 
 // To be called when the shopper asks, even if the action has to wait for its turn.
 pub fn Device.intent(self, action: Action) -> Intent {
+  claim result.action == action and result.asked_at == @screens.mark()
+
   Intent { action, asked_at: @screens.mark() }
 }
 

@@ -3,11 +3,11 @@ part proofs/promises, proofs/answers, proofs/removals
 
 import ./carts { Carts, Summary }
 import ./changes { Change, Checkout, choose_units, shown_quantity, shown_units }
-import ./devices { Device, Intent }
+import ./devices { Action, Device, Intent }
 import ./guests { SignIn }
 import ./protocol { Fetch, Reply, Request }
 import ./regions { Region }
-import ./units { Addition, Cart, Count, Line, Stamp, Unit, has_no_repeats }
+import ./units { Addition, Cart, Count, Line, Unit, has_no_repeats }
 
 fn applied(before: Carts, change: Change) -> Carts {
   var after = copy before
@@ -22,21 +22,63 @@ pub proof fn gone_units_never_come_back(before: Carts, change: Change, cart: Car
   claim every line in applied(before, change).screen(cart) { not line.holds(unit) }
 }
 
-// A checkout of what one replica `seen` showed takes those units from any other replica. Every unit
-// that `seen` didn't show stays in its cart, unless `seen` knew that it was gone already.
-pub proof fn checkout_takes_what_it_saw(seen: Carts, cart: Cart, stamp: Stamp, other: Carts) {
-  spec after = applied(other, :checkout(Checkout { stamp, cart, lines: seen.screen(cart) }))
+// A checkout of any of the lines that one replica `seen` showed takes their units from any other
+// replica. Every other unit stays in its cart, unless `seen` knew that it was gone already.
+pub proof fn checkout_takes_what_it_saw(seen: Carts, checkout: Checkout, other: Carts) {
+  require every line in checkout.lines { seen.shows(checkout.cart, line) }
+
+  spec after = applied(other, :checkout(checkout))
   claim every unit: Unit {
-    if seen.holds(cart, unit) { after.is_gone(unit) }
+    if checkout.buys(unit) { after.is_gone(unit) }
   }
 
   claim every unit: Unit {
     every holder: Cart {
-      if other.holds(holder, unit) and not seen.holds(cart, unit) and not seen.is_gone(unit) {
+      if other.holds(holder, unit) and not checkout.buys(unit) and not seen.is_gone(unit) {
         after.holds(holder, unit)
       }
     }
   }
+}
+
+// The request that a device opens when an action's turn comes, or none if it turns that down.
+fn opened(device: Device, intent: Intent, now: Int) -> Request? {
+  require device.pending is none
+
+  var sender = copy device
+  sender.begin(intent, now) catch _ { return none }
+  sender.pending
+}
+
+// The shopper asks on the device `asked`, which is `later` by the time that the action's turn
+// comes. Device's own claim says that whatever it does meanwhile extends its screens. The action
+// takes no unit that the device hadn't shown when they asked, unless it was added there.
+pub proof fn waiting_takes_nothing_unseen(
+  asked: Device,
+  action: Action,
+  later: Device,
+  now: Int,
+  unit: Unit,
+) {
+  require later.pending is none, later.screens.extends(asked.screens)
+
+  claim if opened(later, asked.intent(action), now) returns some(request)
+      and request.change is some(change)
+      and change.ends(unit) {
+    asked.screens.has_shown(unit.addition) or unit.addition.stamp.device == later.name
+  }
+}
+
+// A line never gains a unit. So if an addition was on an earlier screen, so were all its units that
+// are on this one.
+pub proof fn shown_line_had_the_unit(earlier: Device, later: Device, line: Line, unit: Unit) {
+  require every other: Unit {
+    if earlier.carts.is_gone(other) { later.carts.is_gone(other) }
+  }
+
+  require earlier.screen().has(line), line.addition == unit.addition
+
+  claim if later.carts.holds(later.cart, unit) { line.holds(unit) }
 }
 
 // Once a guest cart is a shopper's, their signing in from it again changes no cart. Nor does any
@@ -86,9 +128,7 @@ fn removal(device: Device, count: Count, item: Text, asked_at: Size, now: Int) -
   claim (result is none) == (shown_quantity(seen, item) < count)
   claim if result is some(change) { removes_top_units(change, seen, item, count) }
 
-  var sender = copy device
-  sender.begin(Intent { action: :remove(count, item), asked_at }, now) catch _ { return none }
-  sender.pending?.change
+  opened(device, Intent { action: :remove(count, item), asked_at }, now)?.change
 }
 
 // Wherever a device's removal is applied, the top units that it had seen go. Every other unit
