@@ -231,8 +231,8 @@ test "a checkout behind a sign-in buys the guest's units, and not the shopper's"
   })
 }
 
-// NOTES.md has this as an open question.
-test "a guest cart is in two shoppers' carts while their regions are apart" with scenarios {
+test "a device that signed in as one shopper doesn't fold its guest cart in for another"
+    with scenarios {
   story = """
     regions east west
     open tab as guest g in east
@@ -242,6 +242,130 @@ test "a guest cart is in two shoppers' carts while their regions are apart" with
     tab: sign in as ann
     tab: move to west
     tab: sign in as bob
+    open phone as ann in east
+    open laptop as bob in west
+    phone: checkout
+    laptop: checkout
+    """
+  with_tool(() => {
+    expect calm_run("", story) == """
+      tab: look -> shows nothing
+      tab: add 2 tea -> shows 2 tea
+      regions that can reach each other have caught up
+      the link between east and west is cut
+      tab: sign in as ann -> shows 2 tea
+      tab: move to west -> shows 2 tea
+      tab: sign in as bob -> the guest cart was already ann's; shows nothing
+      phone: look -> shows 2 tea
+      laptop: look -> shows nothing
+      phone: checkout -> bought 2 tea; shows nothing
+      laptop: checkout -> can't, as the screen shows nothing
+      the story is over, so every outage ends and every device looks
+      laptop: look -> shows nothing
+      tab: look -> shows nothing
+      phone: look -> shows nothing
+
+      Carts:
+        guest g: folded into ann's cart
+        ann: nothing
+        bob: nothing
+      Checkouts:
+        #1 ann on phone: 2 tea
+      Bought more than once: none
+      Network: 66 sent, 0 lost, 0 repeated, 0 crashes
+      """
+  })
+}
+
+test "it does fold it in for the same shopper, in a region that hasn't heard" with scenarios {
+  story = """
+    regions east west
+    open tab as guest g in east
+    tab: add 2 tea
+    sync
+    cut east west
+    tab: sign in as ann
+    tab: move to west
+    tab: sign in as ann
+    open laptop as ann in west
+    """
+  with_tool(() => {
+    expect calm_run("", story) == """
+      tab: look -> shows nothing
+      tab: add 2 tea -> shows 2 tea
+      regions that can reach each other have caught up
+      the link between east and west is cut
+      tab: sign in as ann -> shows 2 tea
+      tab: move to west -> shows 2 tea
+      tab: sign in as ann -> shows 2 tea
+      laptop: look -> shows 2 tea
+      the story is over, so every outage ends and every device looks
+      tab: look -> shows 2 tea
+      laptop: look -> shows 2 tea
+
+      Carts:
+        guest g: folded into ann's cart
+        ann: 2 tea
+      Checkouts: none
+      Bought more than once: none
+      Network: 57 sent, 0 lost, 0 repeated, 0 crashes
+      """
+  })
+}
+
+// With no units in the guest cart, only the answer to its sign-in tells the device whose that is.
+test "a device remembers whose an empty guest cart is" with scenarios {
+  first_sign_in = each("tab: sign in as ann", "pad: sign in as ann\ntab: sign in as cy")
+  story = """
+    regions east west
+    cut east west
+    open tab as guest g in east
+    open pad as guest g in east
+    open kiosk as guest g in west
+    kiosk: add 2 tea
+    {first_sign_in}
+    tab: move to west
+    tab: sign in as bob
+    kiosk: look
+    """
+  with_tool(() => {
+    expect calm_run("", story).contains("""
+      tab: sign in as bob -> the guest cart was already ann's; shows nothing
+      kiosk: look -> shows 2 tea
+      """)
+  })
+}
+
+test "a region that has heard of a sign-in answers by that, whatever the device heard"
+    with scenarios {
+  story = """
+    regions east west
+    cut east west
+    open tab as guest g in east
+    open kiosk as guest g in west
+    kiosk: add 2 tea
+    tab: sign in as ann
+    kiosk: sign in as bob
+    tab: move to west
+    tab: sign in as bob
+    """
+  with_tool(() => {
+    expect calm_run("", story)
+      .contains("tab: sign in as bob -> the guest cart was already bob's; shows 2 tea")
+  })
+}
+
+test "two devices can fold a guest cart in for two shoppers while regions are apart"
+    with scenarios {
+  story = """
+    regions east west
+    open tab as guest g in east
+    tab: add 2 tea
+    sync
+    cut east west
+    open kiosk as guest g in west
+    tab: sign in as ann
+    kiosk: sign in as bob
     open phone as ann in east
     open laptop as bob in west
     phone: checkout
