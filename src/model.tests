@@ -63,9 +63,12 @@ fn Heard.hear_about(edit self, teller: Heard, named: [ModelUnit]) {
   @gone.extend(teller.gone.keys().filter(unit => presses.has(unit.press)))
 }
 
+fn earliest(a: (Int, Shopper)?, b: (Int, Shopper)?) -> (Int, Shopper)? {
+  [a, b].filter_map(known => known).min_by(((time, _)) => time)
+}
+
 fn Heard.hear_sign_in(edit self, teller: Heard) {
-  @first_sign_in =
-    [@first_sign_in, teller.first_sign_in].filter_map(known => known).min_by(((time, _)) => time)
+  @first_sign_in = earliest(@first_sign_in, teller.first_sign_in)
 }
 
 fn Heard.hear_all(edit self, teller: Heard) {
@@ -81,7 +84,13 @@ fn Heard.bought_twice(self) -> Set<ModelUnit> {
   Set.of(times.filter((_, count) => count > 1).keys())
 }
 
-data ModelDevice { place: Place, user: Shopper?, heard: Heard = Heard {} }
+// `told` is the earliest sign-in that the answers to the device's own have named.
+data ModelDevice {
+  place: Place,
+  user: Shopper?,
+  heard: Heard = Heard {},
+  told: (Int, Shopper)? = none,
+}
 
 fn ModelDevice.screen(self) -> List<ModelUnit> { @heard.cart(@user) }
 
@@ -131,9 +140,14 @@ fn Model.act(edit self, gadget: Gadget, move: Move) -> Outcome {
       device.user = shopper
       if region.first_sign_in is some((_, owner)) {
         outcome = :refused(:already_folded(owner.name))
+      } else if earliest(device.told, device.heard.first_sign_in) is some((_, owner))
+          and owner != shopper {
+        outcome = :refused(:already_folded(owner.name))
       } else {
         region.first_sign_in = (@time, shopper)
       }
+
+      device.told = earliest(device.told, region.first_sign_in)
     }
     :look(_) | :move_to(_, _) | :power_cut(_) | :exchange(_) => {}
   }

@@ -90,14 +90,13 @@ fn Facts.include(edit self, other: Facts) {
   @sign_ins.add_all(other.sign_ins)
 }
 
-fn Facts.first_shopper(self, guest: Str) -> Text? {
-  sign_ins = @sign_ins.keys().filter(sign_in => sign_in.guest == guest)
-  sign_ins.min_by(sign_in => sign_in.stamp)?.shopper
+fn Facts.first_sign_in(self, guest: Str) -> SignIn? {
+  @sign_ins.keys().filter(sign_in => sign_in.guest == guest).min_by(sign_in => sign_in.stamp)
 }
 
 fn Facts.owner(self, unit: Unit) -> Cart {
   :guest(guest) = unit.addition.cart else return unit.addition.cart
-  :shopper(@first_shopper(guest) else return unit.addition.cart)
+  :shopper(@first_sign_in(guest)?.shopper else return unit.addition.cart)
 }
 
 fn Facts.left(self) -> List<Unit> { @added.difference(@gone).keys() }
@@ -119,14 +118,16 @@ fn Facts.news_for(self, device: Facts, cart: Cart) -> Facts {
   }
 }
 
-// Why a region that has heard this has to refuse a new request.
-fn Facts.refusal(self, answer: Answer, seen: Set<Unit>) -> Refusal? {
+// Why a region that has heard this has to refuse a new request, from a device that `knows` that.
+fn Facts.refusal(self, answer: Answer, seen: Set<Unit>, knows: Facts) -> Refusal? {
   if answer.action is :checkout and units_taken(answer, seen).any(unit => @gone.has(unit)) {
     return :out_of_date
   }
 
   :sign_in(sign_in) = try answer.request.change else return none
-  :already_folded(try @first_shopper(sign_in.guest))
+  if @first_sign_in(sign_in.guest) is some(first) { return :already_folded(first.shopper) }
+  known = try knows.first_sign_in(sign_in.guest)
+  if known.shopper != sign_in.shopper { :already_folded(known.shopper) } else { none }
 }
 
 // The units that the shopper meant to remove or buy.
@@ -204,19 +205,21 @@ fn Books.history(self, journal: [Change]) -> History {
 
 // A refusal needs a reason that the region had by the time that it replied. A change that was
 // accepted must have had none when it was saved.
-fn History.check_refusal(self, answer: Answer, seen: Set<Unit>) {
+fn History.check_refusal(self, answer: Answer, seen: Set<Unit>, knows: Facts) {
   saved_at = @journal[..answer.journal_size].find_where(change => answer.request.change == change)
-  expect answer.refusal == @heard[saved_at else answer.journal_size].refusal(answer, seen)
+  expect answer.refusal == @heard[saved_at else answer.journal_size].refusal(answer, seen, knows)
   expect (saved_at is not none) == (answer.request.change is not none and answer.refusal is none)
 }
 
 // A device as the story and its answers have left it. `actions` are those that it has yet to do.
+// `told` has the sign-ins that the answers to its own have named.
 data Viewer {
   opened_with: Cart,
   cart: Cart,
   region: Text,
   actions: Deque<Action> = Deque(),
   heard: Facts = Facts {},
+  told: Set<SignIn> = Set(),
   gone_for_good: Set<Unit> = Set(),
 }
 
@@ -238,6 +241,19 @@ fn viewers_in(story: Story) -> Map<Text, Viewer> {
 
 fn Viewer.screen(self) -> List<Unit> { @heard.cart(@cart) }
 
+fn Viewer.sign_ins(self) -> Facts { Facts { sign_ins: @heard.sign_ins.union(@told) } }
+
+fn Viewer.check_sign_in(edit self, answer: Answer, sign_in: SignIn, region: Facts) {
+  if answer.refusal is none {
+    // If the device has heard of any owner, it has heard of this one.
+    owners = @sign_ins().sign_ins.keys().filter(known => known.guest == sign_in.guest)
+    expect owners.is_empty() or owners.any(known => known.shopper == sign_in.shopper)
+    @told.add(sign_in)
+  } else if region.first_sign_in(sign_in.guest) is some(first) {
+    @told.add(first)
+  }
+}
+
 fn Viewer.mistake(self, action: Action, seen: Set<Unit>) -> Mistake? {
   match action {
     :remove(count, item) => {
@@ -258,6 +274,7 @@ fn Viewer.check_answer(edit self, answer: Answer, seen: Set<Unit>, region: Facts
   if answer.action is :move_to(name) { @region = name }
   expect answer.region == @region and answer.request.cart == @cart
   expect units_in(answer.before) == @screen()
+  if answer.request.change is some(:sign_in(sign_in)) { @check_sign_in(answer, sign_in, region) }
 
   // Whatever the replies are meant to tell, nothing may come back that this device took, or that
   // had left its cart in any region that has answered it.
@@ -277,6 +294,7 @@ data Reached {
   ahead_of_region: Int = 0,
   left_unseen: Int = 0,
   changed_while_waiting: Int = 0,
+  only_device_knew: Int = 0,
 }
 
 fn check_events(story: Story, turns: [Turn], histories: Map<Text, History>, edit reached: Reached) {
@@ -285,12 +303,16 @@ fn check_events(story: Story, turns: [Turn], histories: Map<Text, History>, edit
     match turn.event {
       :answered(answer) => {
         history = histories[answer.region]
-        history.check_refusal(answer, turn.seen)
+        history.check_refusal(answer, turn.seen, viewers[answer.device].sign_ins())
         region = history.heard[answer.journal_size]
         viewers[answer.device].check_answer(answer, turn.seen, region)
 
         if answer.refusal is some(:out_of_date) { reached.out_of_date += 1 }
         if answer.refusal is some(:already_folded(_)) { reached.already_folded += 1 }
+        if answer.refusal is some(:already_folded(_)) and region.sign_ins.is_empty() {
+          reached.only_device_knew += 1
+        }
+
         if units_in(answer.after) != region.cart(answer.request.cart) {
           reached.ahead_of_region += 1
         }
@@ -396,8 +418,9 @@ test "they follow too when devices are asked to act while they're busy" (seed: I
   audit(restless_story(seed), seed, edit reached)
 }
 
-test "restless stories do reach actions whose cart changed while they waited" {
+test "restless stories do reach carts that change in a wait, and owners that only a device knows" {
   var reached = Reached {}
   for seed in 1..=20 { audit(restless_story(seed), seed, edit reached) }
   expect reached.left_unseen > 0 and reached.changed_while_waiting > 0
+  expect reached.only_device_knew > 0
 }
