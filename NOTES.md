@@ -7,8 +7,7 @@
 - **What if two shoppers sign in from one guest cart?** The first to be folded in keeps it. If the
   regions couldn't reach each other and folded it in for both, the sign-in with the earlier device
   time wins once they can, and what's left of the guest's units leaves the other shopper's cart.
-  Until then both shoppers have the units, and if both buy them that's flagged. This happens even if
-  one device made both sign-ins, which could instead be turned down on that device.
+  Until then both shoppers have the units, and if both buy them that's flagged.
 - **What should happen to a unit that was bought twice?** It's flagged, and both checkouts stand.
   Nothing is refunded or canceled.
 
@@ -23,6 +22,7 @@
 7. Every unit that was bought in two separate checkouts is flagged, and no other unit is.
 8. A checkout or a removal never takes a unit that, when I asked for it, that device had neither shown
    me nor been told to add.
+9. A device that has heard whose a guest cart is never folds it in for another shopper.
 
 ## Other rules
 - A device acts on its screen, which changes only when one of its own requests is answered, or when
@@ -47,5 +47,10 @@
   it goes to the shopper's cart.
 - Signing in always switches the device to that shopper's cart, even if the guest cart is somebody
   else's. Only a device that was opened as a guest can sign in.
+- A device hears whose its guest cart is from the answer to any sign-in of its own, and from any
+  answer about that cart or its units. If it has heard of several sign-ins, it goes by the earliest.
+  If it then signs in as another shopper, at a region that has heard of no sign-in from that guest
+  cart, no cart changes, and the answer is `the guest cart was already ann's`. A region that has
+  heard of one answers by that.
 - A checkout is judged only by its units. It goes through even if they're a guest's that have since
   been folded into another shopper's cart, and they then leave that cart.

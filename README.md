@@ -42,7 +42,7 @@ A story has one step on each line, and `#` begins a comment.
 | `phone: add 3 milk`, `phone: remove 1 milk` | Changes a quantity. |
 | `phone: checkout` | Buys what's on the device's screen. If it has to wait, it leaves what came from elsewhere meanwhile. |
 | `phone: look` | Refreshes the screen, as every answer does. |
-| `tab: sign in as ann` | Folds the device's guest cart into Ann's. |
+| `tab: sign in as ann` | Folds the device's guest cart into Ann's, unless the device or its region has heard that it's another shopper's. |
 | `phone: move to west` | The device uses another region from now on. |
 | `phone: checkout &` | With `&`, the story goes on without waiting for the answer. |
 | `cut east west`, `heal east west`, `heal` | Breaks or mends a link, or mends them all. |
@@ -76,11 +76,11 @@ The numbers are those of the rules in NOTES.md.
    quantity by one for each unit there that either chose, in a replica that has heard what both
    devices had. If it still held them all, that's the two amounts less the units that both chose.
 4. **A sign-in** is accepted if it's the first that the region has heard of from that guest cart,
-   and the guest's units are then the shopper's. A different one after that is refused, is told
-   whose the cart is, and changes nothing. One that arrives from another region changes no cart
-   either, unless it's earlier and by another shopper. The sign-in with the earliest time wins. A
-   unit is only ever in the cart that it was added to, or with a shopper who signed in from that
-   guest cart.
+   unless the device has heard that the cart is another shopper's. The guest's units are then the
+   shopper's. Any other sign-in is refused, is told whose the cart is, and changes nothing. One that
+   arrives from another region changes no cart either, unless it's earlier and by another shopper.
+   The sign-in with the earliest time wins. A unit is only ever in the cart that it was added to, or
+   with a shopper who signed in from that guest cart.
 5. **Everyone agrees.** Replicas that have heard the same changes, in any order and with any
    repeats, hold the same units in every cart. Copying a peer's journal skips nothing, and one fetch
    that gets through brings all of it. After an answer, a device shows every unit that the region

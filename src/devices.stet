@@ -1,7 +1,7 @@
 // The rules that a phone or a laptop follows. It has one request open at a time.
 import ./carts { Carts }
 import ./changes { Change, Checkout }
-import ./guests { SignIn }
+import ./guests { Guests, SignIn }
 import ./protocol { Reply, Request }
 import ./screens { Screens }
 import ./units { Addition, Cart, Count, Line, Stamp, Unit }
@@ -22,12 +22,16 @@ pub type Mistake = too_few(shown: i128) | empty_cart | changed_while_waiting | n
 
 // A device merges each reply into a replica of its own. If it just showed the latest reply, units
 // would come back when it moved to a region that hadn't heard they were gone.
+//
+// `owners` has the replica's sign-ins, and also those that only an answer to a sign-in has named.
+// It decides who the device may fold its guest cart in for, and has no say in what's shown.
 pub type Device {
   pub readonly name: Text,
   opened_with: Cart,
   pub readonly cart: Cart,
   pub readonly region: Text,
   pub readonly carts: Carts,
+  pub readonly owners: Guests,
   pub readonly screens: Screens,
   pub readonly clock: Int = 0,
   pub readonly pending: Request? = none,
@@ -69,9 +73,18 @@ pub fn Device.new(name: Str, cart: Cart, region: Str) -> Device {
   claim result.name == name and result.opened_with == cart
   claim every unit: Unit { not result.carts.knows(unit) }
   claim every guest: Text { result.carts.guests.winner(guest) is none }
+  claim every guest: Text { result.owners.winner(guest) is none }
   claim every addition: Addition { not result.screens.has_shown(addition) }
 
-  Device { name, opened_with: cart, cart, region, carts: Carts.new(), screens: Screens.new() }
+  Device {
+    name,
+    opened_with: cart,
+    cart,
+    region,
+    carts: Carts.new(),
+    owners: Guests.new(),
+    screens: Screens.new(),
+  }
 }
 
 pub fn Device.screen(self) -> List<Line> { @screens.latest }
@@ -216,6 +229,7 @@ pub fn Device.begin(edit self, intent: Intent, now: Int) {
     cart: @cart,
     remembered: @carts.tally.open_additions(),
     change,
+    known_sign_in: if @opened_with is :guest(guest) { @owners.winner(guest) } else { none },
   }
 }
 
@@ -227,10 +241,19 @@ pub fn Device.finish(edit self, reply: Reply) -> Request? {
     result is none and identical(self, old self)
   }
 
-  claim identical(self, Device { ..old self, carts: @carts, screens: @screens, pending: @pending })
+  claim identical(self, Device {
+    ..old self,
+    carts: @carts,
+    owners: @owners,
+    screens: @screens,
+    pending: @pending,
+  })
 
   if @pending?.number != reply.number { return none }
+  request = try @pending.take()
   @carts.merge(reply.summary)
+  @owners.fold_all(reply.summary.sign_ins)
+  if reply.named_sign_in(request) is some(sign_in) { @owners.fold(sign_in) }
   @screens.record(@carts.screen(@cart))
-  @pending.take()
+  request
 }

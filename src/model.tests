@@ -4,7 +4,6 @@
 import random
 import ./devices { Action }
 import ./double_buys
-import ./protocol { Refusal }
 import ./units { Cart, Line, Stamp }
 import ./world { Faults, World }
 
@@ -104,7 +103,7 @@ data Model {
   time: Int = 0,
 }
 
-type Outcome = done | refused(Refusal) | turned_down
+type Outcome = done | out_of_date | already_folded(owner: Text) | turned_down
 
 fn Model.act(edit self, gadget: Gadget, move: Move) -> Outcome {
   @time += 1
@@ -129,7 +128,7 @@ fn Model.act(edit self, gadget: Gadget, move: Move) -> Outcome {
     :checkout(_) => {
       if screen.is_empty() { return :turned_down }
       if screen.any(unit => region.gone.has(unit)) {
-        outcome = :refused(:out_of_date)
+        outcome = :out_of_date
       } else {
         taken = screen
         for unit in screen { region.sales.add((@time, unit)) }
@@ -139,10 +138,10 @@ fn Model.act(edit self, gadget: Gadget, move: Move) -> Outcome {
       if not gadget.is_guest { return :turned_down }
       device.user = shopper
       if region.first_sign_in is some((_, owner)) {
-        outcome = :refused(:already_folded(owner.name))
+        outcome = :already_folded(owner.name)
       } else if earliest(device.told, device.heard.first_sign_in) is some((_, owner))
           and owner != shopper {
-        outcome = :refused(:already_folded(owner.name))
+        outcome = :already_folded(owner.name)
       } else {
         region.first_sign_in = (@time, shopper)
       }
@@ -220,7 +219,11 @@ fn Trial.act(edit self, gadget: Gadget, move: Move, action: Action) {
     match event {
       :answered(answer) => {
         if answer.request.change is some(:add(added)) { @presses[added.stamp] = @model.presses }
-        outcomes.push(if answer.refusal is some(reason) { :refused(reason) } else { :done })
+        outcomes.push(match answer.refusal {
+          none => :done
+          some(:out_of_date) => :out_of_date
+          some(:already_folded(first)) => :already_folded(first.shopper)
+        })
       }
       :turned_down(_, _, _) => outcomes.push(:turned_down)
       :crashed(_) => {}

@@ -125,9 +125,9 @@ fn Facts.refusal(self, answer: Answer, seen: Set<Unit>, knows: Facts) -> Refusal
   }
 
   :sign_in(sign_in) = try answer.request.change else return none
-  if @first_sign_in(sign_in.guest) is some(first) { return :already_folded(first.shopper) }
+  if @first_sign_in(sign_in.guest) is some(first) { return :already_folded(first) }
   known = try knows.first_sign_in(sign_in.guest)
-  if known.shopper != sign_in.shopper { :already_folded(known.shopper) } else { none }
+  if known.shopper != sign_in.shopper { :already_folded(known) } else { none }
 }
 
 // The units that the shopper meant to remove or buy.

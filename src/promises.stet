@@ -296,8 +296,9 @@ fn served(region: Region, request: Request) -> Served {
   Served { region: server, reply }
 }
 
-// A region accepts the first sign-in that it hears of from a guest cart. All of the guest's units
-// are then the shopper's, and every other unit is where it was.
+// A region accepts the first sign-in that it hears of from a guest cart, unless the device has
+// heard that the cart is another shopper's. All of the guest's units are then the shopper's, and
+// every other unit is where it was.
 pub proof fn first_sign_in_folds_the_guest_cart(
   region: Region,
   request: Request,
@@ -305,6 +306,7 @@ pub proof fn first_sign_in_folds_the_guest_cart(
   unit: Unit,
 ) {
   require request.change == :sign_in(sign_in)
+  require request.known_sign_in is none or request.known_sign_in?.shopper == sign_in.shopper
   require every change in region.disk.journal {
     not (change is :sign_in(other) and other.guest == sign_in.guest)
   }
@@ -362,6 +364,8 @@ pub proof fn refusal_is_final(region: Region, later: Region, request: Request) {
   claim if served(region, request).reply.refusal is not none {
     served(later, request).reply.refusal is not none
   }
+
+  prove later.carts.covers(region.carts)
 }
 
 // A device and a region just after the region has answered the device's open request.

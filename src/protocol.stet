@@ -1,20 +1,31 @@
 // The messages that devices and regions exchange. Any of them may be lost, repeated or late.
 import ./carts { Summary }
 import ./changes { Change }
+import ./guests { SignIn }
 import ./units { Addition, Cart }
 
 pub data Request {
   number: Int,  // A device repeats a request with the same number until it's answered.
   cart: Cart,
-  remembered: List<Addition>,  // The device wants to know what has become of these.
-  change: Change?,             // None just looks at the cart.
+  remembered: List<Addition>,     // The device wants to know what has become of these.
+  change: Change?,                // None just looks at the cart.
+  known_sign_in: SignIn? = none,  // The earliest that the device has heard of from its guest cart.
 }
 
 pub type Refusal =
   | out_of_date  // Some of the checkout's units have been bought or removed.
-  | already_folded(shopper: Text)
+  | already_folded(first: SignIn)
 
 pub data Reply { number: Int, refusal: Refusal?, summary: Summary }
+
+// The answer to a sign-in says whose the guest cart is, even if there are no units to show from it.
+pub fn Reply.named_sign_in(self, request: Request) -> SignIn? {
+  match (@refusal, request.change) {
+    (some(:already_folded(first)), _) => first
+    (none, some(:sign_in(accepted))) => accepted
+    else => none
+  }
+}
 
 // Asks a region for its journal from this position on. The position also acknowledges all before
 // it.

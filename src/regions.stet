@@ -1,6 +1,7 @@
 // The rules that a region follows. It answers devices without waiting for any other region.
 import ./carts { Carts }
 import ./changes { Change, Checkout }
+import ./guests { SignIn }
 import ./protocol { Batch, Fetch, Refusal, Reply, Request }
 import ./units { Unit }
 
@@ -83,12 +84,16 @@ fn Region.is_out_of_date(self, checkout: Checkout) -> Bool {
 
 // Neither reason for refusing can stop being true, so a late copy of a refused request is refused
 // too. A copy of an accepted request is accepted again, in case the first reply was lost.
-fn Region.refusal(self, change: Change) -> Refusal? {
+fn Region.refusal(self, change: Change, known_sign_in: SignIn?) -> Refusal? {
   if @saved.has(change) { return none }
   match change {
     :add(_) | :remove(_) => none
     :checkout(checkout) => if @is_out_of_date(checkout) { :out_of_date } else { none }
-    :sign_in(sign_in) => :already_folded((try @carts.guests.winner(sign_in.guest)).shopper)
+    :sign_in(sign_in) => {
+      if @carts.guests.winner(sign_in.guest) is some(first) { return :already_folded(first) }
+      known = try known_sign_in
+      if known.shopper == sign_in.shopper { none } else { :already_folded(known) }
+    }
   }
 }
 
@@ -114,10 +119,13 @@ pub fn Region.serve(edit self, request: Request) -> Reply {
       == any unit: Unit { checkout.buys(unit) and (old @carts).is_gone(unit) }
   }
 
-  // A new sign-in is refused just if the region knows whose the guest cart is, and it says whose.
+  // A new sign-in is refused just if the region knows whose the guest cart is, or else the device
+  // has heard that it's another shopper's. The refusal says whose.
   claim if request.change is some(:sign_in(sign_in)) and not journal.has(:sign_in(sign_in)) {
     match (old @carts).guests.winner(sign_in.guest) {
-      some(first) => result.refusal == :already_folded(first.shopper)
+      some(first) => result.refusal == :already_folded(first)
+      none if request.known_sign_in is some(known) and known.shopper != sign_in.shopper =>
+        result.refusal == :already_folded(known)
       none => result.refusal is none
     }
   }
@@ -152,7 +160,7 @@ pub fn Region.serve(edit self, request: Request) -> Reply {
 
   var refusal: Refusal? = none
   if request.change is some(change) {
-    refusal = @refusal(change)
+    refusal = @refusal(change, request.known_sign_in)
     if refusal is none { @record(change) }
   }
 

@@ -62,13 +62,32 @@ test "a sign-in is accepted, and again when it's repeated, but a second one is r
     expect reply.summary.lines == [units.Line { addition: guest_milk, gone: 0 }]
   }
 
-  expect region.ask(:sign_in(SignIn { ..first, stamp: at(3) })).refusal == :already_folded("ann")
+  expect region.ask(:sign_in(SignIn { ..first, stamp: at(3) })).refusal == :already_folded(first)
 }
 
 test "a device with a slow clock can't take a guest cart that's already folded in" {
-  var region = region_after([:sign_in(SignIn { stamp: at(9), shopper: "ann", guest: "visitor" })])
+  first = SignIn { stamp: at(9), shopper: "ann", guest: "visitor" }
+  var region = region_after([:sign_in(first)])
   expect region.ask(:sign_in(SignIn { stamp: at(1), shopper: "bob", guest: "visitor" })).refusal
-    == :already_folded("ann")
+    == :already_folded(first)
+}
+
+test "a sign-in that's refused on the device's word saves nothing, however often it comes" {
+  first = SignIn { stamp: at(2), shopper: "ann", guest: "visitor" }
+  request = Request {
+    number: 3,
+    cart: :shopper("bob"),
+    remembered: [],
+    change: :sign_in(SignIn { ..first, stamp: at(3), shopper: "bob" }),
+    known_sign_in: first,
+  }
+
+  var region = region_after([])
+  for _ in 0..2 {
+    expect region.serve(request).refusal == :already_folded(first)
+  }
+
+  expect region.disk.journal.is_empty()
 }
 
 fn Region.batch_for(self, name: Str, asker: Region) -> Batch {

@@ -50,7 +50,7 @@ fn answer_text(answer: Answer) -> Text {
   shows = "shows {contents(answer.after)}"
   match answer.refusal {
     some(:out_of_date) => "refused, as the screen was out of date; {shows}"
-    some(:already_folded(shopper)) => "the guest cart was already {shopper}'s; {shows}"
+    some(:already_folded(first)) => "the guest cart was already {first.shopper}'s; {shows}"
     none => if answer.request.change is some(:checkout(checkout)) {
       "bought {contents(checkout.lines)}; {shows}"
     } else {
