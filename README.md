@@ -97,6 +97,9 @@ The numbers are those of the rules in NOTES.md.
 8. **Nothing unseen is taken.** However long a checkout or a removal waits, it takes only units that
    were on one of the device's screens by the time that the device was asked, or were added on it.
    That it's asked at the action's line in the story, and does its actions in order, is only tested.
+9. **One device, one shopper.** Any answer to a sign-in tells the device whose its guest cart is. It
+   keeps the earliest sign-in that any answer has told it of. If it then signs in as another
+   shopper, no region's carts or journal change, however far behind the region is.
 
 A device turns an action down just when too little on its screen counts as seen, or it signs in
 without having been opened as a guest. It blames the wait just when the screen itself shows enough.

@@ -68,6 +68,22 @@ pub type Device {
     }
   }
 
+  // It never forgets an owner, and an open sign-in names the earliest that it has heard of.
+  claim every method {
+    every sign_in: SignIn {
+      if (old @owners).has_heard(sign_in) { @owners.has_heard(sign_in) }
+    }
+  }
+
+  claim if @pending is some(request) and request.change is some(:sign_in(sign_in)) {
+    request.known_sign_in == @owners.winner(sign_in.guest)
+  }
+
+  // That covers any sign-in that has had a say in its screens.
+  claim every guest: Text {
+    if @carts.guests.winner(guest) is some(sign_in) { @owners.has_heard(sign_in) }
+  }
+
 pub fn Device.new(name: Str, cart: Cart, region: Str) -> Device {
   claim result.pending is none and result.cart == cart and result.region == region
   claim result.name == name and result.opened_with == cart
@@ -177,6 +193,8 @@ pub fn Device.begin(edit self, intent: Intent, now: Int) {
       and @region == (if action is :move_to(region) { region } else { old @region })
   }
 
+  claim identical(@owners, old @owners)
+
   // No two requests share a time, even if the device's clock stops or goes back.
   claim if succeeds {
     @clock > old @clock and @pending is some(request) and request.number == @clock
@@ -239,6 +257,20 @@ pub fn Device.finish(edit self, reply: Reply) -> Request? {
     result == request and @pending is none and @carts.has_merged(old @carts, reply.summary)
   } else {
     result is none and identical(self, old self)
+  }
+
+  // The device hears of the sign-ins that the answer tells of, and makes up no others.
+  claim if result is some(request) {
+    every sign_in: SignIn {
+      is_told = reply.summary.sign_ins.has(sign_in)
+        or reply.refusal == :already_folded(sign_in)
+        or (reply.refusal is none and request.change == :sign_in(sign_in))
+      if is_told {
+        @owners.has_heard(sign_in)
+      } else {
+        @owners.winner(sign_in.guest) != sign_in or (old @owners).winner(sign_in.guest) == sign_in
+      }
+    }
   }
 
   claim identical(self, Device {

@@ -333,6 +333,21 @@ pub proof fn later_sign_in_changes_nothing(region: Region, request: Request, ear
   claim identical(served(region, request).region.carts, region.carts)
 }
 
+// A device has heard that its guest cart is one shopper's, and signs in as another. No region's
+// carts or journal change, however far behind it is and however often the request arrives.
+pub proof fn device_folds_for_no_other_shopper(
+  device: Device,
+  region: Region,
+  request: Request,
+  sign_in: SignIn,
+) {
+  require device.pending == request, request.change == :sign_in(sign_in)
+  require device.owners.winner(sign_in.guest) is some(first) and first.shopper != sign_in.shopper
+
+  spec after = served(region, request).region
+  claim identical(after.carts, region.carts) and after.disk.journal == region.disk.journal
+}
+
 // Whatever a replica hears, a unit that a shopper added while signed in is in no other cart, and a
 // guest's is in no other guest's, nor with a shopper who never signed in from that guest cart.
 pub proof fn no_unit_goes_to_a_stranger(replica: Carts, heard: [Change], cart: Cart, unit: Unit) {
@@ -397,6 +412,14 @@ fn answered(device: Device, region: Region) -> Answered {
   reply = server.serve(asker.pending else panic("a request is open"))
   _ = asker.finish(reply)
   Answered { device: asker, region: server, reply }
+}
+
+// However a sign-in is answered, the device has then heard whose its guest cart is, even if that
+// cart is empty.
+pub proof fn signing_in_tells_the_owner(device: Device, region: Region, sign_in: SignIn) {
+  require device.pending?.change == :sign_in(sign_in)
+
+  claim answered(device, region).device.owners.winner(sign_in.guest) is not none
 }
 
 // An answer leaves nothing on the screen that the region knows is gone.
