@@ -386,6 +386,42 @@ test "two devices can fold a guest cart in for two shoppers while regions are ap
   })
 }
 
+test "a sign-in that's turned down lists no cart" with scenarios {
+  story = """
+    regions east
+    open phone as ann in east
+    phone: sign in as bob
+    phone: sign in as dee
+    show
+    open pad as cy in east
+    open laptop as bob in east
+    """
+  with_tool(() => {
+    expect calm_run("", story) == """
+      phone: look -> shows nothing
+      phone: sign in as bob -> can't, as it wasn't opened as a guest
+      phone: sign in as dee -> can't, as it wasn't opened as a guest
+      cart of ann
+        in east: nothing
+        on phone: nothing
+      pad: look -> shows nothing
+      laptop: look -> shows nothing
+      the story is over, so every outage ends and every device looks
+      laptop: look -> shows nothing
+      pad: look -> shows nothing
+      phone: look -> shows nothing
+
+      Carts:
+        ann: nothing
+        cy: nothing
+        bob: nothing
+      Checkouts: none
+      Bought more than once: none
+      Network: 12 sent, 0 lost, 0 repeated, 0 crashes
+      """
+  })
+}
+
 test "the transcript says what each step did" with scenarios {
   story = """
     regions east west
