@@ -333,6 +333,30 @@ fn check_events(story: Story, turns: [Turn], histories: Map<Text, History>, edit
   expect viewers.all((_, viewer) => viewer.actions.is_empty())
 }
 
+// The carts that regions were really asked about, in the order of the lines that first led to that.
+fn carts_used(story: Story, turns: [Turn]) -> List<Cart> {
+  // For each device, the cart of each of its actions, or none if that was turned down.
+  var asked_about = Map<Text, Deque<Cart?>>()
+  for turn in turns {
+    match turn.event {
+      :answered(answer) =>
+        asked_about.get_or_insert(answer.device, Deque()).push_back(answer.request.cart)
+      :turned_down(device, _, _) => asked_about[device].push_back(none)
+      :crashed(_) => {}
+    }
+  }
+
+  var used = Set<Cart>()
+  for step in story.steps {
+    if step is :open(device, _, _) | :act(device, _, _) {
+      outcome = asked_about[device].pop_front() else panic("every action comes to an end")
+      if outcome is some(cart) { used.add(cart) }
+    }
+  }
+
+  used.keys()
+}
+
 fn audit(text: Str, seed: Int, edit reached: Reached) {
   story = stories.parse(text)
   var play = Play {
@@ -340,6 +364,8 @@ fn audit(text: Str, seed: Int, edit reached: Reached) {
   }
 
   turns = play.watch(story)
+  expect play.carts.keys() == carts_used(story, turns)
+
   var books = Books {}
   for turn in turns {
     if turn.event is :answered(answer) { books.note(answer, turn.seen) }
@@ -376,8 +402,8 @@ test "invented stories do reach double buys, refusals, and devices that are ahea
 
 fn pick(edit rng: random.Rng, words: [Text]) -> Text { words[rng.below(words.size)] }
 
-// A few devices share one guest cart and two shoppers. They seldom wait for an answer, and any of
-// them may move or sign in at any time, which invented stories never do.
+// A few devices share one guest cart and two shoppers, and a third shopper has no device. They
+// seldom wait for an answer, and any may move or sign in at any time, unlike in invented stories.
 fn restless_story(seed: Int) -> Text {
   var rng = random.new(seed)
   var lines: List<Text> = [
@@ -402,7 +428,7 @@ fn restless_story(seed: Int) -> Text {
       17..=21 => "{device}: checkout{ending}"
       22..=23 => "{device}: look{ending}"
       24..=29 => "{device}: move to {region}{ending}"
-      30..=34 => "{device}: sign in as {pick(edit rng, ["ann", "bob"])}{ending}"
+      30..=34 => "{device}: sign in as {pick(edit rng, ["ann", "bob", "cy"])}{ending}"
       35 => "crash {region}"
       36..=37 => "restart {region}"
       38 => "cut {pick(edit rng, links)}"
