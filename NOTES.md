@@ -52,5 +52,7 @@
   If it then signs in as another shopper, at a region that has heard of no sign-in from that guest
   cart, no cart changes, and the answer is `the guest cart was already ann's`. A region that has
   heard of one answers by that.
+- `show` and the report list the carts in the order of the lines that first open them or sign in to
+  them. A sign-in that the device turns down lists no cart, and doesn't count for the order.
 - A checkout is judged only by its units. It goes through even if they're a guest's that have since
   been folded into another shopper's cart, and they then leave that cart.

@@ -118,6 +118,7 @@ Two tests check whole runs with losses, repeats and crashes:
 - src/play.tests audits drawn stories, in which devices also act at the same time and actions wait.
   Each removal and checkout has to take just what was seen at its line. Each screen and each refusal
   has to be exactly what follows from what the region had heard by then. It reads that from the
-  region's journal, so only the model checks how far a change has spread mid-story.
+  region's journal, so only the model checks how far a change has spread mid-story. The audit
+  also checks which carts are listed, and in what order.
 
 Checked on every run: at the end, all regions and devices show the same carts, or the program stops.

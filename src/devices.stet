@@ -104,6 +104,7 @@ pub fn Device.new(name: Str, cart: Cart, region: Str) -> Device {
 }
 
 pub fn Device.screen(self) -> List<Line> { @screens.latest }
+pub fn Device.can_sign_in(self) -> Bool { @opened_with is :guest(_) }
 
 // To be called when the shopper asks, even if the action has to wait for its turn.
 pub fn Device.intent(self, action: Action) -> Intent {

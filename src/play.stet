@@ -31,7 +31,10 @@ fn Play.perform(edit self, step: Step) -> List<Text> {
       @wait_for(device)
     }
     :act(device, action, waits) => {
-      if action is :sign_in(shopper) { @carts.add(:shopper(shopper)) }
+      if action is :sign_in(shopper) and @world.device(device).can_sign_in() {
+        @carts.add(:shopper(shopper))
+      }
+
       @world.start(device, action)
       if waits { @wait_for(device) } else { [] }
     }
