@@ -1,15 +1,7 @@
 # Notes
 
 ## Open questions
-- **When are two removals "the same unit"?** A shopper lowers a quantity and doesn't pick a unit. A
-  device takes the oldest units on its screen, so two devices that show the same oldest unit remove
-  the same one. If they show different oldest units, the quantity drops by two.
-- **What if two shoppers sign in from one guest cart?** The first to be folded in keeps it. If the
-  regions couldn't reach each other and folded it in for both, the sign-in with the earlier device
-  time wins once they can, and what's left of the guest's units leaves the other shopper's cart.
-  Until then both shoppers have the units, and if both buy them that's flagged.
-- **What should happen to a unit that was bought twice?** It's flagged, and both checkouts stand.
-  Nothing is refunded or canceled.
+None.
 
 ## Rules that must always hold
 1. What I bought or removed never comes back.
@@ -28,6 +20,8 @@
 - A device acts on its screen, which changes only when one of its own requests is answered, or when
   a sign-in begins and it shows what it knows of the shopper's cart. It turns down a removal of more
   than the screen shows, and a checkout of an empty screen.
+- A removal takes the oldest units. Two devices that show the same oldest unit remove the same one,
+  and two that show different oldest units remove different ones.
 - A checkout or a removal has to wait if, at its line in the story, its device hasn't finished an
   earlier action. When its turn comes, it acts only on the units then on the screen that count as
   seen: those that the device had shown by that line, in any cart, and those that were added on it.
@@ -39,6 +33,7 @@
   such a unit.
 - A region refuses a whole checkout if it knows that any of its units is gone. The device then shows
   the cart as it is, and the shopper can check out again.
+- A unit that's bought twice is flagged, and both checkouts stand.
 - A unit that's removed on one device and bought on another is bought once, and isn't flagged.
 - A request stays with the region that it was first sent to, so that it can't be refused by one and
   accepted by another. While that region is down the device waits, and so do its later actions.
@@ -47,6 +42,9 @@
   it goes to the shopper's cart.
 - Signing in always switches the device to that shopper's cart, even if the guest cart is somebody
   else's. Only a device that was opened as a guest can sign in.
+- If two regions fold one guest cart in for different shoppers, the earlier sign-in wins, even if it
+  waited for a region that was down. A sign-in dates from when its device first sends it. Until the
+  regions meet, both shoppers may have the units. What's left of them then leaves the loser's cart.
 - A device hears whose its guest cart is from the answer to any sign-in of its own, and from any
   answer about that cart or its units. If it has heard of several sign-ins, it goes by the earliest.
   If it then signs in as another shopper, at a region that has heard of no sign-in from that guest

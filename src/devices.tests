@@ -30,6 +30,18 @@ test "two devices in one region that remove the same unit lower the quantity by 
   expect phone.milk() == 2 and laptop.milk() == 2
 }
 
+test "two devices that show different oldest units remove different ones" {
+  var phone = Device("phone", ann, "east"), east = Region.start(Disk.new(["west"]))
+  var laptop = Device("laptop", ann, "west"), west = Region.start(Disk.new(["east"]))
+  for action in [Action.add(3, "milk"), Action.remove(1, "milk")] {
+    phone.act(edit east, action)
+    laptop.act(edit west, action)
+  }
+
+  phone.act(edit west, :move_to("west"))
+  expect phone.milk() == 4
+}
+
 test "removals that partly overlap lower the quantity once for each unit" {
   var phone = Device("phone", ann, "east"), laptop = Device("laptop", ann, "east")
   var east = Region.start(Disk.new(["west"]))

@@ -386,6 +386,32 @@ test "two devices can fold a guest cart in for two shoppers while regions are ap
   })
 }
 
+test "the earlier sign-in wins, even if it waited for a region that was down" with scenarios {
+  story = """
+    regions east west
+    open tab as guest g in east
+    tab: add 2 tea
+    sync
+    cut east west
+    crash east
+    tab: sign in as ann
+    open kiosk as guest g in west
+    kiosk: sign in as bob
+    restart east
+    sync
+    """
+  with_tool(() => {
+    expect outcome("", story) == """
+      Carts:
+        guest g: folded into ann's cart
+        ann: 2 tea
+        bob: nothing
+      Checkouts: none
+      Bought more than once: none
+      """
+  })
+}
+
 test "a sign-in that's turned down lists no cart" with scenarios {
   story = """
     regions east
