@@ -77,10 +77,10 @@ The numbers are those of the rules in NOTES.md.
    devices had. If it still held them all, that's the two amounts less the units that both chose.
 4. **A sign-in** is accepted if it's the first that the region has heard of from that guest cart,
    unless the device has heard that the cart is another shopper's. The guest's units are then the
-   shopper's. Any other sign-in is refused, is told whose the cart is, and changes nothing. One that
-   arrives from another region changes no cart either, unless it's earlier and by another shopper.
-   The sign-in with the earliest time wins. A unit is only ever in the cart that it was added to, or
-   with a shopper who signed in from that guest cart.
+   shopper's. Any other new sign-in is refused, is told whose the cart is, and changes nothing. One
+   that arrives from another region changes no cart either, unless it's earlier and by another
+   shopper. The sign-in with the earliest time wins. A unit is only ever in the cart that it was
+   added to, or with a shopper who signed in from that guest cart.
 5. **Everyone agrees.** Replicas that have heard the same changes, in any order and with any
    repeats, hold the same units in every cart. Copying a peer's journal skips nothing, and one fetch
    that gets through brings all of it. After an answer, a device shows every unit that the region
