@@ -15,6 +15,11 @@ None.
 8. A checkout or a removal never takes a unit that, when I asked for it, that device had neither shown
    me nor been told to add.
 9. A device that has heard whose a guest cart is never folds it in for another shopper.
+10. No unit is shipped twice. By the end, every unit of an order that nobody cancelled has been
+    shipped, in that order or another.
+11. Each unit of a settled order is either shipped or refunded in it, and a settlement never changes.
+12. An order ships nothing if its cancel reached the warehouse before it was settled.
+13. On one device, an order's row never goes back to an earlier state.
 
 ## Other rules
 - A device acts on its screen, which changes only when one of its own requests is answered, or when
@@ -46,11 +51,30 @@ None.
   waited for a region that was down. A sign-in dates from when its device first sends it. Until the
   regions meet, both shoppers may have the units. What's left of them then leaves the loser's cart.
 - A device hears whose its guest cart is from the answer to any sign-in of its own, and from any
-  answer about that cart or its units. If it has heard of several sign-ins, it goes by the earliest.
-  If it then signs in as another shopper, at a region that has heard of no sign-in from that guest
-  cart, no cart changes, and the answer is `the guest cart was already ann's`. A region that has
-  heard of one answers by that.
+  answer about that cart, its units or its orders. If it has heard of several sign-ins, it goes by
+  the earliest. If it then signs in as another shopper, at a region that has heard of no sign-in from
+  that guest cart, no cart changes, and the answer is `the guest cart was already ann's`. A region
+  that has heard of one answers by that.
 - `show` and the report list the carts in the order of the lines that first open them or sign in to
   them. A sign-in that the device turns down lists no cart, and doesn't count for the order.
 - A checkout is judged only by its units. It goes through even if they're a guest's that have since
   been folded into another shopper's cart, and they then leave that cart.
+- With a warehouse, each accepted checkout is an order. Refused ones aren't counted in its name.
+  Orders are as old as their checkouts, so "oldest first" is the order of `Checkouts:`.
+- `ship` settles what the warehouse's region has heard of, without waiting for other regions or for
+  actions that are under way. A random crash delays it. It can't run while the story has that region
+  down.
+- Cancelled and refunded units don't return to the cart. `Checkouts:` and the flags count cancelled
+  orders too.
+- An order belongs to the cart that it was checked out from, and a guest's go to the shopper who gets
+  the guest cart. `orders` goes by the earliest sign-in that the device or its region has heard of.
+- A device can cancel an order that it has placed or listed, if by what the device has heard it's the
+  present cart's. That's judged when the cancel's turn comes. The region doesn't check whose it is.
+- A device is told of orders only by its own checkouts and cancels, and by the rows that it lists. It
+  keeps that wherever it moves, but passes none of it on to a region.
+- A region keeps a cancel even if it hasn't heard of the order, and lists the order only once it has.
+- If the device or its region has heard that the order is settled, a cancel isn't made, even if an
+  earlier one was, and the answer is `already settled`. That tells the device the settlement, and not
+  whether anyone cancelled. It waits for the region like any other answer.
+- In `cancel`, a name that isn't DEVICE/COUNT is a mistake in the story. One that is, but names no
+  order, is only turned down.
