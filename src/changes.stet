@@ -6,10 +6,16 @@ import ./units { Addition, Cart, Count, Line, Stamp, Unit }
 // The first `count` units of a line.
 pub data Cut { line: Line, count: Count } where count <= line.quantity()
 
-// Buys all that's left of each line.
-pub data Checkout { stamp: Stamp, cart: Cart, lines: List<Line> }
+// Buys all that's left of each line. With a warehouse it's an order, and has its device's count.
+pub data Checkout { stamp: Stamp, cart: Cart, lines: List<Line>, number: Count? = none }
+
+pub data OrderName { device: Text, number: Count }
 
 pub type Change = add(Addition) | remove(List<Cut>) | checkout(Checkout) | sign_in(SignIn)
+
+pub fn Checkout.order_name(self) -> OrderName? {
+  OrderName { device: @stamp.device, number: try @number }
+}
 
 pub spec fn Cut.holds(self, unit: Unit) -> Bool {
   @line.holds(unit) and unit.index < @line.gone + @count

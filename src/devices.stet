@@ -35,6 +35,7 @@ pub type Device {
   pub readonly screens: Screens,
   pub readonly clock: Int = 0,
   pub readonly pending: Request? = none,
+  pub readonly next_order: Count?,  // None if there's no warehouse.
 }
   claim @screens.latest == @carts.screen(@cart)
 
@@ -84,13 +85,14 @@ pub type Device {
     if @carts.guests.winner(guest) is some(sign_in) { @owners.has_heard(sign_in) }
   }
 
-pub fn Device.new(name: Str, cart: Cart, region: Str) -> Device {
+pub fn Device.new(name: Str, cart: Cart, region: Str, has_warehouse: Bool = false) -> Device {
   claim result.pending is none and result.cart == cart and result.region == region
   claim result.name == name and result.opened_with == cart
   claim every unit: Unit { not result.carts.knows(unit) }
   claim every guest: Text { result.carts.guests.winner(guest) is none }
   claim every guest: Text { result.owners.winner(guest) is none }
   claim every addition: Addition { not result.screens.has_shown(addition) }
+  claim if has_warehouse { result.next_order == 1 } else { result.next_order is none }
 
   Device {
     name,
@@ -100,6 +102,7 @@ pub fn Device.new(name: Str, cart: Cart, region: Str) -> Device {
     carts: Carts.new(),
     owners: Guests.new(),
     screens: Screens.new(),
+    next_order: if has_warehouse { 1 } else { none },
   }
 }
 
@@ -152,7 +155,7 @@ fn Device.change_for(self, intent: Intent, stamp: Stamp) -> Change? {
         fail if @screen().is_empty() { Mistake.empty_cart } else { Mistake.changed_while_waiting }
       }
 
-      :checkout(Checkout { stamp, cart: @cart, lines })
+      :checkout(Checkout { stamp, cart: @cart, lines, number: @next_order })
     }
     :sign_in(shopper) => {
       :guest(guest) = @opened_with else fail Mistake.no_guest_cart
@@ -194,7 +197,7 @@ pub fn Device.begin(edit self, intent: Intent, now: Int) {
       and @region == (if action is :move_to(region) { region } else { old @region })
   }
 
-  claim identical(@owners, old @owners)
+  claim identical(@owners, old @owners) and @next_order == old @next_order
 
   // No two requests share a time, even if the device's clock stops or goes back.
   claim if succeeds {
@@ -229,7 +232,8 @@ pub fn Device.begin(edit self, intent: Intent, now: Int) {
       :add(count, item) => @pending?.change == :add(Addition { stamp, cart: @cart, item, count })
       :sign_in(shopper) => @opened_with is :guest(guest)
         and @pending?.change == :sign_in(SignIn { stamp, shopper, guest })
-      :checkout => @pending?.change == :checkout(Checkout { stamp, cart: @cart, lines: seen })
+      :checkout => @pending?.change
+        == :checkout(Checkout { stamp, cart: @cart, lines: seen, number: @next_order })
       :remove(_, _) => true
     }
   }
@@ -274,12 +278,22 @@ pub fn Device.finish(edit self, reply: Reply) -> Request? {
     }
   }
 
+  // Only a checkout that's accepted uses up an order's number.
+  claim if result?.change is some(:checkout(_))
+      and reply.refusal is none
+      and old @next_order is some(number) {
+    @next_order is some(next) and next == number + 1
+  } else {
+    @next_order == old @next_order
+  }
+
   claim identical(self, Device {
     ..old self,
     carts: @carts,
     owners: @owners,
     screens: @screens,
     pending: @pending,
+    next_order: @next_order,
   })
 
   if @pending?.number != reply.number { return none }
@@ -288,5 +302,11 @@ pub fn Device.finish(edit self, reply: Reply) -> Request? {
   @owners.fold_all(reply.summary.sign_ins)
   if reply.named_sign_in(request) is some(sign_in) { @owners.fold(sign_in) }
   @screens.record(@carts.screen(@cart))
+  if request.change is some(:checkout(_))
+      and reply.refusal is none
+      and @next_order is some(number) {
+    @next_order = number + 1
+  }
+
   request
 }

@@ -533,3 +533,28 @@ test "the network's counts are all plain numbers" with scenarios {
     expect numbers is [some(_), some(_), some(_), some(crashes)] and crashes >= 1000
   })
 }
+
+test "an order is named by its device, and refused checkouts aren't counted" with scenarios {
+  story = """
+    regions east
+    warehouse east
+    open phone as ann in east
+    phone: add 2 milk
+    open laptop as ann in east
+    phone: remove 1 milk
+    laptop: checkout
+    laptop: checkout
+    laptop: add 1 tea
+    laptop: checkout
+    phone: add 1 jam
+    phone: checkout
+    """
+  with_tool(() => {
+    expect calm_run("", story).lines().filter(line => line.contains(": checkout")) == [
+      "laptop: checkout -> refused, as the screen was out of date; shows 1 milk",
+      "laptop: checkout -> bought 1 milk as laptop/1; shows nothing",
+      "laptop: checkout -> bought 1 tea as laptop/2; shows nothing",
+      "phone: checkout -> bought 1 jam as phone/1; shows nothing",
+    ]
+  })
+}

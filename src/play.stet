@@ -9,7 +9,7 @@ type Play { world: World, carts: Set<Cart> = Set() }
 
 // Passes the transcript to `tell` as it goes, and returns the closing report.
 pub fn run(story: Story, faults: Faults, seed: Int, tell: fn(Str)) -> Text {
-  var play = Play { world: World(story.regions, faults, seed) }
+  var play = Play { world: World(story.regions, faults, seed, story.warehouse) }
   for step in story.steps {
     notes = play.perform(step)
     for event in play.world.take_events() { tell(report.event_text(event)) }

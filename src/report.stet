@@ -1,6 +1,6 @@
 // Puts carts, checkouts and events into words.
 import ./carts { Carts }
-import ./changes { Checkout }
+import ./changes { Checkout, OrderName }
 import ./devices { Action, Mistake }
 import ./double_buys
 import ./units { Addition, Cart, Line }
@@ -12,6 +12,8 @@ pub fn cart_name(cart: Cart) -> Text {
     :guest(name) => "guest {name}"
   }
 }
+
+fn order_name(name: OrderName) -> Text { "{name.device}/{name.number}" }
 
 // Such as "12 eggs, 2 milk".
 pub fn contents(lines: [Line]) -> Text {
@@ -52,7 +54,8 @@ fn answer_text(answer: Answer) -> Text {
     some(:out_of_date) => "refused, as the screen was out of date; {shows}"
     some(:already_folded(first)) => "the guest cart was already {first.shopper}'s; {shows}"
     none => if answer.request.change is some(:checkout(checkout)) {
-      "bought {contents(checkout.lines)}; {shows}"
+      as_order = if checkout.order_name() is some(name) { " as {order_name(name)}" } else { "" }
+      "bought {contents(checkout.lines)}{as_order}; {shows}"
     } else {
       shows
     }

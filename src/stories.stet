@@ -14,13 +14,18 @@ pub type Step =
   | show
 
 // Every step names only these regions, and devices that an earlier step opened.
-pub type Story { pub readonly regions: List<Text>, pub readonly steps: List<Step> }
+pub type Story {
+  pub readonly regions: List<Text>,
+  pub readonly warehouse: Text?,
+  pub readonly steps: List<Step>,
+}
 
 pub table Problem | message: Str {
   not_text        | "the line isn't printable UTF-8"
   no_regions      | "a story begins with its regions, as in: regions east west"
   repeated_region | "a region is named twice"
   unknown_region  | "there's no such region"
+  stray_warehouse | "a warehouse is named once, straight after the regions, as in: warehouse east"
   repeated_device | "that device is already open"
   unknown_device  | "that device hasn't been opened"
   bad_count       | "a count is a whole number from 1 to 9223372036854775807"
@@ -32,7 +37,12 @@ pub data BadLine { number: Int, problem: Problem }
 
 const byte_order_mark = "\u{feff}"
 
-type Parser { regions: Set<Text> = Set(), devices: Set<Text> = Set(), steps: List<Step> = [] }
+type Parser {
+  regions: Set<Text> = Set(),
+  warehouse: Text? = none,
+  devices: Set<Text> = Set(),
+  steps: List<Step> = [],
+}
 
 pub fn parse(text: [u8]) -> Story {
   var parser = Parser {}, number = 0
@@ -42,7 +52,7 @@ pub fn parse(text: [u8]) -> Story {
   }
 
   if parser.regions.is_empty() { fail BadLine { number: 1, problem: :no_regions } }
-  Story { regions: parser.regions.keys(), steps: parser.steps }
+  Story { regions: parser.regions.keys(), warehouse: parser.warehouse, steps: parser.steps }
 }
 
 fn Parser.read_line(edit self, line: [u8]) {
@@ -52,6 +62,7 @@ fn Parser.read_line(edit self, line: [u8]) {
   if words.any(word => word.chars.any(char => char.is_unsafe_to_print())) { fail Problem.not_text }
   if words.is_empty() { return }
   if @regions.is_empty() { return @read_regions(words) }
+  if words[0] == "warehouse" { return @read_warehouse(words) }
 
   step = @step(words)
   if step is :open(device, _, _) and not @devices.add(device) { fail Problem.repeated_device }
@@ -63,6 +74,12 @@ fn Parser.read_regions(edit self, words: [Str]) {
   for name in words[1..] {
     if not @regions.add(name) { fail Problem.repeated_region }
   }
+}
+
+fn Parser.read_warehouse(edit self, words: [Str]) {
+  [_, region] = words else fail Problem.stray_warehouse
+  if @warehouse is not none or not @steps.is_empty() { fail Problem.stray_warehouse }
+  @warehouse = @region(region)
 }
 
 fn Parser.step(self, words: [Str]) -> Step {

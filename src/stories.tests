@@ -43,6 +43,7 @@ test problem_with {
   "open phone as bob in west"           => :repeated_device
   "open tab as guest in west"           => :unknown_step
   "cut east east"                       => :repeated_region
+  "warehouse east"                      => :stray_warehouse
   "regions north"                       => :unknown_step
   "phone: add 1 \u{1b}[2J"              => :not_text
   [0xff]                                => :not_text
@@ -52,6 +53,22 @@ test "a story begins with its regions" {
   expect parse(each("", "sync", "regions")) fails BadLine { number: 1, problem: :no_regions }
   expect parse("# A note\nregions a a") fails BadLine { number: 2, problem: :repeated_region }
   expect parse("\nregions a b\n").regions == ["a", "b"]
+}
+
+test "a story may name one warehouse, straight after its regions" {
+  expect parse("regions a b").warehouse is none
+  expect parse("regions a b\n\n# A note\nwarehouse b").warehouse == "b"
+  expect parse("warehouse a\nregions a") fails BadLine { number: 1, problem: :no_regions }
+  expect parse("regions a\nwarehouse b") fails BadLine { number: 2, problem: :unknown_region }
+  expect parse("regions a b\n{each("warehouse", "warehouse a b")}") fails BadLine {
+    number: 2,
+    problem: :stray_warehouse,
+  }
+
+  expect parse("regions a\n{each("warehouse a", "sync")}\nwarehouse a") fails BadLine {
+    number: 3,
+    problem: :stray_warehouse,
+  }
 }
 
 test "a story may begin with a byte-order mark" {

@@ -51,6 +51,7 @@ pub type World {
   crashes: Percent,
   pub readonly network: Network<Packet>,
   pub readonly region_names: List<Text>,
+  pub readonly warehouse: Text?,  // The region that it's in.
   nodes: Map<Text, Node>,
   cut_links: Set<(Text, Text)> = Set(),
   sessions: Map<Text, Session> = Map(),
@@ -59,12 +60,18 @@ pub type World {
   pub readonly crash_count: Int = 0,
 }
 
-pub fn World.new(region_names: [Text], faults: Faults, seed: Int) -> World {
+pub fn World.new(
+  region_names: [Text],
+  faults: Faults,
+  seed: Int,
+  warehouse: Text? = none,
+) -> World {
   World {
     rng: random.stream(seed, 0),
     crashes: faults.crashes,
     network: Network.new(random.stream(seed, 1), faults.loss, faults.repeats),
     region_names,
+    warehouse,
     nodes: Map.of(region_names, name => {
       peers = region_names.filter(peer => peer != name)
       (name, Node.up(Region.start(Disk.new(peers))))
@@ -84,7 +91,7 @@ pub fn World.take_events(edit self) -> List<Event> { replace(edit @events, []) }
 pub fn World.open(edit self, device: Str, cart: Cart, region: Str) {
   require not @sessions.has(device)
 
-  @sessions[device] = Session { device: Device(device, cart, region) }
+  @sessions[device] = Session { device: Device(device, cart, region, @warehouse is not none) }
   @start(device, :look)
 }
 
