@@ -1,39 +1,23 @@
 // Finds the units that were bought in more than one checkout.
 import ./changes { Checkout }
-import ./units { Addition, Line, Unit }
+import ./units { Line, Unit, UnitSet }
 
-// A set of units. A checkout buys each addition from some index to its end, so that index is
-// enough.
-type UnitSet { starts: Map<Addition, Int> = Map() }
-  claim every addition, start in @starts { 0 <= start <= addition.count }
-
-spec fn UnitSet.holds(self, unit: Unit) -> Bool {
-  @starts.get(unit.addition) is some(start) and unit.index >= start
-}
-
-fn UnitSet.add(edit self, line: Line) {
-  claim every unit: Unit { @holds(unit) == ((old self).holds(unit) or line.holds(unit)) }
-
-  edit start = @starts.get_or_insert(line.addition, line.gone)
-  start = min(start, line.gone)
-}
-
-fn UnitSet.add_bought(edit self, checkout: Checkout) {
+fn add_bought(edit bought: UnitSet, checkout: Checkout) {
   claim every unit: Unit {
-    @holds(unit) == ((old self).holds(unit) or checkout.buys(unit))
+    bought.holds(unit) == ((old bought).holds(unit) or checkout.buys(unit))
   }
 
-  for line in checkout.lines { @add(line) }
+  for line in checkout.lines { bought.add(line) }
 }
 
-fn UnitSet.add_bought_again(edit self, bought: UnitSet, checkout: Checkout) {
+fn add_bought_again(edit again: UnitSet, bought: UnitSet, checkout: Checkout) {
   claim every unit: Unit {
-    @holds(unit) == ((old self).holds(unit) or (bought.holds(unit) and checkout.buys(unit)))
+    again.holds(unit) == ((old again).holds(unit) or (bought.holds(unit) and checkout.buys(unit)))
   }
 
   for line in checkout.lines {
     if bought.starts.get(line.addition) is some(start) {
-      @add(Line { ..line, gone: max(start, line.gone) })
+      again.add(Line { ..line, gone: max(start, line.gone) })
     }
   }
 }
@@ -50,7 +34,7 @@ pub fn find(checkouts: [Checkout]) -> List<Line> {
 
   claim units.has_no_repeats(result)
 
-  var once = UnitSet {}, twice = UnitSet {}
+  var once = UnitSet.new(), twice = UnitSet.new()
   for at, checkout in checkouts {
     invariant every unit: Unit {
       once.holds(unit) == (checkouts[..at].count(earlier => earlier.buys(unit)) >= 1)
@@ -58,8 +42,8 @@ pub fn find(checkouts: [Checkout]) -> List<Line> {
 
     invariant every unit: Unit { twice.holds(unit) == is_bought_twice(checkouts[..at], unit) }
 
-    twice.add_bought_again(once, checkout)
-    once.add_bought(checkout)
+    add_bought_again(edit twice, once, checkout)
+    add_bought(edit once, checkout)
   }
 
   twice.starts.map((addition, gone) => Line { addition, gone })

@@ -49,6 +49,28 @@ pub spec fn has_no_repeats(lines: [Line]) -> Bool {
   }
 }
 
+// A set of units. A checkout buys each addition from some index to its end, so that index is
+// enough.
+pub type UnitSet { pub readonly starts: Map<Addition, Int> = Map() }
+  claim every addition, start in @starts { 0 <= start <= addition.count }
+
+pub fn UnitSet.new() -> UnitSet {
+  claim every unit: Unit { not result.holds(unit) }
+
+  UnitSet {}
+}
+
+pub spec fn UnitSet.holds(self, unit: Unit) -> Bool {
+  @starts.get(unit.addition) is some(start) and unit.index >= start
+}
+
+pub fn UnitSet.add(edit self, line: Line) {
+  claim every unit: Unit { @holds(unit) == ((old self).holds(unit) or line.holds(unit)) }
+
+  edit start = @starts.get_or_insert(line.addition, line.gone)
+  start = min(start, line.gone)
+}
+
 // Additions that are used up are kept apart, so that showing a cart doesn't read its whole history.
 pub type Tally { open: Map<Cart, Map<Addition, Int>> = Map(), spent: Set<Addition> = Set() }
   claim every cart, additions in @open {
