@@ -1,5 +1,5 @@
-// What a shopper can do to a cart. A removal or a checkout names the units that it had seen, so it
-// means the same thing in every region, whenever it arrives.
+// What can happen to a cart or an order. A removal or a checkout names the units that it had seen,
+// so it means the same thing in every region, whenever it arrives.
 import ./guests { SignIn }
 import ./units { Addition, Cart, Count, Line, Stamp, Unit }
 
@@ -11,7 +11,16 @@ pub data Checkout { stamp: Stamp, cart: Cart, lines: List<Line>, number: Count? 
 
 pub data OrderName { device: Text, number: Count }
 
-pub type Change = add(Addition) | remove(List<Cut>) | checkout(Checkout) | sign_in(SignIn)
+// What the warehouse did with an order. Every order runs to the end of its additions, so the units
+// that earlier ones have shipped are the last of a line.
+pub data Settlement { order: OrderName, shipped: List<Cut>, refunded: List<Line> }
+
+pub type Change =
+  | add(Addition)
+  | remove(List<Cut>)
+  | checkout(Checkout)
+  | sign_in(SignIn)
+  | settle(Settlement)
 
 pub fn Checkout.order_name(self) -> OrderName? {
   OrderName { device: @stamp.device, number: try @number }
@@ -25,20 +34,41 @@ pub spec fn Checkout.buys(self, unit: Unit) -> Bool {
   any line in @lines { line.holds(unit) }
 }
 
+pub spec fn Settlement.ships(self, unit: Unit) -> Bool {
+  any cut in @shipped { cut.holds(unit) }
+}
+
+pub spec fn Settlement.refunds(self, unit: Unit) -> Bool {
+  any line in @refunded { line.holds(unit) }
+}
+
+// Whether it ships this unit, or an earlier one of the same addition.
+pub spec fn Settlement.reaches(self, unit: Unit) -> Bool {
+  any cut in @shipped { cut.line.holds(unit) }
+}
+
+// Whether each unit of the checkout is either shipped or refunded, and no other unit is.
+pub spec fn Settlement.divides(self, checkout: Checkout) -> Bool {
+  every unit: Unit {
+    checkout.buys(unit) == (@ships(unit) or @refunds(unit))
+      and not (@ships(unit) and @refunds(unit))
+  }
+}
+
 // Whether the change tells a replica that this unit was added.
 pub spec fn Change.mentions(self, unit: Unit) -> Bool {
   match self {
     :add(addition) => addition == unit.addition
     :remove(cuts) => any cut in cuts { cut.line.addition == unit.addition }
     :checkout(checkout) => any line in checkout.lines { line.addition == unit.addition }
-    :sign_in(_) => false
+    :sign_in(_) | :settle(_) => false
   }
 }
 
 // Whether the change takes this unit out of its cart, or had seen that it was already gone.
 pub spec fn Change.ends(self, unit: Unit) -> Bool {
   match self {
-    :add(_) | :sign_in(_) => false
+    :add(_) | :sign_in(_) | :settle(_) => false
     :remove(cuts) => any cut in cuts { cut.holds(unit) or cut.line.has_lost(unit) }
     :checkout(checkout) => any line in checkout.lines { line.holds(unit) or line.has_lost(unit) }
   }
@@ -58,7 +88,7 @@ pub fn Change.lines_after(self) -> List<Line> {
     :add(addition) => [Line { addition, gone: 0 }]
     :remove(cuts) => cuts.map(cut => Line { ..cut.line, gone: cut.line.gone + cut.count })
     :checkout(checkout) => checkout.lines.map(line => Line { ..line, gone: line.addition.count })
-    :sign_in(_) => []
+    :sign_in(_) | :settle(_) => []
   }
 }
 

@@ -2,8 +2,10 @@
 import ./carts { Carts }
 import ./changes { Change, Checkout }
 import ./guests { SignIn }
+import ./orders { Order, Orders }
 import ./protocol { Batch, Fetch, Refusal, Reply, Request }
 import ./units { Unit }
+import ./warehouse
 
 // All that survives a crash. The journal has every change that the region has heard of, and
 // `copied` says how much of each peer's journal is in it. `acknowledged` lists every peer, with how
@@ -42,16 +44,27 @@ pub fn Disk.shared_size(self) -> Size {
 // The changes that some peer may not have heard of.
 pub fn Disk.unshared(self) -> [Change] { @journal[@shared_size()..] }
 
-pub type Region { pub readonly disk: Disk, pub readonly carts: Carts, saved: Set<Change> }
+pub type Region {
+  pub readonly disk: Disk,
+  pub readonly carts: Carts,
+  pub readonly orders: Orders,
+  saved: Set<Change>,
+}
   // A region shows just what's on its disk, so a crash loses nothing that anyone was shown.
   claim @carts.reflects(@disk.journal)
+  claim @orders.reflects(@disk.journal)
   claim every change: Change { @saved.has(change) == @disk.journal.has(change) }
   claim every method { (old @disk.journal).is_prefix_of(@disk.journal) }
 
 pub fn Region.start(take disk: Disk) -> Region {
   claim identical(result.disk, old disk)
 
-  Region { carts: Carts.of(disk.journal), saved: Set.of(disk.journal), disk }
+  Region {
+    carts: Carts.of(disk.journal),
+    orders: Orders.of(disk.journal),
+    saved: Set.of(disk.journal),
+    disk,
+  }
 }
 
 fn Region.record(edit self, change: Change) {
@@ -68,6 +81,7 @@ fn Region.record(edit self, change: Change) {
   if not @saved.add(change) { return }
   @disk.journal.push(change)
   @carts.apply(change)
+  @orders.apply(change)
 }
 
 fn Region.is_out_of_date(self, checkout: Checkout) -> Bool {
@@ -87,7 +101,7 @@ fn Region.is_out_of_date(self, checkout: Checkout) -> Bool {
 fn Region.refusal(self, change: Change, known_sign_in: SignIn?) -> Refusal? {
   if @saved.has(change) { return none }
   match change {
-    :add(_) | :remove(_) => none
+    :add(_) | :remove(_) | :settle(_) => none
     :checkout(checkout) => if @is_out_of_date(checkout) { :out_of_date } else { none }
     :sign_in(sign_in) => {
       if @carts.guests.winner(sign_in.guest) is some(first) { return :already_folded(first) }
@@ -167,6 +181,19 @@ pub fn Region.serve(edit self, request: Request) -> Reply {
   // The device may move to a peer that's behind, which would offer it units that are gone.
   summary = @carts.summary(request.cart, request.remembered, @disk.unshared())
   Reply { number: request.number, refusal, summary }
+}
+
+// Settles every order that's waiting, and returns those. Only the warehouse's region may do this,
+// since it then knows of every unit that has been shipped.
+pub fn Region.ship(edit self) -> List<Order> {
+  var settled = List<Order>()
+  for order in @orders.waiting() {
+    settlement = warehouse.settle(order.name, order.checkout, @orders.shipped)
+    @record(:settle(settlement))
+    settled.push(Order { ..order, settlement })
+  }
+
+  settled
 }
 
 pub fn Region.fetch_from(self, peer: Str) -> Fetch { Fetch { start: @disk.copied_from(peer) } }

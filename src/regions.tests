@@ -127,3 +127,31 @@ test "a change counts as shared once every peer has asked for what follows it" {
   east.note_fetch("west", Fetch { start: 0 })  // This one is late.
   expect Region.start(east.disk).disk.shared_size() == 1
 }
+
+// An order for what's left of the 3 milk.
+fn order(time: Int, number: units.Count, gone: Int = 0) -> Change {
+  :checkout(Checkout { stamp: at(time), cart: ann, lines: [line(1, 3, "milk", gone)], number })
+}
+
+// For each order that's settled, its number and how many units it ships.
+fn Region.ship_counts(edit self) -> List<(Int, Int)> {
+  @ship().map(settled => {
+    settlement = settled.settlement else panic("ship returns settled orders")
+    (Int(settled.name.number), settlement.shipped.sum(cut => Int(cut.count)))
+  })
+}
+
+test "orders are settled oldest first, in whatever order the region heard of them" {
+  var east = region_after([])
+  east.learn("west", Batch { start: 0, changes: [order(5, 2), order(4, 1, gone: 1)] })
+  expect east.ship_counts() == [(1, 2), (2, 1)]
+  expect east.ship_counts() == []
+}
+
+test "what was shipped before a crash isn't shipped again" {
+  var east = region_after([order(5, 2, gone: 1)])
+  expect east.ship_counts() == [(2, 2)]
+  east = Region.start(east.disk)
+  east.learn("west", Batch { start: 0, changes: [order(4, 1), order(6, 3)] })
+  expect east.ship_counts() == [(1, 1), (3, 0)]
+}

@@ -1,0 +1,94 @@
+// What a region has heard of orders. Like the carts, it can hear things in any order, and again.
+import ./changes { Change, Checkout, OrderName, Settlement }
+import ./units { Unit, UnitSet }
+
+// An order as somebody knows it.
+pub data Order { name: OrderName, checkout: Checkout, settlement: Settlement? = none }
+
+// `unsettled` and `shipped` save each `ship` from reading all the earlier ones.
+pub type Orders {
+  pub readonly placed: Map<OrderName, Checkout> = Map(),
+  pub readonly settlements: Map<OrderName, Settlement> = Map(),
+  unsettled: Set<OrderName> = Set(),
+  pub readonly shipped: UnitSet = UnitSet.new(),
+}
+  claim every name: OrderName {
+    @unsettled.has(name) == (@placed.has(name) and not @settlements.has(name))
+  }
+
+  claim every method { @extends(old self) }
+
+// Nothing that `earlier` had heard has been forgotten or changed.
+pub spec fn Orders.extends(self, earlier: Orders) -> Bool {
+  (every name, checkout in earlier.placed { @placed.get(name) == checkout })
+    and every name, settlement in earlier.settlements { @settlements.get(name) == settlement }
+}
+
+// It knows what these changes say, and nothing else.
+pub spec fn Orders.reflects(self, history: [Change]) -> Bool {
+  (every name, checkout in @placed {
+    history.has(:checkout(checkout)) and checkout.order_name() == name
+  })
+    and (every name, settlement in @settlements {
+      history.has(:settle(settlement)) and settlement.order == name
+    })
+    and (every change in history {
+      match change {
+        :checkout(checkout) => not (checkout.order_name() is some(name) and not @placed.has(name))
+        :settle(settlement) => @settlements.has(settlement.order)
+        else => true
+      }
+    })
+    and every unit: Unit {
+      @shipped.holds(unit)
+        == any change in history { change is :settle(settlement) and settlement.reaches(unit) }
+    }
+}
+
+pub fn Orders.of(history: [Change]) -> Orders {
+  claim result.reflects(history)
+
+  var orders = Orders {}
+  for at, change in history {
+    invariant orders.reflects(history[..at])
+
+    orders.apply(change)
+  }
+
+  orders
+}
+
+pub fn Orders.apply(edit self, change: Change) {
+  match change {
+    :checkout(checkout) => if checkout.order_name() is some(name) { @place(name, checkout) }
+    :settle(settlement) => @settle(settlement)
+    :add(_) | :remove(_) | :sign_in(_) => {}
+  }
+}
+
+fn Orders.place(edit self, name: OrderName, checkout: Checkout) {
+  if @placed.has(name) { return }
+  @placed[name] = checkout
+  if not @settlements.has(name) { @unsettled.add(name) }
+}
+
+fn Orders.settle(edit self, settlement: Settlement) {
+  for cut in settlement.shipped { @shipped.add(cut.line) }
+  if @settlements.has(settlement.order) { return }
+  @settlements[settlement.order] = settlement
+  @unsettled.swap_remove(settlement.order)
+}
+
+// The order, with all that has been heard of it.
+pub fn Orders.order(self, name: OrderName, checkout: Checkout) -> Order {
+  Order { name, checkout, settlement: @settlements.get(name) }
+}
+
+fn Orders.oldest_first(self, names: [OrderName]) -> List<Order> {
+  var listed = names.map(name => @order(name, @placed[name]))
+  listed.sort_by(order => order.checkout.stamp)
+  listed
+}
+
+pub fn Orders.all(self) -> List<Order> { @oldest_first(@placed.keys()) }
+pub fn Orders.waiting(self) -> List<Order> { @oldest_first(@unsettled.keys()) }

@@ -1,0 +1,21 @@
+import ./samples { ann, at, line }
+
+const first = OrderName { device: "phone", number: 1 }
+
+fn settled_after(bought: [Line], shipped_before: [Line]) -> Settlement {
+  var shipped = UnitSet.new()
+  for earlier in shipped_before { shipped.add(earlier) }
+  settle(first, Checkout { stamp: at(9), cart: ann, lines: bought, number: 1 }, shipped)
+}
+
+test "an order ships the units that no other has, and the rest are refunded" {
+  milk = line(1, 5, "milk", gone: 1)
+  tea = line(2, 2, "tea", gone: 1)
+  jam = line(3, 1, "jam")
+  expect settled_after([milk, tea, jam], [line(1, 5, "milk", gone: 3), line(2, 2, "tea")])
+    == Settlement {
+      order: first,
+      shipped: [Cut { line: milk, count: 2 }, Cut { line: jam, count: 1 }],
+      refunded: [line(1, 5, "milk", gone: 3), tea],
+    }
+}
