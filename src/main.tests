@@ -28,6 +28,8 @@ fn calm_run(arguments: Str, story: Str) -> Text {
   ran.stdout.trim_suffix("\n")
 }
 
+fn without_network(printed: Str) -> Text { printed.cut_text("\nNetwork: ").0 }
+
 test "the sample stories end the same way whatever the network does" (seed: Int) with scenarios {
   faults = "--seed={seed} --loss 50 --repeats 50 --crashes 20"
   with_tool(() => {
@@ -556,5 +558,104 @@ test "an order is named by its device, and refused checkouts aren't counted" wit
       "laptop: checkout -> bought 1 tea as laptop/2; shows nothing",
       "phone: checkout -> bought 1 jam as phone/1; shows nothing",
     ]
+  })
+}
+
+test "the last ship sends each unit once, and refunds the rest" with scenarios {
+  story = """
+    regions east west
+    warehouse east
+    open phone as ann in east
+    phone: add 3 milk
+    sync
+    open laptop as ann in west
+    cut east west
+    phone: add 1 bread
+    phone: checkout
+    laptop: remove 1 milk
+    laptop: add 1 tea
+    laptop: checkout
+    """
+  with_tool(() => {
+    expect without_network(calm_run("--quiet", story)) == """
+      Carts:
+        ann: nothing
+      Checkouts:
+        #1 ann on phone: 1 bread, 3 milk
+        #2 ann on laptop: 2 milk, 1 tea
+      Bought more than once:
+        2 milk, of the 3 added on phone: #1 bought 3, #2 bought 2
+      Settled:
+        #1 phone/1: shipped 1 bread, 3 milk; refunded nothing
+        #2 laptop/1: shipped 1 tea; refunded 2 milk
+      """
+  })
+}
+
+test "ship settles what its region has heard of, unless that's down" with scenarios {
+  story = """
+    regions east west
+    warehouse west
+    open phone as ann in east
+    phone: add 3 milk
+    sync
+    open laptop as ann in west
+    cut east west
+    phone: checkout
+    laptop: remove 1 milk
+    laptop: checkout
+    ship
+    crash west
+    ship
+    restart west
+    ship
+    heal
+    sync
+    ship
+    sync
+    """
+  with_tool(() => {
+    expect without_network(calm_run("", story)) == """
+      phone: look -> shows nothing
+      phone: add 3 milk -> shows 3 milk
+      regions that can reach each other have caught up
+      laptop: look -> shows 3 milk
+      the link between east and west is cut
+      phone: checkout -> bought 3 milk as phone/1; shows nothing
+      laptop: remove 1 milk -> shows 2 milk
+      laptop: checkout -> bought 2 milk as laptop/1; shows nothing
+      ship -> settled 1
+        laptop/1: shipped 2 milk; refunded nothing
+      west is down
+      ship -> can't, as west is down
+      west is up
+      ship -> settled 0
+      every link is healed
+      regions that can reach each other have caught up
+      ship -> settled 1
+        phone/1: shipped 1 milk; refunded 2 milk
+      regions that can reach each other have caught up
+      the story is over, so every outage ends and every device looks
+      phone: look -> shows nothing
+      laptop: look -> shows nothing
+      ship -> settled 0
+
+      Carts:
+        ann: nothing
+      Checkouts:
+        #1 ann on phone: 3 milk
+        #2 ann on laptop: 2 milk
+      Bought more than once:
+        2 milk, of the 3 added on phone: #1 bought 3, #2 bought 2
+      Settled:
+        #1 phone/1: shipped 1 milk; refunded 2 milk
+        #2 laptop/1: shipped 2 milk; refunded nothing
+      """
+  })
+}
+
+test "with no orders, the report says that none were settled" with scenarios {
+  with_tool(() => {
+    expect outcome("", "regions east\nwarehouse east").ends_with("\nSettled: none")
   })
 }

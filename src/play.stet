@@ -19,6 +19,10 @@ pub fn run(story: Story, faults: Faults, seed: Int, tell: fn(Str)) -> Text {
   tell("the story is over, so every outage ends and every device looks")
   play.world.settle()
   for event in play.world.take_events() { tell(report.event_text(event)) }
+  if story.warehouse is not none {
+    for note in play.ship() { tell(note) }
+  }
+
   play.closing_report()
 }
 
@@ -63,7 +67,13 @@ fn Play.perform(edit self, step: Step) -> List<Text> {
       ["regions that can reach each other have caught up"]
     }
     :show => @carts.keys().flat_map(cart => @show(cart))
+    :ship => @ship()
   }
+}
+
+fn Play.ship(edit self) -> List<Text> {
+  settled = @world.ship() else return ["ship -> can't, as {@world.warehouse_region()} is down"]
+  [report.with_rows("ship -> settled {settled.size}", settled)]
 }
 
 fn Play.wait_for(edit self, device: Str) -> List<Text> {
@@ -115,11 +125,19 @@ fn Play.closing_report(self) -> Text {
     panic("regions and devices that have caught up show the same carts")
   }
 
+  var sections: List<Text> = [
+    report.carts_section(first.carts, @carts.keys()),
+    report.checkouts_section(first.checkouts()),
+  ]
+
+  if @world.warehouse is some(name) {
+    sections.push(report.settled_section(@settled_region(name).orders.all()))
+  }
+
   traffic = @world.network.traffic
   crashes = @world.crash_count
   """
-    {report.carts_section(first.carts, @carts.keys())}
-    {report.checkouts_section(first.checkouts())}
+    {sections.join("\n")}
     Network: {traffic.sent} sent, {traffic.lost} lost, {traffic.repeated} repeated, {crashes} {if crashes == 1 { "crash" } else { "crashes" }}
     """
 }

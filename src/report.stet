@@ -1,8 +1,9 @@
-// Puts carts, checkouts and events into words.
+// Puts carts, checkouts, orders and events into words.
 import ./carts { Carts }
-import ./changes { Checkout, OrderName }
+import ./changes { Checkout, Cut, OrderName }
 import ./devices { Action, Mistake }
 import ./double_buys
+import ./orders { Order }
 import ./units { Addition, Cart, Line }
 import ./world { Answer, Event }
 
@@ -17,9 +18,32 @@ fn order_name(name: OrderName) -> Text { "{name.device}/{name.number}" }
 
 // Such as "12 eggs, 2 milk".
 pub fn contents(lines: [Line]) -> Text {
-  if lines.is_empty() { return "nothing" }
-  by_item = lines.group_by(line => line.addition.item)
-  by_item.keys().sorted().map(item => "{changes.quantity(by_item[item], item)} {item}").join(", ")
+  totals(lines.map(line => (line.addition.item[..], line.quantity())))
+}
+
+fn cut_contents(cuts: [Cut]) -> Text {
+  totals(cuts.map(cut => (cut.line.addition.item[..], Int(cut.count))))
+}
+
+fn totals(amounts: [(Str, Int)]) -> Text {
+  if amounts.is_empty() { return "nothing" }
+  var by_item = Map<Text, i128>()
+  for (item, amount) in amounts { by_item.get_or_insert(item, 0) += amount }
+  by_item.keys().sorted().map(item => "{by_item[item]} {item}").join(", ")
+}
+
+fn order_row(order: Order) -> Text {
+  state = match order.settlement {
+    none => "ordered {contents(order.checkout.lines)}"
+    some(settlement) =>
+      "shipped {cut_contents(settlement.shipped)}; refunded {contents(settlement.refunded)}"
+  }
+
+  "{order_name(order.name)}: {state}"
+}
+
+pub fn with_rows(heading: Str, listed: [Order]) -> Text {
+  "{heading}{listed.map(order => "\n  {order_row(order)}").join("")}"
 }
 
 pub fn cart_contents(replica: Carts, cart: Cart) -> Text {
@@ -99,4 +123,9 @@ pub fn checkouts_section(unsorted: [Checkout]) -> Text {
   })
 
   "{section("Checkouts", rows)}\n{section("Bought more than once", flags)}"
+}
+
+// Given every order, oldest first, it numbers them as their checkouts are.
+pub fn settled_section(all: [Order]) -> Text {
+  section("Settled", List.filled_by(all.size, at => "#{at + 1} {order_row(all[at])}"))
 }

@@ -12,8 +12,10 @@ pub type Step =
   | restart(region: Text)
   | sync
   | show
+  | ship
 
-// Every step names only these regions, and devices that an earlier step opened.
+// Every step names only these regions, and devices that an earlier step opened. Only a story with a
+// warehouse has steps about orders.
 pub type Story {
   pub readonly regions: List<Text>,
   pub readonly warehouse: Text?,
@@ -26,11 +28,12 @@ pub table Problem | message: Str {
   repeated_region | "a region is named twice"
   unknown_region  | "there's no such region"
   stray_warehouse | "a warehouse is named once, straight after the regions, as in: warehouse east"
+  no_warehouse    | "that needs a warehouse, which is named straight after the regions, as in: warehouse east"
   repeated_device | "that device is already open"
   unknown_device  | "that device hasn't been opened"
   bad_count       | "a count is a whole number from 1 to 9223372036854775807"
   unknown_action  | "expected add N ITEM, remove N ITEM, checkout, look, sign in as NAME or move to REGION"
-  unknown_step    | "expected DEVICE: ACTION, open DEVICE as [guest] NAME in REGION, cut A B, heal [A B], crash REGION, restart REGION, sync or show"
+  unknown_step    | "expected DEVICE: ACTION, open DEVICE as [guest] NAME in REGION, cut A B, heal [A B], crash REGION, restart REGION, sync or show, or with a warehouse, ship"
 }
 
 pub data BadLine { number: Int, problem: Problem }
@@ -102,6 +105,8 @@ fn Parser.step(self, words: [Str]) -> Step {
     ["restart", region] => :restart(@region(region))
     ["sync"] => :sync
     ["show"] => :show
+    ["ship"] if @warehouse is none => fail Problem.no_warehouse
+    ["ship"] => :ship
     else => fail Problem.unknown_step
   }
 }

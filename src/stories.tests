@@ -44,6 +44,7 @@ test problem_with {
   "open tab as guest in west"           => :unknown_step
   "cut east east"                       => :repeated_region
   "warehouse east"                      => :stray_warehouse
+  "ship"                                => :no_warehouse
   "regions north"                       => :unknown_step
   "phone: add 1 \u{1b}[2J"              => :not_text
   [0xff]                                => :not_text

@@ -2,6 +2,7 @@
 import random { Rng }
 import ./devices { Action, Device, Intent, Mistake }
 import ./network { Network, Percent }
+import ./orders { Order }
 import ./protocol { Batch, Fetch, Refusal, Reply, Request }
 import ./regions { Disk, Region }
 import ./units { Cart, Line }
@@ -84,6 +85,10 @@ pub fn World.region(self, name: Str) -> read Region? {
   if @nodes[name] is :up(region) { region } else { none }
 }
 
+pub fn World.warehouse_region(self) -> Text {
+  @warehouse else panic("only a story with a warehouse ships")
+}
+
 pub fn World.device_names(self) -> List<Text> { @sessions.keys() }
 pub fn World.device(self, name: Str) -> read Device { @sessions[name].device }
 pub fn World.take_events(edit self) -> List<Event> { replace(edit @events, []) }
@@ -126,6 +131,13 @@ pub fn World.restart(edit self, region: Str) {
 pub fn World.wait_for(edit self, device: Str) -> Bool {
   while @can_progress(device) { @tick() }
   not @busy_devices.has(device)
+}
+
+// Returns the orders that were settled, or none if the warehouse's region is held down.
+pub fn World.ship(edit self) -> List<Order>? {
+  name = @warehouse_region()
+  while @nodes[name] is :down(_, some(_)) { @tick() }
+  if edit @nodes[name] is :up(region) { region.ship() } else { none }
 }
 
 // Runs until every request and change has gone as far as the links and regions allow.

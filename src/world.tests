@@ -97,3 +97,18 @@ test "of two checkouts that race in one region, just one goes through" (seed: In
   expect answers.count(answer => answer.action is :checkout and answer.refusal is none) == 1
   expect answers.count(answer => answer.refusal == :out_of_date) == 1
 }
+
+test "a random crash only delays a ship, and the settlement then spreads" (seed: Int) {
+  var world = World(["east", "west"], stormy, seed, warehouse: "east")
+  world.open("phone", ann, "east")
+  for action in [Action.add(1, "milk"), :checkout] { world.start("phone", action) }
+  world.sync()
+  world.crash("east")
+  expect world.ship() is none
+
+  world.crash("east", restart_at: world.network.now + max_downtime)
+  settled = world.ship() else panic("the region comes back by itself")
+  world.sync()
+  west = world.region("west") else panic("a sync waits for restarts")
+  expect settled.size == 1 and west.orders.all() == settled
+}
