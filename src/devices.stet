@@ -2,7 +2,8 @@
 import ./carts { Carts }
 import ./changes { Change, Checkout }
 import ./guests { Guests, SignIn }
-import ./protocol { Reply, Request }
+import ./orders { Order, Orders }
+import ./protocol { OrderQuery, Reply, Request }
 import ./screens { Screens }
 import ./units { Addition, Cart, Count, Line, Stamp, Unit }
 
@@ -13,6 +14,7 @@ pub type Action =
   | checkout
   | sign_in(shopper: Text)
   | move_to(region: Text)
+  | orders
 
 // An action, with a mark of what the device had shown when the shopper asked for it.
 pub data Intent { action: Action, asked_at: Size }
@@ -23,8 +25,9 @@ pub type Mistake = too_few(shown: i128) | empty_cart | changed_while_waiting | n
 // A device merges each reply into a replica of its own. If it just showed the latest reply, units
 // would come back when it moved to a region that hadn't heard they were gone.
 //
-// `owners` has the replica's sign-ins, and also those that only an answer to a sign-in has named.
-// It decides who the device may fold its guest cart in for, and has no say in what's shown.
+// `owners` has the replica's sign-ins, and also those that only an answer to a sign-in or a listing
+// has named. It decides who the device may fold its guest cart in for, and whose an order is, and
+// has no say in which units are shown. `orders` has those that the device has placed or listed.
 pub type Device {
   pub readonly name: Text,
   opened_with: Cart,
@@ -32,6 +35,7 @@ pub type Device {
   pub readonly region: Text,
   pub readonly carts: Carts,
   pub readonly owners: Guests,
+  pub readonly orders: Orders,
   pub readonly screens: Screens,
   pub readonly clock: Int = 0,
   pub readonly pending: Request? = none,
@@ -69,6 +73,9 @@ pub type Device {
     }
   }
 
+  // An order's row never goes back to an earlier state.
+  claim every method { @orders.extends(old @orders) }
+
   // It never forgets an owner, and an open sign-in names the earliest that it has heard of.
   claim every method {
     every sign_in: SignIn {
@@ -101,6 +108,7 @@ pub fn Device.new(name: Str, cart: Cart, region: Str, has_warehouse: Bool = fals
     region,
     carts: Carts.new(),
     owners: Guests.new(),
+    orders: Orders.new(),
     screens: Screens.new(),
     next_order: if has_warehouse { 1 } else { none },
   }
@@ -108,6 +116,9 @@ pub fn Device.new(name: Str, cart: Cart, region: Str, has_warehouse: Bool = fals
 
 pub fn Device.screen(self) -> List<Line> { @screens.latest }
 pub fn Device.can_sign_in(self) -> Bool { @opened_with is :guest(_) }
+
+// The orders that it knows and that are its present cart's, oldest first.
+pub fn Device.listed_orders(self) -> List<Order> { @orders.placed_from(@owners.sources(@cart)) }
 
 // To be called when the shopper asks, even if the action has to wait for its turn.
 pub fn Device.intent(self, action: Action) -> Intent {
@@ -139,7 +150,7 @@ pub fn Device.seen_lines(self, asked_at: Size) -> List<Line> {
 
 fn Device.change_for(self, intent: Intent, stamp: Stamp) -> Change? {
   match intent.action {
-    :look | :move_to(_) => none
+    :look | :move_to(_) | :orders => none
     :add(count, item) => :add(Addition { stamp, cart: @cart, item, count })
     :remove(count, item) => {
       cuts = changes.choose_units(@seen_lines(intent.asked_at), item, count) else {
@@ -164,6 +175,10 @@ fn Device.change_for(self, intent: Intent, stamp: Stamp) -> Change? {
   }
 }
 
+fn Device.order_query(self) -> OrderQuery {
+  OrderQuery { carts: @owners.sources(@cart).keys(), known: @orders.all() }
+}
+
 // Opens a request, which is to be sent to the device's region until `finish` takes a reply. The
 // units are chosen here, once, so that a repeat can't take any others.
 pub fn Device.begin(edit self, intent: Intent, now: Int) {
@@ -179,7 +194,7 @@ pub fn Device.begin(edit self, intent: Intent, now: Int) {
     :remove(count, item) => changes.shown_quantity(seen, item) < count
     :checkout => seen.is_empty()
     :sign_in(_) => @opened_with is :shopper(_)
-    :look | :add(_, _) | :move_to(_) => false
+    :look | :add(_, _) | :move_to(_) | :orders => false
   }
 
   // The wait is given as the reason only if the screen itself shows enough.
@@ -197,7 +212,8 @@ pub fn Device.begin(edit self, intent: Intent, now: Int) {
       and @region == (if action is :move_to(region) { region } else { old @region })
   }
 
-  claim identical(@owners, old @owners) and @next_order == old @next_order
+  claim identical(@owners, old @owners)
+  claim identical(@orders, old @orders) and @next_order == old @next_order
 
   // No two requests share a time, even if the device's clock stops or goes back.
   claim if succeeds {
@@ -228,7 +244,7 @@ pub fn Device.begin(edit self, intent: Intent, now: Int) {
   claim if succeeds {
     stamp = Stamp { time: @clock, device: @name }
     match action {
-      :look | :move_to(_) => @pending?.change is none
+      :look | :move_to(_) | :orders => @pending?.change is none
       :add(count, item) => @pending?.change == :add(Addition { stamp, cart: @cart, item, count })
       :sign_in(shopper) => @opened_with is :guest(guest)
         and @pending?.change == :sign_in(SignIn { stamp, shopper, guest })
@@ -253,6 +269,7 @@ pub fn Device.begin(edit self, intent: Intent, now: Int) {
     remembered: @carts.tally.open_additions(),
     change,
     known_sign_in: if @opened_with is :guest(guest) { @owners.winner(guest) } else { none },
+    query: if intent.action is :orders { @order_query() } else { none },
   }
 }
 
@@ -268,6 +285,7 @@ pub fn Device.finish(edit self, reply: Reply) -> Request? {
   claim if result is some(request) {
     every sign_in: SignIn {
       is_told = reply.summary.sign_ins.has(sign_in)
+        or reply.listing.sign_ins.has(sign_in)
         or reply.refusal == :already_folded(sign_in)
         or (reply.refusal is none and request.change == :sign_in(sign_in))
       if is_told {
@@ -291,6 +309,7 @@ pub fn Device.finish(edit self, reply: Reply) -> Request? {
     ..old self,
     carts: @carts,
     owners: @owners,
+    orders: @orders,
     screens: @screens,
     pending: @pending,
     next_order: @next_order,
@@ -300,12 +319,16 @@ pub fn Device.finish(edit self, reply: Reply) -> Request? {
   request = try @pending.take()
   @carts.merge(reply.summary)
   @owners.fold_all(reply.summary.sign_ins)
+  @owners.fold_all(reply.listing.sign_ins)
   if reply.named_sign_in(request) is some(sign_in) { @owners.fold(sign_in) }
   @screens.record(@carts.screen(@cart))
-  if request.change is some(:checkout(_))
-      and reply.refusal is none
-      and @next_order is some(number) {
-    @next_order = number + 1
+  if request.change is some(change) and reply.refusal is none {
+    @orders.apply(change)
+    if change is :checkout(_) and @next_order is some(number) { @next_order = number + 1 }
+  }
+
+  for order in reply.listing.orders {
+    if @owners.home(order.checkout.cart) == @cart { @orders.merge(order) }
   }
 
   request

@@ -613,6 +613,7 @@ test "ship settles what its region has heard of, unless that's down" with scenar
     sync
     ship
     sync
+    phone: orders
     """
   with_tool(() => {
     expect without_network(calm_run("", story)) == """
@@ -635,6 +636,9 @@ test "ship settles what its region has heard of, unless that's down" with scenar
       ship -> settled 1
         phone/1: shipped 1 milk; refunded 2 milk
       regions that can reach each other have caught up
+      phone: orders -> lists 2; shows nothing
+        phone/1: shipped 1 milk; refunded 2 milk
+        laptop/1: shipped 2 milk; refunded nothing
       the story is over, so every outage ends and every device looks
       phone: look -> shows nothing
       laptop: look -> shows nothing
@@ -657,5 +661,61 @@ test "ship settles what its region has heard of, unless that's down" with scenar
 test "with no orders, the report says that none were settled" with scenarios {
   with_tool(() => {
     expect outcome("", "regions east\nwarehouse east").ends_with("\nSettled: none")
+  })
+}
+
+test "a device keeps the orders that it has listed, in a region that hasn't heard of them"
+    with scenarios {
+  story = """
+    regions east west
+    warehouse east
+    cut east west
+    open phone as ann in east
+    phone: add 2 milk
+    phone: checkout
+    ship
+    open laptop as ann in east
+    laptop: orders
+    phone: move to west
+    laptop: move to west
+    phone: orders
+    laptop: orders
+    """
+  with_tool(() => {
+    expect calm_run("", story).contains("""
+      laptop: move to west -> shows nothing
+      phone: orders -> lists 1; shows nothing
+        phone/1: ordered 2 milk
+      laptop: orders -> lists 1; shows nothing
+        phone/1: shipped 2 milk; refunded nothing
+      """)
+  })
+}
+
+test "a guest's orders follow a sign-in that only the device has heard of" with scenarios {
+  story = """
+    regions east west
+    warehouse east
+    cut east west
+    open kiosk as guest g in west
+    kiosk: add 2 tea
+    kiosk: checkout
+    open tab as guest g in east
+    tab: sign in as ann
+    tab: move to west
+    tab: orders
+    heal
+    sync
+    kiosk: orders
+    """
+  with_tool(() => {
+    expect calm_run("", story).contains("""
+      tab: orders -> lists 1; shows nothing
+        kiosk/1: ordered 2 tea
+      every link is healed
+      regions that can reach each other have caught up
+      kiosk: orders -> lists 0; shows nothing
+      the story is over
+      """)
   })
 }

@@ -1,6 +1,6 @@
-// What a region has heard of orders. Like the carts, it can hear things in any order, and again.
+// What a region or a device has heard of orders. It can hear things in any order, and again.
 import ./changes { Change, Checkout, OrderName, Settlement }
-import ./units { Unit, UnitSet }
+import ./units { Cart, Unit, UnitSet }
 
 // An order as somebody knows it.
 pub data Order { name: OrderName, checkout: Checkout, settlement: Settlement? = none }
@@ -45,10 +45,12 @@ pub spec fn Orders.reflects(self, history: [Change]) -> Bool {
     }
 }
 
+pub fn Orders.new() -> Orders { Orders {} }
+
 pub fn Orders.of(history: [Change]) -> Orders {
   claim result.reflects(history)
 
-  var orders = Orders {}
+  var orders = Orders.new()
   for at, change in history {
     invariant orders.reflects(history[..at])
 
@@ -64,6 +66,11 @@ pub fn Orders.apply(edit self, change: Change) {
     :settle(settlement) => @settle(settlement)
     :add(_) | :remove(_) | :sign_in(_) => {}
   }
+}
+
+pub fn Orders.merge(edit self, order: Order) {
+  @place(order.name, order.checkout)
+  if order.settlement is some(settlement) { @settle(settlement) }
 }
 
 fn Orders.place(edit self, name: OrderName, checkout: Checkout) {
@@ -92,3 +99,8 @@ fn Orders.oldest_first(self, names: [OrderName]) -> List<Order> {
 
 pub fn Orders.all(self) -> List<Order> { @oldest_first(@placed.keys()) }
 pub fn Orders.waiting(self) -> List<Order> { @oldest_first(@unsettled.keys()) }
+
+// The orders that were checked out from any of these carts.
+pub fn Orders.placed_from(self, carts: Set<Cart>) -> List<Order> {
+  @oldest_first(@placed.keys().filter(name => carts.has(@placed[name].cart)))
+}

@@ -2,7 +2,16 @@
 import ./carts { Summary }
 import ./changes { Change }
 import ./guests { SignIn }
+import ./orders { Order }
 import ./units { Addition, Cart }
+
+// Asks for the cart's orders. The device may have heard of sign-ins and orders that the region
+// hasn't, so it names the `carts` whose orders it counts as this one's, and the orders that it
+// knows.
+pub data OrderQuery { carts: List<Cart>, known: List<Order> }
+
+// What the region has heard of each order that may be the cart's, and whose their guest carts are.
+pub data Listing { orders: List<Order> = [], sign_ins: List<SignIn> = [] }
 
 pub data Request {
   number: Int,  // A device repeats a request with the same number until it's answered.
@@ -10,13 +19,14 @@ pub data Request {
   remembered: List<Addition>,     // The device wants to know what has become of these.
   change: Change?,                // None just looks at the cart.
   known_sign_in: SignIn? = none,  // The earliest that the device has heard of from its guest cart.
+  query: OrderQuery? = none,
 }
 
 pub type Refusal =
   | out_of_date  // Some of the checkout's units have been bought or removed.
   | already_folded(first: SignIn)
 
-pub data Reply { number: Int, refusal: Refusal?, summary: Summary }
+pub data Reply { number: Int, refusal: Refusal?, summary: Summary, listing: Listing }
 
 // The answer to a sign-in says whose the guest cart is, even if there are no units to show from it.
 pub fn Reply.named_sign_in(self, request: Request) -> SignIn? {

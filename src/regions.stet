@@ -3,8 +3,8 @@ import ./carts { Carts }
 import ./changes { Change, Checkout }
 import ./guests { SignIn }
 import ./orders { Order, Orders }
-import ./protocol { Batch, Fetch, Refusal, Reply, Request }
-import ./units { Unit }
+import ./protocol { Batch, Fetch, Listing, OrderQuery, Refusal, Reply, Request }
+import ./units { Cart, Unit }
 import ./warehouse
 
 // All that survives a crash. The journal has every change that the region has heard of, and
@@ -111,6 +111,16 @@ fn Region.refusal(self, change: Change, known_sign_in: SignIn?) -> Refusal? {
   }
 }
 
+fn Region.listing(self, cart: Cart, query: OrderQuery) -> Listing {
+  carts = @carts.guests.sources(cart).union(Set.of(query.carts))
+  others = query.known
+    .filter(known => not (@orders.placed.has(known.name) and carts.has(known.checkout.cart)))
+    .map(known => @orders.order(known.name, known.checkout))
+  listed = @orders.placed_from(carts) + others
+  sign_ins = @carts.guests.winners_of(Set.of(listed.map(order => order.checkout.cart)))
+  Listing { orders: listed, sign_ins }
+}
+
 pub fn Region.serve(edit self, request: Request) -> Reply {
   spec journal = old @disk.journal
 
@@ -180,7 +190,8 @@ pub fn Region.serve(edit self, request: Request) -> Reply {
 
   // The device may move to a peer that's behind, which would offer it units that are gone.
   summary = @carts.summary(request.cart, request.remembered, @disk.unshared())
-  Reply { number: request.number, refusal, summary }
+  listing = if request.query is some(query) { @listing(request.cart, query) } else { Listing {} }
+  Reply { number: request.number, refusal, summary, listing }
 }
 
 // Settles every order that's waiting, and returns those. Only the warehouse's region may do this,

@@ -60,6 +60,7 @@ pub fn action_text(action: Action) -> Text {
     :checkout => "checkout"
     :sign_in(shopper) => "sign in as {shopper}"
     :move_to(region) => "move to {region}"
+    :orders => "orders"
   }
 }
 
@@ -77,6 +78,8 @@ fn answer_text(answer: Answer) -> Text {
   match answer.refusal {
     some(:out_of_date) => "refused, as the screen was out of date; {shows}"
     some(:already_folded(first)) => "the guest cart was already {first.shopper}'s; {shows}"
+    none if answer.action is :orders =>
+      with_rows("lists {answer.listed.size}; {shows}", answer.listed)
     none => if answer.request.change is some(:checkout(checkout)) {
       as_order = if checkout.order_name() is some(name) { " as {order_name(name)}" } else { "" }
       "bought {contents(checkout.lines)}{as_order}; {shows}"

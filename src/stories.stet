@@ -32,7 +32,7 @@ pub table Problem | message: Str {
   repeated_device | "that device is already open"
   unknown_device  | "that device hasn't been opened"
   bad_count       | "a count is a whole number from 1 to 9223372036854775807"
-  unknown_action  | "expected add N ITEM, remove N ITEM, checkout, look, sign in as NAME or move to REGION"
+  unknown_action  | "expected add N ITEM, remove N ITEM, checkout, look, sign in as NAME or move to REGION, or with a warehouse, orders"
   unknown_step    | "expected DEVICE: ACTION, open DEVICE as [guest] NAME in REGION, cut A B, heal [A B], crash REGION, restart REGION, sync or show, or with a warehouse, ship"
 }
 
@@ -119,6 +119,8 @@ fn Parser.action(self, words: [Str]) -> Action {
     ["look"] => :look
     ["sign", "in", "as", shopper] => :sign_in(shopper)
     ["move", "to", region] => :move_to(@region(region))
+    ["orders"] if @warehouse is none => fail Problem.no_warehouse
+    ["orders"] => :orders
     else => fail Problem.unknown_action
   }
 }

@@ -45,6 +45,7 @@ test problem_with {
   "cut east east"                       => :repeated_region
   "warehouse east"                      => :stray_warehouse
   "ship"                                => :no_warehouse
+  "phone: orders &"                     => :no_warehouse
   "regions north"                       => :unknown_step
   "phone: add 1 \u{1b}[2J"              => :not_text
   [0xff]                                => :not_text

@@ -40,6 +40,7 @@ pub data Answer {
   refusal: Refusal?,
   before: List<Line>,
   after: List<Line>,
+  listed: List<Order>,  // Empty unless the action is `orders`.
 }
 
 pub type Event =
@@ -262,6 +263,7 @@ fn World.deliver_reply(edit self, device: Text, reply: Reply, journal_size: Size
     refusal: reply.refusal,
     before,
     after: session.device.screen(),
+    listed: if intent.action is :orders { session.device.listed_orders() } else { [] },
   }))
 
   @begin_next(device)
