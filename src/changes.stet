@@ -11,6 +11,9 @@ pub data Checkout { stamp: Stamp, cart: Cart, lines: List<Line>, number: Count? 
 
 pub data OrderName { device: Text, number: Count }
 
+// The stamp tells a repeat of a request that was accepted from a new one that comes too late.
+pub data Cancel { stamp: Stamp, order: OrderName }
+
 // What the warehouse did with an order. Every order runs to the end of its additions, so the units
 // that earlier ones have shipped are the last of a line.
 pub data Settlement { order: OrderName, shipped: List<Cut>, refunded: List<Line> }
@@ -20,6 +23,7 @@ pub type Change =
   | remove(List<Cut>)
   | checkout(Checkout)
   | sign_in(SignIn)
+  | cancel(Cancel)
   | settle(Settlement)
 
 pub fn Checkout.order_name(self) -> OrderName? {
@@ -61,14 +65,14 @@ pub spec fn Change.mentions(self, unit: Unit) -> Bool {
     :add(addition) => addition == unit.addition
     :remove(cuts) => any cut in cuts { cut.line.addition == unit.addition }
     :checkout(checkout) => any line in checkout.lines { line.addition == unit.addition }
-    :sign_in(_) | :settle(_) => false
+    :sign_in(_) | :cancel(_) | :settle(_) => false
   }
 }
 
 // Whether the change takes this unit out of its cart, or had seen that it was already gone.
 pub spec fn Change.ends(self, unit: Unit) -> Bool {
   match self {
-    :add(_) | :sign_in(_) | :settle(_) => false
+    :add(_) | :sign_in(_) | :cancel(_) | :settle(_) => false
     :remove(cuts) => any cut in cuts { cut.holds(unit) or cut.line.has_lost(unit) }
     :checkout(checkout) => any line in checkout.lines { line.holds(unit) or line.has_lost(unit) }
   }
@@ -88,7 +92,7 @@ pub fn Change.lines_after(self) -> List<Line> {
     :add(addition) => [Line { addition, gone: 0 }]
     :remove(cuts) => cuts.map(cut => Line { ..cut.line, gone: cut.line.gone + cut.count })
     :checkout(checkout) => checkout.lines.map(line => Line { ..line, gone: line.addition.count })
-    :sign_in(_) | :settle(_) => []
+    :sign_in(_) | :cancel(_) | :settle(_) => []
   }
 }
 

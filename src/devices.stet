@@ -1,6 +1,6 @@
 // The rules that a phone or a laptop follows. It has one request open at a time.
 import ./carts { Carts }
-import ./changes { Change, Checkout }
+import ./changes { Cancel, Change, Checkout, OrderName }
 import ./guests { Guests, SignIn }
 import ./orders { Order, Orders }
 import ./protocol { OrderQuery, Reply, Request }
@@ -15,12 +15,18 @@ pub type Action =
   | sign_in(shopper: Text)
   | move_to(region: Text)
   | orders
+  | cancel(OrderName)
 
 // An action, with a mark of what the device had shown when the shopper asked for it.
 pub data Intent { action: Action, asked_at: Size }
 
 // Why a device turns an action down without asking its region.
-pub type Mistake = too_few(shown: i128) | empty_cart | changed_while_waiting | no_guest_cart
+pub type Mistake =
+  | too_few(shown: i128)
+  | empty_cart
+  | changed_while_waiting
+  | no_guest_cart
+  | no_such_order
 
 // A device merges each reply into a replica of its own. If it just showed the latest reply, units
 // would come back when it moved to a region that hadn't heard they were gone.
@@ -120,6 +126,10 @@ pub fn Device.can_sign_in(self) -> Bool { @opened_with is :guest(_) }
 // The orders that it knows and that are its present cart's, oldest first.
 pub fn Device.listed_orders(self) -> List<Order> { @orders.placed_from(@owners.sources(@cart)) }
 
+fn Device.can_cancel(self, order: OrderName) -> Bool {
+  @orders.placed.get(order) is some(checkout) and @owners.home(checkout.cart) == @cart
+}
+
 // To be called when the shopper asks, even if the action has to wait for its turn.
 pub fn Device.intent(self, action: Action) -> Intent {
   claim result.action == action and result.asked_at == @screens.mark()
@@ -172,6 +182,10 @@ fn Device.change_for(self, intent: Intent, stamp: Stamp) -> Change? {
       :guest(guest) = @opened_with else fail Mistake.no_guest_cart
       :sign_in(SignIn { stamp, shopper, guest })
     }
+    :cancel(order) => {
+      if not @can_cancel(order) { fail Mistake.no_such_order }
+      if @orders.settlements.has(order) { none } else { :cancel(Cancel { stamp, order }) }
+    }
   }
 }
 
@@ -189,11 +203,14 @@ pub fn Device.begin(edit self, intent: Intent, now: Int) {
   spec seen = (old self).seen_lines(intent.asked_at)
   claim if fails { identical(self, old self) }
 
-  // An action is turned down just when too little was seen, or the kind of device rules it out.
+  // An action is turned down just when too little was seen, the kind of device rules it out, or the
+  // order isn't one that it knows as its present cart's.
   claim fails == match action {
     :remove(count, item) => changes.shown_quantity(seen, item) < count
     :checkout => seen.is_empty()
     :sign_in(_) => @opened_with is :shopper(_)
+    :cancel(order) =>
+      not (@orders.placed.get(order) is some(checkout) and @owners.home(checkout.cart) == old @cart)
     :look | :add(_, _) | :move_to(_) | :orders => false
   }
 
@@ -250,6 +267,8 @@ pub fn Device.begin(edit self, intent: Intent, now: Int) {
         and @pending?.change == :sign_in(SignIn { stamp, shopper, guest })
       :checkout => @pending?.change
         == :checkout(Checkout { stamp, cart: @cart, lines: seen, number: @next_order })
+      :cancel(order) if @orders.settlements.has(order) => @pending?.change is none
+      :cancel(order) => @pending?.change == :cancel(Cancel { stamp, order })
       :remove(_, _) => true
     }
   }
@@ -327,6 +346,7 @@ pub fn Device.finish(edit self, reply: Reply) -> Request? {
     if change is :checkout(_) and @next_order is some(number) { @next_order = number + 1 }
   }
 
+  if reply.refusal is some(:already_settled(settlement)) { @orders.apply(:settle(settlement)) }
   for order in reply.listing.orders {
     if @owners.home(order.checkout.cart) == @cart { @orders.merge(order) }
   }

@@ -223,6 +223,7 @@ fn Trial.act(edit self, gadget: Gadget, move: Move, action: Action) {
           none => :done
           some(:out_of_date) => :out_of_date
           some(:already_folded(first)) => :already_folded(first.shopper)
+          some(:already_settled(_)) => panic("the model doesn't cancel")
         })
       }
       :turned_down(_, _, _) => outcomes.push(:turned_down)

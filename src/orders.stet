@@ -3,11 +3,12 @@ import ./changes { Change, Checkout, OrderName, Settlement }
 import ./units { Cart, Unit, UnitSet }
 
 // An order as somebody knows it.
-pub data Order { name: OrderName, checkout: Checkout, settlement: Settlement? = none }
+pub data Order { name: OrderName, checkout: Checkout, is_cancelled: Bool, settlement: Settlement? }
 
 // `unsettled` and `shipped` save each `ship` from reading all the earlier ones.
 pub type Orders {
   pub readonly placed: Map<OrderName, Checkout> = Map(),
+  pub readonly cancelled: Set<OrderName> = Set(),  // It may name orders that haven't arrived yet.
   pub readonly settlements: Map<OrderName, Settlement> = Map(),
   unsettled: Set<OrderName> = Set(),
   pub readonly shipped: UnitSet = UnitSet.new(),
@@ -21,6 +22,7 @@ pub type Orders {
 // Nothing that `earlier` had heard has been forgotten or changed.
 pub spec fn Orders.extends(self, earlier: Orders) -> Bool {
   (every name, checkout in earlier.placed { @placed.get(name) == checkout })
+    and (every name in earlier.cancelled { @cancelled.has(name) })
     and every name, settlement in earlier.settlements { @settlements.get(name) == settlement }
 }
 
@@ -29,6 +31,10 @@ pub spec fn Orders.reflects(self, history: [Change]) -> Bool {
   (every name, checkout in @placed {
     history.has(:checkout(checkout)) and checkout.order_name() == name
   })
+    and (every name: OrderName {
+      @cancelled.has(name)
+        == any change in history { change is :cancel(cancel) and cancel.order == name }
+    })
     and (every name, settlement in @settlements {
       history.has(:settle(settlement)) and settlement.order == name
     })
@@ -63,6 +69,7 @@ pub fn Orders.of(history: [Change]) -> Orders {
 pub fn Orders.apply(edit self, change: Change) {
   match change {
     :checkout(checkout) => if checkout.order_name() is some(name) { @place(name, checkout) }
+    :cancel(cancel) => @cancelled.add(cancel.order)
     :settle(settlement) => @settle(settlement)
     :add(_) | :remove(_) | :sign_in(_) => {}
   }
@@ -70,6 +77,7 @@ pub fn Orders.apply(edit self, change: Change) {
 
 pub fn Orders.merge(edit self, order: Order) {
   @place(order.name, order.checkout)
+  if order.is_cancelled { @cancelled.add(order.name) }
   if order.settlement is some(settlement) { @settle(settlement) }
 }
 
@@ -88,7 +96,7 @@ fn Orders.settle(edit self, settlement: Settlement) {
 
 // The order, with all that has been heard of it.
 pub fn Orders.order(self, name: OrderName, checkout: Checkout) -> Order {
-  Order { name, checkout, settlement: @settlements.get(name) }
+  Order { name, checkout, is_cancelled: @cancelled.has(name), settlement: @settlements.get(name) }
 }
 
 fn Orders.oldest_first(self, names: [OrderName]) -> List<Order> {

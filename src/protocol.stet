@@ -1,6 +1,6 @@
 // The messages that devices and regions exchange. Any of them may be lost, repeated or late.
 import ./carts { Summary }
-import ./changes { Change }
+import ./changes { Change, Settlement }
 import ./guests { SignIn }
 import ./orders { Order }
 import ./units { Addition, Cart }
@@ -25,6 +25,7 @@ pub data Request {
 pub type Refusal =
   | out_of_date  // Some of the checkout's units have been bought or removed.
   | already_folded(first: SignIn)
+  | already_settled(Settlement)
 
 pub data Reply { number: Int, refusal: Refusal?, summary: Summary, listing: Listing }
 

@@ -96,7 +96,7 @@ fn Region.is_out_of_date(self, checkout: Checkout) -> Bool {
   checkout.lines.any(line => @carts.tally.gone(line.addition) is some(gone) and gone > line.gone)
 }
 
-// Neither reason for refusing can stop being true, so a late copy of a refused request is refused
+// No reason for refusing can stop being true, so a late copy of a refused request is refused
 // too. A copy of an accepted request is accepted again, in case the first reply was lost.
 fn Region.refusal(self, change: Change, known_sign_in: SignIn?) -> Refusal? {
   if @saved.has(change) { return none }
@@ -108,6 +108,7 @@ fn Region.refusal(self, change: Change, known_sign_in: SignIn?) -> Refusal? {
       known = try known_sign_in
       if known.shopper == sign_in.shopper { none } else { :already_folded(known) }
     }
+    :cancel(cancel) => :already_settled(try @orders.settlements.get(cancel.order))
   }
 }
 
@@ -150,6 +151,15 @@ pub fn Region.serve(edit self, request: Request) -> Reply {
       some(first) => result.refusal == :already_folded(first)
       none if request.known_sign_in is some(known) and known.shopper != sign_in.shopper =>
         result.refusal == :already_folded(known)
+      none => result.refusal is none
+    }
+  }
+
+  // A new cancel is refused just if the region has heard that the order is settled, and is told
+  // how.
+  claim if request.change is some(:cancel(cancel)) and not journal.has(:cancel(cancel)) {
+    match (old @orders).settlements.get(cancel.order) {
+      some(settlement) => result.refusal == :already_settled(settlement)
       none => result.refusal is none
     }
   }
@@ -199,7 +209,7 @@ pub fn Region.serve(edit self, request: Request) -> Reply {
 pub fn Region.ship(edit self) -> List<Order> {
   var settled = List<Order>()
   for order in @orders.waiting() {
-    settlement = warehouse.settle(order.name, order.checkout, @orders.shipped)
+    settlement = warehouse.settle(order, @orders.shipped)
     @record(:settle(settlement))
     settled.push(Order { ..order, settlement })
   }

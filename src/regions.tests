@@ -155,3 +155,12 @@ test "what was shipped before a crash isn't shipped again" {
   east.learn("west", Batch { start: 0, changes: [order(4, 1), order(6, 3)] })
   expect east.ship_counts() == [(1, 1), (3, 0)]
 }
+
+test "a repeat of a cancel is accepted after the order is settled, and a new one is refused" {
+  cancel = changes.Cancel { stamp: at(6), order: changes.OrderName { device: "phone", number: 1 } }
+  var east = region_after([:cancel(cancel), order(5, 1)])
+  expect east.ship_counts() == [(1, 0)]
+  expect east.ask(:cancel(cancel)).refusal is none
+  expect east.ask(:cancel(changes.Cancel { ..cancel, stamp: at(7) })).refusal
+    is some(:already_settled(_))
+}

@@ -34,9 +34,13 @@ fn totals(amounts: [(Str, Int)]) -> Text {
 
 fn order_row(order: Order) -> Text {
   state = match order.settlement {
+    none if order.is_cancelled => "cancelling {contents(order.checkout.lines)}"
     none => "ordered {contents(order.checkout.lines)}"
-    some(settlement) =>
-      "shipped {cut_contents(settlement.shipped)}; refunded {contents(settlement.refunded)}"
+    some(settlement) => {
+      is_late = order.is_cancelled and not settlement.shipped.is_empty()
+      ending = if is_late { "; cancelled too late" } else { "" }
+      "shipped {cut_contents(settlement.shipped)}; refunded {contents(settlement.refunded)}{ending}"
+    }
   }
 
   "{order_name(order.name)}: {state}"
@@ -61,6 +65,7 @@ pub fn action_text(action: Action) -> Text {
     :sign_in(shopper) => "sign in as {shopper}"
     :move_to(region) => "move to {region}"
     :orders => "orders"
+    :cancel(order) => "cancel {order_name(order)}"
   }
 }
 
@@ -78,6 +83,13 @@ fn answer_text(answer: Answer) -> Text {
   match answer.refusal {
     some(:out_of_date) => "refused, as the screen was out of date; {shows}"
     some(:already_folded(first)) => "the guest cart was already {first.shopper}'s; {shows}"
+    some(:already_settled(_)) => "already settled; {shows}"
+    // A device that knows that the order is settled only looks.
+    none if answer.action is :cancel(_) => if answer.request.change is none {
+      "already settled; {shows}"
+    } else {
+      "asked to cancel; {shows}"
+    }
     none if answer.action is :orders =>
       with_rows("lists {answer.listed.size}; {shows}", answer.listed)
     none => if answer.request.change is some(:checkout(checkout)) {
@@ -95,6 +107,7 @@ fn mistake_text(mistake: Mistake) -> Text {
     :empty_cart => "the screen shows nothing"
     :changed_while_waiting => "the cart changed while it waited"
     :no_guest_cart => "it wasn't opened as a guest"
+    :no_such_order => "it knows no such order"
   }
 }
 

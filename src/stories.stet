@@ -1,4 +1,5 @@
 // Reads a story, which says what the shoppers do and what goes wrong. README.md has the format.
+import ./changes { OrderName }
 import ./devices { Action }
 import ./units { Cart, Count }
 
@@ -32,7 +33,8 @@ pub table Problem | message: Str {
   repeated_device | "that device is already open"
   unknown_device  | "that device hasn't been opened"
   bad_count       | "a count is a whole number from 1 to 9223372036854775807"
-  unknown_action  | "expected add N ITEM, remove N ITEM, checkout, look, sign in as NAME or move to REGION, or with a warehouse, orders"
+  bad_order       | "an order is named by its device and its count there, as in: phone/1"
+  unknown_action  | "expected add N ITEM, remove N ITEM, checkout, look, sign in as NAME or move to REGION, or with a warehouse, orders or cancel ORDER"
   unknown_step    | "expected DEVICE: ACTION, open DEVICE as [guest] NAME in REGION, cut A B, heal [A B], crash REGION, restart REGION, sync or show, or with a warehouse, ship"
 }
 
@@ -119,8 +121,9 @@ fn Parser.action(self, words: [Str]) -> Action {
     ["look"] => :look
     ["sign", "in", "as", shopper] => :sign_in(shopper)
     ["move", "to", region] => :move_to(@region(region))
-    ["orders"] if @warehouse is none => fail Problem.no_warehouse
+    ["orders" | "cancel", ..] if @warehouse is none => fail Problem.no_warehouse
     ["orders"] => :orders
+    ["cancel", order] => :cancel(parse_order_name(order))
     else => fail Problem.unknown_action
   }
 }
@@ -133,4 +136,11 @@ fn Parser.region(self, name: Str) -> Text {
 fn parse_count(word: Str) -> Count {
   number = word.to_int() else fail Problem.bad_count
   Count.of(number) else fail Problem.bad_count
+}
+
+// A device's own name may have a slash in it.
+fn parse_order_name(word: Str) -> OrderName {
+  (device, some(number)) = word.cut_last('/') else fail Problem.bad_order
+  if device.is_empty() { fail Problem.bad_order }
+  OrderName { device, number: parse_count(number) }
 }

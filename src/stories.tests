@@ -46,6 +46,7 @@ test problem_with {
   "warehouse east"                      => :stray_warehouse
   "ship"                                => :no_warehouse
   "phone: orders &"                     => :no_warehouse
+  "phone: cancel phone/1"               => :no_warehouse
   "regions north"                       => :unknown_step
   "phone: add 1 \u{1b}[2J"              => :not_text
   [0xff]                                => :not_text
@@ -70,6 +71,34 @@ test "a story may name one warehouse, straight after its regions" {
   expect parse("regions a\n{each("warehouse a", "sync")}\nwarehouse a") fails BadLine {
     number: 3,
     problem: :stray_warehouse,
+  }
+}
+
+fn step_with_warehouse(line: Str) -> Step {
+  parse("regions east\nwarehouse east\nopen phone as ann in east\n{line}").steps[1]
+}
+
+test step_with_warehouse {
+  "ship"                   => :ship
+  "phone: orders &"        => :act("phone", :orders, false)
+  "phone: cancel phone/12" => :act("phone", :cancel(OrderName { device: "phone", number: 12 }), true)
+  "phone: cancel a/b/1 &"  => :act("phone", :cancel(OrderName { device: "a/b", number: 1 }), false)
+}
+
+test "a cancel names one order, by its device and its count" {
+  expect step_with_warehouse("phone: cancel {each("phone", "/1")}") fails BadLine {
+    number: 4,
+    problem: :bad_order,
+  }
+
+  expect step_with_warehouse("phone: cancel phone/{each("", "0", "x")}") fails BadLine {
+    number: 4,
+    problem: :bad_count,
+  }
+
+  expect step_with_warehouse("phone: cancel {each("", "phone/1 phone/2")}") fails BadLine {
+    number: 4,
+    problem: :unknown_action,
   }
 }
 
