@@ -2,7 +2,9 @@ import ./stories
 
 test "every invented story can be read" (seed: Int) {
   regions = each(1, 2, 9)
-  expect stories.parse(story(regions, each(1, 13), 60, seed)).regions.size == regions
+  has_warehouse = each(false, true)
+  parsed = stories.parse(story(regions, each(1, 13), 60, seed, has_warehouse))
+  expect parsed.regions.size == regions and (parsed.warehouse is not none) == has_warehouse
 }
 
 test "the seed decides the story" {

@@ -28,6 +28,7 @@ data InventOptions {
   regions: Count = 3,   // how many regions there are
   shoppers: Count = 2,  // how many shoppers there are
   steps: Size = 100,    // how many things happen
+  warehouse: Bool,      // have a warehouse, and ship, list and cancel orders
 }
 
 Command is cli.Cli
@@ -55,9 +56,10 @@ fn main() -> u8 {
   match command {
     :play(options) => play_story(options)
     :invent(options) => {
-      Console.print(
-        invent.story(options.regions, options.shoppers, options.steps, options.seed).trim_end()
+      story = invent.story(
+        options.regions, options.shoppers, options.steps, options.seed, options.warehouse,
       )
+      Console.print(story.trim_end())
       0
     }
   }

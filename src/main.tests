@@ -1009,3 +1009,14 @@ test "without a warehouse, ship, orders and cancel are mistakes" with scenarios 
     expect ran.exit_code == 1 and ran.stdout == "" and ran.stderr.contains("warehouse")
   })
 }
+
+test "a story that's invented with a warehouse ships, lists and cancels orders" with scenarios {
+  with_tool(() => {
+    story = run_command("invent --warehouse --steps 300").stdout
+    ran = run_command("play", input: story)
+    expect ran.exit_code == 0
+    for words in ["ship -> settled 1", "-> lists 1", "asked to cancel", "already settled"] {
+      expect ran.stdout.contains(words)
+    }
+  })
+}
