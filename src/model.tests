@@ -2,8 +2,10 @@
 // plain set. The three regions are apart except during an `exchange`, so the model can predict
 // every screen and refusal without knowing what the network lost or repeated.
 import random
+import ./changes { OrderName }
 import ./devices { Action }
 import ./double_buys
+import ./orders { Order }
 import ./units { Cart, Line, Stamp }
 import ./world { Faults, World }
 
@@ -22,6 +24,7 @@ table Gadget | opens_in: Place | is_guest: Bool {
 }
 
 const everyone: List<Shopper?> = [:ann, :bob, none]
+const warehouse: Place = :east
 const all_links: Links = [(:east, :west), (:west, :north), (:north, :east)]
 
 type Move =
@@ -34,8 +37,13 @@ type Move =
   | power_cut(Place)
   | exchange(Links)
 
+type Name = (Gadget, Int)
+type Deal = ship | orders(Gadget) | cancel(Gadget, Name)
+
 // `press` counts the presses of "add to cart". An owner of none is the guest.
 data ModelUnit { press: Size, index: Int, item: Item, owner: Shopper? }
+
+data ModelOrder { name: Name, time: Int, owner: Shopper?, units: List<ModelUnit> }
 
 // What a region or a device has heard.
 data Heard {
@@ -43,6 +51,9 @@ data Heard {
   gone: Set<ModelUnit> = Set(),
   first_sign_in: (Int, Shopper)? = none,  // With its time.
   sales: Set<(Int, ModelUnit)> = Set(),   // With the time of each checkout.
+  orders: Set<ModelOrder> = Set(),
+  cancels: Set<Name> = Set(),
+  shipped: Map<Name, List<ModelUnit>> = Map(),  // For each order that's settled.
 }
 
 fn Heard.left(self) -> List<ModelUnit> { @added.difference(@gone).keys() }
@@ -74,6 +85,9 @@ fn Heard.hear_all(edit self, teller: Heard) {
   @added.add_all(teller.added)
   @gone.add_all(teller.gone)
   @sales.add_all(teller.sales)
+  @orders.add_all(teller.orders)
+  @cancels.add_all(teller.cancels)
+  for name, shipped in teller.shipped { @shipped[name] = shipped }
   @hear_sign_in(teller)
 }
 
@@ -83,12 +97,13 @@ fn Heard.bought_twice(self) -> Set<ModelUnit> {
   Set.of(times.filter((_, count) => count > 1).keys())
 }
 
-// `told` is the earliest sign-in that the answers to the device's own have named.
+// `told` is the earliest sign-in that the answers to the device's own, or listings, have named.
 data ModelDevice {
   place: Place,
   user: Shopper?,
   heard: Heard = Heard {},
   told: (Int, Shopper)? = none,
+  order_count: Int = 0,
 }
 
 fn ModelDevice.screen(self) -> List<ModelUnit> { @heard.cart(@user) }
@@ -103,7 +118,7 @@ data Model {
   time: Int = 0,
 }
 
-type Outcome = done | out_of_date | already_folded(owner: Text) | turned_down
+type Outcome = done | out_of_date | already_folded(owner: Text) | already_settled | turned_down
 
 fn Model.act(edit self, gadget: Gadget, move: Move) -> Outcome {
   @time += 1
@@ -132,6 +147,11 @@ fn Model.act(edit self, gadget: Gadget, move: Move) -> Outcome {
       } else {
         taken = screen
         for unit in screen { region.sales.add((@time, unit)) }
+        device.order_count += 1
+        name = (gadget, device.order_count)
+        order = ModelOrder { name, time: @time, owner: device.user, units: screen }
+        region.orders.add(order)
+        device.heard.orders.add(order)
       }
     }
     :sign_in(_, shopper) => {
@@ -168,6 +188,85 @@ fn Model.act(edit self, gadget: Gadget, move: Move) -> Outcome {
   outcome
 }
 
+// `shipped` and `refunded` are none until the order is settled.
+data Row {
+  name: Name,
+  units: List<ModelUnit>,
+  is_cancelled: Bool,
+  shipped: List<ModelUnit>?,
+  refunded: List<ModelUnit>?,
+}
+
+fn Heard.rows(self, listed: [ModelOrder]) -> List<Row> {
+  listed.sorted_by(order => order.time).map(order => Row {
+    name: order.name,
+    units: order.units,
+    is_cancelled: @cancels.has(order.name),
+    shipped: @shipped.get(order.name),
+    refunded: @shipped.get(order.name).map(sent => order.units.filter(unit => not sent.has(unit))),
+  })
+}
+
+fn Model.ship(edit self) -> List<Row> {
+  edit region = @regions[Int(warehouse)]
+  waiting = region.orders.keys().filter(order => not region.shipped.has(order.name))
+  for order in waiting.sorted_by(order => order.time) {
+    sent = order.units.filter(unit => {
+      not region.cancels.has(order.name) and not region.shipped.any((_, others) => others.has(unit))
+    })
+
+    region.shipped[order.name] = sent
+  }
+
+  region.rows(waiting)
+}
+
+fn ModelDevice.owns(self, order: ModelOrder) -> Bool {
+  (order.owner else earliest(@told, @heard.first_sign_in).map(((_, shopper)) => shopper)) == @user
+}
+
+fn Model.list(edit self, gadget: Gadget) -> List<Row> {
+  _ = @act(gadget, :look(gadget))
+  edit device = @devices[Int(gadget)]
+  region = @regions[Int(device.place)]
+
+  // The answer is about the orders that the device knows, and those that either takes for its
+  // cart's.
+  named = device.heard.orders.union(region.orders.filter(order => {
+    device.owns(order)
+      or (order.owner else region.first_sign_in.map(((_, shopper)) => shopper)) == device.user
+  }))
+
+  if named.any(order => order.owner is none) {
+    device.told = earliest(device.told, region.first_sign_in)
+  }
+
+  listed = named.keys().filter(order => device.owns(order))
+  for order in listed {
+    device.heard.orders.add(order)
+    if region.cancels.has(order.name) { device.heard.cancels.add(order.name) }
+    if region.shipped.get(order.name) is some(sent) { device.heard.shipped[order.name] = sent }
+  }
+
+  device.heard.rows(listed)
+}
+
+fn Model.cancel(edit self, gadget: Gadget, name: Name) -> Outcome {
+  asker = @devices[Int(gadget)]
+  if not asker.heard.orders.any(order => order.name == name and asker.owns(order)) {
+    return :turned_down
+  }
+
+  _ = @act(gadget, :look(gadget))
+  edit device = @devices[Int(gadget)]
+  edit region = @regions[Int(device.place)]
+  if region.shipped.get(name) is some(sent) { device.heard.shipped[name] = sent }
+  if device.heard.shipped.has(name) { return :already_settled }
+  region.cancels.add(name)
+  device.heard.cancels.add(name)
+  :done
+}
+
 fn Model.exchange(edit self, links: Links) {
   // The second round passes on what was heard in the first.
   for (a, b) in links + links {
@@ -184,9 +283,13 @@ fn cart_of(user: Shopper?) -> Cart {
 // The real system beside the model. `presses` numbers the real additions as the model does.
 type Trial { real: World, model: Model = Model {}, presses: Map<Stamp, Size> = Map() }
 
-fn Trial.new(seed: Int) -> Trial {
+fn Trial.new(seed: Int, has_warehouse: Bool = false) -> Trial {
   names: List<Text> = Place.all.map(place => "{place.name}")
-  var trial = Trial { real: World(names, Faults { loss: 30, repeats: 30, crashes: 10 }, seed) }
+  faults = Faults { loss: 30, repeats: 30, crashes: 10 }
+  var trial = Trial {
+    real: World(names, faults, seed, if has_warehouse { warehouse.name } else { none }),
+  }
+
   for (a, b) in all_links { trial.real.cut(a.name, b.name) }
   for gadget in Gadget.all {
     trial.real.open(
@@ -209,21 +312,36 @@ fn Trial.unit_by_unit(self, lines: [Line]) -> List<ModelUnit> {
   }))
 }
 
-fn Trial.act(edit self, gadget: Gadget, move: Move, action: Action) {
+fn Trial.rows(self, listed: [Order]) -> List<Row> {
+  listed.map(order => Row {
+    name: (Gadget.from_name(order.name.device) else panic("no such device"), order.name.number),
+    units: @unit_by_unit(order.checkout.lines),
+    is_cancelled: order.is_cancelled,
+    shipped: order.settlement.map(settlement => {
+      settlement.shipped.flat_map(cut => copy @unit_by_unit([cut.line])[..cut.count])
+    }),
+    refunded: order.settlement.map(settlement => @unit_by_unit(settlement.refunded)),
+  })
+}
+
+// Has the real device do an action. Returns its outcome, and the rows that it listed.
+fn Trial.perform(edit self, gadget: Gadget, action: Action) -> (Outcome, List<Row>) {
   _ = @real.take_events()
   @real.start(gadget.name, action)
   expect @real.wait_for(gadget.name)
 
-  var outcomes = List<Outcome>()
+  var outcomes = List<Outcome>(), rows = List<Row>()
   for event in @real.take_events() {
     match event {
       :answered(answer) => {
         if answer.request.change is some(:add(added)) { @presses[added.stamp] = @model.presses }
+        rows = @rows(answer.listed)
         outcomes.push(match answer.refusal {
+          none if action is :cancel(_) and answer.request.change is none => :already_settled
           none => :done
           some(:out_of_date) => :out_of_date
           some(:already_folded(first)) => :already_folded(first.shopper)
-          some(:already_settled(_)) => panic("the model doesn't cancel")
+          some(:already_settled(_)) => :already_settled
         })
       }
       :turned_down(_, _, _) => outcomes.push(:turned_down)
@@ -231,8 +349,35 @@ fn Trial.act(edit self, gadget: Gadget, move: Move, action: Action) {
     }
   }
 
-  expect outcomes == [@model.act(gadget, move)]
+  expect outcomes.size == 1
+  (outcomes[0], rows)
+}
+
+fn Trial.check_screen(self, gadget: Gadget) {
   expect @unit_by_unit(@real.device(gadget.name).screen()) == @model.devices[Int(gadget)].screen()
+}
+
+fn Trial.act(edit self, gadget: Gadget, move: Move, action: Action) {
+  expect @perform(gadget, action) == (@model.act(gadget, move), [])
+  @check_screen(gadget)
+}
+
+fn Trial.deal(edit self, deal: Deal) {
+  match deal {
+    :ship => {
+      settled = @real.ship() else panic("the warehouse is never held down")
+      expect @rows(settled) == @model.ship()
+    }
+    :orders(gadget) => {
+      expect @perform(gadget, :orders) == (Outcome.done, @model.list(gadget))
+      @check_screen(gadget)
+    }
+    :cancel(gadget, (buyer, number)) => {
+      action = Action.cancel(OrderName { device: buyer.name, number })
+      expect @perform(gadget, action) == (@model.cancel(gadget, (buyer, number)), [])
+      @check_screen(gadget)
+    }
+  }
 }
 
 fn Trial.exchange(edit self, links: Links) {
@@ -315,4 +460,36 @@ test "they match while devices roam between regions that seldom meet" (seed: Int
   var rng = random.new(seed), moves = List<Move>()
   for _ in 0..40 { moves.push(roaming_move(edit rng)) }
   compare(moves, seed)
+}
+
+// Most cancels name an order that the device knows, though that may be another cart's by now.
+fn Model.any_deal(self, edit rng: random.Rng) -> Deal {
+  gadget = Gadget.all[rng.below(Gadget.all.size)]
+  known = @devices[Int(gadget)].heard.orders.keys()
+  match rng.below(10) {
+    0 => :ship
+    1..=3 if not known.is_empty() => :cancel(gadget, known[rng.below(known.size)].name)
+    4 => :cancel(gadget, (Gadget.all[rng.below(Gadget.all.size)], 1))
+    else => :orders(gadget)
+  }
+}
+
+test "listings, cancels and settlements match the model" (seed: Int) {
+  var rng = random.new(seed), trial = Trial(seed, has_warehouse: true)
+  for gadget in [Gadget.phone, :west_tab] { trial.make(:add(gadget, 3, :milk)) }
+  trial.exchange(all_links)
+  for gadget in Gadget.all { trial.make(:look(gadget)) }
+  for _ in 0..80 {
+    match rng.below(20) {
+      0..=7 => trial.deal(trial.model.any_deal(edit rng))
+      8..=10 => trial.make(:checkout(Gadget.all[rng.below(Gadget.all.size)]))
+      11 => trial.make(:power_cut(Place.all[rng.below(Place.all.size)]))
+      else => trial.make(roaming_move(edit rng))
+    }
+  }
+
+  trial.exchange(all_links)
+  trial.deal(:ship)
+  trial.exchange(all_links)
+  for gadget in Gadget.all { trial.deal(:orders(gadget)) }
 }
