@@ -2,11 +2,12 @@
 // checks the rules unit by unit. It goes by what each shopper did, saw and was told, and takes from
 // a region's journal only the order in which it heard of those things.
 import random
-import ./changes { Change }
+import ./changes { Change, Checkout, Cut, OrderName, Settlement }
 import ./devices { Action, Mistake }
 import ./double_buys
 import ./guests { SignIn }
 import ./invent
+import ./orders { Order }
 import ./protocol { Refusal }
 import ./units { Line, Unit }
 import ./world { Answer, Event }
@@ -20,6 +21,10 @@ fn units_in(lines: [Line]) -> List<Unit> {
   }
 
   listed
+}
+
+fn units_cut(cuts: [Cut]) -> List<Unit> {
+  cuts.flat_map(cut => copy units_in([cut.line])[..cut.count])
 }
 
 // An event, and for a removal or a checkout, the units that counted as seen at its line.
@@ -78,26 +83,43 @@ fn Play.watch(edit self, story: Story) -> List<Turn> {
 
   @world.settle()
   for event in @world.take_events() { witness.note_event(event) }
+  if story.warehouse is not none {
+    _ = @ship()
+    @world.sync()
+  }
+
   witness.turns
 }
 
 // What one change says, or what a region or a device has heard.
-data Facts { added: Set<Unit> = Set(), gone: Set<Unit> = Set(), sign_ins: Set<SignIn> = Set() }
+data Facts {
+  added: Set<Unit> = Set(),
+  gone: Set<Unit> = Set(),
+  sign_ins: Set<SignIn> = Set(),
+  orders: Map<OrderName, Checkout> = Map(),
+  cancels: Set<OrderName> = Set(),
+  settlements: Map<OrderName, Settlement> = Map(),
+}
 
 fn Facts.include(edit self, other: Facts) {
   @added.add_all(other.added)
   @gone.add_all(other.gone)
   @sign_ins.add_all(other.sign_ins)
+  for name, checkout in other.orders { @orders[name] = checkout }
+  @cancels.add_all(other.cancels)
+  for name, settlement in other.settlements { @settlements[name] = settlement }
 }
 
 fn Facts.first_sign_in(self, guest: Str) -> SignIn? {
   @sign_ins.keys().filter(sign_in => sign_in.guest == guest).min_by(sign_in => sign_in.stamp)
 }
 
-fn Facts.owner(self, unit: Unit) -> Cart {
-  :guest(guest) = unit.addition.cart else return unit.addition.cart
-  :shopper(@first_sign_in(guest)?.shopper else return unit.addition.cart)
+fn Facts.home(self, cart: Cart) -> Cart {
+  :guest(guest) = cart else return cart
+  :shopper(@first_sign_in(guest)?.shopper else return cart)
 }
+
+fn Facts.owner(self, unit: Unit) -> Cart { @home(unit.addition.cart) }
 
 fn Facts.left(self) -> List<Unit> { @added.difference(@gone).keys() }
 
@@ -124,6 +146,10 @@ fn Facts.refusal(self, answer: Answer, seen: Set<Unit>, knows: Facts) -> Refusal
     return :out_of_date
   }
 
+  if answer.request.change is some(:cancel(cancel)) {
+    return :already_settled(try @settlements.get(cancel.order))
+  }
+
   :sign_in(sign_in) = try answer.request.change else return none
   if @first_sign_in(sign_in.guest) is some(first) { return :already_folded(first) }
   known = try knows.first_sign_in(sign_in.guest)
@@ -143,7 +169,7 @@ fn units_taken(answer: Answer, seen: Set<Unit>) -> List<Unit> {
 // The units that the request really removes or buys.
 fn units_named(answer: Answer) -> List<Unit> {
   match answer.request.change {
-    some(:remove(cuts)) => cuts.flat_map(cut => copy units_in([cut.line])[..cut.count])
+    some(:remove(cuts)) => units_cut(cuts)
     some(:checkout(checkout)) => units_in(checkout.lines)
     else => []
   }
@@ -151,6 +177,7 @@ fn units_named(answer: Answer) -> List<Unit> {
 
 // What the shoppers were told is done.
 data Books {
+  has_warehouse: Bool,
   changes: Map<Change, Facts> = Map(),
   all: Facts = Facts {},
   sales: Map<Unit, Int> = Map(),
@@ -175,16 +202,52 @@ fn Books.note(edit self, answer: Answer, seen: Set<Unit>) {
         facts.gone.extend(whole[..=unit.index])
         if answer.action is :checkout { @sales.increment(unit) }
       }
+
+      if answer.request.change is some(:checkout(checkout)) {
+        earlier = @all.orders.count((name, _) => name.device == answer.device)
+        name = OrderName { device: answer.device, number: earlier + 1 }
+        expect checkout.order_name() == if @has_warehouse { name } else { none }
+        if @has_warehouse { facts.orders[name] = checkout }
+      }
     }
     (:sign_in(shopper), some(:sign_in(sign_in))) => {
       expect sign_in.shopper == shopper
       facts.sign_ins.add(sign_in)
     }
-    else => expect answer.action is :look | :move_to(_) and answer.request.change is none
+    (:cancel(order), some(:cancel(cancel))) => {
+      expect cancel.order == order
+      facts.cancels.add(order)
+    }
+    else => expect answer.action is :look | :move_to(_) | :orders | :cancel(_)
+      and answer.request.change is none
   }
 
   @all.include(facts)
   if answer.request.change is some(change) { @changes[change] = facts }
+}
+
+// Goes through the warehouse's journal once the story is over.
+fn Books.note_settlements(edit self, journal: [Change]) {
+  var cancelled = Set<OrderName>(), shipped = Set<Unit>()
+  for change in journal {
+    if change is :cancel(cancel) { cancelled.add(cancel.order) }
+    :settle(settlement) = change else continue
+    expect not @all.settlements.has(settlement.order)
+    sent = units_cut(settlement.shipped)
+    ordered = units_in(@all.orders[settlement.order].lines)
+    split = sent + units_in(settlement.refunded)
+    expect split.size == ordered.size and Set.of(split) == Set.of(ordered)
+    expect sent.is_empty() or not cancelled.has(settlement.order)
+    for unit in sent { expect shipped.add(unit) }
+
+    @changes[change] = Facts { settlements: Map.of_pairs([(settlement.order, settlement)]) }
+    @all.include(@changes[change])
+  }
+
+  for name, checkout in @all.orders {
+    expect @all.settlements.has(name)
+    expect @all.cancels.has(name) or units_in(checkout.lines).all(unit => shipped.has(unit))
+  }
 }
 
 // `heard[n]` is what a region knew when its journal had n changes.
@@ -212,7 +275,7 @@ fn History.check_refusal(self, answer: Answer, seen: Set<Unit>, knows: Facts) {
 }
 
 // A device as the story and its answers have left it. `actions` are those that it has yet to do.
-// `told` has the sign-ins that the answers to its own have named.
+// `told` has the sign-ins that the answers to its own, or listings, have named.
 data Viewer {
   opened_with: Cart,
   cart: Cart,
@@ -254,6 +317,53 @@ fn Viewer.check_sign_in(edit self, answer: Answer, sign_in: SignIn, region: Fact
   }
 }
 
+// The device keeps all that it's told, so its rows can only move on.
+fn Viewer.check_listing(edit self, answer: Answer, region: Facts) {
+  named = @heard.orders.values() + region.orders.values().filter(checkout => {
+    region.home(checkout.cart) == @cart or @sign_ins().home(checkout.cart) == @cart
+  })
+
+  for checkout in named {
+    if checkout.cart is :guest(guest) and region.first_sign_in(guest) is some(first) {
+      @told.add(first)
+    }
+  }
+
+  own = Set.of(named).keys().filter(checkout => @sign_ins().home(checkout.cart) == @cart)
+  var rows = List<Order>()
+  for checkout in own.sorted_by(checkout => checkout.stamp) {
+    name = checkout.order_name() else panic("an order has a name")
+    @heard.orders[name] = checkout
+    if region.cancels.has(name) { @heard.cancels.add(name) }
+    if region.settlements.get(name) is some(settlement) { @heard.settlements[name] = settlement }
+    rows.push(Order {
+      name,
+      checkout,
+      is_cancelled: @heard.cancels.has(name),
+      settlement: @heard.settlements.get(name),
+    })
+  }
+
+  expect answer.listed == rows
+}
+
+fn Viewer.check_orders(edit self, answer: Answer, region: Facts) {
+  if answer.action is :orders { @check_listing(answer, region) }
+  if answer.action is :cancel(name) {
+    expect (answer.request.change is none) == @heard.settlements.has(name)
+  }
+
+  match (answer.request.change, answer.refusal) {
+    (some(:checkout(checkout)), none) => if checkout.order_name() is some(name) {
+      @heard.orders[name] = checkout
+    }
+    (some(:cancel(cancel)), none) => @heard.cancels.add(cancel.order)
+    (some(:cancel(cancel)), some(_)) =>
+      @heard.settlements[cancel.order] = region.settlements[cancel.order]
+    else => {}
+  }
+}
+
 fn Viewer.mistake(self, action: Action, seen: Set<Unit>) -> Mistake? {
   match action {
     :remove(count, item) => {
@@ -264,6 +374,10 @@ fn Viewer.mistake(self, action: Action, seen: Set<Unit>) -> Mistake? {
     :checkout if @screen().is_empty() => :empty_cart
     :checkout if not seen.has_any(Set.of(@screen())) => :changed_while_waiting
     :sign_in(_) if @opened_with is :shopper(_) => :no_guest_cart
+    :cancel(name) => {
+      checkout = @heard.orders.get(name) else return :no_such_order
+      if @sign_ins().home(checkout.cart) == @cart { none } else { :no_such_order }
+    }
     else => none
   }
 }
@@ -275,6 +389,8 @@ fn Viewer.check_answer(edit self, answer: Answer, seen: Set<Unit>, region: Facts
   expect answer.region == @region and answer.request.cart == @cart
   expect units_in(answer.before) == @screen()
   if answer.request.change is some(:sign_in(sign_in)) { @check_sign_in(answer, sign_in, region) }
+
+  @check_orders(answer, region)
 
   // Whatever the replies are meant to tell, nothing may come back that this device took, or that
   // had left its cart in any region that has answered it.
@@ -295,6 +411,10 @@ data Reached {
   left_unseen: Int = 0,
   changed_while_waiting: Int = 0,
   only_device_knew: Int = 0,
+  already_settled: Int = 0,
+  cancel_before_order: Int = 0,
+  cancelled_too_late: Int = 0,
+  partly_refunded: Int = 0,
 }
 
 fn check_events(story: Story, turns: [Turn], histories: Map<Text, History>, edit reached: Reached) {
@@ -311,6 +431,11 @@ fn check_events(story: Story, turns: [Turn], histories: Map<Text, History>, edit
         if answer.refusal is some(:already_folded(_)) { reached.already_folded += 1 }
         if answer.refusal is some(:already_folded(_)) and region.sign_ins.is_empty() {
           reached.only_device_knew += 1
+        }
+
+        if answer.refusal is some(:already_settled(_)) { reached.already_settled += 1 }
+        if answer.request.change is some(:cancel(cancel)) and not region.orders.has(cancel.order) {
+          reached.cancel_before_order += 1
         }
 
         if units_in(answer.after) != region.cart(answer.request.cart) {
@@ -360,15 +485,30 @@ fn carts_used(story: Story, turns: [Turn]) -> List<Cart> {
 fn audit(text: Str, seed: Int, edit reached: Reached) {
   story = stories.parse(text)
   var play = Play {
-    world: World(story.regions, Faults { loss: 25, repeats: 40, crashes: 5 }, seed),
+    world: World(
+      story.regions,
+      Faults { loss: 25, repeats: 40, crashes: 5 },
+      seed,
+      story.warehouse,
+    ),
   }
 
   turns = play.watch(story)
   expect play.carts.keys() == carts_used(story, turns)
 
-  var books = Books {}
+  var books = Books { has_warehouse: story.warehouse is not none }
   for turn in turns {
     if turn.event is :answered(answer) { books.note(answer, turn.seen) }
+  }
+
+  if story.warehouse is some(name) {
+    books.note_settlements(play.settled_region(name).disk.journal)
+  }
+
+  for name, settlement in books.all.settlements {
+    if settlement.shipped.is_empty() { continue }
+    if books.all.cancels.has(name) { reached.cancelled_too_late += 1 }
+    if not settlement.refunded.is_empty() { reached.partly_refunded += 1 }
   }
 
   bought_twice = Set.of(books.sales.filter((_, times) => times > 1).keys())
@@ -404,7 +544,7 @@ fn pick(edit rng: random.Rng, words: [Text]) -> Text { words[rng.below(words.siz
 
 // A few devices share one guest cart and two shoppers, and a third shopper has no device. They
 // seldom wait for an answer, and any may move or sign in at any time, unlike in invented stories.
-fn restless_story(seed: Int) -> Text {
+fn restless_story(seed: Int, has_warehouse: Bool = false) -> Text {
   var rng = random.new(seed)
   var lines: List<Text> = [
     "regions east west north",
@@ -415,6 +555,7 @@ fn restless_story(seed: Int) -> Text {
     "open kiosk as guest g in north",
   ]
 
+  if has_warehouse { lines.insert(1, "warehouse east") }
   links: List<Text> = ["east west", "west north", "north east"]
   if rng.below(2) == 0 { lines.append(links.map(link => "cut {link}")) }
   for _ in 0..60 {
@@ -434,6 +575,17 @@ fn restless_story(seed: Int) -> Text {
       38 => "cut {pick(edit rng, links)}"
       else => "heal {pick(edit rng, links)}"
     })
+
+    if has_warehouse {
+      lines.push(match rng.below(20) {
+        0..=1 => "ship"
+        2..=6 => "{device}: orders{ending}"
+        7..=11 => "{device}: cancel {device}/{rng.below(2) + 1}{ending}"
+        12..=15 => "{device}: cancel {pick(edit rng, ["phone", "tab", "pad"])}/1{ending}"
+        16..=18 => "{device}: checkout{ending}"
+        else => "sync"
+      })
+    }
   }
 
   lines.join("\n")
@@ -449,4 +601,25 @@ test "restless stories do reach carts that change in a wait, and owners that onl
   for seed in 1..=20 { audit(restless_story(seed), seed, edit reached) }
   expect reached.left_unseen > 0 and reached.changed_while_waiting > 0
   expect reached.only_device_knew > 0
+}
+
+test "with a warehouse, so does every listing, cancel and settlement" (seed: Int) {
+  var reached = Reached {}
+  audit(invent.story(3, 2, 120, seed, has_warehouse: true), seed, edit reached)
+}
+
+test "those follow too when devices are asked to act while they're busy" (seed: Int) {
+  var reached = Reached {}
+  audit(restless_story(seed, has_warehouse: true), seed, edit reached)
+}
+
+test "stories with a warehouse do reach early and late cancels, and partial refunds" {
+  var reached = Reached {}
+  for seed in 1..=8 {
+    audit(invent.story(3, 2, 120, seed, has_warehouse: true), seed, edit reached)
+    audit(restless_story(seed, has_warehouse: true), seed, edit reached)
+  }
+
+  expect reached.cancel_before_order > 0 and reached.cancelled_too_late > 0
+  expect reached.already_settled > 0 and reached.partly_refunded > 0
 }
