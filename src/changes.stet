@@ -78,6 +78,10 @@ pub spec fn Change.ends(self, unit: Unit) -> Bool {
   }
 }
 
+pub spec fn Change.cancels(self, order: OrderName) -> Bool {
+  self is :cancel(cancel) and cancel.order == order
+}
+
 // How each addition that the change names stands after it.
 pub fn Change.lines_after(self) -> List<Line> {
   claim every unit: Unit {

@@ -123,8 +123,23 @@ pub fn Device.new(name: Str, cart: Cart, region: Str, has_warehouse: Bool = fals
 pub fn Device.screen(self) -> List<Line> { @screens.latest }
 pub fn Device.can_sign_in(self) -> Bool { @opened_with is :guest(_) }
 
+// Device's first claim says this too, but a proof can use that only if it sees `Carts.screen`
+// return.
+pub spec fn Device.shows_its_cart(self) -> Bool {
+  (every line: Line { @screens.latest.has(line) == @carts.shows(@cart, line) })
+    and every unit: Unit {
+      @carts.holds(@cart, unit) == any line in @screens.latest { line.holds(unit) }
+    }
+}
+
 // The orders that it knows and that are its present cart's, oldest first.
-pub fn Device.listed_orders(self) -> List<Order> { @orders.placed_from(@owners.sources(@cart)) }
+pub fn Device.listed_orders(self) -> List<Order> {
+  claim every order in result {
+    @orders.describes(order) and @owners.home(order.checkout.cart) == @cart
+  }
+
+  @orders.placed_from(@owners.sources(@cart))
+}
 
 fn Device.can_cancel(self, order: OrderName) -> Bool {
   @orders.placed.get(order) is some(checkout) and @owners.home(checkout.cart) == @cart
@@ -300,6 +315,8 @@ pub fn Device.finish(edit self, reply: Reply) -> Request? {
     result is none and identical(self, old self)
   }
 
+  claim result is none or @shows_its_cart()
+
   // The device hears of the sign-ins that the answer tells of, and makes up no others.
   claim if result is some(request) {
     every sign_in: SignIn {
@@ -313,6 +330,19 @@ pub fn Device.finish(edit self, reply: Reply) -> Request? {
         @owners.winner(sign_in.guest) != sign_in or (old @owners).winner(sign_in.guest) == sign_in
       }
     }
+  }
+
+  // It keeps an order or a cancel that was accepted, and a settlement that a refusal tells of.
+  claim if result?.change is some(change) and reply.refusal is none {
+    match change {
+      :checkout(checkout) if checkout.order_name() is some(name) => @orders.placed.has(name)
+      :cancel(cancel) => @orders.cancelled.has(cancel.order)
+      else => true
+    }
+  }
+
+  claim if result is not none and reply.refusal is some(:already_settled(settlement)) {
+    @orders.settlements.has(settlement.order)
   }
 
   // Only a checkout that's accepted uses up an order's number.

@@ -32,8 +32,7 @@ pub spec fn Orders.reflects(self, history: [Change]) -> Bool {
     history.has(:checkout(checkout)) and checkout.order_name() == name
   })
     and (every name: OrderName {
-      @cancelled.has(name)
-        == any change in history { change is :cancel(cancel) and cancel.order == name }
+      @cancelled.has(name) == any change in history { change.cancels(name) }
     })
     and (every name, settlement in @settlements {
       history.has(:settle(settlement)) and settlement.order == name
@@ -51,7 +50,12 @@ pub spec fn Orders.reflects(self, history: [Change]) -> Bool {
     }
 }
 
-pub fn Orders.new() -> Orders { Orders {} }
+pub fn Orders.new() -> Orders {
+  claim result.placed.is_empty() and result.cancelled.is_empty() and result.settlements.is_empty()
+  claim every unit: Unit { not result.shipped.holds(unit) }
+
+  Orders {}
+}
 
 pub fn Orders.of(history: [Change]) -> Orders {
   claim result.reflects(history)
@@ -66,7 +70,35 @@ pub fn Orders.of(history: [Change]) -> Orders {
   orders
 }
 
+// It's `before` with this one change applied.
+pub spec fn Orders.follows(self, before: Orders, change: Change) -> Bool {
+  (every name: OrderName {
+    if change is :checkout(checkout) and checkout.order_name() == name {
+      @placed.get(name) == (before.placed.get(name) else checkout)
+    } else {
+      @placed.get(name) == before.placed.get(name)
+    }
+  })
+    and (every name: OrderName {
+      @cancelled.has(name) == (before.cancelled.has(name) or change.cancels(name))
+    })
+    and (every name: OrderName {
+      if change is :settle(settlement) and settlement.order == name {
+        @settlements.get(name) == (before.settlements.get(name) else settlement)
+      } else {
+        @settlements.get(name) == before.settlements.get(name)
+      }
+    })
+    and every unit: Unit {
+      @shipped.holds(unit)
+        == (before.shipped.holds(unit)
+          or (change is :settle(settlement) and settlement.reaches(unit)))
+    }
+}
+
 pub fn Orders.apply(edit self, change: Change) {
+  claim @follows(old self, change)
+
   match change {
     :checkout(checkout) => if checkout.order_name() is some(name) { @place(name, checkout) }
     :cancel(cancel) => @cancelled.add(cancel.order)
@@ -88,10 +120,28 @@ fn Orders.place(edit self, name: OrderName, checkout: Checkout) {
 }
 
 fn Orders.settle(edit self, settlement: Settlement) {
+  claim identical(@placed, old @placed) and identical(@cancelled, old @cancelled)
+  claim @settlements.get(settlement.order)
+    == ((old @settlements).get(settlement.order) else settlement)
+  claim every other: OrderName {
+    other == settlement.order or @settlements.get(other) == (old @settlements).get(other)
+  }
+
+  claim every unit: Unit {
+    @shipped.holds(unit) == ((old @shipped).holds(unit) or settlement.reaches(unit))
+  }
+
   for cut in settlement.shipped { @shipped.add(cut.line) }
   if @settlements.has(settlement.order) { return }
   @settlements[settlement.order] = settlement
   @unsettled.swap_remove(settlement.order)
+}
+
+// Whether the order has been heard of, and this is just what's known of it.
+pub spec fn Orders.describes(self, order: Order) -> Bool {
+  @placed.get(order.name) == order.checkout
+    and order.is_cancelled == @cancelled.has(order.name)
+    and order.settlement == @settlements.get(order.name)
 }
 
 // The order, with all that has been heard of it.
@@ -106,9 +156,22 @@ fn Orders.oldest_first(self, names: [OrderName]) -> List<Order> {
 }
 
 pub fn Orders.all(self) -> List<Order> { @oldest_first(@placed.keys()) }
-pub fn Orders.waiting(self) -> List<Order> { @oldest_first(@unsettled.keys()) }
+
+// The orders that aren't settled.
+pub fn Orders.waiting(self) -> List<Order> {
+  claim every order in result { @describes(order) and order.settlement is none }
+  claim every name, _ in @placed {
+    @settlements.has(name) or any order in result { order.name == name }
+  }
+
+  claim result.all_distinct(order => order.name)
+
+  @oldest_first(@unsettled.keys())
+}
 
 // The orders that were checked out from any of these carts.
 pub fn Orders.placed_from(self, carts: Set<Cart>) -> List<Order> {
+  claim every order in result { @describes(order) and carts.has(order.checkout.cart) }
+
   @oldest_first(@placed.keys().filter(name => carts.has(@placed[name].cart)))
 }

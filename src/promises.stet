@@ -2,12 +2,13 @@
 part proofs/promises, proofs/answers, proofs/removals
 
 import ./carts { Carts, Summary }
-import ./changes { Change, Checkout, choose_units, shown_quantity, shown_units }
+import ./changes { Change, Checkout, OrderName, choose_units, shown_quantity, shown_units }
 import ./devices { Action, Device, Intent }
 import ./guests { SignIn }
 import ./protocol { Fetch, Reply, Request }
 import ./regions { Region }
 import ./units { Addition, Cart, Count, Line, Unit, has_no_repeats }
+import ./warehouse { does_nothing_twice, has_cancel, has_shipped, is_sound }
 
 fn applied(before: Carts, change: Change) -> Carts {
   var after = copy before
@@ -381,6 +382,12 @@ pub proof fn refusal_is_final(region: Region, later: Region, request: Request) {
   }
 
   prove later.carts.covers(region.carts)
+
+  if request.change is some(:cancel(cancel))
+      and region.orders.settlements.get(cancel.order) is some(settlement) {
+    prove later.disk.journal.has(:settle(settlement))
+    prove later.orders.settlements.has(cancel.order)
+  }
 }
 
 // A device and a region just after the region has answered the device's open request.
@@ -404,6 +411,7 @@ fn answered(device: Device, region: Region) -> Answered {
   }
 
   claim result.device.carts.has_merged(device.carts, result.reply.summary)
+  claim result.device.shows_its_cart()
   claim if device.pending?.change is some(change) and result.reply.refusal is none {
     result.region.disk.journal.has(change)
   }
@@ -529,5 +537,52 @@ pub proof fn device_makes_nothing_up(device: Device, region: Region, caught_up: 
   spec after = answered(device, region)
   claim if caught_up.covers(device.carts) and caught_up.covers(after.region.carts) {
     caught_up.covers(after.device.carts)
+  }
+}
+
+// The warehouse's journal starts sound, and Region.ship keeps it so. So does anything else that the
+// region hears, as long as no settlement is made elsewhere. A crash leaves the journal as it was.
+pub proof fn warehouse_stays_sound(before: [Change], after: [Change]) {
+  require before.is_empty() or is_sound(before)
+  require every change in before { after.has(change) }
+  require every change in after { before.has(change) or change is not :settle(_) }
+
+  claim is_sound(after)
+}
+
+// Whichever of the warehouse's settlements a region has heard of, they ship no unit twice, and it
+// has the same one for an order as the warehouse does.
+pub proof fn nothing_is_settled_twice(warehouse: Region, region: Region, order: OrderName) {
+  require is_sound(warehouse.disk.journal)
+  require every change in region.disk.journal {
+    warehouse.disk.journal.has(change) or change is not :settle(_)
+  }
+
+  claim does_nothing_twice(region.disk.journal)
+  claim if region.orders.settlements.get(order) is some(settlement) {
+    warehouse.orders.settlements.get(order) == settlement
+  }
+}
+
+fn after_ship(region: Region) -> Region {
+  var shipper = copy region
+  _ = shipper.ship()
+  shipper
+}
+
+// After a ship, each order that the warehouse has heard of is settled, with each of its units
+// either shipped or refunded. If nobody cancelled it, they've all been shipped, in that order or
+// another.
+pub proof fn ship_leaves_nothing_owed(warehouse: Region, checkout: Checkout, name: OrderName) {
+  require is_sound(warehouse.disk.journal)
+  require warehouse.disk.journal.has(:checkout(checkout)), checkout.order_name() == name
+  require every change in warehouse.disk.journal {
+    if change is :checkout(other) and other.order_name() == name { other == checkout }
+  }
+
+  spec after = after_ship(warehouse)
+  claim after.orders.settlements.get(name) is some(settlement) and settlement.divides(checkout)
+  claim has_cancel(warehouse.disk.journal, name) or every unit: Unit {
+    if checkout.buys(unit) { has_shipped(after.disk.journal, unit) }
   }
 }

@@ -1,11 +1,11 @@
 // The rules that a region follows. It answers devices without waiting for any other region.
 import ./carts { Carts }
-import ./changes { Change, Checkout }
+import ./changes { Change, Checkout, Settlement }
 import ./guests { SignIn }
 import ./orders { Order, Orders }
 import ./protocol { Batch, Fetch, Listing, OrderQuery, Refusal, Reply, Request }
 import ./units { Cart, Unit }
-import ./warehouse
+import ./warehouse { has_cancel, is_sound }
 
 // All that survives a crash. The journal has every change that the region has heard of, and
 // `copied` says how much of each peer's journal is in it. `acknowledged` lists every peer, with how
@@ -77,6 +77,8 @@ fn Region.record(edit self, change: Change) {
   } else {
     @carts.follows(old @carts, change)
   }
+
+  claim journal.has(change) or @orders.follows(old @orders, change)
 
   if not @saved.add(change) { return }
   @disk.journal.push(change)
@@ -204,13 +206,64 @@ pub fn Region.serve(edit self, request: Request) -> Reply {
   Reply { number: request.number, refusal, summary, listing }
 }
 
+fn Region.settle(edit self, order: Order) -> Settlement {
+  proved require @orders.describes(order) and order.settlement is none
+
+  spec journal = old @disk.journal
+  claim @disk.journal == journal + [:settle(result)] and result.order == order.name
+  claim @orders.follows(old @orders, :settle(result))
+  claim if has_cancel(journal, order.name) { result.shipped.is_empty() }
+  claim if is_sound(journal) { is_sound(@disk.journal) }
+  claim identical(@disk.copied, old @disk.copied)
+  claim identical(@disk.acknowledged, old @disk.acknowledged)
+
+  settlement = warehouse.settle(order, @orders.shipped)
+  @record(:settle(settlement))
+  settlement
+}
+
 // Settles every order that's waiting, and returns those. Only the warehouse's region may do this,
 // since it then knows of every unit that has been shipped.
 pub fn Region.ship(edit self) -> List<Order> {
+  spec journal = old @disk.journal
+  claim if is_sound(journal) { is_sound(@disk.journal) }
+
+  // No order is left waiting.
+  claim every change in @disk.journal {
+    if change is :checkout(checkout) and checkout.order_name() is some(name) {
+      @orders.settlements.has(name)
+    }
+  }
+
+  // It only adds settlements, and one ships nothing if the region had heard of a cancel.
+  claim every change in @disk.journal {
+    journal.has(change)
+      or (change is :settle(settlement)
+        and (settlement.shipped.is_empty() or not has_cancel(journal, settlement.order)))
+  }
+
+  claim every peer: Text {
+    @disk.copied_from(peer) == (old @disk).copied_from(peer)
+      and @disk.acknowledged_by(peer) == (old @disk).acknowledged_by(peer)
+  }
+
   var settled = List<Order>()
-  for order in @orders.waiting() {
-    settlement = warehouse.settle(order, @orders.shipped)
-    @record(:settle(settlement))
+  waiting = @orders.waiting()
+  for at, order in waiting {
+    invariant journal.is_prefix_of(@disk.journal)
+    invariant if is_sound(journal) { is_sound(@disk.journal) }
+    invariant every i in at..waiting.size { @orders.describes(waiting[i]) }
+    invariant every name, _ in @orders.placed {
+      @orders.settlements.has(name) or any i in at..waiting.size { waiting[i].name == name }
+    }
+
+    invariant every change in @disk.journal {
+      journal.has(change)
+        or (change is :settle(settlement)
+          and (settlement.shipped.is_empty() or not has_cancel(journal, settlement.order)))
+    }
+
+    settlement = @settle(order)
     settled.push(Order { ..order, settlement })
   }
 

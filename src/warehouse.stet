@@ -1,5 +1,5 @@
 // Decides which of an order's units to ship, and which to refund.
-import ./changes { Cut, Settlement }
+import ./changes { Change, Checkout, Cut, OrderName, Settlement }
 import ./orders { Order }
 import ./units { Line, Unit, UnitSet }
 
@@ -9,6 +9,14 @@ pub fn settle(order: Order, shipped: UnitSet) -> Settlement {
   claim every unit: Unit {
     result.ships(unit)
       == (order.checkout.buys(unit) and not order.is_cancelled and not shipped.holds(unit))
+  }
+
+  claim if order.is_cancelled { result.shipped.is_empty() }
+
+  // Nor does it name a unit twice, unless the checkout does.
+  claim every unit: Unit {
+    result.shipped.count(cut => cut.holds(unit))
+      <= order.checkout.lines.count(line => line.holds(unit))
   }
 
   // Each cut stops just where the shipped units begin.
@@ -32,4 +40,51 @@ pub fn settle(order: Order, shipped: UnitSet) -> Settlement {
   }
 
   settlement
+}
+
+pub spec fn has_shipped(journal: [Change], unit: Unit) -> Bool {
+  any change in journal { change is :settle(settlement) and settlement.ships(unit) }
+}
+
+pub spec fn has_cancel(journal: [Change], order: OrderName) -> Bool {
+  any change in journal { change.cancels(order) }
+}
+
+// No order has two settlements, and no unit is shipped by two.
+pub spec fn does_nothing_twice(journal: [Change]) -> Bool {
+  every first in journal {
+    every second in journal {
+      if first is :settle(a) and second is :settle(b) and a != b {
+        a.order != b.order and every unit: Unit { not (a.ships(unit) and b.ships(unit)) }
+      }
+    }
+  }
+}
+
+// The settlement accounts for each unit of this order. Unless the order was cancelled, a unit is
+// refunded only if it has been shipped in another.
+pub spec fn is_fair(settlement: Settlement, checkout: Checkout, journal: [Change]) -> Bool {
+  checkout.order_name() == settlement.order
+    and settlement.divides(checkout)
+    and (has_cancel(journal, settlement.order) or every unit: Unit {
+      if checkout.buys(unit) { has_shipped(journal, unit) }
+    })
+}
+
+// What's always true of the warehouse's journal. The last part says that the shipped units of each
+// addition run to its end, which is what lets a UnitSet stand for them.
+pub spec fn is_sound(journal: [Change]) -> Bool {
+  does_nothing_twice(journal)
+    and (every change in journal {
+      if change is :settle(settlement) {
+        any other in journal {
+          other is :checkout(checkout) and is_fair(settlement, checkout, journal)
+        }
+      }
+    })
+    and every change in journal {
+      every unit: Unit {
+        if change is :settle(settlement) and settlement.reaches(unit) { has_shipped(journal, unit) }
+      }
+    }
 }
