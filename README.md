@@ -4,7 +4,8 @@ Shopping carts that several regions keep while they can't reach each other. Ever
 identity, and a removal or a checkout names the units that it had seen. So bought units stay gone,
 units added elsewhere survive, and a guest cart is folded in only once. The command plays a story
 on a simulated network that loses and repeats messages and crashes regions. It shows each cart, and
-flags the units that were bought in two checkouts.
+flags the units that were bought in two checkouts. With a warehouse, it ships each of those once and
+refunds the rest, and shoppers can list and cancel their orders.
 
 ## Running it
 `stet build` writes tmp/main.
@@ -12,6 +13,7 @@ flags the units that were bought in two checkouts.
     tmp/main play stories/apart.txt
     tmp/main play stories/guest.txt --seed 5 --loss 50 --repeats 30 --crashes 20
     tmp/main invent --shoppers 3 --steps 200 | tmp/main play
+    tmp/main invent --warehouse | tmp/main play
     tmp/main play stories/twice.txt --quiet
 
 The last one prints:
@@ -29,7 +31,8 @@ The same story and seed always give the same run. It exits with 0 even if units 
 for a mistake in the story, and with 2 for a wrong option or a file that can't be read. A region
 replays its whole journal after each crash, so 10,000 invented steps take about 2 seconds, and
 30,000 about 20. Each reply also lists what has left the cart since every region last acknowledged
-the journal, so 10,000 steps with links that never heal take about 6 seconds.
+the journal, so 10,000 steps with links that never heal take about 6 seconds. With `--warehouse`,
+invented stories take about twice as long, and 30,000 steps need about 700 MB.
 
 ## Stories
 A story has one step on each line, and `#` begins a comment.
@@ -37,6 +40,7 @@ A story has one step on each line, and `#` begins a comment.
 | Line | What happens |
 |-|-|
 | `regions east west` | Names the regions. This comes first. |
+| `warehouse east` | Puts the warehouse in a region. This can only come straight after `regions`. |
 | `open phone as ann in east` | A device opens a shopper's cart, and looks at it. |
 | `open tab as guest g1 in west` | A device opens a guest cart. |
 | `phone: add 3 milk`, `phone: remove 1 milk` | Changes a quantity. |
@@ -44,19 +48,37 @@ A story has one step on each line, and `#` begins a comment.
 | `phone: look` | Refreshes the screen, as every answer does. |
 | `tab: sign in as ann` | Folds the device's guest cart into Ann's, unless the device or its region has heard that it's another shopper's. |
 | `phone: move to west` | The device uses another region from now on. |
+| `phone: orders` | Lists the orders of the device's present cart, oldest first. |
+| `phone: cancel laptop/1` | Asks to cancel an order of that cart, which the device has placed or listed. |
 | `phone: checkout &` | With `&`, the story goes on without waiting for the answer. |
 | `cut east west`, `heal east west`, `heal` | Breaks or mends a link, or mends them all. |
 | `crash east`, `restart east` | Takes a region down, or brings it back from its disk. |
 | `sync` | Waits until every change has gone as far as it can. |
+| `ship` | Settles every order that the warehouse's region has heard of, oldest first. |
 | `show` | Prints each cart as each region and device has it. |
 
 At the end, every outage is ended and everything catches up before the report.
 
+## Orders
+`orders`, `cancel` and `ship` need a warehouse. With one, each accepted checkout is an order, named
+by its device and its count there. An order's row is one of these:
+
+    phone/1: ordered 2 milk
+    phone/1: cancelling 2 milk
+    phone/1: shipped 1 tea; refunded 2 milk
+    phone/1: shipped 1 tea; refunded 2 milk; cancelled too late
+
+`ship` refunds an order whole if it has heard of a cancel. Otherwise it ships the units that no order
+has shipped, and refunds the rest. A cancel is too late if the order shipped something before the
+warehouse heard of it. One last `ship` follows the closing looks, and the report lists every order
+under `Settled:`, with its checkout's number.
+
 ## The code
-In src/, units, changes, guests and carts make up a replica. regions and devices are the rules that
-the nodes follow, screens is what a device has shown, and protocol has their messages. promises
-states the spec's rules about all of those, with its lemmas in proofs/. network and world simulate
-the rest. NOTES.md has the decisions that the spec left open.
+In src/, units, changes, guests and carts make up a replica. orders is what a node has heard of
+orders, and warehouse decides how to settle one. regions and devices are the rules that the nodes
+follow, screens is what a device has shown, and protocol has their messages. promises states the
+spec's rules about all of those, with its lemmas in proofs/. network and world simulate the rest.
+NOTES.md has the decisions that the spec left open.
 
 ## What's proved
 The numbers are those of the rules in NOTES.md.
@@ -100,10 +122,26 @@ The numbers are those of the rules in NOTES.md.
 9. **One device, one shopper.** Any answer to a sign-in tells the device whose its guest cart is. It
    keeps the earliest sign-in that any answer has told it of. If it then signs in as another
    shopper, no region's carts or journal change, however far behind the region is.
+10. **Each unit ships once.** No two settlements ship the same unit, whatever else the warehouse
+    hears between ships. After a ship, every order that it has heard of is settled, and if it has
+    heard of no cancel, all of that order's units have been shipped, in it or another. This takes it
+    that only one region ships, and that no two orders share a name. A device is proved to give each
+    accepted checkout the next number. The rest of that, the last ship, and that the oldest order
+    goes first, are only tested.
+11. **A settlement** either ships or refunds each unit of its order, and no other unit. On the same
+    terms, an order is settled only once, and every region that has its settlement has that one.
+12. **A cancel in time holds.** An order ships nothing if a cancel was in the warehouse's journal
+    when it was settled. A region saves a new cancel unless it has heard that the order is settled,
+    and its refusal then gives the settlement.
+13. **Rows never go back.** A device never forgets or changes an order, a cancel or a settlement that
+    it holds. It holds its own accepted orders and cancels, and a settlement that a refusal gave it.
+    It lists only orders that are its present cart's, by what it has heard. That a listing leaves
+    none out, and has the region's news of each, is only tested.
 
-A device turns an action down just when too little on its screen counts as seen, or it signs in
-without having been opened as a guest. It blames the wait just when the screen itself shows enough.
-A region never refuses an addition, a removal or a look.
+A device turns an action down just when too little on its screen counts as seen, it signs in without
+having been opened as a guest, or it cancels an order that it doesn't hold as its present cart's. It
+blames the wait just when the screen itself shows enough. A region never refuses an addition, a
+removal or a look.
 
 The proofs are about devices and regions in any state, and about calls that return. They stop at
 the simulator, which carries the messages.
@@ -111,14 +149,16 @@ the simulator, which carries the messages.
 ## What's only tested or checked
 Tested: that requests, replies and batches get through unchanged and to the right place, that a
 request stays with one region, that every region has all the others as peers, that a crash keeps the
-disk, reading stories, and the printed words.
+disk and only delays a ship, reading stories, and the printed words.
 Two tests check whole runs with losses, repeats and crashes:
-- src/model.tests compares each screen, refusal, cart and flag with a unit-by-unit model. It has
-  three regions that meet in pairs or all together, and devices that move and act one at a time.
+- src/model.tests compares each screen, refusal, cart, flag, listing and settlement with a
+  unit-by-unit model. It has three regions that meet in pairs or all together, and devices that move
+  and act one at a time.
 - src/play.tests audits drawn stories, in which devices also act at the same time and actions wait.
   Each removal and checkout has to take just what was seen at its line. Each screen and each refusal
   has to be exactly what follows from what the region had heard by then. It reads that from the
   region's journal, so only the model checks how far a change has spread mid-story. The audit
-  also checks which carts are listed, and in what order.
+  also checks which carts are listed, and in what order. With a warehouse, it checks each order's
+  name, each listing and cancel, and rules 10 to 12 against the warehouse's journal.
 
 Checked on every run: at the end, all regions and devices show the same carts, or the program stops.
