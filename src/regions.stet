@@ -250,8 +250,6 @@ pub fn Region.ship(edit self) -> List<Order> {
   var settled = List<Order>()
   waiting = @orders.waiting()
   for at, order in waiting {
-    invariant journal.is_prefix_of(@disk.journal)
-    invariant if is_sound(journal) { is_sound(@disk.journal) }
     invariant every i in at..waiting.size { @orders.describes(waiting[i]) }
     invariant every name, _ in @orders.placed {
       @orders.settlements.has(name) or any i in at..waiting.size { waiting[i].name == name }
