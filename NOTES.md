@@ -1,7 +1,11 @@
 # Notes
 
 ## Open questions
-None.
+- Should the warehouse be able to leave a region that's already down, or cut off? Today it can't, so
+  it has to be moved before the outage. No other region can tell what that one has shipped, or which
+  cancels it has taken, so taking over could break rules 10 to 12. And the old region would come
+  back still holding the warehouse, against rule 14. Allowing it would mean that every `ship` and
+  cancel waits for other regions.
 
 ## Rules that must always hold
 1. What I bought or removed never comes back.
@@ -18,8 +22,11 @@ None.
 10. No unit is shipped twice. By the end, every unit of an order that nobody cancelled has been
     shipped, in that order or another.
 11. Each unit of a settled order is either shipped or refunded in it, and a settlement never changes.
-12. An order ships nothing if its cancel reached the warehouse before it was settled.
+12. An order ships nothing if its cancel reached the warehouse before it was settled, wherever the
+    warehouse was then.
 13. On one device, an order's row never goes back to an earlier state.
+14. The warehouse is in one region at a time, and only that region settles orders.
+15. Once I'm told that the warehouse has moved, no crash puts it back.
 
 ## Other rules
 - A device acts on its screen, which changes only when one of its own requests is answered, or when
@@ -64,6 +71,13 @@ None.
 - `ship` settles what the warehouse's region has heard of, without waiting for other regions or for
   actions that are under way. A random crash delays it. It can't run while the story has that region
   down.
+- A move to the warehouse's present region answers `already there`, even if that's down. Any other
+  move is refused if the story has the new region down, or else the old one, or else if no chain of
+  uncut links and regions that are up joins the two. A refused move changes nothing, and isn't made
+  later. A random crash only delays a move.
+- A move is over once the regions that can reach each other have caught up. So the new region has
+  every order, cancel and settlement that the old one had by then. Actions that are under way go on
+  meanwhile, but the move doesn't wait for them to finish.
 - Cancelled and refunded units don't return to the cart. `Checkouts:` and the flags count cancelled
   orders too.
 - An order belongs to the cart that it was checked out from, and a guest's go to the shopper who gets
