@@ -1,5 +1,5 @@
-// What can happen to a cart or an order. A removal or a checkout names the units that it had seen,
-// so it means the same thing in every region, whenever it arrives.
+// What can happen to a cart, an order or the warehouse. A removal or a checkout names the units
+// that it had seen, so it means the same thing in every region, whenever it arrives.
 import ./guests { SignIn }
 import ./units { Addition, Cart, Count, Line, Stamp, Unit }
 
@@ -18,6 +18,11 @@ pub data Cancel { stamp: Stamp, order: OrderName }
 // that earlier ones have shipped are the last of a line.
 pub data Settlement { order: OrderName, shipped: List<Cut>, refunded: List<Line> }
 
+// The region that had the warehouse gives it up to another. Moves are numbered from 1, so the
+// greatest says where it is.
+pub data Handover { number: Count, to: Text }
+pub Handover is Ordered
+
 pub type Change =
   | add(Addition)
   | remove(List<Cut>)
@@ -25,6 +30,7 @@ pub type Change =
   | sign_in(SignIn)
   | cancel(Cancel)
   | settle(Settlement)
+  | hand_over(Handover)
 
 pub fn Checkout.order_name(self) -> OrderName? {
   OrderName { device: @stamp.device, number: try @number }
@@ -65,14 +71,14 @@ pub spec fn Change.mentions(self, unit: Unit) -> Bool {
     :add(addition) => addition == unit.addition
     :remove(cuts) => any cut in cuts { cut.line.addition == unit.addition }
     :checkout(checkout) => any line in checkout.lines { line.addition == unit.addition }
-    :sign_in(_) | :cancel(_) | :settle(_) => false
+    :sign_in(_) | :cancel(_) | :settle(_) | :hand_over(_) => false
   }
 }
 
 // Whether the change takes this unit out of its cart, or had seen that it was already gone.
 pub spec fn Change.ends(self, unit: Unit) -> Bool {
   match self {
-    :add(_) | :sign_in(_) | :cancel(_) | :settle(_) => false
+    :add(_) | :sign_in(_) | :cancel(_) | :settle(_) | :hand_over(_) => false
     :remove(cuts) => any cut in cuts { cut.holds(unit) or cut.line.has_lost(unit) }
     :checkout(checkout) => any line in checkout.lines { line.holds(unit) or line.has_lost(unit) }
   }
@@ -96,7 +102,7 @@ pub fn Change.lines_after(self) -> List<Line> {
     :add(addition) => [Line { addition, gone: 0 }]
     :remove(cuts) => cuts.map(cut => Line { ..cut.line, gone: cut.line.gone + cut.count })
     :checkout(checkout) => checkout.lines.map(line => Line { ..line, gone: line.addition.count })
-    :sign_in(_) | :cancel(_) | :settle(_) => []
+    :sign_in(_) | :cancel(_) | :settle(_) | :hand_over(_) => []
   }
 }
 

@@ -15,14 +15,14 @@ fn Device.act(edit self, edit region: Region, action: Action) {
 fn Device.milk(self) -> i128 { changes.quantity(@screen(), "milk") }
 
 test "two additions in the same tick both count" {
-  var phone = Device("phone", ann, "east"), east = Region.start(Disk.new(["west"]))
+  var phone = Device("phone", ann, "east"), east = Region.start(Disk.new("east", ["west"]))
   for _ in 0..2 { phone.act(edit east, :add(2, "milk")) }
   expect phone.milk() == 4
 }
 
 test "two devices in one region that remove the same unit lower the quantity by one" {
   var phone = Device("phone", ann, "east"), laptop = Device("laptop", ann, "east")
-  var east = Region.start(Disk.new(["west"]))
+  var east = Region.start(Disk.new("east", ["west"]))
   phone.act(edit east, :add(3, "milk"))
   laptop.act(edit east, :look)
   phone.act(edit east, :remove(1, "milk"))
@@ -31,8 +31,8 @@ test "two devices in one region that remove the same unit lower the quantity by 
 }
 
 test "two devices that show different oldest units remove different ones" {
-  var phone = Device("phone", ann, "east"), east = Region.start(Disk.new(["west"]))
-  var laptop = Device("laptop", ann, "west"), west = Region.start(Disk.new(["east"]))
+  var phone = Device("phone", ann, "east"), east = Region.start(Disk.new("east", ["west"]))
+  var laptop = Device("laptop", ann, "west"), west = Region.start(Disk.new("west", ["east"]))
   for action in [Action.add(3, "milk"), Action.remove(1, "milk")] {
     phone.act(edit east, action)
     laptop.act(edit west, action)
@@ -44,7 +44,7 @@ test "two devices that show different oldest units remove different ones" {
 
 test "removals that partly overlap lower the quantity once for each unit" {
   var phone = Device("phone", ann, "east"), laptop = Device("laptop", ann, "east")
-  var east = Region.start(Disk.new(["west"]))
+  var east = Region.start(Disk.new("east", ["west"]))
   for count in [2, 5] { phone.act(edit east, :add(count, "milk")) }
   laptop.act(edit east, :look)
   phone.act(edit east, :remove(1, "milk"))
@@ -57,7 +57,7 @@ test "removals that partly overlap lower the quantity once for each unit" {
 }
 
 test "bought units don't come back on moving to a region that hasn't heard" {
-  var phone = Device("phone", ann, "east"), east = Region.start(Disk.new(["west"]))
+  var phone = Device("phone", ann, "east"), east = Region.start(Disk.new("east", ["west"]))
   phone.act(edit east, :add(3, "milk"))
   var west = Region.start(east.disk)
   phone.act(edit east, :checkout)
@@ -67,7 +67,7 @@ test "bought units don't come back on moving to a region that hasn't heard" {
 
 test "nor do they on a device that first looked after they were bought" {
   var phone = Device("phone", ann, "east"), laptop = Device("laptop", ann, "east")
-  var east = Region.start(Disk.new(["west"]))
+  var east = Region.start(Disk.new("east", ["west"]))
   phone.act(edit east, :add(3, "milk"))
   var west = Region.start(east.disk)
   phone.act(edit east, :checkout)
@@ -83,7 +83,7 @@ test "nor do they on a device that first looked after they were bought" {
 }
 
 test "a late reply doesn't answer the next request" {
-  var phone = Device("phone", ann, "east"), east = Region.start(Disk.new(["west"]))
+  var phone = Device("phone", ann, "east"), east = Region.start(Disk.new("east", ["west"]))
   late = phone.ask(edit east, :look)
   expect phone.finish(late) is not none and phone.finish(late) is none
   phone.begin(phone.intent(:add(1, "milk")), 0)

@@ -565,6 +565,8 @@ pub proof fn nothing_is_settled_twice(warehouse: Region, region: Region, order: 
 }
 
 fn after_ship(region: Region) -> Region {
+  require region.has_warehouse()
+
   var shipper = copy region
   _ = shipper.ship()
   shipper
@@ -574,7 +576,7 @@ fn after_ship(region: Region) -> Region {
 // either shipped or refunded. If nobody cancelled it, they've all been shipped, in that order or
 // another.
 pub proof fn ship_leaves_nothing_owed(warehouse: Region, checkout: Checkout, name: OrderName) {
-  require is_sound(warehouse.disk.journal)
+  require warehouse.has_warehouse(), is_sound(warehouse.disk.journal)
   require warehouse.disk.journal.has(:checkout(checkout)), checkout.order_name() == name
   require every change in warehouse.disk.journal {
     if change is :checkout(other) and other.order_name() == name { other == checkout }

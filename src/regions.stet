@@ -1,6 +1,6 @@
 // The rules that a region follows. It answers devices without waiting for any other region.
 import ./carts { Carts }
-import ./changes { Change, Checkout, Settlement }
+import ./changes { Change, Checkout, Handover, Settlement }
 import ./guests { SignIn }
 import ./orders { Order, Orders }
 import ./protocol { Batch, Fetch, Listing, OrderQuery, Refusal, Reply, Request }
@@ -11,17 +11,19 @@ import ./warehouse { has_cancel, is_sound }
 // `copied` says how much of each peer's journal is in it. `acknowledged` lists every peer, with how
 // much of this journal it has said that it has.
 pub type Disk {
+  pub readonly name: Text,
+  pub readonly first_warehouse: Text?,  // The region that it's in until it's handed over.
   pub readonly journal: List<Change> = [],
   copied: Map<Text, Size> = Map(),
   acknowledged: Map<Text, Size>,
 }
   claim @journal.all_distinct(change => change)
 
-pub fn Disk.new(peers: [Text]) -> Disk {
+pub fn Disk.new(name: Str, peers: [Text], first_warehouse: Text? = none) -> Disk {
   claim result.journal.is_empty() and every peer: Text { result.copied_from(peer) == 0 }
   claim every peer in peers { result.acknowledged_by(peer) == 0 }
 
-  Disk { acknowledged: Map.of(peers, peer => (peer, Size(0))) }
+  Disk { name, first_warehouse, acknowledged: Map.of(peers, peer => (peer, Size(0))) }
 }
 
 pub fn Disk.copied_from(self, peer: Str) -> Size { @copied.get(peer) else 0 }
@@ -48,6 +50,7 @@ pub type Region {
   pub readonly disk: Disk,
   pub readonly carts: Carts,
   pub readonly orders: Orders,
+  pub readonly last_handover: Handover?,
   saved: Set<Change>,
 }
   // A region shows just what's on its disk, so a crash loses nothing that anyone was shown.
@@ -62,6 +65,7 @@ pub fn Region.start(take disk: Disk) -> Region {
   Region {
     carts: Carts.of(disk.journal),
     orders: Orders.of(disk.journal),
+    last_handover: warehouse.last_handover(disk.journal),
     saved: Set.of(disk.journal),
     disk,
   }
@@ -84,6 +88,7 @@ fn Region.record(edit self, change: Change) {
   @disk.journal.push(change)
   @carts.apply(change)
   @orders.apply(change)
+  @last_handover = warehouse.later_handover(@last_handover, change)
 }
 
 fn Region.is_out_of_date(self, checkout: Checkout) -> Bool {
@@ -103,7 +108,7 @@ fn Region.is_out_of_date(self, checkout: Checkout) -> Bool {
 fn Region.refusal(self, change: Change, known_sign_in: SignIn?) -> Refusal? {
   if @saved.has(change) { return none }
   match change {
-    :add(_) | :remove(_) | :settle(_) => none
+    :add(_) | :remove(_) | :settle(_) | :hand_over(_) => none
     :checkout(checkout) => if @is_out_of_date(checkout) { :out_of_date } else { none }
     :sign_in(sign_in) => {
       if @carts.guests.winner(sign_in.guest) is some(first) { return :already_folded(first) }
@@ -206,6 +211,18 @@ pub fn Region.serve(edit self, request: Request) -> Reply {
   Reply { number: request.number, refusal, summary, listing }
 }
 
+pub fn Region.has_warehouse(self) -> Bool {
+  (@last_handover?.to else @disk.first_warehouse) == @disk.name
+}
+
+// The region gives the warehouse up at once, and the peer has it when it hears of that. Journals
+// are copied in order, so by then the peer has all the orders, cancels and settlements here.
+pub fn Region.hand_over(edit self, peer: Str) {
+  require @has_warehouse(), peer != @disk.name
+
+  @record(:hand_over(Handover { number: (@last_handover?.number else 0) + 1, to: peer }))
+}
+
 fn Region.settle(edit self, order: Order) -> Settlement {
   proved require @orders.describes(order) and order.settlement is none
 
@@ -225,6 +242,8 @@ fn Region.settle(edit self, order: Order) -> Settlement {
 // Settles every order that's waiting, and returns those. Only the warehouse's region may do this,
 // since it then knows of every unit that has been shipped.
 pub fn Region.ship(edit self) -> List<Order> {
+  require @has_warehouse()
+
   spec journal = old @disk.journal
   claim if is_sound(journal) { is_sound(@disk.journal) }
 

@@ -12,8 +12,14 @@ fn Region.ask(edit self, change: Change?) -> Reply {
   @serve(Request { number: 1, cart: ann, remembered: [addition(1, 3, "milk")], change })
 }
 
+// One of three regions. The warehouse starts in east.
+fn region_named(name: Str) -> Region {
+  names: List<Text> = ["east", "west", "north"]
+  Region.start(Disk.new(name, names.filter(peer => peer != name), first_warehouse: "east"))
+}
+
 fn region_after(history: [Change]) -> Region {
-  var region = Region.start(Disk.new(["west", "north"]))
+  var region = region_named("east")
   for change in history { expect region.ask(change).refusal is none }
   region
 }
@@ -163,4 +169,43 @@ test "a repeat of a cancel is accepted after the order is settled, and a new one
   expect east.ask(:cancel(cancel)).refusal is none
   expect east.ask(:cancel(changes.Cancel { ..cancel, stamp: at(7) })).refusal
     is some(:already_settled(_))
+}
+
+fn Region.copy_from(edit self, peer: Region) {
+  @learn(peer.disk.name, peer.batch_for(peer.disk.name, self))
+}
+
+test "a region gives the warehouse up at once, and its peer has it on hearing of that" {
+  var east = region_named("east"), west = region_named("west")
+  expect east.has_warehouse() and not west.has_warehouse()
+  east.hand_over("west")
+  expect not east.has_warehouse() and not west.has_warehouse()
+  west.copy_from(east)
+  expect not east.has_warehouse() and west.has_warehouse()
+  expect not Region.start(east.disk).has_warehouse() and Region.start(west.disk).has_warehouse()
+}
+
+test "a handover brings what was shipped, cancelled and waiting, even through a third region" {
+  cancel = changes.Cancel { stamp: at(7), order: changes.OrderName { device: "phone", number: 2 } }
+  var east = region_after([order(4, 1, gone: 1)])
+  expect east.ship_counts() == [(1, 2)]
+  east.learn("west", Batch { start: 0, changes: [order(5, 2), order(6, 3), :cancel(cancel)] })
+  east.hand_over("west")
+
+  var north = region_named("north"), west = region_named("west")
+  north.copy_from(east)
+  west.copy_from(north)
+  expect not north.has_warehouse() and west.ship_counts() == [(2, 0), (3, 1)]
+}
+
+test "old news of a handover doesn't bring the warehouse back" {
+  var east = region_named("east"), west = region_named("west"), north = region_named("north")
+  east.hand_over("west")
+  west.copy_from(east)
+  north.copy_from(east)
+  west.hand_over("east")
+  west.copy_from(north)
+  east.copy_from(west)
+  east.copy_from(north)
+  expect east.has_warehouse() and not west.has_warehouse()
 }

@@ -1,7 +1,19 @@
-// Decides which of an order's units to ship, and which to refund.
-import ./changes { Change, Checkout, Cut, OrderName, Settlement }
+// Decides where the warehouse is, and which of an order's units it ships and refunds.
+import ./changes { Change, Checkout, Cut, Handover, OrderName, Settlement }
 import ./orders { Order }
 import ./units { Line, Unit, UnitSet }
+
+// The last handover that's known, once this change has been heard of too.
+pub fn later_handover(known: Handover?, change: Change) -> Handover? {
+  :hand_over(heard) = change else return known
+  if known is some(last) and heard <= last { last } else { heard }
+}
+
+pub fn last_handover(journal: [Change]) -> Handover? {
+  var last: Handover? = none
+  for change in journal { last = later_handover(last, change) }
+  last
+}
 
 // `shipped` has the units that other orders have shipped.
 pub fn settle(order: Order, shipped: UnitSet) -> Settlement {

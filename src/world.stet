@@ -76,7 +76,7 @@ pub fn World.new(
     warehouse,
     nodes: Map.of(region_names, name => {
       peers = region_names.filter(peer => peer != name)
-      (name, Node.up(Region.start(Disk.new(peers))))
+      (name, Node.up(Region.start(Disk.new(name, peers, warehouse))))
     }),
   }
 }
