@@ -48,12 +48,15 @@ pub type Event =
   | turned_down(device: Text, Action, Mistake)
   | crashed(region: Text)
 
+// Why the warehouse can't be moved.
+pub type Obstacle = down(region: Text) | out_of_reach
+
 pub type World {
   rng: Rng,
   crashes: Percent,
   pub readonly network: Network<Packet>,
   pub readonly region_names: List<Text>,
-  pub readonly warehouse: Text?,  // The region that it's in.
+  pub readonly warehouse: Text?,  // The region that it's in, which that region's disk says too.
   nodes: Map<Text, Node>,
   cut_links: Set<(Text, Text)> = Set(),
   sessions: Map<Text, Session> = Map(),
@@ -87,7 +90,7 @@ pub fn World.region(self, name: Str) -> read Region? {
 }
 
 pub fn World.warehouse_region(self) -> Text {
-  @warehouse else panic("only a story with a warehouse ships")
+  @warehouse else panic("only a story with a warehouse ships or moves it")
 }
 
 pub fn World.device_names(self) -> List<Text> { @sessions.keys() }
@@ -137,8 +140,27 @@ pub fn World.wait_for(edit self, device: Str) -> Bool {
 // Returns the orders that were settled, or none if the warehouse's region is held down.
 pub fn World.ship(edit self) -> List<Order>? {
   name = @warehouse_region()
-  while @nodes[name] is :down(_, some(_)) { @tick() }
+  @wait_out_crash(name)
   if edit @nodes[name] is :up(region) { region.ship() } else { none }
+}
+
+// Only the old region knows all that it has settled, so it has to take part. A handover can't be
+// taken back, so it's made only if it can arrive.
+pub fn World.move_warehouse(edit self, to: Str) {
+  from = @warehouse_region()
+  if to == from { return }
+  if @is_held_down(to) { fail Obstacle.down(to) }
+  if @is_held_down(from) { fail Obstacle.down(from) }
+  if not @can_reach(from, to) { fail Obstacle.out_of_reach }
+
+  @wait_out_crash(from)
+  :up(region) = edit @nodes[from] else panic("a region that isn't held down comes back")
+  region.hand_over(to)
+
+  // The old region still takes orders and cancels meanwhile. Its shoppers haven't been told of the
+  // move yet, so those have to arrive too.
+  while not @regions_have_caught_up() { @tick() }
+  @warehouse = to
 }
 
 // Runs until every request and change has gone as far as the links and regions allow.
@@ -157,11 +179,29 @@ pub fn World.settle(edit self) {
 
 fn World.is_held_down(self, region: Str) -> Bool { @nodes[region] is :down(_, none) }
 
+fn World.wait_out_crash(edit self, region: Str) {
+  while @nodes[region] is :down(_, some(_)) { @tick() }
+}
+
 fn World.can_progress(self, device: Str) -> Bool {
   @busy_devices.has(device) and not @is_held_down(@device(device).region)
 }
 
 fn World.is_linked(self, a: Text, b: Text) -> Bool { a != b and not @cut_links.has((a, b)) }
+
+// Whether changes can get from one region to the other, perhaps by way of others.
+fn World.can_reach(self, from: Str, to: Str) -> Bool {
+  var unvisited: List<Text> = [from], reached = Set.of(unvisited)
+  while unvisited.pop() is some(name) {
+    for peer in @region_names {
+      if @is_linked(name, peer) and not @is_held_down(peer) and reached.add(peer) {
+        unvisited.push(peer)
+      }
+    }
+  }
+
+  reached.has(to)
+}
 
 fn World.is_behind(self, name: Text, peer_name: Text) -> Bool {
   @is_linked(name, peer_name)
@@ -170,10 +210,13 @@ fn World.is_behind(self, name: Text, peer_name: Text) -> Bool {
     and region.disk.copied_from(peer_name) < peer.disk.journal.size
 }
 
-fn World.is_quiet(self) -> Bool {
-  not @busy_devices.any(device => @can_progress(device))
-    and not @nodes.any((_, node) => node is :down(_, some(_)))
+fn World.regions_have_caught_up(self) -> Bool {
+  not @nodes.any((_, node) => node is :down(_, some(_)))
     and not @region_names.any(name => @region_names.any(peer => @is_behind(name, peer)))
+}
+
+fn World.is_quiet(self) -> Bool {
+  not @busy_devices.any(device => @can_progress(device)) and @regions_have_caught_up()
 }
 
 fn World.tick(edit self) {

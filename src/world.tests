@@ -112,3 +112,54 @@ test "a random crash only delays a ship, and the settlement then spreads" (seed:
   west = world.region("west") else panic("a sync waits for restarts")
   expect settled.size == 1 and west.orders.all() == settled
 }
+
+// An order is waiting in east, which has the warehouse. No other region need have heard of it.
+fn with_an_order(seed: Int) -> World {
+  var world = World(["east", "west", "north"], stormy, seed, warehouse: "east")
+  world.open("phone", ann, "east")
+  for action in [Action.add(1, "milk"), :checkout] { world.start("phone", action) }
+  expect world.wait_for("phone")
+  world
+}
+
+// The regions that would have the warehouse if they all restarted now.
+fn World.holders(self) -> List<Text> {
+  var restarted = copy self
+  @region_names.filter(name => {
+    restarted.crash(name)
+    restarted.restart(name)
+    restarted.region(name) is some(region) and region.has_warehouse()
+  })
+}
+
+test "a move goes around a cut link, and takes the waiting orders along" (seed: Int) {
+  var world = with_an_order(seed)
+  world.cut("east", "west")
+  world.move_warehouse("west")
+  expect world.holders() == ["west"]
+
+  world.crash("east")
+  expect world.ship()?.size == 1
+}
+
+test "a random crash at either end, or on the way, only delays a move" (seed: Int) {
+  var world = with_an_order(seed)
+  world.cut("east", "west")
+  world.crash(each("east", "west", "north"), restart_at: world.network.now + max_downtime)
+  world.move_warehouse("west")
+  expect world.holders() == ["west"] and world.ship()?.size == 1
+}
+
+test "a move that can't be made says why, and isn't made once it could be" (seed: Int) {
+  var world = with_an_order(seed)
+  world.cut("east", "west")
+  world.crash("north")
+  expect world.move_warehouse("west") fails :out_of_reach
+  world.crash("east")
+  expect world.move_warehouse("west") fails :down("east")
+  world.crash("west")
+  expect world.move_warehouse("west") fails :down("west")
+
+  world.settle()
+  expect world.holders() == ["east"] and world.warehouse == "east"
+}
