@@ -68,12 +68,25 @@ fn Play.perform(edit self, step: Step) -> List<Text> {
     }
     :show => @carts.keys().flat_map(cart => @show(cart))
     :ship => @ship()
+    :move_warehouse(region) => ["move warehouse to {region} -> {@move_warehouse(region)}"]
   }
 }
 
 fn Play.ship(edit self) -> List<Text> {
   settled = @world.ship() else return ["ship -> can't, as {@world.warehouse_region()} is down"]
   [report.with_rows("ship -> settled {settled.size}", settled)]
+}
+
+fn Play.move_warehouse(edit self, to: Str) -> Text {
+  from = @world.warehouse_region()
+  @world.move_warehouse(to) catch obstacle {
+    return match obstacle {
+      :down(region) => "can't, as {region} is down"
+      :out_of_reach => "can't, as {from} can't reach {to}"
+    }
+  }
+
+  if to == from { "already there" } else { "moved from {from}" }
 }
 
 fn Play.wait_for(edit self, device: Str) -> List<Text> {

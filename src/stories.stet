@@ -14,9 +14,10 @@ pub type Step =
   | sync
   | show
   | ship
+  | move_warehouse(region: Text)
 
 // Every step names only these regions, and devices that an earlier step opened. Only a story with a
-// warehouse has steps about orders.
+// warehouse has steps about it, or about orders.
 pub type Story {
   pub readonly regions: List<Text>,
   pub readonly warehouse: Text?,
@@ -35,7 +36,7 @@ pub table Problem | message: Str {
   bad_count       | "a count is a whole number from 1 to 9223372036854775807"
   bad_order       | "an order is named by its device and its count there, as in: phone/1"
   unknown_action  | "expected add N ITEM, remove N ITEM, checkout, look, sign in as NAME or move to REGION, or with a warehouse, orders or cancel ORDER"
-  unknown_step    | "expected DEVICE: ACTION, open DEVICE as [guest] NAME in REGION, cut A B, heal [A B], crash REGION, restart REGION, sync or show, or with a warehouse, ship"
+  unknown_step    | "expected DEVICE: ACTION, open DEVICE as [guest] NAME in REGION, cut A B, heal [A B], crash REGION, restart REGION, sync or show, or with a warehouse, ship or move warehouse to REGION"
 }
 
 pub data BadLine { number: Int, problem: Problem }
@@ -107,8 +108,9 @@ fn Parser.step(self, words: [Str]) -> Step {
     ["restart", region] => :restart(@region(region))
     ["sync"] => :sync
     ["show"] => :show
-    ["ship"] if @warehouse is none => fail Problem.no_warehouse
+    ["ship"] | ["move", "warehouse", "to", _] if @warehouse is none => fail Problem.no_warehouse
     ["ship"] => :ship
+    ["move", "warehouse", "to", region] => :move_warehouse(@region(region))
     else => fail Problem.unknown_step
   }
 }

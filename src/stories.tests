@@ -45,6 +45,7 @@ test problem_with {
   "cut east east"                       => :repeated_region
   "warehouse east"                      => :stray_warehouse
   "ship"                                => :no_warehouse
+  "move warehouse to west"              => :no_warehouse
   "phone: orders &"                     => :no_warehouse
   "phone: cancel phone/1"               => :no_warehouse
   "regions north"                       => :unknown_step
@@ -80,9 +81,22 @@ fn step_with_warehouse(line: Str) -> Step {
 
 test step_with_warehouse {
   "ship"                   => :ship
+  "move warehouse to east" => :move_warehouse("east")
   "phone: orders &"        => :act("phone", :orders, false)
   "phone: cancel phone/12" => :act("phone", :cancel(OrderName { device: "phone", number: 12 }), true)
   "phone: cancel a/b/1 &"  => :act("phone", :cancel(OrderName { device: "a/b", number: 1 }), false)
+}
+
+test "a move names one of the story's regions, and takes no &" {
+  expect step_with_warehouse("move warehouse to west") fails BadLine {
+    number: 4,
+    problem: :unknown_region,
+  }
+
+  expect step_with_warehouse("move warehouse {each("to east &", "to", "east")}") fails BadLine {
+    number: 4,
+    problem: :unknown_step,
+  }
 }
 
 test "a cancel names one order, by its device and its count" {
