@@ -1299,3 +1299,46 @@ test "a move with no warehouse, or to no region, is a mistake" with scenarios {
     expect ran.exit_code == 1 and ran.stdout == "" and ran.stderr.contains(word)
   })
 }
+
+test "the warehouse stays with a region that may have shipped what the other hasn't heard of" (
+  seed: Int,
+) with scenarios {
+  story = """
+    regions east west
+    warehouse east
+    open phone as ann in east
+    phone: add 2 milk
+    sync
+    open laptop as ann in west
+    cut east west
+    phone: checkout
+    laptop: checkout
+    ship
+    move warehouse to west
+    crash east
+    heal
+    move warehouse to west
+    ship
+    restart east
+    move warehouse to west
+    crash east
+    ship
+    """
+  with_tool(() => {
+    ran = run_command("play --seed={seed} --loss 50 --repeats 50 --crashes 20", input: story)
+    told = ran.stdout.lines().filter(line => line.starts_with("move") or line.contains("ship"))
+    expect told.join("\n") == """
+      ship -> settled 1
+        phone/1: shipped 2 milk; refunded nothing
+      move warehouse to west -> can't, as east can't reach west
+      move warehouse to west -> can't, as east is down
+      ship -> can't, as east is down
+      move warehouse to west -> moved from east
+      ship -> settled 1
+        laptop/1: shipped nothing; refunded 2 milk
+      ship -> settled 0
+        #1 phone/1: shipped 2 milk; refunded nothing
+        #2 laptop/1: shipped nothing; refunded 2 milk
+      """
+  })
+}

@@ -1,6 +1,6 @@
 // Compares the whole system with a model that is written from the spec, and keeps every unit in a
-// plain set. The three regions are apart except during an `exchange`, so the model can predict
-// every screen and refusal without knowing what the network lost or repeated.
+// plain set. The three regions are apart except during an `exchange` or a move of the warehouse, so
+// the model can predict every screen and refusal without knowing what the network lost or repeated.
 import random
 import ./changes { OrderName }
 import ./devices { Action }
@@ -24,7 +24,7 @@ table Gadget | opens_in: Place | is_guest: Bool {
 }
 
 const everyone: List<Shopper?> = [:ann, :bob, none]
-const warehouse: Place = :east
+const first_warehouse: Place = :east
 const all_links: Links = [(:east, :west), (:west, :north), (:north, :east)]
 
 type Move =
@@ -38,7 +38,7 @@ type Move =
   | exchange(Links)
 
 type Name = (Gadget, Int)
-type Deal = ship | orders(Gadget) | cancel(Gadget, Name)
+type Deal = ship | orders(Gadget) | cancel(Gadget, Name) | move_warehouse(Place, Links)
 
 // `press` counts the presses of "add to cart". An owner of none is the guest.
 data ModelUnit { press: Size, index: Int, item: Item, owner: Shopper? }
@@ -114,6 +114,7 @@ data Model {
     place: gadget.opens_in,
     user: if gadget.is_guest { none } else { :ann },
   }),
+  warehouse: Place = first_warehouse,
   presses: Size = 0,
   time: Int = 0,
 }
@@ -208,7 +209,7 @@ fn Heard.rows(self, listed: [ModelOrder]) -> List<Row> {
 }
 
 fn Model.ship(edit self) -> List<Row> {
-  edit region = @regions[Int(warehouse)]
+  edit region = @regions[Int(@warehouse)]
   waiting = region.orders.keys().filter(order => not region.shipped.has(order.name))
   for order in waiting.sorted_by(order => order.time) {
     sent = order.units.filter(unit => {
@@ -276,6 +277,16 @@ fn Model.exchange(edit self, links: Links) {
   }
 }
 
+// Returns whether the warehouse is then there. Among three regions, any two links join them all.
+fn Model.move_warehouse(edit self, to: Place, links: Links) -> Bool {
+  if to == @warehouse { return true }
+  is_direct = links.has((@warehouse, to)) or links.has((to, @warehouse))
+  if not is_direct and links.size < 2 { return false }
+  @exchange(links)
+  @warehouse = to
+  true
+}
+
 fn cart_of(user: Shopper?) -> Cart {
   if user is some(shopper) { :shopper(shopper.name) } else { :guest("visitor") }
 }
@@ -287,7 +298,7 @@ fn Trial.new(seed: Int, has_warehouse: Bool = false) -> Trial {
   names: List<Text> = Place.all.map(place => "{place.name}")
   faults = Faults { loss: 30, repeats: 30, crashes: 10 }
   var trial = Trial {
-    real: World(names, faults, seed, if has_warehouse { warehouse.name } else { none }),
+    real: World(names, faults, seed, if has_warehouse { first_warehouse.name } else { none }),
   }
 
   for (a, b) in all_links { trial.real.cut(a.name, b.name) }
@@ -376,6 +387,17 @@ fn Trial.deal(edit self, deal: Deal) {
       action = Action.cancel(OrderName { device: buyer.name, number })
       expect @perform(gadget, action) == (@model.cancel(gadget, (buyer, number)), [])
       @check_screen(gadget)
+    }
+    :move_warehouse(place, links) => {
+      for (a, b) in links { @real.heal(a.name, b.name) }
+      if @model.move_warehouse(place, links) {
+        @real.move_warehouse(place.name)
+      } else {
+        expect @real.move_warehouse(place.name) fails :out_of_reach
+      }
+
+      for (a, b) in links { @real.cut(a.name, b.name) }
+      expect @real.warehouse == @model.warehouse.name
     }
   }
 }
@@ -474,12 +496,29 @@ fn Model.any_deal(self, edit rng: random.Rng) -> Deal {
   }
 }
 
-test "listings, cancels and settlements match the model" (seed: Int) {
+// The links are healed only for the move, so nothing else tells the new region what the old one
+// knew.
+fn any_warehouse_move(edit rng: random.Rng) -> Deal {
+  place = Place.all[rng.below(Place.all.size)]
+  var links = List<(Place, Place)>()
+  for link in all_links {
+    if rng.below(2) == 0 { links.push(link) }
+  }
+
+  :move_warehouse(place, links)
+}
+
+fn compare_deals(seed: Int, moves_warehouse: Bool) {
   var rng = random.new(seed), trial = Trial(seed, has_warehouse: true)
   for gadget in [Gadget.phone, :west_tab] { trial.make(:add(gadget, 3, :milk)) }
   trial.exchange(all_links)
   for gadget in Gadget.all { trial.make(:look(gadget)) }
   for _ in 0..80 {
+    if moves_warehouse and rng.below(8) == 0 {
+      trial.deal(any_warehouse_move(edit rng))
+      if rng.below(2) == 0 { trial.deal(:ship) }
+    }
+
     match rng.below(20) {
       0..=7 => trial.deal(trial.model.any_deal(edit rng))
       8..=10 => trial.make(:checkout(Gadget.all[rng.below(Gadget.all.size)]))
@@ -492,4 +531,12 @@ test "listings, cancels and settlements match the model" (seed: Int) {
   trial.deal(:ship)
   trial.exchange(all_links)
   for gadget in Gadget.all { trial.deal(:orders(gadget)) }
+}
+
+test "listings, cancels and settlements match the model" (seed: Int) {
+  compare_deals(seed, moves_warehouse: false)
+}
+
+test "they match while the warehouse moves between regions that seldom meet" (seed: Int) {
+  compare_deals(seed, moves_warehouse: true)
 }
