@@ -1342,3 +1342,24 @@ test "the warehouse stays with a region that may have shipped what the other has
       """
   })
 }
+
+test "a cancel that the old region answers during a move is in time" (seed: Int) with scenarios {
+  story = """
+    regions east west
+    warehouse east
+    open phone as ann in east
+    phone: add 2 milk
+    phone: checkout
+    phone: cancel phone/1 &
+    move warehouse to west
+    cut east west
+    ship
+    """
+  with_tool(() => {
+    printed = run_command("play --seed={seed} --loss 30", input: story).stdout
+    expect printed.contains("moved from east")
+    if printed.cut_text("moved from east").0.contains("asked to cancel") {
+      expect printed.contains("#1 phone/1: shipped nothing; refunded 2 milk")
+    }
+  })
+}

@@ -70,15 +70,55 @@ fn Witness.note_event(edit self, event: Event) {
   @turns.push(Turn { event, seen })
 }
 
+// Where the transcript last said that the warehouse is, and the orders and cancels that were
+// accepted in whichever region it said at the time.
+data Owner { warehouse: Text?, orders: Set<OrderName> = Set(), cancels: Set<OrderName> = Set() }
+
+fn Owner.note_event(edit self, event: Event) {
+  :answered(answer) = event else return
+  if answer.region != @warehouse or answer.refusal is not none { return }
+  match answer.request.change {
+    some(:checkout(checkout)) => if checkout.order_name() is some(name) { @orders.add(name) }
+    some(:cancel(cancel)) => @cancels.add(cancel.order)
+    else => {}
+  }
+}
+
+fn Owner.check_step(edit self, step: Step, notes: [Text], play: Play) {
+  warehouse = copy @warehouse else return
+  if step is :move_warehouse(to) and notes[0].ends_with("moved from {warehouse}") {
+    @warehouse = to
+  }
+
+  for name in play.world.region_names {
+    if play.world.region(name) is some(region) {
+      expect region.has_warehouse() == (name == @warehouse)
+    }
+  }
+
+  if step is :ship and play.world.region(warehouse) is some(region) {
+    expect @orders.all(name => region.orders.settlements.has(name))
+    for name in @cancels {
+      row = notes[0].cut_text("\n  {name.device}/{name.number}: ").1 else continue
+      expect row.starts_with("shipped nothing;")
+    }
+  }
+}
+
 fn Play.watch(edit self, story: Story) -> List<Turn> {
-  var witness = Witness {}
+  var witness = Witness {}, owner = Owner { warehouse: story.warehouse }
   for step in story.steps {
     if step is :act(device, action, _) {
       witness.note_line(device, action, @world.device(device).screen())
     }
 
-    _ = @perform(step)
-    for event in @world.take_events() { witness.note_event(event) }
+    notes = @perform(step)
+    for event in @world.take_events() {
+      witness.note_event(event)
+      owner.note_event(event)
+    }
+
+    owner.check_step(step, notes, self)
   }
 
   @world.settle()
@@ -181,6 +221,7 @@ data Books {
   changes: Map<Change, Facts> = Map(),
   all: Facts = Facts {},
   sales: Map<Unit, Int> = Map(),
+  shipped: Set<Unit> = Set(),
 }
 
 fn Books.note(edit self, answer: Answer, seen: Set<Unit>) {
@@ -226,11 +267,18 @@ fn Books.note(edit self, answer: Answer, seen: Set<Unit>) {
   if answer.request.change is some(change) { @changes[change] = facts }
 }
 
-// Goes through the warehouse's journal once the story is over.
-fn Books.note_settlements(edit self, journal: [Change]) {
-  var cancelled = Set<OrderName>(), shipped = Set<Unit>()
+// Goes through a region's journal once the story is over, for what was settled while it had the
+// warehouse. `history` then finds any other settlement.
+fn Books.note_settlements(edit self, region: Str, first_warehouse: Str, journal: [Change]) {
+  var cancelled = Set<OrderName>(), has_warehouse = region == first_warehouse
   for change in journal {
     if change is :cancel(cancel) { cancelled.add(cancel.order) }
+    if change is :hand_over(handover) {
+      has_warehouse = handover.to == region
+      @changes[change] = Facts {}
+    }
+
+    if not has_warehouse { continue }
     :settle(settlement) = change else continue
     expect not @all.settlements.has(settlement.order)
     sent = units_cut(settlement.shipped)
@@ -238,15 +286,17 @@ fn Books.note_settlements(edit self, journal: [Change]) {
     split = sent + units_in(settlement.refunded)
     expect split.size == ordered.size and Set.of(split) == Set.of(ordered)
     expect sent.is_empty() or not cancelled.has(settlement.order)
-    for unit in sent { expect shipped.add(unit) }
+    for unit in sent { expect @shipped.add(unit) }
 
     @changes[change] = Facts { settlements: Map.of_pairs([(settlement.order, settlement)]) }
     @all.include(@changes[change])
   }
+}
 
+fn Books.check_nothing_is_owed(self) {
   for name, checkout in @all.orders {
     expect @all.settlements.has(name)
-    expect @all.cancels.has(name) or units_in(checkout.lines).all(unit => shipped.has(unit))
+    expect @all.cancels.has(name) or units_in(checkout.lines).all(unit => @shipped.has(unit))
   }
 }
 
@@ -415,6 +465,7 @@ data Reached {
   cancel_before_order: Int = 0,
   cancelled_too_late: Int = 0,
   partly_refunded: Int = 0,
+  settled_after_move: Int = 0,
 }
 
 fn check_events(story: Story, turns: [Turn], histories: Map<Text, History>, edit reached: Reached) {
@@ -501,8 +552,16 @@ fn audit(text: Str, seed: Int, edit reached: Reached) {
     if turn.event is :answered(answer) { books.note(answer, turn.seen) }
   }
 
-  if story.warehouse is some(name) {
-    books.note_settlements(play.settled_region(name).disk.journal)
+  if story.warehouse is some(first) {
+    for name in story.regions {
+      settled_before = books.all.settlements.size
+      books.note_settlements(name, first, play.settled_region(name).disk.journal)
+      if name != first {
+        reached.settled_after_move += books.all.settlements.size - settled_before
+      }
+    }
+
+    books.check_nothing_is_owed()
   }
 
   for name, settlement in books.all.settlements {
@@ -544,7 +603,7 @@ fn pick(edit rng: random.Rng, words: [Text]) -> Text { words[rng.below(words.siz
 
 // A few devices share one guest cart and two shoppers, and a third shopper has no device. They
 // seldom wait for an answer, and any may move or sign in at any time, unlike in invented stories.
-fn restless_story(seed: Int, has_warehouse: Bool = false) -> Text {
+fn restless_story(seed: Int, has_warehouse: Bool = false, moves_it: Bool = false) -> Text {
   var rng = random.new(seed)
   var lines: List<Text> = [
     "regions east west north",
@@ -586,6 +645,11 @@ fn restless_story(seed: Int, has_warehouse: Bool = false) -> Text {
         else => "sync"
       })
     }
+
+    if moves_it and rng.below(4) == 0 {
+      lines.push("move warehouse to {pick(edit rng, ["east", "west", "north"])}")
+      if rng.below(2) == 0 { lines.push("ship") }
+    }
   }
 
   lines.join("\n")
@@ -622,4 +686,19 @@ test "stories with a warehouse do reach early and late cancels, and partial refu
 
   expect reached.cancel_before_order > 0 and reached.cancelled_too_late > 0
   expect reached.already_settled > 0 and reached.partly_refunded > 0
+}
+
+test "and they follow when the warehouse moves while devices are busy" (seed: Int) {
+  var reached = Reached {}
+  audit(restless_story(seed, has_warehouse: true, moves_it: true), seed, edit reached)
+}
+
+test "stories that move the warehouse do settle elsewhere, with double buys and late cancels" {
+  var reached = Reached {}
+  for seed in 1..=20 {
+    audit(restless_story(seed, has_warehouse: true, moves_it: true), seed, edit reached)
+  }
+
+  expect reached.settled_after_move > 0 and reached.bought_twice > 0
+  expect reached.cancelled_too_late > 0
 }
