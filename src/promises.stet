@@ -6,7 +6,7 @@ import ./changes { Change, Checkout, OrderName, choose_units, shown_quantity, sh
 import ./devices { Action, Device, Intent }
 import ./guests { SignIn }
 import ./protocol { Fetch, Reply, Request }
-import ./regions { Region }
+import ./regions { Disk, Region }
 import ./units { Addition, Cart, Count, Line, Unit, has_no_repeats }
 import ./warehouse { does_nothing_twice, has_cancel, has_shipped, is_sound }
 
@@ -587,4 +587,74 @@ pub proof fn ship_leaves_nothing_owed(warehouse: Region, checkout: Checkout, nam
   claim has_cancel(warehouse.disk.journal, name) or every unit: Unit {
     if checkout.buys(unit) { has_shipped(after.disk.journal, unit) }
   }
+}
+
+// `trail` lists the regions that the warehouse has been given to, from the first. The disk has no
+// handover but those, and it has every one by which its own region gave the warehouse up, or a
+// later one.
+pub spec fn is_on_trail(disk: Disk, trail: [Text]) -> Bool {
+  trail.size > 0
+    and disk.first_warehouse == trail[0]
+    and (every change in disk.journal {
+      if change is :hand_over(handover) {
+        handover.number < trail.size and trail[handover.number] == handover.to
+      }
+    })
+    and every stop in 0..trail.size - 1 {
+      trail[stop] != disk.name
+        or any change in disk.journal { change is :hand_over(handover) and handover.number > stop }
+    }
+}
+
+pub proof fn regions_start_on_the_trail(name: Text, peers: [Text], first: Text) {
+  claim is_on_trail(Disk.new(name, peers, first), [first])
+}
+
+// A region stays on the trail whatever it saves, if the handovers come from a peer that's on it.
+pub proof fn regions_stay_on_the_trail(before: Disk, after: Disk, peer: Disk, trail: [Text]) {
+  require is_on_trail(before, trail), is_on_trail(peer, trail)
+  require after.name == before.name, after.first_warehouse == before.first_warehouse
+  require every change in before.journal { after.journal.has(change) }
+  require every change in after.journal {
+    before.journal.has(change) or peer.journal.has(change) or change is not :hand_over(_)
+  }
+
+  claim is_on_trail(after, trail)
+}
+
+fn handed_over(region: Region, to: Text) -> Region {
+  require region.has_warehouse(), to != region.disk.name
+
+  var giver = copy region
+  giver.hand_over(to)
+  giver
+}
+
+// A handover adds one stop to the trail, and every other region is on that too, without being told.
+pub proof fn handover_extends_the_trail(region: Region, to: Text, other: Disk, trail: [Text]) {
+  require region.has_warehouse(), to != region.disk.name, other.name != region.disk.name
+  require is_on_trail(region.disk, trail), is_on_trail(other, trail)
+
+  claim is_on_trail(handed_over(region, to).disk, trail + [to])
+  claim is_on_trail(other, trail + [to])
+
+  warehouse_is_in_one_region(region, trail)
+}
+
+// Only the region at the end of the trail can have the warehouse, however far behind any other is.
+// It does have it once it has heard of the last handover.
+pub proof fn warehouse_is_in_one_region(region: Region, trail: [Text]) {
+  require is_on_trail(region.disk, trail)
+
+  spec moves = trail.size - 1
+  claim region.has_warehouse()
+    == (region.disk.name == trail[moves]
+      and (moves == 0 or any change in region.disk.journal {
+        change is :hand_over(handover) and handover.number == moves
+      }))
+}
+
+// A crash neither takes the warehouse from a region, nor gives it back to one.
+pub proof fn crash_leaves_the_warehouse(region: Region) {
+  claim Region.start(region.disk).has_warehouse() == region.has_warehouse()
 }

@@ -5,7 +5,7 @@ import ./guests { SignIn }
 import ./orders { Order, Orders }
 import ./protocol { Batch, Fetch, Listing, OrderQuery, Refusal, Reply, Request }
 import ./units { Cart, Unit }
-import ./warehouse { has_cancel, is_sound }
+import ./warehouse { has_cancel, is_last_handover, is_sound }
 
 // All that survives a crash. The journal has every change that the region has heard of, and
 // `copied` says how much of each peer's journal is in it. `acknowledged` lists every peer, with how
@@ -21,6 +21,7 @@ pub type Disk {
 
 pub fn Disk.new(name: Str, peers: [Text], first_warehouse: Text? = none) -> Disk {
   claim result.journal.is_empty() and every peer: Text { result.copied_from(peer) == 0 }
+  claim result.name == name and result.first_warehouse == first_warehouse
   claim every peer in peers { result.acknowledged_by(peer) == 0 }
 
   Disk { name, first_warehouse, acknowledged: Map.of(peers, peer => (peer, Size(0))) }
@@ -56,8 +57,12 @@ pub type Region {
   // A region shows just what's on its disk, so a crash loses nothing that anyone was shown.
   claim @carts.reflects(@disk.journal)
   claim @orders.reflects(@disk.journal)
+  claim is_last_handover(@last_handover, @disk.journal)
   claim every change: Change { @saved.has(change) == @disk.journal.has(change) }
   claim every method { (old @disk.journal).is_prefix_of(@disk.journal) }
+  claim every method {
+    @disk.name == old @disk.name and @disk.first_warehouse == old @disk.first_warehouse
+  }
 
 pub fn Region.start(take disk: Disk) -> Region {
   claim identical(result.disk, old disk)
@@ -220,6 +225,16 @@ pub fn Region.has_warehouse(self) -> Bool {
 pub fn Region.hand_over(edit self, peer: Str) {
   require @has_warehouse(), peer != @disk.name
 
+  claim not @has_warehouse()
+  claim @last_handover is some(handover)
+    and handover.to == peer
+    and handover.number == ((old @last_handover)?.number else 0) + 1
+    and @disk.journal == old @disk.journal + [:hand_over(handover)]
+  claim every other: Text {
+    @disk.copied_from(other) == (old @disk).copied_from(other)
+      and @disk.acknowledged_by(other) == (old @disk).acknowledged_by(other)
+  }
+
   @record(:hand_over(Handover { number: (@last_handover?.number else 0) + 1, to: peer }))
 }
 
@@ -244,6 +259,7 @@ fn Region.settle(edit self, order: Order) -> Settlement {
 pub fn Region.ship(edit self) -> List<Order> {
   require @has_warehouse()
 
+  claim @has_warehouse()
   spec journal = old @disk.journal
   claim if is_sound(journal) { is_sound(@disk.journal) }
 

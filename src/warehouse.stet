@@ -10,9 +10,23 @@ pub fn later_handover(known: Handover?, change: Change) -> Handover? {
 }
 
 pub fn last_handover(journal: [Change]) -> Handover? {
+  claim is_last_handover(result, journal)
+
   var last: Handover? = none
-  for change in journal { last = later_handover(last, change) }
+  for at, change in journal {
+    invariant is_last_handover(last, journal[..at])
+
+    last = later_handover(last, change)
+  }
+
   last
+}
+
+pub spec fn is_last_handover(known: Handover?, journal: [Change]) -> Bool {
+  (if known is some(last) { journal.has(:hand_over(last)) } else { true })
+    and every change in journal {
+      if change is :hand_over(handover) { known is some(last) and handover <= last }
+    }
 }
 
 // `shipped` has the units that other orders have shipped.
