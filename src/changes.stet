@@ -88,6 +88,15 @@ pub spec fn Change.cancels(self, order: OrderName) -> Bool {
   self is :cancel(cancel) and cancel.order == order
 }
 
+// Whether a journal that has the change has all of `earlier` before it.
+pub spec fn Change.comes_after(self, earlier: [Change], journal: [Change]) -> Bool {
+  every at in 0..journal.size {
+    if journal[at] == self {
+      every change in earlier { journal[..at].has(change) }
+    }
+  }
+}
+
 // How each addition that the change names stands after it.
 pub fn Change.lines_after(self) -> List<Line> {
   claim every unit: Unit {

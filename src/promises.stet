@@ -2,10 +2,12 @@
 part proofs/promises, proofs/answers, proofs/removals
 
 import ./carts { Carts, Summary }
-import ./changes { Change, Checkout, OrderName, choose_units, shown_quantity, shown_units }
+import ./changes {
+  Change, Checkout, Handover, OrderName, choose_units, shown_quantity, shown_units,
+}
 import ./devices { Action, Device, Intent }
 import ./guests { SignIn }
-import ./protocol { Fetch, Reply, Request }
+import ./protocol { Batch, Fetch, Reply, Request }
 import ./regions { Disk, Region }
 import ./units { Addition, Cart, Count, Line, Unit, has_no_repeats }
 import ./warehouse { does_nothing_twice, has_cancel, has_shipped, is_sound }
@@ -542,6 +544,7 @@ pub proof fn device_makes_nothing_up(device: Device, region: Region, caught_up: 
 
 // The warehouse's journal starts sound, and Region.ship keeps it so. So does anything else that the
 // region hears, as long as no settlement is made elsewhere. A crash leaves the journal as it was.
+// `move_brings_everything` carries it over to the next region.
 pub proof fn warehouse_stays_sound(before: [Change], after: [Change]) {
   require before.is_empty() or is_sound(before)
   require every change in before { after.has(change) }
@@ -657,4 +660,57 @@ pub proof fn warehouse_is_in_one_region(region: Region, trail: [Text]) {
 // A crash neither takes the warehouse from a region, nor gives it back to one.
 pub proof fn crash_leaves_the_warehouse(region: Region) {
   claim Region.start(region.disk).has_warehouse() == region.has_warehouse()
+}
+
+// A handover follows all that its region had heard, and no other journal has it yet.
+pub proof fn handover_starts_last(region: Region, to: Text, other: Disk, trail: [Text]) {
+  require region.has_warehouse(), to != region.disk.name
+  require is_on_trail(region.disk, trail), is_on_trail(other, trail)
+
+  spec giver = handed_over(region, to)
+  claim giver.last_handover is some(handover)
+    and Change.hand_over(handover).comes_after(region.disk.journal, giver.disk.journal)
+    and not other.journal.has(:hand_over(handover))
+
+  warehouse_is_in_one_region(region, trail)
+}
+
+fn learned(region: Region, peer_name: Text, batch: Batch) -> Region {
+  var learner = copy region
+  learner.learn(peer_name, batch)
+  learner
+}
+
+// It still does in every region that it reaches, by any route, however late the batches come.
+pub proof fn handover_overtakes_nothing(
+  handover: Handover,
+  heard_before: [Change],
+  region: Region,
+  peer_name: Text,
+  peer: Disk,
+  batch: Batch,
+) {
+  spec change = Change.hand_over(handover)
+
+  require region.has_copied(peer_name, peer.journal), batch.is_part_of(peer.journal)
+  require change.comes_after(heard_before, region.disk.journal)
+  require change.comes_after(heard_before, peer.journal)
+
+  claim if learned(region, peer_name, batch) returns learner {
+    change.comes_after(heard_before, learner.disk.journal)
+  }
+}
+
+// So the region that gets the warehouse has every order, cancel and settlement that the old one had
+// when it gave it up. As nobody has settled anything since, its journal is sound in turn.
+pub proof fn move_brings_everything(handover: Handover, heard_before: [Change], next: Region) {
+  require heard_before.is_empty() or is_sound(heard_before)
+  require next.last_handover == handover
+  require Change.hand_over(handover).comes_after(heard_before, next.disk.journal)
+  require every change in next.disk.journal { heard_before.has(change) or change is not :settle(_) }
+
+  claim every change in heard_before { next.disk.journal.has(change) }
+  claim is_sound(next.disk.journal)
+
+  warehouse_stays_sound(heard_before, next.disk.journal)
 }

@@ -343,11 +343,27 @@ pub spec fn Region.has_copied(self, peer: Str, journal: [Change]) -> Bool {
     and every i in 0..@disk.copied_from(peer) { @disk.journal.has(journal[i]) }
 }
 
+// Whether each change from `start` on is in the source, and follows all that it follows there.
+pub spec fn keeps_order(journal: [Change], start: Size, source: [Change]) -> Bool {
+  every at in start..journal.size {
+    any origin in 0..source.size {
+      source[origin] == journal[at] and every i in 0..origin { journal[..at].has(source[i]) }
+    }
+  }
+}
+
 pub fn Region.learn(edit self, peer: Str, batch: Batch) {
   // No change is skipped, in whatever order the batches come, and none is made up.
   claim every journal: List<Change> {
     if (old self).has_copied(peer, journal) and batch.is_part_of(journal) {
       @has_copied(peer, journal)
+    }
+  }
+
+  // Nor does a change overtake those that the peer had before it.
+  claim every journal: List<Change> {
+    if (old self).has_copied(peer, journal) and batch.is_part_of(journal) {
+      keeps_order(@disk.journal, (old @disk.journal).size, journal)
     }
   }
 
@@ -371,7 +387,17 @@ pub fn Region.learn(edit self, peer: Str, batch: Batch) {
   end = batch.start + batch.changes.size
   if not batch.start <= copied < end { return }
 
-  for change in batch.changes[copied - batch.start..] { @record(change) }
+  for done, change in batch.changes[copied - batch.start..] {
+    invariant every journal: List<Change> {
+      if (old self).has_copied(peer, journal) and batch.is_part_of(journal) {
+        keeps_order(@disk.journal, (old @disk.journal).size, journal)
+          and every i in 0..copied + done { @disk.journal.has(journal[i]) }
+      }
+    }
+
+    @record(change)
+  }
+
   @disk.copied[peer] = end
 }
 
