@@ -5,7 +5,8 @@ identity, and a removal or a checkout names the units that it had seen. So bough
 units added elsewhere survive, and a guest cart is folded in only once. The command plays a story
 on a simulated network that loses and repeats messages and crashes regions. It shows each cart, and
 flags the units that were bought in two checkouts. With a warehouse, it ships each of those once and
-refunds the rest, and shoppers can list and cancel their orders.
+refunds the rest, and shoppers can list and cancel their orders. The warehouse can move to another
+region.
 
 ## Running it
 `stet build` writes tmp/main.
@@ -55,13 +56,14 @@ A story has one step on each line, and `#` begins a comment.
 | `crash east`, `restart east` | Takes a region down, or brings it back from its disk. |
 | `sync` | Waits until every change has gone as far as it can. |
 | `ship` | Settles every order that the warehouse's region has heard of, oldest first. |
+| `move warehouse to west` | Hands the warehouse over to another region, which ships from then on. |
 | `show` | Prints each cart as each region and device has it. |
 
 At the end, every outage is ended and everything catches up before the report.
 
 ## Orders
-`orders`, `cancel` and `ship` need a warehouse. With one, each accepted checkout is an order, named
-by its device and its count there. An order's row is one of these:
+`orders`, `cancel`, `ship` and `move warehouse` need a warehouse. With one, each accepted checkout is
+an order, named by its device and its count there. An order's row is one of these:
 
     phone/1: ordered 2 milk
     phone/1: cancelling 2 milk
@@ -73,11 +75,26 @@ has shipped, and refunds the rest. A cancel is too late if the order shipped som
 warehouse heard of it. One last `ship` follows the closing looks, and the report lists every order
 under `Settled:`, with its checkout's number.
 
+## Moving the warehouse
+`move warehouse to west` answers with one of these, and only the first changes anything:
+
+    moved from east
+    already there
+    can't, as west is down
+    can't, as east is down
+    can't, as east can't reach west
+
+The old region gives the warehouse up by saving a handover in its journal. That reaches the new one
+like any other change, behind every order, cancel and settlement that the old one had. So both have
+to be up, and joined by some chain of links. **Move the warehouse before its region goes down:** once
+it's down, no other region can tell what it has shipped.
+
 ## The code
 In src/, units, changes, guests and carts make up a replica. orders is what a node has heard of
-orders, and warehouse decides how to settle one. regions and devices are the rules that the nodes
-follow, screens is what a device has shown, and protocol has their messages. promises states the
-spec's rules about all of those, with its lemmas in proofs/. network and world simulate the rest.
+orders, and warehouse decides how to settle one and which handover is the last. regions and devices
+are the rules that the nodes follow, screens is what a device has shown, and protocol has their
+messages. promises states the spec's rules about all of those, with its lemmas in proofs/. network
+and world simulate the rest.
 NOTES.md has the decisions that the spec left open.
 
 ## What's proved
@@ -124,10 +141,10 @@ The numbers are those of the rules in NOTES.md.
    shopper, no region's carts or journal change, however far behind the region is.
 10. **Each unit ships once.** No two settlements ship the same unit, whatever else the warehouse
     hears between ships. After a ship, every order that it has heard of is settled, and if it has
-    heard of no cancel, all of that order's units have been shipped, in it or another. This takes it
-    that only one region ships, and that no two orders share a name. A device is proved to give each
-    accepted checkout the next number. The rest of that, the last ship, and that the oldest order
-    goes first, are only tested.
+    heard of no cancel, all of that order's units have been shipped, in it or another. That carries
+    over a move, as 14 says. This takes it that only the warehouse's region ships, and that no two
+    orders share a name. A device is proved to give each accepted checkout the next number. The rest
+    of that, the last ship, and that the oldest order goes first, are only tested.
 11. **A settlement** either ships or refunds each unit of its order, and no other unit. On the same
     terms, an order is settled only once, and every region that has its settlement has that one.
 12. **A cancel in time holds.** An order ships nothing if a cancel was in the warehouse's journal
@@ -137,6 +154,15 @@ The numbers are those of the rules in NOTES.md.
     it holds. It holds its own accepted orders and cancels, and a settlement that a refusal gave it.
     It lists only orders that are its present cart's, by what it has heard. That a listing leaves
     none out, and has the region's news of each, is only tested.
+14. **One warehouse.** Only the region that it was last handed to can have the warehouse, however
+    far behind the others are, and that one has it once it hears of the handover. Copying a journal
+    never lets a handover overtake an earlier change, so the new region then has every order, cancel
+    and settlement that the old one had when it gave the warehouse up. These are proved a step at a
+    time. That a whole run is made of such steps is only tested, as is that what the old region
+    accepts later in the move arrives too. That a region has the warehouse is checked on every call
+    that ships or hands it over.
+15. **A move lasts.** A region that restarts has the warehouse just if it had it before. That both
+    regions have saved the handover by the time that the move is reported is only tested.
 
 A device turns an action down just when too little on its screen counts as seen, it signs in without
 having been opened as a guest, or it cancels an order that it doesn't hold as its present cart's. It
@@ -149,16 +175,18 @@ the simulator, which carries the messages.
 ## What's only tested or checked
 Tested: that requests, replies and batches get through unchanged and to the right place, that a
 request stays with one region, that every region has all the others as peers, that a crash keeps the
-disk and only delays a ship, reading stories, and the printed words.
+disk and only delays a ship or a move, which moves are refused, reading stories, and the printed
+words.
 Two tests check whole runs with losses, repeats and crashes:
 - src/model.tests compares each screen, refusal, cart, flag, listing and settlement with a
-  unit-by-unit model. It has three regions that meet in pairs or all together, and devices that move
-  and act one at a time.
+  unit-by-unit model. It has three regions that meet in pairs or all together, a warehouse that
+  moves, and devices that move and act one at a time.
 - src/play.tests audits drawn stories, in which devices also act at the same time and actions wait.
   Each removal and checkout has to take just what was seen at its line. Each screen and each refusal
   has to be exactly what follows from what the region had heard by then. It reads that from the
   region's journal, so only the model checks how far a change has spread mid-story. The audit
   also checks which carts are listed, and in what order. With a warehouse, it checks each order's
-  name, each listing and cancel, and rules 10 to 12 against the warehouse's journal.
+  name, each listing and cancel, and rules 10 to 12 against the journal of each region that has had
+  it. After each line, a region that's up has the warehouse just if the transcript says so.
 
 Checked on every run: at the end, all regions and devices show the same carts, or the program stops.
