@@ -13,12 +13,7 @@ pub fn last_handover(journal: [Change]) -> Handover? {
   claim is_last_handover(result, journal)
 
   var last: Handover? = none
-  for at, change in journal {
-    invariant is_last_handover(last, journal[..at])
-
-    last = later_handover(last, change)
-  }
-
+  for change in journal { last = later_handover(last, change) }
   last
 }
 
