@@ -98,14 +98,20 @@ and world simulate the rest.
 NOTES.md has the decisions that the spec left open.
 
 ## What's proved
-The numbers are those of the rules in NOTES.md.
+The numbers are those of the rules in NOTES.md. Two limits apply throughout:
 
-1. **Gone units stay gone.** No change puts a bought or removed unit back in a replica. Once a device
-   is told that its removal or checkout is done, those units are off its screen for good, wherever
-   it moves. Any answer also clears the screen of all that the region knew was gone. What had left
-   the cart by then isn't shown by a later answer from that region or any of its peers, even if the
-   device never showed it. A region counts as acknowledged only what the peer really has. This
-   stops at a device that has only heard from regions that are behind: it can still show the units.
+- The proofs cover one step of a device or a region at a time, if that step returns. That the
+  simulator makes a whole run out of such steps is only tested.
+- "Earliest" and "oldest" go by the simulated clock, and then by the device's name. That isn't always
+  the order of the story's lines: see bug 1 in REVIEWS.md.
+
+1. **Gone units stay gone.** Once a region or a device has heard that a unit was bought or removed,
+   nothing puts it back there. A device that's told that its removal or checkout is done never shows
+   those units again, wherever it moves. Any answer clears the screen of all that the region knew was
+   gone. What had left the device's cart by then stays off its screen in other regions too, even if
+   it never showed it. That last part doesn't cover a cart that the device signs in to later, or a
+   guest cart that was already folded in (bug 2 in REVIEWS.md). A device that has only heard from
+   regions that are behind can also still show gone units.
 2. **A checkout** is for exactly the units on the device's screen that count as seen, which is all of
    them if it didn't wait. Wherever it's applied they go, and every other unit stays, apart from
    those that the device knew were gone already. A region refuses a new checkout just when it knows
@@ -116,10 +122,10 @@ The numbers are those of the rules in NOTES.md.
    devices had. If it still held them all, that's the two amounts less the units that both chose.
 4. **A sign-in** is accepted if it's the first that the region has heard of from that guest cart,
    unless the device has heard that the cart is another shopper's. The guest's units are then the
-   shopper's. Any other new sign-in is refused, is told whose the cart is, and changes nothing. One
-   that arrives from another region changes no cart either, unless it's earlier and by another
-   shopper. The sign-in with the earliest time wins. A unit is only ever in the cart that it was
-   added to, or with a shopper who signed in from that guest cart.
+   shopper's. Any other new sign-in is refused, even if it was sent earlier. It's told whose the cart
+   is, and changes nothing. If several regions each accepted one, the earliest wins, and a second for
+   the same shopper adds nothing. A unit is only ever in the cart that it was added to, or with a
+   shopper who signed in from that guest cart.
 5. **Everyone agrees.** Replicas that have heard the same changes, in any order and with any
    repeats, hold the same units in every cart. Copying a peer's journal skips nothing, and one fetch
    that gets through brings all of it. After an answer, a device shows every unit that the region
@@ -139,38 +145,33 @@ The numbers are those of the rules in NOTES.md.
 9. **One device, one shopper.** Any answer to a sign-in tells the device whose its guest cart is. It
    keeps the earliest sign-in that any answer has told it of. If it then signs in as another
    shopper, no region's carts or journal change, however far behind the region is.
-10. **Each unit ships once.** No two settlements ship the same unit, whatever else the warehouse
-    hears between ships. After a ship, every order that it has heard of is settled, and if it has
-    heard of no cancel, all of that order's units have been shipped, in it or another. That carries
-    over a move, as 14 says. This takes it that only the warehouse's region ships, and that no two
-    orders share a name. A device is proved to give each accepted checkout the next number. The rest
-    of that, the last ship, and that the oldest order goes first, are only tested.
-11. **A settlement** either ships or refunds each unit of its order, and no other unit. On the same
-    terms, an order is settled only once, and every region that has its settlement has that one.
+10. **Each unit ships once.** No two settlements ship the same unit, even if the warehouse moves.
+    After a ship, every order that the warehouse has heard of is settled. If it has heard of no cancel
+    for an order, all of that order's units have been shipped, in it or another. The proof assumes
+    that no two orders share a name. A device is proved to number its orders in turn, but that devices
+    have different names is only tested. So are the last ship, and that the oldest order goes first.
+11. **A settlement** either ships or refunds each unit of its order, and no other unit. An order is
+    settled only once, and no two regions hold different settlements for it. That `ship` and
+    `Settled:` list the settlements that were saved is only tested.
 12. **A cancel in time holds.** An order ships nothing if a cancel was in the warehouse's journal
     when it was settled. A region saves a new cancel unless it has heard that the order is settled,
     and its refusal then gives the settlement.
 13. **Rows never go back.** A device never forgets or changes an order, a cancel or a settlement that
     it holds. It holds its own accepted orders and cancels, and a settlement that a refusal gave it.
-    It lists only orders that are its present cart's, by what it has heard. That a listing leaves
-    none out, and has the region's news of each, is only tested.
+    It lists only orders that are its present cart's, by what it has heard, which may be out of date.
+    That a listing leaves none out, and has the region's news of each, is only tested.
 14. **One warehouse.** Only the region that it was last handed to can have the warehouse, however
-    far behind the others are, and that one has it once it hears of the handover. Copying a journal
-    never lets a handover overtake an earlier change, so the new region then has every order, cancel
-    and settlement that the old one had when it gave the warehouse up. These are proved a step at a
-    time. That a whole run is made of such steps is only tested, as is that what the old region
-    accepts later in the move arrives too. That a region has the warehouse is checked on every call
-    that ships or hands it over.
-15. **A move lasts.** A region that restarts has the warehouse just if it had it before. That both
-    regions have saved the handover by the time that the move is reported is only tested.
+    far behind the others are. That region has it once it hears of the handover. By then it has every
+    order, cancel and settlement that the old region had when it gave the warehouse up. That it also
+    gets those that the old region accepts during the move is only tested. That a region has the
+    warehouse is checked on every call that ships or hands it over.
+15. **A move lasts.** A restart neither takes the warehouse from a region nor gives it back to one.
+    That both regions have saved the handover by the time that the move is reported is only tested.
 
 A device turns an action down just when too little on its screen counts as seen, it signs in without
 having been opened as a guest, or it cancels an order that it doesn't hold as its present cart's. It
 blames the wait just when the screen itself shows enough. A region never refuses an addition, a
 removal or a look.
-
-The proofs are about devices and regions in any state, and about calls that return. They stop at
-the simulator, which carries the messages.
 
 ## What's only tested or checked
 Tested: that requests, replies and batches get through unchanged and to the right place, that a
