@@ -77,3 +77,72 @@ Each was tried, and is as NOTES.md has it, but could hurt a user.
   that's cut short, empty, a link or a folder, and a transcript piped back in.
 - 5,000 moves (3 s), 30 regions, 99% loss or crashes, a cart of 3,000 items (5 s), and 30,000 steps
   with a warehouse (44 s and 655 MB, about as README.md says).
+
+## 2027-01-06, second review, of b8c34d1
+One more bug, numbered after those above. The code hasn't changed since that review. This one looked
+at guest cart disputes, item names, options, and other kinds of large story.
+
+### Bug 3: units that a shopper bought or removed come back after the shopper loses the guest cart
+
+    regions east west north
+    cut north east
+    cut north west
+    open tab as guest g in north
+    tab: sign in as ann
+    open pc as guest g in east
+    pc: add 2 milk
+    pc: sign in as bob
+    sync
+    cut east west
+    pc: checkout
+    heal north east
+    sync
+    open phone as bob in east
+    phone: move to west
+    phone: checkout
+
+**Right:** the phone shows nothing, and can't check out, as happens without `heal north east`. Bob
+bought the milk from his own cart in east, and east then answered his phone. SPEC.md says that such
+units never come back, and NOTES.md that a device "never shows a unit that had left its cart in a
+region that has answered it".
+
+**Seen:** `phone: look -> shows nothing`, `phone: move to west -> shows 2 milk`, and then
+`phone: checkout -> bought 2 milk`, with each seed from 1 to 50. Bob's second purchase is flagged. With
+`warehouse east`, and `pc: remove 2 milk` in place of `pc: checkout`, the removed milk is bought and
+shipped, with no flag. With neither line, the phone buys milk that east had already given to Ann.
+
+It's like bug 2, but this device was never a guest's and never signs in. So neither of the exceptions
+under rule 1 in README.md covers it, and a fix for bug 2 should be tried on this story too.
+
+### Gaps for the owner to decide
+Each was tried. Nothing rules it out, but it could hurt a user.
+
+- **A device can buy units from a guest cart that it was told is another shopper's.** East folds the
+  cart in for Ann. West, which is cut off, adds milk to it and folds it in for Bob. A third device signs
+  in as Bob in east, and is told `the guest cart was already ann's`. It moves to west, shows the milk
+  and buys it. Ann gets nothing.
+- **A `#` inside an item's name cuts the name short, with no warning.** `add 1 C# book` and
+  `add 1 C# mug` give `2 C`, since a comment can begin in the middle of a word.
+- **Slips in an `add` line become part of the name.** `add 1 tea, 2 milk` prints
+  `shows 1 tea, 2 milk`, but that's one unit of one item, and `remove 1 milk` is turned down.
+  `add 1 milk&` adds an item called `milk&`.
+- **Removing units that are already bought looks as if it worked.** The laptop buys 2 milk. The phone,
+  in the same region, still shows them, and gets `remove 2 milk -> shows nothing`. The milk ships.
+- **A cancel can be too late with no outage.** With the warehouse in east, `cancel` in west answers
+  `asked to cancel`. A `ship` on the next line still shipped the order with 40 of 50 seeds.
+- **A long queue of `&` actions takes much memory.** 4,000 lines of `phone: add 1 milk &` need 3.6 GB,
+  even with `--quiet`, and 2,000 need 0.9 GB. Without the `&`, both need 13 MB.
+
+### Also tried, with nothing else found
+- 38,000 random stories in 1 to 4 regions that seldom meet, with shared guest carts, no `&`, and up to
+  50% loss, 99% repeats and 30% crashes. A separate script compared each screen with what `show` had
+  printed for the regions that had answered the device. It also checked that each checkout bought its
+  screen, and bounded the closing quantities. In 19 stories a shopper's device showed guest units that
+  had left the cart, as in bug 3. In a few, a guest cart went from one shopper to another and back as
+  earlier sign-ins arrived, and its remaining units with it.
+- Items in Persian and Sinhala, emoji, combining accents and odd spaces. A right-to-left mark is
+  refused with its line's number. Counts such as `+2` and `007`, and a shopper called `guest`.
+- Options out of range, the least seed, two files, `-`, and output to a full disk.
+- 100 regions (2 s), 5,000 shoppers (1 s), 2,000 guest carts folded into one (3 s), 2,000 orders with a
+  listing after each (5 s), 10,000 actions waiting for a region (1 s), and 5,000 orders while another
+  region is down (17 s).
