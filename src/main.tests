@@ -1363,3 +1363,117 @@ test "a cancel that the old region answers during a move is in time" (seed: Int)
     }
   })
 }
+
+test "what was bought from a folded guest cart stays gone on a device that opens it"
+    with scenarios {
+  story = """
+    regions east west
+    open pc as guest g in east
+    pc: add 2 milk
+    sync
+    cut east west
+    pc: checkout
+    pc: sign in as ann
+    open tab as guest g in east
+    tab: move to west
+    tab: sign in as ann
+    tab: checkout
+    """
+  with_tool(() => {
+    expect without_network(calm_run("", story)) == """
+      pc: look -> shows nothing
+      pc: add 2 milk -> shows 2 milk
+      regions that can reach each other have caught up
+      the link between east and west is cut
+      pc: checkout -> bought 2 milk; shows nothing
+      pc: sign in as ann -> shows nothing
+      tab: look -> shows nothing
+      tab: move to west -> shows nothing
+      tab: sign in as ann -> shows nothing
+      tab: checkout -> can't, as the screen shows nothing
+      the story is over, so every outage ends and every device looks
+      pc: look -> shows nothing
+      tab: look -> shows nothing
+
+      Carts:
+        guest g: folded into ann's cart
+        ann: nothing
+      Checkouts:
+        #1 guest g on pc: 2 milk
+      Bought more than once: none
+      """
+  })
+}
+
+test "so does what was removed, and the rest of its addition is still there" with scenarios {
+  story = """
+    regions east west
+    warehouse east
+    open pc as guest g in east
+    pc: add 3 milk
+    sync
+    cut east west
+    pc: remove 2 milk
+    pc: sign in as ann
+    open tab as guest g in east
+    tab: move to west
+    tab: sign in as ann
+    tab: checkout
+    """
+  with_tool(() => {
+    expect without_network(calm_run("", story)) == """
+      pc: look -> shows nothing
+      pc: add 3 milk -> shows 3 milk
+      regions that can reach each other have caught up
+      the link between east and west is cut
+      pc: remove 2 milk -> shows 1 milk
+      pc: sign in as ann -> shows 1 milk
+      tab: look -> shows nothing
+      tab: move to west -> shows nothing
+      tab: sign in as ann -> shows 1 milk
+      tab: checkout -> bought 1 milk as tab/1; shows nothing
+      the story is over, so every outage ends and every device looks
+      tab: look -> shows nothing
+      pc: look -> shows nothing
+      ship -> settled 1
+        tab/1: shipped 1 milk; refunded nothing
+
+      Carts:
+        guest g: folded into ann's cart
+        ann: nothing
+      Checkouts:
+        #1 ann on tab: 1 milk
+      Bought more than once: none
+      Settled:
+        #1 tab/1: shipped 1 milk; refunded nothing
+      """
+  })
+}
+
+test "they stay gone if the device has left the guest cart for another shopper's" with scenarios {
+  story = """
+    regions east west
+    open tab as guest g in east
+    open pc as guest g in east
+    pc: add 2 milk
+    pc: sign in as ann
+    sync
+    cut east west
+    pc: checkout
+    tab: sign in as bob
+    tab: move to west
+    tab: sign in as ann
+    tab: checkout
+    """
+  with_tool(() => {
+    expect outcome("", story) == """
+      Carts:
+        guest g: folded into ann's cart
+        ann: nothing
+        bob: nothing
+      Checkouts:
+        #1 ann on pc: 2 milk
+      Bought more than once: none
+      """
+  })
+}
