@@ -36,7 +36,7 @@ pub type Mistake =
 // has no say in which units are shown. `orders` has those that the device has placed or listed.
 pub type Device {
   pub readonly name: Text,
-  opened_with: Cart,
+  pub readonly opened_with: Cart,
   pub readonly cart: Cart,
   pub readonly region: Text,
   pub readonly carts: Carts,

@@ -184,7 +184,10 @@ fn Model.act(edit self, gadget: Gadget, move: Move) -> Outcome {
   }
 
   // What had left the cart by then stays off its screen, whether or not it was ever there.
-  device.heard.gone.add_all(region.gone.filter(unit => region.owner(unit) == device.user))
+  // So does what had left the guest cart, if the device was opened with that.
+  device.heard.gone.add_all(region.gone.filter(unit => {
+    region.owner(unit) == device.user or (gadget.is_guest and unit.owner is none)
+  }))
 
   outcome
 }

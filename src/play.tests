@@ -167,15 +167,18 @@ fn Facts.cart(self, cart: Cart) -> List<Unit> {
   @left().filter(unit => @owner(unit) == cart).sorted_by(unit => (unit.addition.stamp, unit.index))
 }
 
-fn Facts.gone_from(self, cart: Cart) -> Set<Unit> { @gone.filter(unit => @owner(unit) == cart) }
+// What has left the device's cart, or the one that it was opened with, whoever has that now.
+fn Facts.gone_from(self, cart: Cart, opened_with: Cart) -> Set<Unit> {
+  @gone.filter(unit => @owner(unit) == cart or unit.addition.cart == opened_with)
+}
 
 // The part that a reply tells: about the cart, and about what the device had been shown.
-fn Facts.news_for(self, device: Facts, cart: Cart) -> Facts {
+fn Facts.news_for(self, device: Facts, cart: Cart, opened_with: Cart) -> Facts {
   additions = Set.of((@cart(cart) + device.left()).map(unit => unit.addition))
   sources = Set.of(additions.map(addition => addition.cart) + [cart])
   Facts {
     added: @added.filter(unit => additions.has(unit.addition)),
-    gone: @gone.filter(unit => additions.has(unit.addition)).union(@gone_from(cart)),
+    gone: @gone.filter(unit => additions.has(unit.addition)).union(@gone_from(cart, opened_with)),
     sign_ins: @sign_ins.filter(sign_in => sources.has(:guest(sign_in.guest))),
   }
 }
@@ -445,10 +448,10 @@ fn Viewer.check_answer(edit self, answer: Answer, seen: Set<Unit>, region: Facts
   // Whatever the replies are meant to tell, nothing may come back that this device took, or that
   // had left its cart in any region that has answered it.
   if answer.refusal is none { @gone_for_good.extend(units_taken(answer, seen)) }
-  @gone_for_good.add_all(region.gone_from(@cart))
+  @gone_for_good.add_all(region.gone_from(@cart, @opened_with))
   expect not units_in(answer.after).any(unit => @gone_for_good.has(unit))
 
-  @heard.include(region.news_for(@heard, @cart))
+  @heard.include(region.news_for(@heard, @cart, @opened_with))
   expect units_in(answer.after) == @screen()
 }
 
@@ -701,4 +704,40 @@ test "stories that move the warehouse do settle elsewhere, with double buys and 
 
   expect reached.settled_after_move > 0 and reached.bought_twice > 0
   expect reached.cancelled_too_late > 0
+}
+
+// Regions that only ever meet in pairs all know of a guest's units, and each may fold the cart in.
+// New devices keep coming, which haven't seen those units, and each goes from region to region.
+fn disputed_story(seed: Int) -> Text {
+  var rng = random.new(seed)
+  regions: List<Text> = ["east", "west", "north"]
+  links: List<Text> = ["east west", "west north", "north east"]
+  var lines: List<Text> = ["regions east west north", "warehouse east"]
+  lines.append(["open pc as guest g in east", "pc: add 1 jam", "pc: checkout"])
+  lines.append(["pc: add 3 milk", "pc: add 2 tea", "sync"])
+  lines.append(links.map(link => "cut {link}"))
+  for number in 1..=12 {
+    device = "tab{number}"
+    cart = pick(edit rng, ["guest g", "guest g", "ann", "bob"])
+    lines.push("open {device} as {cart} in {pick(edit rng, regions)}")
+    for _ in 0..5 {
+      link = pick(edit rng, links)
+      lines.push(match rng.below(24) {
+        0..=6 => "{device}: move to {pick(edit rng, regions)}"
+        7..=13 => "{device}: sign in as {pick(edit rng, ["ann", "bob"])}"
+        14..=17 => "{device}: remove 1 {pick(edit rng, ["milk", "tea"])}"
+        18 => "{device}: checkout"
+        19..=20 => "{device}: add 2 milk"
+        21..=22 => "{device}: look"
+        else => "heal {link}\nsync\ncut {link}"
+      })
+    }
+  }
+
+  lines.join("\n")
+}
+
+test "and they follow when new devices roam between regions that dispute a guest cart" (seed: Int) {
+  var reached = Reached {}
+  audit(disputed_story(seed), seed, edit reached)
 }

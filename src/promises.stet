@@ -446,8 +446,12 @@ pub proof fn screen_drops_what_is_gone(device: Device, region: Region, unit: Uni
   )
 }
 
-spec fn has_left(replica: Carts, cart: Cart, unit: Unit) -> Bool {
-  replica.is_gone(unit) and replica.guests.home(unit.addition.cart) == cart
+// Whether the region knows that the unit has left the device's cart, or the one that the device was
+// opened with, whoever has that now.
+spec fn has_left(region: Region, device: Device, unit: Unit) -> Bool {
+  source = unit.addition.cart
+  region.carts.is_gone(unit)
+    and (source == device.opened_with or region.carts.guests.home(source) == device.cart)
 }
 
 // A unit that had left the cart when a region answered a device isn't shown by any later answer,
@@ -463,7 +467,7 @@ pub proof fn moving_brings_nothing_back(
   require device.pending is not none, later_device.pending is not none
 
   spec first = answered(device, region)
-  claim if has_left(first.region.carts, device.cart, unit)
+  claim if has_left(first.region, device, unit)
       and later_device.carts.covers(first.device.carts)
       and (first.region.has_handed_over(next_name, next.disk.journal)
         or next.carts.covers(first.region.carts)) {

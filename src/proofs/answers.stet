@@ -97,14 +97,14 @@ proof fn is_told_or_shared(device: Device, region: Region, unit: Unit) {
 
   spec after = answered(device, region)
   spec disk = after.region.disk
-  claim if has_left(after.region.carts, device.cart, unit) {
+  claim if has_left(after.region, device, unit) {
     after.device.carts.is_gone(unit)
       or any change in disk.journal[..disk.shared_size()] { change.ends(unit) }
   }
 
   addition = unit.addition
   last = Unit { addition, index: addition.count - 1 }
-  if has_left(after.region.carts, device.cart, unit)
+  if has_left(after.region, device, unit)
       and after.region.carts.tally.gone(addition) is some(gone) {
     line = Line { addition, gone }
 
