@@ -40,9 +40,11 @@
   A checkout buys all of them, and a removal takes the oldest. If the screen shows enough but too few
   count as seen, it's turned down with `can't, as the cart changed while it waited`.
 - A device that moves keeps what it has heard, so it may show units that its new region hasn't heard
-  of, and can remove or buy them there. It never shows a unit that had left its cart in a region that
-  has answered it. A device that has only heard from regions that are behind can still show and buy
-  such a unit.
+  of, and can remove or buy them there. A device that has only heard from regions that are behind can
+  still show and buy a unit that's gone.
+- A device never shows a unit that a region, when it answered the device, knew was bought or removed
+  from the device's cart. That includes the guest cart that it was opened with, folded in or not, even
+  after it has signed in. Hearing that some of an addition is gone doesn't make it show the rest.
 - A region refuses a whole checkout if it knows that any of its units is gone. The device then shows
   the cart as it is, and the shopper can check out again.
 - A unit that's bought twice is flagged, and both checkouts stand.

@@ -14,7 +14,7 @@ pub type Carts { pub readonly tally: Tally, pub readonly guests: Guests }
 pub spec fn Carts.knows(self, unit: Unit) -> Bool { @tally.gone(unit.addition) is not none }
 
 pub spec fn Carts.is_gone(self, unit: Unit) -> Bool {
-  @tally.gone(unit.addition) is some(gone) and unit.index < gone
+  unit.index < @tally.known_gone(unit.addition)
 }
 
 pub spec fn Carts.holds(self, cart: Cart, unit: Unit) -> Bool {
@@ -55,7 +55,7 @@ pub spec fn Carts.covers(self, other: Carts) -> Bool {
 }
 
 pub fn Carts.new() -> Carts {
-  claim every unit: Unit { not result.knows(unit) }
+  claim every unit: Unit { not result.knows(unit) and not result.is_gone(unit) }
   claim every guest: Text { result.guests.winner(guest) is none }
 
   Carts { tally: Tally.new(), guests: Guests.new() }
@@ -161,49 +161,61 @@ pub fn Carts.screen(self, cart: Cart) -> List<Line> {
   lines
 }
 
-// Whether the addition belongs in this cart, and one of the changes took its last unit.
-pub spec fn Carts.was_taken_from(self, cart: Cart, addition: Addition, recent: [Change]) -> Bool {
-  @guests.home(addition.cart) == cart
-    and any change in recent { change.ends(Unit { addition, index: addition.count - 1 }) }
+// Who is asking about a cart: a device that shows `cart` now, and may have begun as a guest's.
+pub data Viewpoint { cart: Cart, opened_with: Cart }
+
+// Whether a region that's behind could offer the device units that were added to `source`.
+pub fn Carts.concerns(self, viewpoint: Viewpoint, source: Cart) -> Bool {
+  source == viewpoint.opened_with or @guests.home(source) == viewpoint.cart
 }
 
-fn Carts.taken_from(self, cart: Cart, recent: [Change]) -> List<Addition> {
-  claim every addition: Addition {
-    result.has(addition) == @was_taken_from(cart, addition, recent)
+// Whether one of the changes ends the unit, and that concerns the device.
+pub spec fn Carts.was_taken_from(self, viewpoint: Viewpoint, unit: Unit, recent: [Change]) -> Bool {
+  any change in recent {
+    change.ends(unit) and @concerns(viewpoint, unit.addition.cart)
+  }
+}
+
+fn Carts.taken_from(self, viewpoint: Viewpoint, recent: [Change]) -> List<Line> {
+  claim every unit: Unit {
+    @was_taken_from(viewpoint, unit, recent) == any line in result { line.has_lost(unit) }
   }
 
   recent
     .flat_map(change => change.lines_after())
-    .filter(line => line.quantity() == 0 and @guests.home(line.addition.cart) == cart)
-    .map(line => line.addition)
+    .filter(line => line.gone > 0 and @concerns(viewpoint, line.addition.cart))
 }
 
-// The part of a replica that a device needs in order to show one cart.
-pub data Summary { lines: List<Line>, sign_ins: List<SignIn> }
+// The part of a replica that a device needs in order to show one cart. `taken` says only which
+// units are gone, since the rest of those lines may be in another cart.
+pub data Summary { lines: List<Line>, taken: List<Line>, sign_ins: List<SignIn> }
 
-// Whether the summary gives the replica's own line for each addition that's in the cart, is
-// remembered, or left the cart in a recent change, and makes nothing up. It also gives the winner
-// for each guest cart that the device may have to show units from.
+// Whether the summary gives the replica's own line for each addition that's in the cart or is
+// remembered, tells of the units that recent changes took, and makes nothing up. It also gives the
+// winner for each guest cart that the device may have to show units from.
 pub spec fn Summary.describes(
   self,
   replica: Carts,
-  cart: Cart,
+  viewpoint: Viewpoint,
   remembered: [Addition],
   recent: [Change],
 ) -> Bool {
   (every line: Line {
     @lines.has(line)
-      == (replica.shows(cart, line)
-        or (replica.tally.gone(line.addition) == line.gone
-          and (remembered.has(line.addition)
-            or replica.was_taken_from(cart, line.addition, recent))))
+      == (replica.shows(viewpoint.cart, line)
+        or (replica.tally.gone(line.addition) == line.gone and remembered.has(line.addition)))
   })
+    and (every unit: Unit {
+      @takes(unit) == replica.was_taken_from(viewpoint, unit, recent)
+    })
     and (every sign_in in @sign_ins { replica.guests.winner(sign_in.guest) == sign_in })
-    and @names_winner(replica, cart)
+    and @names_winner(replica, viewpoint.cart)
     and (every addition in remembered { @names_winner(replica, addition.cart) })
-    and every line in @lines {
-      line.quantity() == 0 or @names_winner(replica, line.addition.cart)
-    }
+    and every line in @lines { @names_winner(replica, line.addition.cart) }
+}
+
+pub spec fn Summary.takes(self, unit: Unit) -> Bool {
+  any line in @taken { line.has_lost(unit) }
 }
 
 pub spec fn Summary.names_winner(self, replica: Carts, cart: Cart) -> Bool {
@@ -214,11 +226,17 @@ pub spec fn Summary.names_winner(self, replica: Carts, cart: Cart) -> Bool {
   }
 }
 
-// Covers what the cart holds, the `remembered` additions, which may have left it, and those that
-// the `recent` changes used up.
-pub fn Carts.summary(self, cart: Cart, remembered: [Addition], recent: [Change]) -> Summary {
-  claim result.describes(self, cart, remembered, recent)
+// Covers what the cart holds, the `remembered` additions, which may have left it, and the units
+// that the `recent` changes took.
+pub fn Carts.summary(
+  self,
+  viewpoint: Viewpoint,
+  remembered: [Addition],
+  recent: [Change],
+) -> Summary {
+  claim result.describes(self, viewpoint, remembered, recent)
 
+  cart = viewpoint.cart
   var additions = Set.of(remembered)
   shown = @unsorted_lines(cart)
   for line in shown { additions.add(line.addition) }
@@ -238,8 +256,11 @@ pub fn Carts.summary(self, cart: Cart, remembered: [Addition], recent: [Change])
   prove sources.has(cart)
   prove every addition in additions { sources.has(addition.cart) }
 
-  additions.extend(@taken_from(cart, recent))
-  Summary { lines: @tally.lines_of(additions), sign_ins: @guests.winners_of(sources) }
+  Summary {
+    lines: @tally.lines_of(additions),
+    taken: @taken_from(viewpoint, recent),
+    sign_ins: @guests.winners_of(sources),
+  }
 }
 
 // The replica knows what `before` did and what the summary says, and nothing else.
@@ -249,7 +270,10 @@ pub spec fn Carts.has_merged(self, before: Carts, summary: Summary) -> Bool {
       == (before.knows(unit) or any line in summary.lines { line.addition == unit.addition })
   })
     and (every unit: Unit {
-      @is_gone(unit) == (before.is_gone(unit) or any line in summary.lines { line.has_lost(unit) })
+      @is_gone(unit)
+        == (before.is_gone(unit)
+          or summary.takes(unit)
+          or any line in summary.lines { line.has_lost(unit) })
     })
     and @guests.has_folded(before.guests, summary.sign_ins)
 }
@@ -259,4 +283,5 @@ pub fn Carts.merge(edit self, summary: Summary) {
 
   @guests.fold_all(summary.sign_ins)
   @merge_lines(summary.lines)
+  for line in summary.taken { @tally.note_gone(line) }
 }

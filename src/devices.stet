@@ -60,7 +60,7 @@ pub type Device {
 
   // An open request asks about the device's cart, and about all that the device could be showing.
   claim if @pending is some(request) {
-    request.cart == @cart and every addition: Addition {
+    request.cart == @cart and request.opened_with == @opened_with and every addition: Addition {
       request.remembered.has(addition)
         == (@carts.tally.gone(addition) is some(gone) and gone < addition.count)
     }
@@ -101,7 +101,10 @@ pub type Device {
 pub fn Device.new(name: Str, cart: Cart, region: Str, has_warehouse: Bool = false) -> Device {
   claim result.pending is none and result.cart == cart and result.region == region
   claim result.name == name and result.opened_with == cart
-  claim every unit: Unit { not result.carts.knows(unit) }
+  claim every unit: Unit {
+    not result.carts.knows(unit) and not result.carts.is_gone(unit)
+  }
+
   claim every guest: Text { result.carts.guests.winner(guest) is none }
   claim every guest: Text { result.owners.winner(guest) is none }
   claim every addition: Addition { not result.screens.has_shown(addition) }
@@ -300,6 +303,7 @@ pub fn Device.begin(edit self, intent: Intent, now: Int) {
   @pending = Request {
     number: time,
     cart: @cart,
+    opened_with: @opened_with,
     remembered: @carts.tally.open_additions(),
     change,
     known_sign_in: if @opened_with is :guest(guest) { @owners.winner(guest) } else { none },

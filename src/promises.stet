@@ -1,7 +1,7 @@
 // The spec's promises, proved of the real replica. Nothing calls these functions.
 part proofs/promises, proofs/answers, proofs/removals
 
-import ./carts { Carts, Summary }
+import ./carts { Carts, Summary, Viewpoint }
 import ./changes {
   Change, Checkout, Handover, OrderName, choose_units, shown_quantity, shown_units,
 }
@@ -401,15 +401,12 @@ fn answered(device: Device, region: Region) -> Answered {
 
   claim result.device.pending is none and result.device.cart == device.cart
   claim is_answer(result.reply.summary, device.carts, device.cart, result.region.carts)
-  claim every line: Line {
-    if result.region.carts.tally.gone(line.addition) == line.gone
-        and result.region.carts.was_taken_from(
-          device.cart,
-          line.addition,
-          result.region.disk.unshared(),
-        ) {
-      result.reply.summary.lines.has(line)
-    }
+  claim every unit: Unit {
+    result.reply.summary.takes(unit) == result.region.carts.was_taken_from(
+      Viewpoint { cart: device.cart, opened_with: device.opened_with },
+      unit,
+      result.region.disk.unshared(),
+    )
   }
 
   claim result.device.carts.has_merged(device.carts, result.reply.summary)

@@ -1,5 +1,5 @@
 // The messages that devices and regions exchange. Any of them may be lost, repeated or late.
-import ./carts { Summary }
+import ./carts { Summary, Viewpoint }
 import ./changes { Change, Settlement }
 import ./guests { SignIn }
 import ./orders { Order }
@@ -16,11 +16,14 @@ pub data Listing { orders: List<Order> = [], sign_ins: List<SignIn> = [] }
 pub data Request {
   number: Int,  // A device repeats a request with the same number until it's answered.
   cart: Cart,
-  remembered: List<Addition>,     // The device wants to know what has become of these.
-  change: Change?,                // None just looks at the cart.
+  opened_with: Cart,  // A guest's device may yet see that cart's units, as any shopper's.
+  remembered: List<Addition>,  // The device wants to know what has become of these.
+  change: Change?,  // None just looks at the cart.
   known_sign_in: SignIn? = none,  // The earliest that the device has heard of from its guest cart.
   query: OrderQuery? = none,
 }
+
+pub fn Request.viewpoint(self) -> Viewpoint { Viewpoint { cart: @cart, opened_with: @opened_with } }
 
 pub type Refusal =
   | out_of_date  // Some of the checkout's units have been bought or removed.

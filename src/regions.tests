@@ -9,7 +9,13 @@ fn checkout(time: Int) -> Change {
 }
 
 fn Region.ask(edit self, change: Change?) -> Reply {
-  @serve(Request { number: 1, cart: ann, remembered: [addition(1, 3, "milk")], change })
+  @serve(Request {
+    number: 1,
+    cart: ann,
+    opened_with: ann,
+    remembered: [addition(1, 3, "milk")],
+    change,
+  })
 }
 
 // One of three regions. The warehouse starts in east.
@@ -49,13 +55,14 @@ test "a reply says that a remembered addition is used up" {
 
 test "a reply tells of an addition that left the cart, until every peer knows that" {
   var region = region_after([milk, checkout(2)])
-  look = Request { number: 1, cart: ann, remembered: [], change: none }
+  look = Request { number: 1, cart: ann, opened_with: ann, remembered: [], change: none }
   region.note_fetch("west", Fetch { start: 2 })
-  expect region.serve(look).summary.lines == [line(1, 3, "milk", gone: 3)]
-  expect region.serve(Request { ..look, cart: :shopper("bob") }).summary.lines == []
+  expect region.serve(look).summary.taken == [line(1, 3, "milk", gone: 3)]
+  bob = Cart.shopper("bob")
+  expect region.serve(Request { ..look, cart: bob, opened_with: bob }).summary.taken == []
 
   region.note_fetch("north", Fetch { start: 2 })
-  expect region.serve(look).summary.lines == []
+  expect region.serve(look).summary.taken == []
 }
 
 test "a sign-in is accepted, and again when it's repeated, but a second one is refused" {
@@ -83,6 +90,7 @@ test "a sign-in that's refused on the device's word saves nothing, however often
   request = Request {
     number: 3,
     cart: :shopper("bob"),
+    opened_with: :guest("visitor"),
     remembered: [],
     change: :sign_in(SignIn { ..first, stamp: at(3), shopper: "bob" }),
     known_sign_in: first,

@@ -72,20 +72,30 @@ pub fn UnitSet.add(edit self, line: Line) {
 }
 
 // Additions that are used up are kept apart, so that showing a cart doesn't read its whole history.
-pub type Tally { open: Map<Cart, Map<Addition, Int>> = Map(), spent: Set<Addition> = Set() }
+// `hearsay` is for additions that it hasn't been given, but has been told are partly or wholly
+// gone.
+pub type Tally {
+  open: Map<Cart, Map<Addition, Int>> = Map(),
+  spent: Set<Addition> = Set(),
+  hearsay: Map<Addition, Int> = Map(),
+}
   claim every cart, additions in @open {
     every addition, gone in additions {
       addition.cart == cart and 0 <= gone < addition.count and not @spent.has(addition)
     }
   }
 
+  claim every addition, gone in @hearsay { 0 <= gone <= addition.count }
+
 pub fn Tally.new() -> Tally {
-  claim every addition: Addition { result.gone(addition) is none }
+  claim every addition: Addition {
+    result.gone(addition) is none and result.known_gone(addition) == 0
+  }
 
   Tally {}
 }
 
-// How many of the addition's units are gone, or none if it hasn't been heard of.
+// How many of the addition's units are gone, or none if the tally hasn't been given it.
 pub fn Tally.gone(self, addition: Addition) -> Int? {
   claim if result is some(gone) { 0 <= gone <= addition.count }
 
@@ -93,15 +103,25 @@ pub fn Tally.gone(self, addition: Addition) -> Int? {
   (try @open.get(addition.cart)).get(addition)
 }
 
+// The same, but counting hearsay.
+pub fn Tally.known_gone(self, addition: Addition) -> Int {
+  claim 0 <= result <= addition.count
+  claim if @gone(addition) is some(gone) { result == gone }
+
+  @gone(addition) else @hearsay.get(addition) else 0
+}
+
 // A line carries its whole addition, so a removal can arrive before the addition does.
 pub fn Tally.merge(edit self, line: Line) {
-  claim @gone(line.addition) == max((old self).gone(line.addition) else 0, line.gone)
+  claim @gone(line.addition) == max((old self).known_gone(line.addition), line.gone)
   claim every other: Addition {
-    other == line.addition or @gone(other) == (old self).gone(other)
+    other == line.addition
+      or (@gone(other) == (old self).gone(other)
+        and @known_gone(other) == (old self).known_gone(other))
   }
 
   addition = line.addition
-  gone = max(@gone(addition) else 0, line.gone)
+  gone = max(@known_gone(addition), line.gone)
   edit additions = @open.get_or_insert(addition.cart, Map())
   if gone < addition.count {
     additions[addition] = gone
@@ -109,6 +129,18 @@ pub fn Tally.merge(edit self, line: Line) {
     additions.swap_remove(addition)
     @spent.add(addition)
   }
+}
+
+// Takes in which of the line's units are gone, and adds none of the rest to any cart.
+pub fn Tally.note_gone(edit self, line: Line) {
+  claim @known_gone(line.addition) == max((old self).known_gone(line.addition), line.gone)
+  claim every other: Addition {
+    (@gone(other) is none) == ((old self).gone(other) is none)
+      and (other == line.addition or @known_gone(other) == (old self).known_gone(other))
+  }
+
+  if line.gone <= @known_gone(line.addition) { return }
+  if @gone(line.addition) is none { @hearsay[line.addition] = line.gone } else { @merge(line) }
 }
 
 // What's left of the additions that were made to this cart, in no particular order.
@@ -124,7 +156,7 @@ pub fn Tally.lines(self, cart: Cart) -> List<Line> {
   additions.map((addition, gone) => Line { addition, gone })
 }
 
-// How each of these additions stands, leaving out those that haven't been heard of.
+// How each of these additions stands, leaving out those that the tally hasn't been given.
 pub fn Tally.lines_of(self, additions: Set<Addition>) -> List<Line> {
   claim every line: Line {
     result.has(line) == (additions.has(line.addition) and @gone(line.addition) == line.gone)

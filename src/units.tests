@@ -26,3 +26,13 @@ test "a late addition doesn't bring units back" {
   expect tally_of([2, 0]).gone(milk) == 2
   expect tally_of([3, 0]).lines(ann).is_empty()
 }
+
+test "hearsay adds no units to a cart, and keeps those that are gone out of it" {
+  var tally = Tally.new()
+  for gone in [2, 1] { tally.note_gone(Line { addition: milk, gone }) }
+  expect tally.lines(ann).is_empty()
+  tally.merge(Line { addition: milk, gone: 0 })
+  expect tally.lines(ann) == [Line { addition: milk, gone: 2 }]
+  tally.note_gone(Line { addition: milk, gone: 3 })
+  expect tally.lines(ann).is_empty()
+}

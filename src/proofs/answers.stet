@@ -15,8 +15,12 @@ spec fn is_answer(summary: Summary, before: Carts, cart: Cart, region: Carts) ->
   })
     and (every line in summary.lines { region.tally.gone(line.addition) == line.gone })
     and (every sign_in in summary.sign_ins { region.guests.winner(sign_in.guest) == sign_in })
-    and every line in summary.lines {
-      line.quantity() == 0 or summary.names_winner(region, line.addition.cart)
+    and (every line in summary.lines { summary.names_winner(region, line.addition.cart) })
+    and (every unit: Unit {
+      if summary.takes(unit) { region.is_gone(unit) }
+    })
+    and every unit: Unit {
+      if region.is_gone(unit) { region.knows(unit) }
     }
 }
 
@@ -100,15 +104,5 @@ proof fn is_told_or_shared(device: Device, region: Region, unit: Unit) {
   claim if has_left(after.region, device, unit) {
     after.device.carts.is_gone(unit)
       or any change in disk.journal[..disk.shared_size()] { change.ends(unit) }
-  }
-
-  addition = unit.addition
-  last = Unit { addition, index: addition.count - 1 }
-  if has_left(after.region, device, unit)
-      and after.region.carts.tally.gone(addition) is some(gone) {
-    line = Line { addition, gone }
-
-    // The reply leaves an addition out only if it's used up, by a change that isn't a recent one.
-    if not after.reply.summary.lines.has(line) { prove after.region.carts.is_gone(last) }
   }
 }
