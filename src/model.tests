@@ -50,6 +50,7 @@ data Heard {
   added: Set<ModelUnit> = Set(),
   gone: Set<ModelUnit> = Set(),
   first_sign_in: (Int, Shopper)? = none,  // With its time.
+  signed_in: Set<Shopper> = Set(),
   sales: Set<(Int, ModelUnit)> = Set(),   // With the time of each checkout.
   orders: Set<ModelOrder> = Set(),
   cancels: Set<Name> = Set(),
@@ -84,6 +85,7 @@ fn Heard.hear_sign_in(edit self, teller: Heard) {
 fn Heard.hear_all(edit self, teller: Heard) {
   @added.add_all(teller.added)
   @gone.add_all(teller.gone)
+  @signed_in.add_all(teller.signed_in)
   @sales.add_all(teller.sales)
   @orders.add_all(teller.orders)
   @cancels.add_all(teller.cancels)
@@ -165,6 +167,7 @@ fn Model.act(edit self, gadget: Gadget, move: Move) -> Outcome {
         outcome = :already_folded(owner.name)
       } else {
         region.first_sign_in = (@time, shopper)
+        region.signed_in.add(shopper)
       }
 
       device.told = earliest(device.told, region.first_sign_in)
@@ -179,14 +182,16 @@ fn Model.act(edit self, gadget: Gadget, move: Move) -> Outcome {
   // It's told what's in its cart, and what has become of the units that it had been shown.
   news = region.cart(device.user) + device.heard.left()
   device.heard.hear_about(region, news)
-  if device.user is none or news.any(unit => unit.owner is none) {
+  was_folded_in = device.user is some(shopper) and region.signed_in.has(shopper)
+  is_lost = was_folded_in and region.first_sign_in.map(((_, owner)) => owner) != device.user
+  if device.user is none or is_lost or news.any(unit => unit.owner is none) {
     device.heard.hear_sign_in(region)
   }
 
   // What had left the cart by then stays off its screen, whether or not it was ever there.
-  // So does what had left the guest cart, if the device was opened with that.
+  // So does what had left the guest cart, if the device was opened with that or its shopper had it.
   device.heard.gone.add_all(region.gone.filter(unit => {
-    region.owner(unit) == device.user or (gadget.is_guest and unit.owner is none)
+    region.owner(unit) == device.user or (unit.owner is none and (gadget.is_guest or was_folded_in))
   }))
 
   outcome

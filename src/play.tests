@@ -167,15 +167,28 @@ fn Facts.cart(self, cart: Cart) -> List<Unit> {
   @left().filter(unit => @owner(unit) == cart).sorted_by(unit => (unit.addition.stamp, unit.index))
 }
 
-// What has left the device's cart, or the one that it was opened with, whoever has that now.
+// The guest carts that have ever been folded into this one.
+fn Facts.folded_into(self, cart: Cart) -> List<Cart> {
+  @sign_ins.keys()
+    .filter(sign_in => cart == :shopper(sign_in.shopper))
+    .map(sign_in => Cart.guest(sign_in.guest))
+}
+
+// Those of them that another shopper has won.
+fn Facts.lost_by(self, cart: Cart) -> List<Cart> {
+  @folded_into(cart).filter(source => @home(source) != cart)
+}
+
+// What has left the device's cart, or a guest cart that was its own, whoever has that now.
 fn Facts.gone_from(self, cart: Cart, opened_with: Cart) -> Set<Unit> {
-  @gone.filter(unit => @owner(unit) == cart or unit.addition.cart == opened_with)
+  sources = @folded_into(cart) + [cart, opened_with]
+  @gone.filter(unit => sources.has(unit.addition.cart))
 }
 
 // The part that a reply tells: about the cart, and about what the device had been shown.
 fn Facts.news_for(self, device: Facts, cart: Cart, opened_with: Cart) -> Facts {
   additions = Set.of((@cart(cart) + device.left()).map(unit => unit.addition))
-  sources = Set.of(additions.map(addition => addition.cart) + [cart])
+  sources = Set.of(additions.map(addition => addition.cart) + [cart] + @lost_by(cart))
   Facts {
     added: @added.filter(unit => additions.has(unit.addition)),
     gone: @gone.filter(unit => additions.has(unit.addition)).union(@gone_from(cart, opened_with)),
@@ -328,7 +341,9 @@ fn History.check_refusal(self, answer: Answer, seen: Set<Unit>, knows: Facts) {
 }
 
 // A device as the story and its answers have left it. `actions` are those that it has yet to do.
-// `told` has the sign-ins that the answers to its own, or listings, have named.
+// `told` has the sign-ins that the answers to its own, or listings, have named. `regions_knew` has
+// every sign-in that a region had when it answered, and `lost_to` those that had beaten one for
+// the device's cart.
 data Viewer {
   opened_with: Cart,
   cart: Cart,
@@ -337,6 +352,8 @@ data Viewer {
   heard: Facts = Facts {},
   told: Set<SignIn> = Set(),
   gone_for_good: Set<Unit> = Set(),
+  regions_knew: Set<SignIn> = Set(),
+  lost_to: Set<(Cart, SignIn)> = Set(),
 }
 
 fn viewers_in(story: Story) -> Map<Text, Viewer> {
@@ -435,6 +452,24 @@ fn Viewer.mistake(self, action: Action, seen: Set<Unit>) -> Mistake? {
   }
 }
 
+// Only an even earlier sign-in brings back a guest cart that a region knew the shopper had lost.
+fn Viewer.check_lost_carts(edit self, answer: Answer, region: Facts) {
+  @regions_knew.add_all(region.sign_ins)
+  for source in region.lost_by(@cart) {
+    if source is :guest(guest) and region.first_sign_in(guest) is some(first) {
+      @lost_to.add((@cart, first))
+    }
+  }
+
+  for (loser, first) in @lost_to {
+    if loser == @cart and answer.after.any(line => line.addition.cart == :guest(first.guest)) {
+      expect @regions_knew.any(own => {
+        own.guest == first.guest and @cart == :shopper(own.shopper) and own.stamp < first.stamp
+      })
+    }
+  }
+}
+
 fn Viewer.check_answer(edit self, answer: Answer, seen: Set<Unit>, region: Facts) {
   expect @actions.pop_front() == answer.action and @mistake(answer.action, seen) is none
   if answer.action is :sign_in(shopper) { @cart = :shopper(shopper) }
@@ -450,6 +485,8 @@ fn Viewer.check_answer(edit self, answer: Answer, seen: Set<Unit>, region: Facts
   if answer.refusal is none { @gone_for_good.extend(units_taken(answer, seen)) }
   @gone_for_good.add_all(region.gone_from(@cart, @opened_with))
   expect not units_in(answer.after).any(unit => @gone_for_good.has(unit))
+
+  @check_lost_carts(answer, region)
 
   @heard.include(region.news_for(@heard, @cart, @opened_with))
   expect units_in(answer.after) == @screen()
@@ -714,24 +751,28 @@ fn disputed_story(seed: Int) -> Text {
   links: List<Text> = ["east west", "west north", "north east"]
   var lines: List<Text> = ["regions east west north", "warehouse east"]
   lines.append(["open pc as guest g in east", "pc: add 1 jam", "pc: checkout"])
-  lines.append(["pc: add 3 milk", "pc: add 2 tea", "sync"])
+  lines.append(["pc: add 5 milk", "pc: add 2 tea", "sync"])
   lines.append(links.map(link => "cut {link}"))
-  for number in 1..=12 {
+  for number in 1..=14 {
     device = "tab{number}"
-    cart = pick(edit rng, ["guest g", "guest g", "ann", "bob"])
-    lines.push("open {device} as {cart} in {pick(edit rng, regions)}")
-    for _ in 0..5 {
-      link = pick(edit rng, links)
-      lines.push(match rng.below(24) {
-        0..=6 => "{device}: move to {pick(edit rng, regions)}"
-        7..=13 => "{device}: sign in as {pick(edit rng, ["ann", "bob"])}"
-        14..=17 => "{device}: remove 1 {pick(edit rng, ["milk", "tea"])}"
-        18 => "{device}: checkout"
-        19..=20 => "{device}: add 2 milk"
-        21..=22 => "{device}: look"
-        else => "heal {link}\nsync\ncut {link}"
+    shopper = pick(edit rng, ["ann", "bob"])
+    is_guest = number <= 4 or rng.below(3) == 0
+    lines.push(
+      "open {device} as {if is_guest { "guest g" } else { shopper }} in {pick(edit rng, regions)}"
+    )
+    if number <= 4 { lines.push("{device}: sign in as {shopper}") }
+    for _ in 0..if number <= 4 { 1 } else { 4 } {
+      lines.push(match rng.below(20) {
+        0..=3 if is_guest => "{device}: sign in as {pick(edit rng, ["ann", "bob"])}"
+        4..=7 => "{device}: remove 1 {pick(edit rng, ["milk", "tea"])}"
+        8 => "{device}: checkout"
+        9..=10 => "{device}: add 2 milk"
+        else => "{device}: move to {pick(edit rng, regions)}"
       })
     }
+
+    link = pick(edit rng, links)
+    if number % 5 == 0 { lines.append(["heal {link}", "sync", "cut {link}"]) }
   }
 
   lines.join("\n")

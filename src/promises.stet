@@ -443,12 +443,14 @@ pub proof fn screen_drops_what_is_gone(device: Device, region: Region, unit: Uni
   )
 }
 
-// Whether the region knows that the unit has left the device's cart, or the one that the device was
-// opened with, whoever has that now.
+// Whether the region knows that the unit has left the device's cart, the one that the device was
+// opened with, or a guest cart that was folded in for its shopper, whoever has that now.
 spec fn has_left(region: Region, device: Device, unit: Unit) -> Bool {
   source = unit.addition.cart
   region.carts.is_gone(unit)
-    and (source == device.opened_with or region.carts.guests.home(source) == device.cart)
+    and (source == device.cart or source == device.opened_with or any change in region.disk.journal {
+      change is :sign_in(sign_in) and source == :guest(sign_in.guest) and device.cart == :shopper(sign_in.shopper)
+    })
 }
 
 // A unit that had left the cart when a region answered a device isn't shown by any later answer,
@@ -473,6 +475,22 @@ pub proof fn moving_brings_nothing_back(
 
   is_told_or_shared(device, region, unit)
   screen_drops_what_is_gone(later_device, next, unit)
+}
+
+// A region that knows that a shopper's sign-in lost answers their device. Whatever the device hears
+// later, it shows them that guest cart's units only if they turn out to have signed in even earlier.
+pub proof fn lost_guest_cart_stays_lost(device: Device, region: Region, own: SignIn, later: Carts, unit: Unit) {
+  require device.pending is not none, device.cart == :shopper(own.shopper)
+  require unit.addition.cart == :guest(own.guest)
+
+  spec after = answered(device, region)
+  claim if after.region.disk.journal.has(:sign_in(own))
+      and after.region.carts.guests.winner(own.guest) is some(first)
+      and first.shopper != own.shopper
+      and later.covers(after.device.carts)
+      and later.holds(device.cart, unit) {
+    later.guests.winner(own.guest) is some(earlier) and earlier < first and earlier.shopper == own.shopper
+  }
 }
 
 // What a device was told that it bought or removed is off its screen. The device has it as gone,
