@@ -36,7 +36,9 @@ pub spec fn Carts.reflects(self, history: [Change]) -> Bool {
     })
     and every change in history {
       if change is :sign_in(sign_in) {
-        @guests.winner(sign_in.guest) is some(first) and first <= sign_in
+        @guests.winner(sign_in.guest) is some(first)
+          and first <= sign_in
+          and @guests.was_folded_into(:guest(sign_in.guest), :shopper(sign_in.shopper))
       }
     }
 }
@@ -81,6 +83,11 @@ pub spec fn Carts.follows(self, before: Carts, change: Change) -> Bool {
   })
     and (every unit: Unit {
       @is_gone(unit) == (before.is_gone(unit) or change.ends(unit))
+    })
+    and (if change is :sign_in(sign_in) {
+      @guests.has_recorded(before.guests, sign_in)
+    } else {
+      identical(@guests, before.guests)
     })
     and every guest: Text {
       if change is :sign_in(sign_in) and sign_in.guest == guest {
@@ -166,7 +173,9 @@ pub data Viewpoint { cart: Cart, opened_with: Cart }
 
 // Whether a region that's behind could offer the device units that were added to `source`.
 pub fn Carts.concerns(self, viewpoint: Viewpoint, source: Cart) -> Bool {
-  source == viewpoint.opened_with or @guests.home(source) == viewpoint.cart
+  source == viewpoint.cart
+    or source == viewpoint.opened_with
+    or @guests.was_folded_into(source, viewpoint.cart)
 }
 
 // Whether one of the changes ends the unit, and that concerns the device.
@@ -192,7 +201,7 @@ pub data Summary { lines: List<Line>, taken: List<Line>, sign_ins: List<SignIn> 
 
 // Whether the summary gives the replica's own line for each addition that's in the cart or is
 // remembered, tells of the units that recent changes took, and makes nothing up. It also gives the
-// winner for each guest cart that the device may have to show units from.
+// winner for each guest cart that the device may have to show units from, or that its shopper lost.
 pub spec fn Summary.describes(
   self,
   replica: Carts,
@@ -210,6 +219,7 @@ pub spec fn Summary.describes(
     })
     and (every sign_in in @sign_ins { replica.guests.winner(sign_in.guest) == sign_in })
     and @names_winner(replica, viewpoint.cart)
+    and @names_lost_carts(replica, viewpoint.cart)
     and (every addition in remembered { @names_winner(replica, addition.cart) })
     and every line in @lines { @names_winner(replica, line.addition.cart) }
 }
@@ -223,6 +233,14 @@ pub spec fn Summary.names_winner(self, replica: Carts, cart: Cart) -> Bool {
     @sign_ins.has(winner)
   } else {
     true
+  }
+}
+
+pub spec fn Summary.names_lost_carts(self, replica: Carts, cart: Cart) -> Bool {
+  every source: Cart {
+    if replica.guests.was_folded_into(source, cart) and replica.guests.home(source) != cart {
+      @names_winner(replica, source)
+    }
   }
 }
 
@@ -251,7 +269,7 @@ pub fn Carts.summary(
     }
   }
 
-  var sources = Set.of([cart])
+  var sources = Set.of(@guests.lost_by(cart) + [cart])
   for addition in additions { sources.add(addition.cart) }
   prove sources.has(cart)
   prove every addition in additions { sources.has(addition.cart) }

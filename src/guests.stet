@@ -12,7 +12,7 @@ pub spec fn earlier(known: SignIn?, other: SignIn) -> SignIn {
   if known is some(sign_in) and sign_in <= other { sign_in } else { other }
 }
 
-// `by_shopper` may still list a guest whose sign-in has since lost to an earlier one.
+// `by_shopper` lists every guest cart that a shopper has signed in from, even if the sign-in lost.
 pub type Guests { winners: Map<Text, SignIn> = Map(), by_shopper: Map<Text, Set<Text>> = Map() }
   claim every guest, sign_in in @winners {
     sign_in.guest == guest and @by_shopper.get(sign_in.shopper) is some(names) and names.has(guest)
@@ -39,15 +39,46 @@ pub fn Guests.winners_of(self, carts: Set<Cart>) -> List<SignIn> {
   carts.filter_map(cart => if cart is :guest(name) { @winner(name) } else { none })
 }
 
+// Whether a sign-in is known from `source` to `cart`, even one that has lost.
+pub fn Guests.was_folded_into(self, source: Cart, cart: Cart) -> Bool {
+  source is :guest(guest)
+    and cart is :shopper(shopper)
+    and @by_shopper.get(shopper) is some(names)
+    and names.has(guest)
+}
+
+// The guest carts that were folded into this one, but are another shopper's.
+pub fn Guests.lost_by(self, cart: Cart) -> List<Cart> {
+  claim every source: Cart {
+    result.has(source) == (@was_folded_into(source, cart) and @home(source) != cart)
+  }
+
+  :shopper(shopper) = cart else return []
+  names = @by_shopper.get(shopper) else return []
+  names.map(name => Cart.guest(name)).filter(source => @home(source) != cart)
+}
+
+// The sign-ins that are known, winners or not, are those that `before` had and this one.
+pub spec fn Guests.has_recorded(self, before: Guests, sign_in: SignIn) -> Bool {
+  every source: Cart {
+    every cart: Cart {
+      @was_folded_into(source, cart)
+        == (before.was_folded_into(source, cart)
+          or (source == :guest(sign_in.guest) and cart == :shopper(sign_in.shopper)))
+    }
+  }
+}
+
 pub fn Guests.fold(edit self, sign_in: SignIn) {
+  claim @has_recorded(old self, sign_in)
   claim @winner(sign_in.guest) == earlier((old self).winner(sign_in.guest), sign_in)
   claim every other: Text {
     other == sign_in.guest or @winner(other) == (old self).winner(other)
   }
 
+  @by_shopper.get_or_insert(sign_in.shopper, Set()).add(sign_in.guest)
   if @winner(sign_in.guest) is some(winner) and winner <= sign_in { return }
   @winners[sign_in.guest] = sign_in
-  @by_shopper.get_or_insert(sign_in.shopper, Set()).add(sign_in.guest)
 }
 
 // Whether a sign-in from the same guest cart is known that is this one, or beats it.

@@ -51,7 +51,7 @@ data Heard {
   gone: Set<ModelUnit> = Set(),
   first_sign_in: (Int, Shopper)? = none,  // With its time.
   signed_in: Set<Shopper> = Set(),
-  sales: Set<(Int, ModelUnit)> = Set(),   // With the time of each checkout.
+  sales: Set<(Int, ModelUnit)> = Set(),  // With the time of each checkout.
   orders: Set<ModelOrder> = Set(),
   cancels: Set<Name> = Set(),
   shipped: Map<Name, List<ModelUnit>> = Map(),  // For each order that's settled.

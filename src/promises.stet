@@ -409,6 +409,7 @@ fn answered(device: Device, region: Region) -> Answered {
     )
   }
 
+  claim result.reply.summary.names_lost_carts(result.region.carts, device.cart)
   claim result.device.carts.has_merged(device.carts, result.reply.summary)
   claim result.device.shows_its_cart()
   claim if device.pending?.change is some(change) and result.reply.refusal is none {
@@ -448,9 +449,13 @@ pub proof fn screen_drops_what_is_gone(device: Device, region: Region, unit: Uni
 spec fn has_left(region: Region, device: Device, unit: Unit) -> Bool {
   source = unit.addition.cart
   region.carts.is_gone(unit)
-    and (source == device.cart or source == device.opened_with or any change in region.disk.journal {
-      change is :sign_in(sign_in) and source == :guest(sign_in.guest) and device.cart == :shopper(sign_in.shopper)
-    })
+    and (source == device.cart
+      or source == device.opened_with
+      or any change in region.disk.journal {
+        change is :sign_in(sign_in)
+          and source == :guest(sign_in.guest)
+          and device.cart == :shopper(sign_in.shopper)
+      })
 }
 
 // A unit that had left the cart when a region answered a device isn't shown by any later answer,
@@ -478,8 +483,15 @@ pub proof fn moving_brings_nothing_back(
 }
 
 // A region that knows that a shopper's sign-in lost answers their device. Whatever the device hears
-// later, it shows them that guest cart's units only if they turn out to have signed in even earlier.
-pub proof fn lost_guest_cart_stays_lost(device: Device, region: Region, own: SignIn, later: Carts, unit: Unit) {
+// later, it shows them that guest cart's units only if they turn out to have signed in even
+// earlier.
+pub proof fn lost_guest_cart_stays_lost(
+  device: Device,
+  region: Region,
+  own: SignIn,
+  later: Carts,
+  unit: Unit,
+) {
   require device.pending is not none, device.cart == :shopper(own.shopper)
   require unit.addition.cart == :guest(own.guest)
 
@@ -489,7 +501,9 @@ pub proof fn lost_guest_cart_stays_lost(device: Device, region: Region, own: Sig
       and first.shopper != own.shopper
       and later.covers(after.device.carts)
       and later.holds(device.cart, unit) {
-    later.guests.winner(own.guest) is some(earlier) and earlier < first and earlier.shopper == own.shopper
+    later.guests.winner(own.guest) is some(earlier)
+      and earlier < first
+      and earlier.shopper == own.shopper
   }
 }
 
