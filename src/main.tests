@@ -1618,3 +1618,21 @@ test "only an even earlier sign-in brings back what's left of a lost guest cart"
     expect told[..2] == ["phone: look -> shows nothing", "phone: move to south -> shows 1 milk"]
   })
 }
+
+test "what a shopper took stays gone even if that region hasn't heard of their sign-in"
+    with scenarios {
+  story = """
+    regions east west
+    open pc as guest g in west
+    pc: add 2 milk
+    cut east west
+    pc: sign in as bob
+    pc: move to east
+    pc: {each("checkout", "remove 2 milk")}
+    open phone as bob in east
+    phone: move to west
+    """
+  with_tool(() => {
+    expect calm_run("", story).contains("phone: move to west -> shows nothing")
+  })
+}
