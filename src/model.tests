@@ -49,7 +49,8 @@ data ModelOrder { name: Name, time: Int, owner: Shopper?, units: List<ModelUnit>
 data Heard {
   added: Set<ModelUnit> = Set(),
   gone: Set<ModelUnit> = Set(),
-  first_sign_in: (Int, Shopper)? = none,  // With its time.
+  taken: Set<(Shopper?, ModelUnit)> = Set(),  // With the user who took each, or saw it gone.
+  first_sign_in: (Int, Shopper)? = none,      // With its time.
   signed_in: Set<Shopper> = Set(),
   sales: Set<(Int, ModelUnit)> = Set(),  // With the time of each checkout.
   orders: Set<ModelOrder> = Set(),
@@ -85,6 +86,7 @@ fn Heard.hear_sign_in(edit self, teller: Heard) {
 fn Heard.hear_all(edit self, teller: Heard) {
   @added.add_all(teller.added)
   @gone.add_all(teller.gone)
+  @taken.add_all(teller.taken)
   @signed_in.add_all(teller.signed_in)
   @sales.add_all(teller.sales)
   @orders.add_all(teller.orders)
@@ -178,6 +180,9 @@ fn Model.act(edit self, gadget: Gadget, move: Move) -> Outcome {
   // A device that has moved may take units that its new region hadn't heard of.
   region.hear_about(device.heard, taken)
   region.gone.extend(taken)
+  for unit in taken {
+    for index in 0..=unit.index { region.taken.add((device.user, ModelUnit { ..unit, index })) }
+  }
 
   // It's told what's in its cart, and what has become of the units that it had been shown.
   news = region.cart(device.user) + device.heard.left()
@@ -191,7 +196,9 @@ fn Model.act(edit self, gadget: Gadget, move: Move) -> Outcome {
   // What had left the cart by then stays off its screen, whether or not it was ever there.
   // So does what had left the guest cart, if the device was opened with that or its shopper had it.
   device.heard.gone.add_all(region.gone.filter(unit => {
-    region.owner(unit) == device.user or (unit.owner is none and (gadget.is_guest or was_folded_in))
+    region.owner(unit) == device.user
+      or region.taken.has((device.user, unit))
+      or (unit.owner is none and (gadget.is_guest or was_folded_in))
   }))
 
   outcome

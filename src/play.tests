@@ -135,6 +135,7 @@ fn Play.watch(edit self, story: Story) -> List<Turn> {
 data Facts {
   added: Set<Unit> = Set(),
   gone: Set<Unit> = Set(),
+  taken: Set<(Cart, Unit)> = Set(),  // With the cart that the shopper took each from.
   sign_ins: Set<SignIn> = Set(),
   orders: Map<OrderName, Checkout> = Map(),
   cancels: Set<OrderName> = Set(),
@@ -144,6 +145,7 @@ data Facts {
 fn Facts.include(edit self, other: Facts) {
   @added.add_all(other.added)
   @gone.add_all(other.gone)
+  @taken.add_all(other.taken)
   @sign_ins.add_all(other.sign_ins)
   for name, checkout in other.orders { @orders[name] = checkout }
   @cancels.add_all(other.cancels)
@@ -182,7 +184,7 @@ fn Facts.lost_by(self, cart: Cart) -> List<Cart> {
 // What has left the device's cart, or a guest cart that was its own, whoever has that now.
 fn Facts.gone_from(self, cart: Cart, opened_with: Cart) -> Set<Unit> {
   sources = @folded_into(cart) + [cart, opened_with]
-  @gone.filter(unit => sources.has(unit.addition.cart))
+  @gone.filter(unit => sources.has(unit.addition.cart) or @taken.has((cart, unit)))
 }
 
 // The part that a reply tells: about the cart, and about what the device had been shown.
@@ -257,6 +259,7 @@ fn Books.note(edit self, answer: Answer, seen: Set<Unit>) {
         whole = units_in([Line { addition: unit.addition, gone: 0 }])
         facts.added.extend(whole)
         facts.gone.extend(whole[..=unit.index])
+        facts.taken.extend(whole[..=unit.index].map(gone => (answer.request.cart, gone)))
         if answer.action is :checkout { @sales.increment(unit) }
       }
 
