@@ -43,9 +43,10 @@
   of, and can remove or buy them there. A device that has only heard from regions that are behind can
   still show and buy a unit that's gone.
 - A device never shows a unit that a region, when it answered the device, knew was bought or removed
-  from the device's cart. That includes the guest cart that it was opened with, folded in or not, even
-  after it has signed in. It also includes every guest cart that the region knew had been folded in
-  for the device's shopper. Hearing that some of an addition is gone doesn't make it show the rest.
+  from the device's cart, wherever the unit was added. The same goes for the guest cart that it was
+  opened with, folded in or not, even after it has signed in, and for every guest cart that the region
+  knew had been folded in for the device's shopper. Hearing that some of an addition is gone doesn't
+  make it show the rest.
 - Any answer about a shopper's cart tells the device who has each guest cart that the region knows
   that shopper has lost. The device then shows them none of its units, in any region, unless it hears
   of an even earlier sign-in of theirs. That brings back what's left.

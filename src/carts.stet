@@ -178,10 +178,11 @@ pub fn Carts.concerns(self, viewpoint: Viewpoint, source: Cart) -> Bool {
     or @guests.was_folded_into(source, viewpoint.cart)
 }
 
-// Whether one of the changes ends the unit, and that concerns the device.
+// Whether one of the changes took the unit from the device's cart, or from one that concerns it.
 pub spec fn Carts.was_taken_from(self, viewpoint: Viewpoint, unit: Unit, recent: [Change]) -> Bool {
   any change in recent {
-    change.ends(unit) and @concerns(viewpoint, unit.addition.cart)
+    change.ends(unit)
+      and (change.takes_from(viewpoint.cart) or @concerns(viewpoint, unit.addition.cart))
   }
 }
 
@@ -190,9 +191,10 @@ fn Carts.taken_from(self, viewpoint: Viewpoint, recent: [Change]) -> List<Line> 
     @was_taken_from(viewpoint, unit, recent) == any line in result { line.has_lost(unit) }
   }
 
-  recent
-    .flat_map(change => change.lines_after())
-    .filter(line => line.gone > 0 and @concerns(viewpoint, line.addition.cart))
+  recent.flat_map(change => change.lines_after().filter(line => {
+    line.gone > 0
+      and (change.takes_from(viewpoint.cart) or @concerns(viewpoint, line.addition.cart))
+  }))
 }
 
 // The part of a replica that a device needs in order to show one cart. `taken` says only which

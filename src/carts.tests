@@ -6,7 +6,7 @@ fn milk_after(history: [Change], cart: Cart = ann) -> i128 {
 }
 
 fn remove_one(seen: [Change]) -> Change {
-  :remove(choose_units(Carts.of(seen).screen(ann), "milk", 1) else panic("there's no milk"))
+  :remove(choose_units(Carts.of(seen).screen(ann), "milk", 1) else panic("there's no milk"), ann)
 }
 
 fn check_out(seen: [Change]) -> Change {

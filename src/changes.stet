@@ -25,7 +25,7 @@ pub Handover is Ordered
 
 pub type Change =
   | add(Addition)
-  | remove(List<Cut>)
+  | remove(List<Cut>, from: Cart)
   | checkout(Checkout)
   | sign_in(SignIn)
   | cancel(Cancel)
@@ -34,6 +34,16 @@ pub type Change =
 
 pub fn Checkout.order_name(self) -> OrderName? {
   OrderName { device: @stamp.device, number: try @number }
+}
+
+// Whether it's a removal or a checkout from a screen of this cart. A region that's behind on
+// sign-ins may have the units in another.
+pub fn Change.takes_from(self, cart: Cart) -> Bool {
+  match self {
+    :remove(_, from) => from == cart
+    :checkout(checkout) => checkout.cart == cart
+    :add(_) | :sign_in(_) | :cancel(_) | :settle(_) | :hand_over(_) => false
+  }
 }
 
 pub spec fn Cut.holds(self, unit: Unit) -> Bool {
@@ -69,7 +79,7 @@ pub spec fn Settlement.divides(self, checkout: Checkout) -> Bool {
 pub spec fn Change.mentions(self, unit: Unit) -> Bool {
   match self {
     :add(addition) => addition == unit.addition
-    :remove(cuts) => any cut in cuts { cut.line.addition == unit.addition }
+    :remove(cuts, _) => any cut in cuts { cut.line.addition == unit.addition }
     :checkout(checkout) => any line in checkout.lines { line.addition == unit.addition }
     :sign_in(_) | :cancel(_) | :settle(_) | :hand_over(_) => false
   }
@@ -79,7 +89,7 @@ pub spec fn Change.mentions(self, unit: Unit) -> Bool {
 pub spec fn Change.ends(self, unit: Unit) -> Bool {
   match self {
     :add(_) | :sign_in(_) | :cancel(_) | :settle(_) | :hand_over(_) => false
-    :remove(cuts) => any cut in cuts { cut.holds(unit) or cut.line.has_lost(unit) }
+    :remove(cuts, _) => any cut in cuts { cut.holds(unit) or cut.line.has_lost(unit) }
     :checkout(checkout) => any line in checkout.lines { line.holds(unit) or line.has_lost(unit) }
   }
 }
@@ -109,7 +119,7 @@ pub fn Change.lines_after(self) -> List<Line> {
 
   match self {
     :add(addition) => [Line { addition, gone: 0 }]
-    :remove(cuts) => cuts.map(cut => Line { ..cut.line, gone: cut.line.gone + cut.count })
+    :remove(cuts, _) => cuts.map(cut => Line { ..cut.line, gone: cut.line.gone + cut.count })
     :checkout(checkout) => checkout.lines.map(line => Line { ..line, gone: line.addition.count })
     :sign_in(_) | :cancel(_) | :settle(_) | :hand_over(_) => []
   }

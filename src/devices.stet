@@ -186,7 +186,7 @@ fn Device.change_for(self, intent: Intent, stamp: Stamp) -> Change? {
         fail if shown < count { Mistake.too_few(shown) } else { Mistake.changed_while_waiting }
       }
 
-      :remove(cuts)
+      :remove(cuts, @cart)
     }
     :checkout => {
       lines = @seen_lines(intent.asked_at)
@@ -270,7 +270,8 @@ pub fn Device.begin(edit self, intent: Intent, now: Int) {
 
   // A removal is for the oldest of those.
   claim if succeeds and action is :remove(count, item) {
-    @pending?.change is some(:remove(cuts))
+    @pending?.change is some(:remove(cuts, from))
+      and from == @cart
       and changes.takes_top_units(cuts, seen, item, count)
       and every cut in cuts { seen.has(cut.line) }
   }

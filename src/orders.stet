@@ -103,7 +103,7 @@ pub fn Orders.apply(edit self, change: Change) {
     :checkout(checkout) => if checkout.order_name() is some(name) { @place(name, checkout) }
     :cancel(cancel) => @cancelled.add(cancel.order)
     :settle(settlement) => @settle(settlement)
-    :add(_) | :remove(_) | :sign_in(_) | :hand_over(_) => {}
+    :add(_) | :remove(_, _) | :sign_in(_) | :hand_over(_) => {}
   }
 }
 

@@ -227,7 +227,7 @@ fn units_taken(answer: Answer, seen: Set<Unit>) -> List<Unit> {
 // The units that the request really removes or buys.
 fn units_named(answer: Answer) -> List<Unit> {
   match answer.request.change {
-    some(:remove(cuts)) => units_cut(cuts)
+    some(:remove(cuts, _)) => units_cut(cuts)
     some(:checkout(checkout)) => units_in(checkout.lines)
     else => []
   }
@@ -253,7 +253,7 @@ fn Books.note(edit self, answer: Answer, seen: Set<Unit>) {
       expect addition.cart == answer.request.cart and not @changes.has(:add(addition))
       facts.added.extend(units_in([Line { addition, gone: 0 }]))
     }
-    (:remove(_, _), some(:remove(_))) | (:checkout, some(:checkout(_))) => {
+    (:remove(_, _), some(:remove(_, _))) | (:checkout, some(:checkout(_))) => {
       // The change also tells of the rest of each addition, as the screen had it.
       for unit in units_taken(answer, seen) {
         whole = units_in([Line { addition: unit.addition, gone: 0 }])

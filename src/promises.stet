@@ -101,7 +101,9 @@ pub proof fn same_unit_is_removed_once(
   before: Carts,
   cart: Cart,
   phone: [Line],
+  phone_cart: Cart,
   laptop: [Line],
+  laptop_cart: Cart,
   top: Line,
 ) {
   spec item = top.addition.item
@@ -112,11 +114,14 @@ pub proof fn same_unit_is_removed_once(
 
   claim choose_units(phone, item, 1) is some(first)
     and choose_units(laptop, item, 1) is some(second)
-    and shown_quantity(applied(applied(before, :remove(first)), :remove(second)).screen(cart), item)
-      == shown_quantity(before.screen(cart), item) - 1
+    and shown_quantity(
+      applied(applied(before, :remove(first, phone_cart)), :remove(second, laptop_cart))
+        .screen(cart),
+      item,
+    ) == shown_quantity(before.screen(cart), item) - 1
 
   if choose_units(phone, item, 1) is some(first) and choose_units(laptop, item, 1) is some(second) {
-    after = applied(applied(before, :remove(first)), :remove(second))
+    after = applied(applied(before, :remove(first, phone_cart)), :remove(second, laptop_cart))
     prove first == [changes.Cut { line: top, count: 1 }] and second == first
     one_unit_gone(before, after, cart, top)
   }
@@ -448,14 +453,22 @@ pub proof fn screen_drops_what_is_gone(device: Device, region: Region, unit: Uni
 // opened with, or a guest cart that was folded in for its shopper, whoever has that now.
 spec fn has_left(region: Region, device: Device, unit: Unit) -> Bool {
   source = unit.addition.cart
+  was_folded_in = any change in region.disk.journal {
+    change is :sign_in(sign_in)
+      and source == :guest(sign_in.guest)
+      and device.cart == :shopper(sign_in.shopper)
+  }
+
+  was_taken_here = any change in region.disk.journal {
+    change.ends(unit) and match change {
+      :remove(_, from) => from == device.cart
+      :checkout(checkout) => checkout.cart == device.cart
+      else => false
+    }
+  }
+
   region.carts.is_gone(unit)
-    and (source == device.cart
-      or source == device.opened_with
-      or any change in region.disk.journal {
-        change is :sign_in(sign_in)
-          and source == :guest(sign_in.guest)
-          and device.cart == :shopper(sign_in.shopper)
-      })
+    and (source == device.cart or source == device.opened_with or was_folded_in or was_taken_here)
 }
 
 // A unit that had left the cart when a region answered a device isn't shown by any later answer,

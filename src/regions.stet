@@ -113,7 +113,7 @@ fn Region.is_out_of_date(self, checkout: Checkout) -> Bool {
 fn Region.refusal(self, change: Change, known_sign_in: SignIn?) -> Refusal? {
   if @saved.has(change) { return none }
   match change {
-    :add(_) | :remove(_) | :settle(_) | :hand_over(_) => none
+    :add(_) | :remove(_, _) | :settle(_) | :hand_over(_) => none
     :checkout(checkout) => if @is_out_of_date(checkout) { :out_of_date } else { none }
     :sign_in(sign_in) => {
       if @carts.guests.winner(sign_in.guest) is some(first) { return :already_folded(first) }
@@ -146,7 +146,7 @@ pub fn Region.serve(edit self, request: Request) -> Reply {
 
   // Additions and removals are never refused, and nor is a repeat of anything that was accepted.
   claim if request.change is some(change)
-      and (change is :add(_) | :remove(_) or journal.has(change)) {
+      and (change is :add(_) | :remove(_, _) or journal.has(change)) {
     result.refusal is none
   }
 

@@ -43,7 +43,7 @@ test "a repeated checkout is done, and a second one of the same units is refused
 }
 
 test "a checkout of a unit that has been removed is refused, with the cart as it is now" {
-  var region = region_after([milk, :remove([Cut { line: line(1, 3, "milk"), count: 1 }])])
+  var region = region_after([milk, :remove([Cut { line: line(1, 3, "milk"), count: 1 }], ann)])
   reply = region.ask(checkout(3))
   expect reply.refusal == :out_of_date and reply.summary.lines == [line(1, 3, "milk", gone: 1)]
 }

@@ -2,7 +2,7 @@
 part of promises
 
 spec fn removes_top_units(change: Change, seen: [Line], item: Str, count: Int) -> Bool {
-  change is :remove(cuts)
+  change is :remove(cuts, _)
     and changes.takes_top_units(cuts, seen, item, count)
     and every cut in cuts { seen.has(cut.line) }
 }
