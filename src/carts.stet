@@ -186,14 +186,22 @@ pub spec fn Carts.was_taken_from(self, viewpoint: Viewpoint, unit: Unit, recent:
   }
 }
 
-fn Carts.taken_from(self, viewpoint: Viewpoint, recent: [Change]) -> List<Line> {
+// Leaves out the additions that a summary has `listed` anyway.
+fn Carts.taken_from(
+  self,
+  viewpoint: Viewpoint,
+  recent: [Change],
+  listed: Set<Addition>,
+) -> List<Line> {
   claim every unit: Unit {
-    @was_taken_from(viewpoint, unit, recent) == any line in result { line.has_lost(unit) }
+    (@was_taken_from(viewpoint, unit, recent) and not listed.has(unit.addition))
+      == any line in result { line.has_lost(unit) }
   }
 
   recent.flat_map(change => change.lines_after().filter(line => {
     line.gone > 0
       and (change.takes_from(viewpoint.cart) or @concerns(viewpoint, line.addition.cart))
+      and not listed.has(line.addition)
   }))
 }
 
@@ -202,8 +210,9 @@ fn Carts.taken_from(self, viewpoint: Viewpoint, recent: [Change]) -> List<Line> 
 pub data Summary { lines: List<Line>, taken: List<Line>, sign_ins: List<SignIn> }
 
 // Whether the summary gives the replica's own line for each addition that's in the cart or is
-// remembered, tells of the units that recent changes took, and makes nothing up. It also gives the
-// winner for each guest cart that the device may have to show units from, or that its shopper lost.
+// remembered, tells of the other units that recent changes took, and makes nothing up. It also
+// gives the winner for each guest cart that the device may have to show units from, or that its
+// shopper lost.
 pub spec fn Summary.describes(
   self,
   replica: Carts,
@@ -217,7 +226,9 @@ pub spec fn Summary.describes(
         or (replica.tally.gone(line.addition) == line.gone and remembered.has(line.addition)))
   })
     and (every unit: Unit {
-      @takes(unit) == replica.was_taken_from(viewpoint, unit, recent)
+      is_listed = remembered.has(unit.addition)
+        or any line in @lines { line.addition == unit.addition }
+      @takes(unit) == (replica.was_taken_from(viewpoint, unit, recent) and not is_listed)
     })
     and (every sign_in in @sign_ins { replica.guests.winner(sign_in.guest) == sign_in })
     and @names_winner(replica, viewpoint.cart)
@@ -278,7 +289,7 @@ pub fn Carts.summary(
 
   Summary {
     lines: @tally.lines_of(additions),
-    taken: @taken_from(viewpoint, recent),
+    taken: @taken_from(viewpoint, recent, additions),
     sign_ins: @guests.winners_of(sources),
   }
 }
