@@ -1636,3 +1636,61 @@ test "what a shopper took stays gone even if that region hasn't heard of their s
     expect calm_run("", story).contains("phone: move to west -> shows nothing")
   })
 }
+
+test "a shopper can't cancel an order that their region knows is another's" with scenarios {
+  story = """
+    regions east west
+    warehouse east
+    open pc as guest g in east
+    pc: add 2 milk
+    pc: checkout
+    sync
+    cut east west
+    pc: sign in as ann
+    open tab as guest g in west
+    tab: sign in as bob
+    tab: orders
+    heal
+    sync
+    tab: cancel pc/1
+    tab: cancel pc/1
+    sync
+    pc: orders
+    """
+  with_tool(() => {
+    expect without_network(calm_run("", story)) == """
+      pc: look -> shows nothing
+      pc: add 2 milk -> shows 2 milk
+      pc: checkout -> bought 2 milk as pc/1; shows nothing
+      regions that can reach each other have caught up
+      the link between east and west is cut
+      pc: sign in as ann -> shows nothing
+      tab: look -> shows nothing
+      tab: sign in as bob -> shows nothing
+      tab: orders -> lists 1; shows nothing
+        pc/1: ordered 2 milk
+      every link is healed
+      regions that can reach each other have caught up
+      tab: cancel pc/1 -> the order is ann's; shows nothing
+      tab: cancel pc/1 -> can't, as it knows no such order
+      regions that can reach each other have caught up
+      pc: orders -> lists 1; shows nothing
+        pc/1: ordered 2 milk
+      the story is over, so every outage ends and every device looks
+      pc: look -> shows nothing
+      tab: look -> shows nothing
+      ship -> settled 1
+        pc/1: shipped 2 milk; refunded nothing
+
+      Carts:
+        guest g: folded into ann's cart
+        ann: nothing
+        bob: nothing
+      Checkouts:
+        #1 guest g on pc: 2 milk
+      Bought more than once: none
+      Settled:
+        #1 pc/1: shipped 2 milk; refunded nothing
+      """
+  })
+}
