@@ -123,7 +123,13 @@ data Model {
   time: Int = 0,
 }
 
-type Outcome = done | out_of_date | already_folded(owner: Text) | already_settled | turned_down
+type Outcome =
+  | done
+  | out_of_date
+  | already_folded(owner: Text)
+  | already_settled
+  | order_of(owner: Text)
+  | turned_down
 
 fn Model.act(edit self, gadget: Gadget, move: Move) -> Outcome {
   @time += 1
@@ -269,15 +275,24 @@ fn Model.list(edit self, gadget: Gadget) -> List<Row> {
 
 fn Model.cancel(edit self, gadget: Gadget, name: Name) -> Outcome {
   asker = @devices[Int(gadget)]
-  if not asker.heard.orders.any(order => order.name == name and asker.owns(order)) {
-    return :turned_down
-  }
+  order = copy asker.heard.orders.keys()
+      .first_where(known => known.name == name and asker.owns(known))
+    else return :turned_down
 
   _ = @act(gadget, :look(gadget))
   edit device = @devices[Int(gadget)]
   edit region = @regions[Int(device.place)]
   if region.shipped.get(name) is some(sent) { device.heard.shipped[name] = sent }
   if device.heard.shipped.has(name) { return :already_settled }
+  if order.owner is none
+      and device.user is some(shopper)
+      and earliest(earliest(device.told, device.heard.first_sign_in), region.first_sign_in)
+        is some((time, owner))
+      and owner != shopper {
+    device.told = (time, owner)
+    return :order_of(owner.name)
+  }
+
   region.cancels.add(name)
   device.heard.cancels.add(name)
   :done

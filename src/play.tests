@@ -341,6 +341,14 @@ fn History.check_refusal(self, answer: Answer, seen: Set<Unit>, knows: Facts) {
   saved_at = @journal[..answer.journal_size].find_where(change => answer.request.change == change)
   expect answer.refusal == @heard[saved_at else answer.journal_size].refusal(answer, seen, knows)
   expect (saved_at is not none) == (answer.request.change is not none and answer.refusal is none)
+
+  // Between them, the device and the region had no reason to think the order another shopper's.
+  if saved_at is some(at)
+      and answer.action is :cancel(name)
+      and answer.request.cart is :shopper(_) {
+    both = Facts { sign_ins: knows.sign_ins.union(@heard[at].sign_ins) }
+    expect both.home(knows.orders[name].cart) == answer.request.cart
+  }
 }
 
 // A device as the story and its answers have left it. `actions` are those that it has yet to do.
@@ -517,9 +525,14 @@ fn check_events(story: Story, turns: [Turn], histories: Map<Text, History>, edit
     match turn.event {
       :answered(answer) => {
         history = histories[answer.region]
-        history.check_refusal(answer, turn.seen, viewers[answer.device].sign_ins())
+        edit viewer = viewers[answer.device]
+        history.check_refusal(answer, turn.seen, Facts {
+          ..viewer.sign_ins(),
+          orders: viewer.heard.orders,
+        })
+
         region = history.heard[answer.journal_size]
-        viewers[answer.device].check_answer(answer, turn.seen, region)
+        viewer.check_answer(answer, turn.seen, region)
 
         if answer.refusal is some(:out_of_date) { reached.out_of_date += 1 }
         if answer.refusal is some(:already_folded(_)) { reached.already_folded += 1 }
@@ -764,6 +777,9 @@ fn disputed_story(seed: Int) -> Text {
       "open {device} as {if is_guest { "guest g" } else { shopper }} in {pick(edit rng, regions)}"
     )
     if number <= 4 { lines.push("{device}: sign in as {shopper}") }
+    regions_meet = number % 5 == 0
+    lists_orders = regions_meet or rng.below(3) == 0
+    if lists_orders { lines.push("{device}: orders") }
     for _ in 0..if number <= 4 { 1 } else { 4 } {
       lines.push(match rng.below(20) {
         0..=3 if is_guest => "{device}: sign in as {pick(edit rng, ["ann", "bob"])}"
@@ -775,7 +791,10 @@ fn disputed_story(seed: Int) -> Text {
     }
 
     link = pick(edit rng, links)
-    if number % 5 == 0 { lines.append(["heal {link}", "sync", "cut {link}"]) }
+    if regions_meet { lines.append(["heal {link}", "sync", "cut {link}"]) }
+    if lists_orders {
+      lines.push("{device}: cancel pc/1{pick(edit rng, ["", " &"])}")
+    }
   }
 
   lines.join("\n")

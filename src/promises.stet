@@ -3,7 +3,7 @@ part proofs/promises, proofs/answers, proofs/removals
 
 import ./carts { Carts, Summary, Viewpoint }
 import ./changes {
-  Change, Checkout, Handover, OrderName, choose_units, shown_quantity, shown_units,
+  Cancel, Change, Checkout, Handover, OrderName, choose_units, shown_quantity, shown_units,
 }
 import ./devices { Action, Device, Intent }
 import ./guests { SignIn }
@@ -354,6 +354,22 @@ pub proof fn device_folds_for_no_other_shopper(
 
   spec after = served(region, request).region
   claim identical(after.carts, region.carts) and after.disk.journal == region.disk.journal
+}
+
+// A shopper cancels a guest's order. If the earliest sign-in that their device or its region has
+// heard of is another shopper's, the region saves nothing.
+pub proof fn stranger_cannot_cancel(device: Device, region: Region, request: Request, cancel: Cancel, first: SignIn) {
+  require device.pending == request, request.change == :cancel(cancel)
+  require device.orders.placed.get(cancel.order)?.cart == :guest(first.guest)
+  require device.cart is :shopper(shopper) and shopper != first.shopper
+
+  spec on_device = device.owners.winner(first.guest)
+  spec in_region = region.carts.guests.winner(first.guest)
+  claim if (on_device == first or in_region == first)
+      and guests.earlier(on_device, first) == first
+      and guests.earlier(in_region, first) == first {
+    served(region, request).region.disk.journal == region.disk.journal
+  }
 }
 
 // Whatever a replica hears, a unit that a shopper added while signed in is in no other cart, and a
