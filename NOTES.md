@@ -27,6 +27,7 @@
 13. On one device, an order's row never goes back to an earlier state.
 14. The warehouse is in one region at a time, and only that region settles orders.
 15. Once I'm told that the warehouse has moved, no crash puts it back.
+16. I can't cancel an order that my device or its region knows is another shopper's.
 
 ## Other rules
 - A device acts on its screen, which changes only when one of its own requests is answered, or when
@@ -48,8 +49,8 @@
   knew had been folded in for the device's shopper. Hearing that some of an addition is gone doesn't
   make it show the rest.
 - Any answer about a shopper's cart tells the device who has each guest cart that the region knows
-  that shopper has lost. The device then shows them none of its units, in any region, unless it hears
-  of an even earlier sign-in of theirs. That brings back what's left.
+  that shopper has lost, and so whose its orders are. The device then shows them none of its units, in
+  any region, unless it hears of an even earlier sign-in of theirs. That brings back what's left.
 - A region refuses a whole checkout if it knows that any of its units is gone. The device then shows
   the cart as it is, and the shopper can check out again.
 - A unit that's bought twice is flagged, and both checkouts stand.
@@ -90,7 +91,12 @@
 - An order belongs to the cart that it was checked out from, and a guest's go to the shopper who gets
   the guest cart. `orders` goes by the earliest sign-in that the device or its region has heard of.
 - A device can cancel an order that it has placed or listed, if by what the device has heard it's the
-  present cart's. That's judged when the cancel's turn comes. The region doesn't check whose it is.
+  present cart's. That's judged when the cancel's turn comes.
+- A shopper's cancel then goes by the earliest sign-in that the device or its region has heard of. If
+  that makes the order another shopper's, the answer is `the order is ann's`, and the device has heard
+  whose it is. That cancel never takes effect, even if a still earlier sign-in turns up. The answer
+  `already settled` comes before this one. A device that's still on the guest cart isn't checked, and
+  a cancel that was accepted stands, whoever's the order turns out to be.
 - A device is told of orders only by its own checkouts and cancels, and by the rows that it lists. It
   keeps that wherever it moves, but passes none of it on to a region.
 - A region keeps a cancel even if it hasn't heard of the order, and lists the order only once it has.

@@ -31,7 +31,7 @@ pub type Mistake =
 // A device merges each reply into a replica of its own. If it just showed the latest reply, units
 // would come back when it moved to a region that hadn't heard they were gone.
 //
-// `owners` has the replica's sign-ins, and also those that only an answer to a sign-in or a listing
+// `owners` has the replica's sign-ins, and also those that only a refusal, a sign-in or a listing
 // has named. It decides who the device may fold its guest cart in for, and whose an order is, and
 // has no say in which units are shown. `orders` has those that the device has placed or listed.
 pub type Device {
@@ -93,7 +93,15 @@ pub type Device {
     request.known_sign_in == @owners.winner(sign_in.guest)
   }
 
-  // That covers any sign-in that has had a say in its screens.
+  // An open cancel is of an order that the device takes for its cart's, and says on what grounds.
+  claim if @pending is some(request) and request.change is some(:cancel(cancel)) {
+    @orders.placed.get(cancel.order) is some(checkout)
+      and @owners.home(checkout.cart) == @cart
+      and request.known_sign_in
+        == if checkout.cart is :guest(guest) { @owners.winner(guest) } else { none }
+  }
+
+  // `owners` covers any sign-in that has had a say in its screens.
   claim every guest: Text {
     if @carts.guests.winner(guest) is some(sign_in) { @owners.has_heard(sign_in) }
   }
@@ -207,6 +215,11 @@ fn Device.change_for(self, intent: Intent, stamp: Stamp) -> Change? {
   }
 }
 
+fn Device.known_sign_in(self, action: Action) -> SignIn? {
+  source = if action is :cancel(order) { @orders.placed[order].cart } else { @opened_with }
+  if source is :guest(guest) { @owners.winner(guest) } else { none }
+}
+
 fn Device.order_query(self) -> OrderQuery {
   OrderQuery { carts: @owners.sources(@cart).keys(), known: @orders.all() }
 }
@@ -307,7 +320,7 @@ pub fn Device.begin(edit self, intent: Intent, now: Int) {
     opened_with: @opened_with,
     remembered: @carts.tally.open_additions(),
     change,
-    known_sign_in: if @opened_with is :guest(guest) { @owners.winner(guest) } else { none },
+    known_sign_in: @known_sign_in(intent.action),
     query: if intent.action is :orders { @order_query() } else { none },
   }
 }
@@ -328,6 +341,7 @@ pub fn Device.finish(edit self, reply: Reply) -> Request? {
       is_told = reply.summary.sign_ins.has(sign_in)
         or reply.listing.sign_ins.has(sign_in)
         or reply.refusal == :already_folded(sign_in)
+        or reply.refusal == :not_own_order(sign_in)
         or (reply.refusal is none and request.change == :sign_in(sign_in))
       if is_told {
         @owners.has_heard(sign_in)

@@ -1694,3 +1694,20 @@ test "a shopper can't cancel an order that their region knows is another's" with
       """
   })
 }
+
+test "a device that's still on the guest cart cancels its order, whoever has that now"
+    with scenarios {
+  story = """
+    regions east
+    warehouse east
+    open pc as guest g in east
+    pc: add 2 milk
+    pc: checkout
+    open tab as guest g in east
+    tab: sign in as ann
+    pc: cancel pc/1
+    """
+  with_tool(() => {
+    expect outcome("", story).ends_with("#1 pc/1: shipped nothing; refunded 2 milk")
+  })
+}

@@ -101,7 +101,7 @@ fn Heard.bought_twice(self) -> Set<ModelUnit> {
   Set.of(times.filter((_, count) => count > 1).keys())
 }
 
-// `told` is the earliest sign-in that the answers to the device's own, or listings, have named.
+// `told` is the earliest sign-in that refusals, listings or the device's own have named.
 data ModelDevice {
   place: Place,
   user: Shopper?,
@@ -383,6 +383,7 @@ fn Trial.perform(edit self, gadget: Gadget, action: Action) -> (Outcome, List<Ro
           some(:out_of_date) => :out_of_date
           some(:already_folded(first)) => :already_folded(first.shopper)
           some(:already_settled(_)) => :already_settled
+          some(:not_own_order(first)) => :order_of(first.shopper)
         })
       }
       :turned_down(_, _, _) => outcomes.push(:turned_down)

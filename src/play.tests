@@ -205,7 +205,11 @@ fn Facts.refusal(self, answer: Answer, seen: Set<Unit>, knows: Facts) -> Refusal
   }
 
   if answer.request.change is some(:cancel(cancel)) {
-    return :already_settled(try @settlements.get(cancel.order))
+    if @settlements.get(cancel.order) is some(settlement) { return :already_settled(settlement) }
+    :guest(guest) = knows.orders[cancel.order].cart else return none
+    :shopper(shopper) = answer.request.cart else return none
+    first = try Facts { sign_ins: @sign_ins.union(knows.sign_ins) }.first_sign_in(guest)
+    return if first.shopper == shopper { none } else { :not_own_order(first) }
   }
 
   :sign_in(sign_in) = try answer.request.change else return none
@@ -336,10 +340,19 @@ fn Books.history(self, journal: [Change]) -> History {
 }
 
 // A refusal needs a reason that the region had by the time that it replied. A change that was
-// accepted must have had none when it was saved.
-fn History.check_refusal(self, answer: Answer, seen: Set<Unit>, knows: Facts) {
+// accepted must have had none when it was saved. `answered_at` is the size of the journal when the
+// region last answered the device.
+fn History.check_refusal(self, answer: Answer, seen: Set<Unit>, knows: Facts, answered_at: Size) {
   saved_at = @journal[..answer.journal_size].find_where(change => answer.request.change == change)
-  expect answer.refusal == @heard[saved_at else answer.journal_size].refusal(answer, seen, knows)
+  if answer.refusal is some(:not_own_order(_)) and answer.action is :cancel(name) {
+    // The reason may have been true only for an earlier copy, whose reply was lost.
+    since = @heard[answered_at..=answer.journal_size]
+    expect since.any(region => region.refusal(answer, seen, knows) == answer.refusal)
+    expect not @heard[answer.journal_size].settlements.has(name)
+  } else {
+    expect answer.refusal == @heard[saved_at else answer.journal_size].refusal(answer, seen, knows)
+  }
+
   expect (saved_at is not none) == (answer.request.change is not none and answer.refusal is none)
 
   // Between them, the device and the region had no reason to think the order another shopper's.
@@ -352,7 +365,7 @@ fn History.check_refusal(self, answer: Answer, seen: Set<Unit>, knows: Facts) {
 }
 
 // A device as the story and its answers have left it. `actions` are those that it has yet to do.
-// `told` has the sign-ins that the answers to its own, or listings, have named. `regions_knew` has
+// `told` has the sign-ins that refusals, listings or its own have named. `regions_knew` has
 // every sign-in that a region had when it answered, and `lost_to` those that had beaten one for
 // the device's cart.
 data Viewer {
@@ -362,6 +375,7 @@ data Viewer {
   actions: Deque<Action> = Deque(),
   heard: Facts = Facts {},
   told: Set<SignIn> = Set(),
+  answered_at: Size = 0,
   gone_for_good: Set<Unit> = Set(),
   regions_knew: Set<SignIn> = Set(),
   lost_to: Set<(Cart, SignIn)> = Set(),
@@ -439,6 +453,7 @@ fn Viewer.check_orders(edit self, answer: Answer, region: Facts) {
       @heard.orders[name] = checkout
     }
     (some(:cancel(cancel)), none) => @heard.cancels.add(cancel.order)
+    (_, some(:not_own_order(first))) => @told.add(first)
     (some(:cancel(cancel)), some(_)) =>
       @heard.settlements[cancel.order] = region.settlements[cancel.order]
     else => {}
@@ -489,6 +504,7 @@ fn Viewer.check_answer(edit self, answer: Answer, seen: Set<Unit>, region: Facts
   expect units_in(answer.before) == @screen()
   if answer.request.change is some(:sign_in(sign_in)) { @check_sign_in(answer, sign_in, region) }
 
+  @answered_at = answer.journal_size
   @check_orders(answer, region)
 
   // Whatever the replies are meant to tell, nothing may come back that this device took, or that
@@ -513,6 +529,8 @@ data Reached {
   changed_while_waiting: Int = 0,
   only_device_knew: Int = 0,
   already_settled: Int = 0,
+  not_own_order: Int = 0,
+  lost_guest_cart: Int = 0,
   cancel_before_order: Int = 0,
   cancelled_too_late: Int = 0,
   partly_refunded: Int = 0,
@@ -526,11 +544,8 @@ fn check_events(story: Story, turns: [Turn], histories: Map<Text, History>, edit
       :answered(answer) => {
         history = histories[answer.region]
         edit viewer = viewers[answer.device]
-        history.check_refusal(answer, turn.seen, Facts {
-          ..viewer.sign_ins(),
-          orders: viewer.heard.orders,
-        })
-
+        knows = Facts { ..viewer.sign_ins(), orders: viewer.heard.orders }
+        history.check_refusal(answer, turn.seen, knows, viewer.answered_at)
         region = history.heard[answer.journal_size]
         viewer.check_answer(answer, turn.seen, region)
 
@@ -541,6 +556,8 @@ fn check_events(story: Story, turns: [Turn], histories: Map<Text, History>, edit
         }
 
         if answer.refusal is some(:already_settled(_)) { reached.already_settled += 1 }
+        if answer.refusal is some(:not_own_order(_)) { reached.not_own_order += 1 }
+        if not region.lost_by(answer.request.cart).is_empty() { reached.lost_guest_cart += 1 }
         if answer.request.change is some(:cancel(cancel)) and not region.orders.has(cancel.order) {
           reached.cancel_before_order += 1
         }
@@ -803,4 +820,10 @@ fn disputed_story(seed: Int) -> Text {
 test "and they follow when new devices roam between regions that dispute a guest cart" (seed: Int) {
   var reached = Reached {}
   audit(disputed_story(seed), seed, edit reached)
+}
+
+test "disputed stories do reach lost guest carts, and cancels of another shopper's order" {
+  var reached = Reached {}
+  for seed in 1..=30 { audit(disputed_story(seed), seed, edit reached) }
+  expect reached.lost_guest_cart > 0 and reached.not_own_order > 0
 }

@@ -358,7 +358,13 @@ pub proof fn device_folds_for_no_other_shopper(
 
 // A shopper cancels a guest's order. If the earliest sign-in that their device or its region has
 // heard of is another shopper's, the region saves nothing.
-pub proof fn stranger_cannot_cancel(device: Device, region: Region, request: Request, cancel: Cancel, first: SignIn) {
+pub proof fn stranger_cannot_cancel(
+  device: Device,
+  region: Region,
+  request: Request,
+  cancel: Cancel,
+  first: SignIn,
+) {
   require device.pending == request, request.change == :cancel(cancel)
   require device.orders.placed.get(cancel.order)?.cart == :guest(first.guest)
   require device.cart is :shopper(shopper) and shopper != first.shopper
@@ -396,11 +402,16 @@ pub proof fn earliest_sign_in_wins(replica: Carts, heard: [Change], sign_in: Sig
 }
 
 // A late copy of a refused request is refused too, whatever else the region has saved by then.
+// Region's own claims say that its disk keeps its journal and its refused cancels.
 pub proof fn refusal_is_final(region: Region, later: Region, request: Request) {
   require every change in region.disk.journal { later.disk.journal.has(change) }
   require request.change is some(change) and not later.disk.journal.has(change)
 
-  claim if served(region, request).reply.refusal is not none {
+  spec first = served(region, request)
+  claim if first.reply.refusal is not none
+      and every cancel, _ in first.region.disk.refused_cancels {
+        later.disk.refused_cancels.has(cancel)
+      } {
     served(later, request).reply.refusal is not none
   }
 

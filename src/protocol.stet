@@ -16,10 +16,11 @@ pub data Listing { orders: List<Order> = [], sign_ins: List<SignIn> = [] }
 pub data Request {
   number: Int,  // A device repeats a request with the same number until it's answered.
   cart: Cart,
-  opened_with: Cart,  // A guest's device may yet see that cart's units, as any shopper's.
+  opened_with: Cart,           // A guest's device may yet see that cart's units, as any shopper's.
   remembered: List<Addition>,  // The device wants to know what has become of these.
-  change: Change?,  // None just looks at the cart.
-  known_sign_in: SignIn? = none,  // The earliest that the device has heard of from its guest cart.
+  change: Change?,             // None just looks at the cart.
+  // The earliest that the device has heard of from its guest cart, or for a cancel, the order's.
+  known_sign_in: SignIn? = none,
   query: OrderQuery? = none,
 }
 
@@ -29,13 +30,15 @@ pub type Refusal =
   | out_of_date  // Some of the checkout's units have been bought or removed.
   | already_folded(first: SignIn)
   | already_settled(Settlement)
+  | not_own_order(first: SignIn)  // Another shopper has the guest cart that it was placed from.
 
 pub data Reply { number: Int, refusal: Refusal?, summary: Summary, listing: Listing }
 
-// The answer to a sign-in says whose the guest cart is, even if there are no units to show from it.
+// The answer to a sign-in, or to a cancel of another shopper's order, says whose the guest cart is,
+// even if there are no units to show from it.
 pub fn Reply.named_sign_in(self, request: Request) -> SignIn? {
   match (@refusal, request.change) {
-    (some(:already_folded(first)), _) => first
+    (some(:already_folded(first) | :not_own_order(first)), _) => first
     (none, some(:sign_in(accepted))) => accepted
     else => none
   }

@@ -1,6 +1,6 @@
 // The rules that a region follows. It answers devices without waiting for any other region.
 import ./carts { Carts }
-import ./changes { Change, Checkout, Handover, Settlement }
+import ./changes { Cancel, Change, Checkout, Handover, Settlement }
 import ./guests { SignIn }
 import ./orders { Order, Orders }
 import ./protocol { Batch, Fetch, Listing, OrderQuery, Refusal, Reply, Request }
@@ -9,13 +9,15 @@ import ./warehouse { has_cancel, is_last_handover, is_sound }
 
 // All that survives a crash. The journal has every change that the region has heard of, and
 // `copied` says how much of each peer's journal is in it. `acknowledged` lists every peer, with how
-// much of this journal it has said that it has.
+// much of this journal it has said that it has. `refused_cancels` has those that were for another
+// shopper's order, since a still earlier sign-in could otherwise let a late copy through.
 pub type Disk {
   pub readonly name: Text,
   pub readonly first_warehouse: Text?,  // The region that it's in until it's handed over.
   pub readonly journal: List<Change> = [],
   copied: Map<Text, Size> = Map(),
   acknowledged: Map<Text, Size>,
+  pub readonly refused_cancels: Map<Cancel, SignIn> = Map(),
 }
   claim @journal.all_distinct(change => change)
 
@@ -61,6 +63,10 @@ pub type Region {
   claim every change: Change { @saved.has(change) == @disk.journal.has(change) }
   claim every method { (old @disk.journal).is_prefix_of(@disk.journal) }
   claim every method {
+    every cancel, _ in old @disk.refused_cancels { @disk.refused_cancels.has(cancel) }
+  }
+
+  claim every method {
     @disk.name == old @disk.name and @disk.first_warehouse == old @disk.first_warehouse
   }
 
@@ -81,6 +87,7 @@ fn Region.record(edit self, change: Change) {
   claim @disk.journal == if journal.has(change) { journal } else { journal + [change] }
   claim identical(@disk.copied, old @disk.copied)
   claim identical(@disk.acknowledged, old @disk.acknowledged)
+  claim identical(@disk.refused_cancels, old @disk.refused_cancels)
   claim if journal.has(change) {
     identical(@carts, old @carts)
   } else {
@@ -108,6 +115,12 @@ fn Region.is_out_of_date(self, checkout: Checkout) -> Bool {
   checkout.lines.any(line => @carts.tally.gone(line.addition) is some(gone) and gone > line.gone)
 }
 
+// The first sign-in from the same guest cart, if that was earlier and another shopper's.
+fn Region.rival_of(self, own: SignIn) -> SignIn? {
+  first = try @carts.guests.winner(own.guest)
+  if first < own and first.shopper != own.shopper { first } else { none }
+}
+
 // No reason for refusing can stop being true, so a late copy of a refused request is refused
 // too. A copy of an accepted request is accepted again, in case the first reply was lost.
 fn Region.refusal(self, change: Change, known_sign_in: SignIn?) -> Refusal? {
@@ -120,7 +133,10 @@ fn Region.refusal(self, change: Change, known_sign_in: SignIn?) -> Refusal? {
       known = try known_sign_in
       if known.shopper == sign_in.shopper { none } else { :already_folded(known) }
     }
-    :cancel(cancel) => :already_settled(try @orders.settlements.get(cancel.order))
+    :cancel(cancel) => {
+      if @orders.settlements.get(cancel.order) is some(done) { return :already_settled(done) }
+      :not_own_order(try (@disk.refused_cancels.get(cancel) else @rival_of(try known_sign_in)))
+    }
   }
 }
 
@@ -167,13 +183,28 @@ pub fn Region.serve(edit self, request: Request) -> Reply {
     }
   }
 
-  // A new cancel is refused just if the region has heard that the order is settled, and is told
-  // how.
+  // A new cancel is refused if the region has heard that the order is settled, and is told how.
+  // Otherwise it's refused just if it has been before, or the region knows that another shopper
+  // signed in before the device's did. That refusal names the sign-in, and is saved.
   claim if request.change is some(:cancel(cancel)) and not journal.has(:cancel(cancel)) {
-    match (old @orders).settlements.get(cancel.order) {
-      some(settlement) => result.refusal == :already_settled(settlement)
-      none => result.refusal is none
+    if (old @orders).settlements.get(cancel.order) is some(settlement) {
+      result.refusal == :already_settled(settlement)
+    } else if (old @disk.refused_cancels).get(cancel) is some(first) {
+      result.refusal == :not_own_order(first)
+    } else if request.known_sign_in is some(own)
+        and (old @carts).guests.winner(own.guest) is some(first)
+        and first < own
+        and first.shopper != own.shopper {
+      result.refusal == :not_own_order(first) and @disk.refused_cancels.has(cancel)
+    } else {
+      result.refusal is none
     }
+  }
+
+  // No other cancel is marked as refused.
+  claim every cancel, _ in @disk.refused_cancels {
+    (old @disk.refused_cancels).has(cancel)
+      or (request.change == :cancel(cancel) and result.refusal is not none)
   }
 
   // A look is never refused, and a checkout for only one reason.
@@ -208,6 +239,9 @@ pub fn Region.serve(edit self, request: Request) -> Reply {
   if request.change is some(change) {
     refusal = @refusal(change, request.known_sign_in)
     if refusal is none { @record(change) }
+    if change is :cancel(cancel) and refusal is some(:not_own_order(first)) {
+      @disk.refused_cancels[cancel] = first
+    }
   }
 
   // The device may move to a peer that's behind, which would offer it units that are gone.
@@ -248,6 +282,7 @@ fn Region.settle(edit self, order: Order) -> Settlement {
   claim if is_sound(journal) { is_sound(@disk.journal) }
   claim identical(@disk.copied, old @disk.copied)
   claim identical(@disk.acknowledged, old @disk.acknowledged)
+  claim identical(@disk.refused_cancels, old @disk.refused_cancels)
 
   settlement = warehouse.settle(order, @orders.shipped)
   @record(:settle(settlement))

@@ -217,3 +217,44 @@ test "old news of a handover doesn't bring the warehouse back" {
   east.copy_from(north)
   expect east.has_warehouse() and not west.has_warehouse()
 }
+
+fn signed_in(time: Int, shopper: Str) -> SignIn {
+  SignIn { stamp: at(time), shopper, guest: "visitor" }
+}
+
+// Bob's device knows only of his sign-in at time 5, and cancels the guest's order at `time`.
+fn Region.cancel_as_bob(edit self, time: Int) -> Refusal? {
+  cancel = Cancel { stamp: at(time), order: changes.OrderName { device: "phone", number: 1 } }
+  request = Request {
+    number: time,
+    cart: :shopper("bob"),
+    opened_with: :shopper("bob"),
+    remembered: [],
+    change: :cancel(cancel),
+    known_sign_in: signed_in(5, "bob"),
+  }
+
+  @serve(request).refusal
+}
+
+test "a cancel goes by the earliest sign-in, even if the region hasn't heard of the order" {
+  var earlier = region_after([:sign_in(signed_in(4, "ann"))])
+  var later = region_after([:sign_in(signed_in(6, "ann"))])
+  expect earlier.cancel_as_bob(7) == :not_own_order(signed_in(4, "ann"))
+  expect later.cancel_as_bob(7) is none
+}
+
+test "a refused cancel stays refused, after a crash and a still earlier sign-in" {
+  var east = region_after([:sign_in(signed_in(4, "ann"))])
+  expect east.cancel_as_bob(7) is some(:not_own_order(_))
+  east = Region.start(east.disk)
+  east.learn("west", Batch { start: 0, changes: [:sign_in(signed_in(3, "bob"))] })
+  expect east.cancel_as_bob(7) is some(:not_own_order(_)) and east.orders.cancelled.is_empty()
+  expect east.cancel_as_bob(8) is none
+}
+
+test "that an order is settled is said before whose it is" {
+  var east = region_after([:sign_in(signed_in(4, "ann")), order(2, 1)])
+  expect east.ship_counts() == [(1, 3)]
+  expect east.cancel_as_bob(7) is some(:already_settled(_))
+}

@@ -84,6 +84,7 @@ fn answer_text(answer: Answer) -> Text {
     some(:out_of_date) => "refused, as the screen was out of date; {shows}"
     some(:already_folded(first)) => "the guest cart was already {first.shopper}'s; {shows}"
     some(:already_settled(_)) => "already settled; {shows}"
+    some(:not_own_order(first)) => "the order is {first.shopper}'s; {shows}"
     // A device that knows that the order is settled only looks.
     none if answer.action is :cancel(_) => if answer.request.change is none {
       "already settled; {shows}"
