@@ -1711,3 +1711,74 @@ test "a device that's still on the guest cart cancels its order, whoever has tha
     expect outcome("", story).ends_with("#1 pc/1: shipped nothing; refunded 2 milk")
   })
 }
+
+test "the sign-in that was sent first wins, whatever its device is called" with scenarios {
+  story = """
+    regions east west
+    open phone as guest g in east
+    phone: add 2 milk
+    sync
+    open laptop as guest g in west
+    cut east west
+    crash east
+    phone: sign in as ann
+    sync
+    laptop: sign in as bob
+    restart east
+    sync
+    """
+  with_tool(() => {
+    expect without_network(calm_run("", story)) == """
+      phone: look -> shows nothing
+      phone: add 2 milk -> shows 2 milk
+      regions that can reach each other have caught up
+      laptop: look -> shows 2 milk
+      the link between east and west is cut
+      east is down
+      phone is waiting for east, which is down
+      regions that can reach each other have caught up
+      laptop: sign in as bob -> shows 2 milk
+      east is up
+      phone: sign in as ann -> shows 2 milk
+      regions that can reach each other have caught up
+      the story is over, so every outage ends and every device looks
+      laptop: look -> shows nothing
+      phone: look -> shows 2 milk
+
+      Carts:
+        guest g: folded into ann's cart
+        ann: 2 milk
+        bob: nothing
+      Checkouts: none
+      Bought more than once: none
+      """
+  })
+}
+
+test "the order that was sent first ships, even with &" with scenarios {
+  story = """
+    regions east west
+    warehouse east
+    open phone as ann in east
+    phone: add 2 milk
+    sync
+    open laptop as ann in west
+    cut east west
+    phone: checkout &
+    laptop: checkout
+    """
+  with_tool(() => {
+    expect without_network(calm_run("--quiet", story)) == """
+      Carts:
+        ann: nothing
+      Checkouts:
+        #1 ann on phone: 2 milk
+        #2 ann on laptop: 2 milk
+      Bought more than once:
+        2 milk, of the 2 added on phone: #1 bought 2, #2 bought 2
+      Settled:
+        #1 phone/1: shipped 2 milk; refunded nothing
+        #2 laptop/1: shipped nothing; refunded 2 milk
+      """
+  })
+}
