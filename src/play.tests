@@ -27,15 +27,22 @@ fn units_cut(cuts: [Cut]) -> List<Unit> {
   cuts.flat_map(cut => copy units_in([cut.line])[..cut.count])
 }
 
-// An event, and for a removal or a checkout, the units that counted as seen at its line.
-data Turn { event: Event, seen: Set<Unit> }
+// An event, and for a removal or a checkout, the units that counted as seen at its line. `sent`
+// numbers the actions in the order that they were first sent.
+data Turn { event: Event, seen: Set<Unit>, sent: Int }
 
 // `known` has the units that the device has shown, or has finished adding. `asked` has a copy for
-// each removal or checkout that isn't over, which only the device's own additions can join.
-data Watched { known: Set<Unit> = Set(), asked: Deque<Set<Unit>> = Deque() }
+// each removal or checkout that isn't over, which only the device's own additions can join. `sent`
+// is the number of the first of its `unfinished` actions.
+data Watched {
+  known: Set<Unit> = Set(),
+  asked: Deque<Set<Unit>> = Deque(),
+  unfinished: Int = 0,
+  sent: Int = 0,
+}
 
 // Watches the screens while a story is played.
-data Witness { devices: Map<Text, Watched> = Map(), turns: List<Turn> = [] }
+data Witness { devices: Map<Text, Watched> = Map(), turns: List<Turn> = [], sent: Int = 0 }
 
 fn takes_units(action: Action) -> Bool { action is :remove(_, _) | :checkout }
 
@@ -43,6 +50,21 @@ fn Witness.note_line(edit self, device: Text, action: Action, screen: [Line]) {
   edit watched = @devices.get_or_insert(device, Watched {})
   watched.known.extend(units_in(screen))
   if takes_units(action) { watched.asked.push_back(watched.known) }
+  watched.unfinished += 1
+  if watched.unfinished == 1 { @note_sent(device) }
+}
+
+// An action is first sent at its line, or else when its device finishes the one before.
+fn Witness.note_sent(edit self, device: Text) {
+  @sent += 1
+  @devices[device].sent = @sent
+}
+
+fn Witness.end_turn(edit self, event: Event, device: Text, action: Action) {
+  seen = @seen_for(device, action)
+  @turns.push(Turn { event, seen, sent: @devices[device].sent })
+  @devices[device].unfinished -= 1
+  if @devices[device].unfinished > 0 { @note_sent(device) }
 }
 
 fn Witness.seen_for(edit self, device: Text, action: Action) -> Set<Unit> {
@@ -61,13 +83,11 @@ fn Witness.note_event(edit self, event: Event) {
     }
   }
 
-  seen = match event {
-    :answered(answer) => @seen_for(answer.device, answer.action)
-    :turned_down(device, action, _) => @seen_for(device, action)
-    :crashed(_) => Set<Unit>()
+  match event {
+    :answered(answer) => @end_turn(event, answer.device, answer.action)
+    :turned_down(device, action, _) => @end_turn(event, device, action)
+    :crashed(_) => {}
   }
-
-  @turns.push(Turn { event, seen })
 }
 
 // Where the transcript last said that the warehouse is, and the orders and cancels that were
@@ -108,6 +128,7 @@ fn Owner.check_step(edit self, step: Step, notes: [Text], play: Play) {
 fn Play.watch(edit self, story: Story) -> List<Turn> {
   var witness = Witness {}, owner = Owner { warehouse: story.warehouse }
   for step in story.steps {
+    if step is :open(device, _, _) { witness.note_line(device, :look, []) }
     if step is :act(device, action, _) {
       witness.note_line(device, action, @world.device(device).screen())
     }
@@ -121,6 +142,7 @@ fn Play.watch(edit self, story: Story) -> List<Turn> {
     owner.check_step(step, notes, self)
   }
 
+  for device in @world.device_names() { witness.note_line(device, :look, []) }
   @world.settle()
   for event in @world.take_events() { witness.note_event(event) }
   if story.warehouse is not none {
@@ -606,6 +628,21 @@ fn carts_used(story: Story, turns: [Turn]) -> List<Cart> {
   used.keys()
 }
 
+// The rest of the audit goes by stamps, so they have to say which change was first sent earlier.
+fn check_stamps(turns: [Turn]) {
+  stamps = turns.sorted_by(turn => turn.sent).filter_map(turn => {
+    :answered(answer) = turn.event else return none
+    match try answer.request.change {
+      :add(addition) => addition.stamp
+      :checkout(checkout) => checkout.stamp
+      :sign_in(sign_in) => sign_in.stamp
+      else => none
+    }
+  })
+
+  expect stamps.is_sorted()
+}
+
 fn audit(text: Str, seed: Int, edit reached: Reached) {
   story = stories.parse(text)
   var play = Play {
@@ -619,6 +656,7 @@ fn audit(text: Str, seed: Int, edit reached: Reached) {
 
   turns = play.watch(story)
   expect play.carts.keys() == carts_used(story, turns)
+  check_stamps(turns)
 
   var books = Books { has_warehouse: story.warehouse is not none }
   for turn in turns {
@@ -826,4 +864,33 @@ test "disputed stories do reach lost guest carts, and cancels of another shopper
   var reached = Reached {}
   for seed in 1..=30 { audit(disputed_story(seed), seed, edit reached) }
   expect reached.lost_guest_cart > 0 and reached.not_own_order > 0
+}
+
+// The transcript and the report.
+fn printed(text: Str, seed: Int) -> Text {
+  var transcript = ""
+  faults = Faults { loss: 25, repeats: 40, crashes: 5 }
+  closing = run(stories.parse(text), faults, seed, line => transcript.add("{line}\n"))
+  transcript + closing
+}
+
+// The new names of a restless story's devices sort the other way round.
+fn renamed(text: Str) -> Text {
+  var changed: Text = text
+  for (name, prefix) in [
+    ("tab", "a"),
+    ("phone", "b"),
+    ("pad", "c"),
+    ("laptop", "d"),
+    ("kiosk", "e"),
+  ] {
+    changed = changed.replace(name, "{prefix}-{name}")
+  }
+
+  changed
+}
+
+test "renaming the devices changes nothing but their names" (seed: Int) {
+  story = restless_story(seed, has_warehouse: true)
+  expect printed(renamed(story), seed) == renamed(printed(story, seed))
 }
