@@ -28,6 +28,7 @@
 14. The warehouse is in one region at a time, and only that region settles orders.
 15. Once I'm told that the warehouse has moved, no crash puts it back.
 16. I can't cancel an order that my device or its region knows is another shopper's.
+17. Renaming a device never changes who was first.
 
 ## Other rules
 - A device acts on its screen, which changes only when one of its own requests is answered, or when
@@ -62,9 +63,12 @@
   it goes to the shopper's cart.
 - Signing in always switches the device to that shopper's cart, even if the guest cart is somebody
   else's. Only a device that was opened as a guest can sign in.
+- Of two sign-ins, checkouts or additions, the one that was first sent is the earlier. An action is
+  first sent at its line, with or without `&`, or if its device is still busy, when its turn comes.
 - If two regions fold one guest cart in for different shoppers, the earlier sign-in wins, even if it
-  waited for a region that was down. A sign-in dates from when its device first sends it. Until the
-  regions meet, both shoppers may have the units. What's left of them then leaves the loser's cart.
+  waited for a region that was down. Until the regions meet, both shoppers may have the units. What's
+  left of them then leaves the loser's cart. But a region that has already heard of a sign-in refuses
+  a new one, even if that was sent earlier.
 - A device hears whose its guest cart is from the answer to any sign-in of its own, and from any
   answer about that cart, its units or its orders. If it has heard of several sign-ins, it goes by
   the earliest. If it then signs in as another shopper, at a region that has heard of no sign-in from

@@ -61,6 +61,8 @@ pub type World {
   cut_links: Set<(Text, Text)> = Set(),
   sessions: Map<Text, Session> = Map(),
   busy_devices: Set<Text> = Set(),
+  // What the devices' clocks read. It moves on for each action, since many can begin in one tick.
+  clock: Int = 0,
   events: List<Event> = [],
   pub readonly crash_count: Int = 0,
 }
@@ -250,7 +252,8 @@ fn World.send_request(edit self, device: Str) {
 fn World.begin_next(edit self, device: Str) {
   edit session = @sessions[device]
   while session.intents.first() is some(intent) {
-    session.device.begin(intent, @network.now) catch mistake {
+    @clock += 1
+    session.device.begin(intent, @clock) catch mistake {
       @events.push(:turned_down(device, intent.action, mistake))
       _ = session.intents.pop_front()
       continue
