@@ -1782,3 +1782,20 @@ test "the order that was sent first ships, even with &" with scenarios {
       """
   })
 }
+
+test "a slip in an item's name is a mistake in the story" with scenarios {
+  slip = each("add 1 tea, 2 milk", "add 1 milk&", "remove 1 tea, 2 milk", "remove 1 milk & &")
+  story = """
+    regions east
+    open phone as ann in east
+    phone: add 1 salt & pepper
+    phone: add 1 M&Ms &
+    phone: {slip}
+    """
+  with_tool(() => {
+    expect run_command("play --loss 0 --repeats 0 --crashes 0", input: story) == CommandResult {
+      exit_code: 1,
+      stderr: "carts: line 5: an item's name can't have a comma or end in &\n",
+    }
+  })
+}
