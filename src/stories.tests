@@ -1,4 +1,6 @@
 import ./invent
+import ./report
+import ./samples
 
 const opening = "regions east west\nopen phone as ann in east\n"
 
@@ -127,4 +129,29 @@ test "a story reads the same however an editor saved it" (seed: Int) {
   heading = each("", "# A note{line_end}")
   saved = "{mark}{heading}{plain.lines().join(line_end)}{each("", line_end)}"
   expect parse(saved) == parse(plain)
+}
+
+table Piece | spelling: Str {
+  word      | "tea"
+  number    | "2"
+  space     | " "
+  comma     | ","
+  ampersand | "&"
+}
+
+test "an item that's accepted reads as one item, and as nothing else" (pieces: List<Piece>) {
+  typed = pieces.map(piece => piece.spelling).join("")
+  line = "phone: {each("add", "remove")} 1 x{typed}"
+  step = third_line(line) catch bad {
+    expect bad.number == 3 and (typed.has(',') or typed.trim().ends_with("&"))
+    return
+  }
+
+  :act(_, action, _) = step else panic("the line is an action")
+  :add(_, item) | :remove(_, item) = action else panic("the action names an item")
+  expect report.contents([samples.line(1, 1, item)]).split(',').count() == 1
+
+  // The transcript's words for it are the same action, and don't seem to ask not to wait.
+  echo = "phone: {report.action_text(action)}"
+  expect third_line(echo) == :act("phone", action, true) and not echo.ends_with("&")
 }
