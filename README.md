@@ -44,7 +44,7 @@ A story has one step on each line, and `#` begins a comment.
 | `warehouse east` | Puts the warehouse in a region. This can only come straight after `regions`. |
 | `open phone as ann in east` | A device opens a shopper's cart, and looks at it. |
 | `open tab as guest g1 in west` | A device opens a guest cart. |
-| `phone: add 3 milk`, `phone: remove 1 milk` | Changes a quantity. |
+| `phone: add 3 milk`, `phone: remove 1 milk` | Changes a quantity. An item's name can't have a comma or end in `&`. |
 | `phone: checkout` | Buys what's on the device's screen. If it has to wait, it leaves what came from elsewhere meanwhile. |
 | `phone: look` | Refreshes the screen, as every answer does. |
 | `tab: sign in as ann` | Folds the device's guest cart into Ann's, unless the device or its region has heard that it's another shopper's. |

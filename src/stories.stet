@@ -34,6 +34,7 @@ pub table Problem | message: Str {
   repeated_device | "that device is already open"
   unknown_device  | "that device hasn't been opened"
   bad_count       | "a count is a whole number from 1 to 9223372036854775807"
+  bad_item        | "an item's name can't have a comma or end in &"
   bad_order       | "an order is named by its device and its count there, as in: phone/1"
   unknown_action  | "expected add N ITEM, remove N ITEM, checkout, look, sign in as NAME or move to REGION, or with a warehouse, orders or cancel ORDER"
   unknown_step    | "expected DEVICE: ACTION, open DEVICE as [guest] NAME in REGION, cut A B, heal [A B], crash REGION, restart REGION, sync or show, or with a warehouse, ship or move warehouse to REGION"
@@ -117,8 +118,8 @@ fn Parser.step(self, words: [Str]) -> Step {
 
 fn Parser.action(self, words: [Str]) -> Action {
   match words {
-    ["add", count, _, ..] => :add(parse_count(count), words[2..].join(" "))
-    ["remove", count, _, ..] => :remove(parse_count(count), words[2..].join(" "))
+    ["add", count, _, ..] => :add(parse_count(count), parse_item(words[2..]))
+    ["remove", count, _, ..] => :remove(parse_count(count), parse_item(words[2..]))
     ["checkout"] => :checkout
     ["look"] => :look
     ["sign", "in", "as", shopper] => :sign_in(shopper)
@@ -138,6 +139,13 @@ fn Parser.region(self, name: Str) -> Text {
 fn parse_count(word: Str) -> Count {
   number = word.to_int() else fail Problem.bad_count
   Count.of(number) else fail Problem.bad_count
+}
+
+// A comma would make it read as two items, and a last & is more likely to be a missing space.
+fn parse_item(words: [Str]) -> Text {
+  item = words.join(" ")
+  if item.has(',') or item.ends_with("&") { fail Problem.bad_item }
+  item
 }
 
 // A device's own name may have a slash in it.

@@ -10,6 +10,8 @@ test third_line {
   "open tab as guest g1 in west"        => :open("tab", :guest("g1"), "west")
   "phone: add 2 oat  milk # for Sunday" => :act("phone", :add(2, "oat milk"), true)
   "phone: remove 1 tea &"               => :act("phone", :remove(1, "tea"), false)
+  "phone: add 1 salt & pepper"          => :act("phone", :add(1, "salt & pepper"), true)
+  "phone: add 1 M&Ms &"                 => :act("phone", :add(1, "M&Ms"), false)
   "\tphone: checkout\r"                 => :act("phone", :checkout, true)
   "phone: look"                         => :act("phone", :look, true)
   "phone: sign in as bob"               => :act("phone", :sign_in("bob"), true)
