@@ -282,9 +282,16 @@ pub fn Carts.summary(
     }
   }
 
-  var sources = Set.of(@guests.lost_by(cart) + [cart])
+  var sources = Set.of(@guests.lost_by(cart))
+  sources.add(cart)
   for addition in additions { sources.add(addition.cart) }
   prove sources.has(cart)
+  prove every source: Cart {
+    if @guests.was_folded_into(source, cart) and @guests.home(source) != cart {
+      sources.has(source)
+    }
+  }
+
   prove every addition in additions { sources.has(addition.cart) }
 
   Summary {

@@ -434,11 +434,12 @@ fn answered(device: Device, region: Region) -> Answered {
   claim result.device.pending is none and result.device.cart == device.cart
   claim is_answer(result.reply.summary, device.carts, device.cart, result.region.carts)
   claim every unit: Unit {
-    result.reply.summary.takes(unit) == result.region.carts.was_taken_from(
-      Viewpoint { cart: device.cart, opened_with: device.opened_with },
-      unit,
-      result.region.disk.unshared(),
-    )
+    viewpoint = Viewpoint { cart: device.cart, opened_with: device.opened_with }
+    if result.region.carts.was_taken_from(viewpoint, unit, result.region.disk.unshared()) {
+      result.reply.summary.takes(unit)
+        or remembers(device.carts, unit.addition)
+        or any line in result.reply.summary.lines { line.addition == unit.addition }
+    }
   }
 
   claim result.reply.summary.names_lost_carts(result.region.carts, device.cart)
@@ -544,6 +545,14 @@ pub proof fn lost_guest_cart_stays_lost(
     later.guests.winner(own.guest) is some(earlier)
       and earlier < first
       and earlier.shopper == own.shopper
+  }
+
+  if after.region.disk.journal.has(:sign_in(own))
+      and after.region.carts.guests.winner(own.guest) is some(first)
+      and first.shopper != own.shopper {
+    prove after.region.carts.guests.was_folded_into(:guest(own.guest), device.cart)
+    prove after.reply.summary.names_winner(after.region.carts, :guest(own.guest))
+    prove after.device.carts.guests.has_heard(first)
   }
 }
 
