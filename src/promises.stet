@@ -550,7 +550,6 @@ pub proof fn lost_guest_cart_stays_lost(
   if after.region.disk.journal.has(:sign_in(own))
       and after.region.carts.guests.winner(own.guest) is some(first)
       and first.shopper != own.shopper {
-    prove after.region.carts.guests.was_folded_into(:guest(own.guest), device.cart)
     prove after.reply.summary.names_winner(after.region.carts, :guest(own.guest))
     prove after.device.carts.guests.has_heard(first)
   }

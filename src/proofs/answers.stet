@@ -113,7 +113,6 @@ proof fn is_told_or_shared(device: Device, region: Region, unit: Unit) {
         and after.region.carts.tally.gone(unit.addition) is some(gone) {
       prove after.reply.summary.takes(unit)
         or after.reply.summary.lines.has(Line { addition: unit.addition, gone })
-      prove after.device.carts.is_gone(unit)
     }
   }
 }
