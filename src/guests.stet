@@ -55,11 +55,7 @@ pub fn Guests.lost_by(self, cart: Cart) -> List<Cart> {
 
   :shopper(shopper) = cart else return []
   names = @by_shopper.get(shopper) else return []
-  names.filter_map(name => if @winners.get(name)?.shopper == shopper {
-    none
-  } else {
-    Cart.guest(name)
-  })
+  names.filter(name => @winners.get(name)?.shopper != shopper).map(name => Cart.guest(name))
 }
 
 // The sign-ins that are known, winners or not, are those that `before` had and this one.

@@ -135,7 +135,8 @@ fn Region.refusal(self, change: Change, known_sign_in: SignIn?) -> Refusal? {
     }
     :cancel(cancel) => {
       if @orders.settlements.get(cancel.order) is some(done) { return :already_settled(done) }
-      :not_own_order(try (@disk.refused_cancels.get(cancel) else @rival_of(try known_sign_in)))
+      if @disk.refused_cancels.get(cancel) is some(first) { return :not_own_order(first) }
+      :not_own_order(try @rival_of(try known_sign_in))
     }
   }
 }

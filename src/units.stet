@@ -72,8 +72,7 @@ pub fn UnitSet.add(edit self, line: Line) {
 }
 
 // Additions that are used up are kept apart, so that showing a cart doesn't read its whole history.
-// `hearsay` is for additions that it hasn't been given, but has been told are partly or wholly
-// gone.
+// `hearsay` says how many units are gone from additions that the tally hasn't been given.
 pub type Tally {
   open: Map<Cart, Map<Addition, Int>> = Map(),
   spent: Set<Addition> = Set(),
