@@ -1,14 +1,14 @@
 # Notes
 
 ## Open questions
-- Should the warehouse be able to leave a region that's already down, or cut off? Today it can't, so
-  it has to be moved before the outage. No other region can tell what that one has shipped, or which
-  cancels it has taken, so taking over could break rules 10 to 12. And the old region would come
-  back still holding the warehouse, against rule 14. Allowing it would mean that every `ship` and
-  cancel waits for other regions.
+- Does "my cart" in rule 1 include a shopper's cart that the device only signs in to later? Today it
+  doesn't. If east answers a guest's device, which then moves to a region that's behind and signs in
+  as Ann, it can show units that Ann had added and bought in east. Ruling that out would mean telling
+  every guest's device what has lately left every shopper's cart.
 
 ## Rules that must always hold
-1. What I bought or removed never comes back.
+1. What I bought or removed never comes back. Units already bought or removed from my cart, in a
+   region that then answers my device, never come back on it.
 2. A checkout takes exactly the units on my screen that count as seen. What I added elsewhere stays in
    my cart.
 3. If two of my devices remove the same unit, the quantity drops by exactly one.
@@ -83,6 +83,7 @@
 - `ship` settles what the warehouse's region has heard of, without waiting for other regions or for
   actions that are under way. A random crash delays it. It can't run while the story has that region
   down.
+- The warehouse may not leave a region that's down or cut off.
 - A move to the warehouse's present region answers `already there`, even if that's down. Any other
   move is refused if the story has the new region down, or else the old one, or else if no chain of
   uncut links and regions that are up joins the two. A refused move changes nothing, and isn't made

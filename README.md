@@ -32,7 +32,7 @@ The same story and seed always give the same run. It exits with 0 even if units 
 for a mistake in the story, and with 2 for a wrong option or a file that can't be read. A region
 replays its whole journal after each crash, so 10,000 invented steps take about 2 seconds, and
 30,000 about 20. Each reply also lists what has left the cart since every region last acknowledged
-the journal, so 10,000 steps with links that never heal take about 6 seconds. With `--warehouse`,
+the journal, so 10,000 steps with links that never heal take about 5 seconds. With `--warehouse`,
 invented stories take about twice as long, and 30,000 steps need about 700 MB.
 
 ## Stories
@@ -75,6 +75,9 @@ has shipped, and refunds the rest. A cancel is too late if the order shipped som
 warehouse heard of it. One last `ship` follows the closing looks, and the report lists every order
 under `Settled:`, with its checkout's number.
 
+A guest's orders go to the shopper who signed in first. If another shopper's device listed one before
+it heard of that, a region that has heard answers its cancel with `the order is ann's`.
+
 ## Moving the warehouse
 `move warehouse to west` answers with one of these, and only the first changes anything:
 
@@ -102,16 +105,17 @@ The numbers are those of the rules in NOTES.md. Two limits apply throughout:
 
 - The proofs cover one step of a device or a region at a time, if that step returns. That the
   simulator makes a whole run out of such steps is only tested.
-- "Earliest" and "oldest" go by the simulated clock, and then by the device's name. That isn't always
-  the order of the story's lines: see bug 1 in REVIEWS.md.
+- "Earliest" and "oldest" go by the devices' clock. That it follows the order in which actions are
+  first sent, so that a device's name never decides (rule 17), is only tested.
 
 1. **Gone units stay gone.** Once a region or a device has heard that a unit was bought or removed,
    nothing puts it back there. A device that's told that its removal or checkout is done never shows
    those units again, wherever it moves. Any answer clears the screen of all that the region knew was
    gone. What had left the device's cart by then stays off its screen in other regions too, even if
-   it never showed it. That last part doesn't cover a cart that the device signs in to later, or a
-   guest cart that was already folded in (bug 2 in REVIEWS.md). A device that has only heard from
-   regions that are behind can also still show gone units.
+   it never showed it. So does what had left the guest cart that it was opened with, or any that the
+   region knew had been folded in for its shopper, whoever has those now. That doesn't cover a
+   shopper's cart that the device signs in to later. A device that has only heard from regions that
+   are behind can also still show gone units.
 2. **A checkout** is for exactly the units on the device's screen that count as seen, which is all of
    them if it didn't wait. Wherever it's applied they go, and every other unit stays, apart from
    those that the device knew were gone already. A region refuses a new checkout just when it knows
@@ -125,7 +129,9 @@ The numbers are those of the rules in NOTES.md. Two limits apply throughout:
    shopper's. Any other new sign-in is refused, even if it was sent earlier. It's told whose the cart
    is, and changes nothing. If several regions each accepted one, the earliest wins, and a second for
    the same shopper adds nothing. A unit is only ever in the cart that it was added to, or with a
-   shopper who signed in from that guest cart.
+   shopper who signed in from that guest cart. Once a region that knows that a shopper's sign-in
+   lost has answered their device, it shows them none of that guest cart's units, unless it hears
+   that they signed in even earlier.
 5. **Everyone agrees.** Replicas that have heard the same changes, in any order and with any
    repeats, hold the same units in every cart. Copying a peer's journal skips nothing, and one fetch
    that gets through brings all of it. After an answer, a device shows every unit that the region
@@ -154,8 +160,8 @@ The numbers are those of the rules in NOTES.md. Two limits apply throughout:
     settled only once, and no two regions hold different settlements for it. That `ship` and
     `Settled:` list the settlements that were saved is only tested.
 12. **A cancel in time holds.** An order ships nothing if a cancel was in the warehouse's journal
-    when it was settled. A region saves a new cancel unless it has heard that the order is settled,
-    and its refusal then gives the settlement.
+    when it was settled. A region saves a new cancel unless rule 16 stops it, or it has heard that the
+    order is settled. In that last case its refusal gives the settlement.
 13. **Rows never go back.** A device never forgets or changes an order, a cancel or a settlement that
     it holds. It holds its own accepted orders and cancels, and a settlement that a refusal gave it.
     It lists only orders that are its present cart's, by what it has heard, which may be out of date.
@@ -167,6 +173,10 @@ The numbers are those of the rules in NOTES.md. Two limits apply throughout:
     warehouse is checked on every call that ships or hands it over.
 15. **A move lasts.** A restart neither takes the warehouse from a region nor gives it back to one.
     That both regions have saved the handover by the time that the move is reported is only tested.
+16. **No stranger's cancel.** A region saves no cancel from a shopper if the earliest sign-in that it
+    or the device has heard of makes the order another shopper's. If the order isn't settled, its
+    refusal says whose it is, and the device keeps that. A late copy is refused too, even after a
+    still earlier sign-in.
 
 A device turns an action down just when too little on its screen counts as seen, it signs in without
 having been opened as a guest, or it cancels an order that it doesn't hold as its present cart's. It
@@ -186,8 +196,10 @@ Two tests check whole runs with losses, repeats and crashes:
   Each removal and checkout has to take just what was seen at its line. Each screen and each refusal
   has to be exactly what follows from what the region had heard by then. It reads that from the
   region's journal, so only the model checks how far a change has spread mid-story. The audit
-  also checks which carts are listed, and in what order. With a warehouse, it checks each order's
-  name, each listing and cancel, and rules 10 to 12 against the journal of each region that has had
-  it. After each line, a region that's up has the warehouse just if the transcript says so.
+  also checks which carts are listed, and in what order, and that changes are dated in the order that
+  they were first sent. With a warehouse, it checks each order's name, each listing and cancel, and
+  rules 10 to 12 against the journal of each region that has had it. After each line, a region that's
+  up has the warehouse just if the transcript says so. Drawn stories are also played again with their
+  devices renamed, which has to change nothing else.
 
 Checked on every run: at the end, all regions and devices show the same carts, or the program stops.
