@@ -1,14 +1,10 @@
 # Notes
 
-## Open questions
-- Does "my cart" in rule 1 include a shopper's cart that the device only signs in to later? Today it
-  doesn't. If east answers a guest's device, which then moves to a region that's behind and signs in
-  as Ann, it can show units that Ann had added and bought in east. Ruling that out would mean telling
-  every guest's device what has lately left every shopper's cart.
-
 ## Rules that must always hold
 1. What I bought or removed never comes back. Units already bought or removed from my cart, in a
-   region that then answers my device, never come back on it.
+   region that then answers my device, never come back on it. "My cart" doesn't include a shopper's
+   cart that the device signs in to only later, since a guest's device shouldn't be told what other
+   people have bought.
 2. A checkout takes exactly the units on my screen that count as seen. What I added elsewhere stays in
    my cart.
 3. If two of my devices remove the same unit, the quantity drops by exactly one.
