@@ -511,8 +511,8 @@ test "a mistake in the story exits with 1, and a wrong option or file with 2" wi
   with_tool(() => {
     expect run_command("play", input: "regions a\ncrash b")
       == CommandResult { exit_code: 1, stderr: "carts: line 2: there's no such region\n" }
-    expect run_command("play x")
-      == CommandResult { exit_code: 2, stderr: "carts: \"x\": no such file or folder\n" }
+    expect run_command("play missing.txt")
+      == CommandResult { exit_code: 2, stderr: "carts: \"missing.txt\": no such file or folder\n" }
     expect run_command("play apart --loss 100").exit_code == 2
   })
 }
@@ -1797,5 +1797,347 @@ test "a slip in an item's name is a mistake in the story" with scenarios {
       exit_code: 1,
       stderr: "carts: line 5: an item's name can't have a comma or end in &\n",
     }
+  })
+}
+
+test "signing in at a region that's behind can sell the shopper's bought units again, with a flag"
+    with scenarios {
+  story = """
+    regions east west
+    open pc as ann in east
+    pc: add 2 milk
+    sync
+    cut east west
+    pc: checkout
+    open tab as guest g in east
+    tab: move to west
+    tab: sign in as ann
+    tab: checkout
+    """
+  with_tool(() => {
+    expect calm_run("", story) == """
+      pc: look -> shows nothing
+      pc: add 2 milk -> shows 2 milk
+      regions that can reach each other have caught up
+      the link between east and west is cut
+      pc: checkout -> bought 2 milk; shows nothing
+      tab: look -> shows nothing
+      tab: move to west -> shows nothing
+      tab: sign in as ann -> shows 2 milk
+      tab: checkout -> bought 2 milk; shows nothing
+      the story is over, so every outage ends and every device looks
+      pc: look -> shows nothing
+      tab: look -> shows nothing
+
+      Carts:
+        ann: nothing
+        guest g: folded into ann's cart
+      Checkouts:
+        #1 ann on pc: 2 milk
+        #2 ann on tab: 2 milk
+      Bought more than once:
+        2 milk, of the 2 added on pc: #1 bought 2, #2 bought 2
+      Network: 62 sent, 0 lost, 0 repeated, 0 crashes
+      """
+  })
+}
+
+test "what a shopper removed in a region that's behind stays gone on their other device"
+    with scenarios {
+  story = """
+    regions east west
+    open pc as guest g in west
+    pc: add 3 milk
+    cut east west
+    pc: sign in as bob
+    pc: move to east
+    pc: remove 2 milk
+    open phone as bob in east
+    phone: move to west
+    """
+  with_tool(() => {
+    expect calm_run("", story) == """
+      pc: look -> shows nothing
+      pc: add 3 milk -> shows 3 milk
+      the link between east and west is cut
+      pc: sign in as bob -> shows 3 milk
+      pc: move to east -> shows 3 milk
+      pc: remove 2 milk -> shows 1 milk
+      phone: look -> shows nothing
+      phone: move to west -> shows 1 milk
+      the story is over, so every outage ends and every device looks
+      pc: look -> shows 1 milk
+      phone: look -> shows 1 milk
+
+      Carts:
+        guest g: folded into bob's cart
+        bob: 1 milk
+      Checkouts: none
+      Bought more than once: none
+      Network: 49 sent, 0 lost, 0 repeated, 0 crashes
+      """
+  })
+}
+
+test "what one shopper removed from a guest cart stays gone when another wins it" with scenarios {
+  story = """
+    regions east west north
+    open pc as guest g in east
+    pc: add 3 milk
+    sync
+    cut east west
+    cut east north
+    cut west north
+    open kiosk as guest g in north
+    kiosk: sign in as bob
+    pc: sign in as ann
+    pc: remove 2 milk
+    open pad as guest g in west
+    pad: sign in as bob
+    heal east west
+    sync
+    open phone as bob in east
+    phone: move to north
+    """
+  with_tool(() => {
+    expect calm_run("", story) == """
+      pc: look -> shows nothing
+      pc: add 3 milk -> shows 3 milk
+      regions that can reach each other have caught up
+      the link between east and west is cut
+      the link between east and north is cut
+      the link between west and north is cut
+      kiosk: look -> shows 3 milk
+      kiosk: sign in as bob -> shows 3 milk
+      pc: sign in as ann -> shows 3 milk
+      pc: remove 2 milk -> shows 1 milk
+      pad: look -> shows 3 milk
+      pad: sign in as bob -> shows 3 milk
+      the link between east and west is healed
+      regions that can reach each other have caught up
+      phone: look -> shows nothing
+      phone: move to north -> shows 1 milk
+      the story is over, so every outage ends and every device looks
+      pad: look -> shows 1 milk
+      kiosk: look -> shows 1 milk
+      pc: look -> shows nothing
+      phone: look -> shows 1 milk
+
+      Carts:
+        guest g: folded into bob's cart
+        bob: 1 milk
+        ann: nothing
+      Checkouts: none
+      Bought more than once: none
+      Network: 190 sent, 0 lost, 0 repeated, 0 crashes
+      """
+  })
+}
+
+test "a device that has heard that it lost the guest cart knows none of that cart's orders"
+    with scenarios {
+  story = """
+    regions east west
+    warehouse east
+    open pc as guest g in east
+    pc: add 2 milk
+    pc: checkout
+    sync
+    cut east west
+    open laptop as guest g in east
+    laptop: sign in as ann
+    open tab as guest g in west
+    tab: sign in as bob
+    tab: orders
+    heal
+    sync
+    tab: look
+    tab: cancel pc/1
+    pc: cancel pc/1
+    laptop: orders
+    """
+  with_tool(() => {
+    expect calm_run("", story) == """
+      pc: look -> shows nothing
+      pc: add 2 milk -> shows 2 milk
+      pc: checkout -> bought 2 milk as pc/1; shows nothing
+      regions that can reach each other have caught up
+      the link between east and west is cut
+      laptop: look -> shows nothing
+      laptop: sign in as ann -> shows nothing
+      tab: look -> shows nothing
+      tab: sign in as bob -> shows nothing
+      tab: orders -> lists 1; shows nothing
+        pc/1: ordered 2 milk
+      every link is healed
+      regions that can reach each other have caught up
+      tab: look -> shows nothing
+      tab: cancel pc/1 -> can't, as it knows no such order
+      pc: cancel pc/1 -> asked to cancel; shows nothing
+      laptop: orders -> lists 1; shows nothing
+        pc/1: cancelling 2 milk
+      the story is over, so every outage ends and every device looks
+      tab: look -> shows nothing
+      laptop: look -> shows nothing
+      pc: look -> shows nothing
+      ship -> settled 1
+        pc/1: shipped nothing; refunded 2 milk
+
+      Carts:
+        guest g: folded into ann's cart
+        ann: nothing
+        bob: nothing
+      Checkouts:
+        #1 guest g on pc: 2 milk
+      Bought more than once: none
+      Settled:
+        #1 pc/1: shipped nothing; refunded 2 milk
+      Network: 92 sent, 0 lost, 0 repeated, 0 crashes
+      """
+  })
+}
+
+test "show lists each region's carts, before and after a move of the warehouse brings them together"
+    with scenarios {
+  story = """
+    regions east west north
+    warehouse east
+    open tab as guest g in east
+    tab: add 2 tea
+    sync
+    cut east west
+    crash north
+    tab: sign in as ann
+    move warehouse to west
+    show
+    restart north
+    move warehouse to west
+    show
+    """
+  with_tool(() => {
+    expect calm_run("", story) == """
+      tab: look -> shows nothing
+      tab: add 2 tea -> shows 2 tea
+      regions that can reach each other have caught up
+      the link between east and west is cut
+      north is down
+      tab: sign in as ann -> shows 2 tea
+      move warehouse to west -> can't, as east can't reach west
+      cart of guest g
+        in east: folded into ann's cart
+        in west: 2 tea
+        in north: (down)
+      cart of ann
+        in east: 2 tea
+        in west: nothing
+        in north: (down)
+        on tab: 2 tea
+      north is up
+      move warehouse to west -> moved from east
+      cart of guest g
+        in east: folded into ann's cart
+        in west: folded into ann's cart
+        in north: folded into ann's cart
+      cart of ann
+        in east: 2 tea
+        in west: 2 tea
+        in north: 2 tea
+        on tab: 2 tea
+      the story is over, so every outage ends and every device looks
+      tab: look -> shows 2 tea
+      ship -> settled 0
+
+      Carts:
+        guest g: folded into ann's cart
+        ann: 2 tea
+      Checkouts: none
+      Bought more than once: none
+      Settled: none
+      Network: 100 sent, 0 lost, 0 repeated, 1 crash
+      """
+  })
+}
+
+test "a seed decides every loss, repeat and crash" with scenarios {
+  story = """
+    regions east west
+    open phone as ann in east
+    phone: add 3 milk
+    sync
+    open laptop as ann in west
+    cut east west
+    phone: add 12 eggs
+    phone: remove 1 milk
+    laptop: remove 1 milk
+    heal
+    sync
+    laptop: look
+    laptop: checkout
+    """
+  with_tool(() => {
+    scenarios.write_file("story.txt", story)
+    ran = run_command("play story.txt --seed 5 --loss 40 --repeats 40 --crashes 30")
+    expect ran.exit_code == 0 and ran.stderr == ""
+    expect ran.stdout == """
+      east crashed before it could reply
+      phone: look -> shows nothing
+      phone: add 3 milk -> shows 3 milk
+      regions that can reach each other have caught up
+      laptop: look -> shows 3 milk
+      the link between east and west is cut
+      east crashed before it could reply
+      phone: add 12 eggs -> shows 12 eggs, 3 milk
+      phone: remove 1 milk -> shows 12 eggs, 2 milk
+      laptop: remove 1 milk -> shows 2 milk
+      every link is healed
+      regions that can reach each other have caught up
+      laptop: look -> shows 12 eggs, 2 milk
+      west crashed before it could reply
+      laptop: checkout -> bought 12 eggs, 2 milk; shows nothing
+      the story is over, so every outage ends and every device looks
+      west crashed before it could reply
+      phone: look -> shows nothing
+      laptop: look -> shows nothing
+
+      Carts:
+        ann: nothing
+      Checkouts:
+        #1 ann on laptop: 12 eggs, 2 milk
+      Bought more than once: none
+      Network: 280 sent, 136 lost, 61 repeated, 4 crashes
+
+      """
+  })
+}
+
+test "a seed decides every line of an invented story" with scenarios {
+  with_tool(() => {
+    ran = run_command("invent --warehouse --regions 2 --shoppers 1 --steps 14 --seed 3")
+    expect ran.exit_code == 0 and ran.stderr == ""
+    expect ran.stdout == """
+      regions east west
+      warehouse west
+      open ann-phone as ann in west
+      open ann-laptop as ann in east
+      ann-phone: checkout
+      open kiosk1 as ann in west
+      kiosk1: add 1 tea &
+      kiosk1: checkout &
+      kiosk1: move to east
+      kiosk1: cancel kiosk1/1
+      ann-phone: look
+      ann-phone: add 3 eggs
+      ann-laptop: orders
+      ann-phone: orders
+      ann-phone: add 2 tea
+      sync
+      ann-phone: remove 1 bread
+      ann-laptop: add 1 eggs &
+      ann-phone: look &
+      ann-phone: add 3 tea
+      ann-phone: add 2 tea
+      ann-laptop: remove 1 eggs
+
+      """
   })
 }
