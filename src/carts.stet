@@ -168,7 +168,8 @@ pub fn Carts.screen(self, cart: Cart) -> List<Line> {
   lines
 }
 
-// Who is asking about a cart: a device that shows `cart` now, and may have begun as a guest's.
+// Who is asking about a cart: a device that shows `cart` now, and may have begun as a guest's. It
+// may yet see that guest cart's units, as any shopper's.
 pub data Viewpoint { cart: Cart, opened_with: Cart }
 
 // Whether a region that's behind could offer the device units that were added to `source`.

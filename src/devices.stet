@@ -1,5 +1,5 @@
 // The rules that a phone or a laptop follows. It has one request open at a time.
-import ./carts { Carts }
+import ./carts { Carts, Viewpoint }
 import ./changes { Cancel, Change, Checkout, OrderName }
 import ./guests { Guests, SignIn }
 import ./orders { Order, Orders }
@@ -60,7 +60,7 @@ pub type Device {
 
   // An open request asks about the device's cart, and about all that the device could be showing.
   claim if @pending is some(request) {
-    request.cart == @cart and request.opened_with == @opened_with and every addition: Addition {
+    request.viewpoint == @viewpoint() and every addition: Addition {
       request.remembered.has(addition)
         == (@carts.tally.gone(addition) is some(gone) and gone < addition.count)
     }
@@ -131,6 +131,7 @@ pub fn Device.new(name: Str, cart: Cart, region: Str, has_warehouse: Bool = fals
   }
 }
 
+pub fn Device.viewpoint(self) -> Viewpoint { Viewpoint { cart: @cart, opened_with: @opened_with } }
 pub fn Device.screen(self) -> List<Line> { @screens.latest }
 pub fn Device.can_sign_in(self) -> Bool { @opened_with is :guest(_) }
 
@@ -316,8 +317,7 @@ pub fn Device.begin(edit self, intent: Intent, now: Int) {
   @clock = time
   @pending = Request {
     number: time,
-    cart: @cart,
-    opened_with: @opened_with,
+    viewpoint: @viewpoint(),
     remembered: @carts.tally.open_additions(),
     change,
     known_sign_in: @known_sign_in(intent.action),

@@ -229,7 +229,7 @@ fn Facts.refusal(self, answer: Answer, seen: Set<Unit>, knows: Facts) -> Refusal
   if answer.request.change is some(:cancel(cancel)) {
     if @settlements.get(cancel.order) is some(settlement) { return :already_settled(settlement) }
     :guest(guest) = knows.orders[cancel.order].cart else return none
-    :shopper(shopper) = answer.request.cart else return none
+    :shopper(shopper) = answer.request.viewpoint.cart else return none
     first = try Facts { sign_ins: @sign_ins.union(knows.sign_ins) }.first_sign_in(guest)
     return if first.shopper == shopper { none } else { :not_own_order(first) }
   }
@@ -276,7 +276,7 @@ fn Books.note(edit self, answer: Answer, seen: Set<Unit>) {
   match (answer.action, answer.request.change) {
     (:add(count, item), some(:add(addition))) => {
       expect addition.count == count and addition.item == item
-      expect addition.cart == answer.request.cart and not @changes.has(:add(addition))
+      expect addition.cart == answer.request.viewpoint.cart and not @changes.has(:add(addition))
       facts.added.extend(units_in([Line { addition, gone: 0 }]))
     }
     (:remove(_, _), some(:remove(_, _))) | (:checkout, some(:checkout(_))) => {
@@ -285,7 +285,7 @@ fn Books.note(edit self, answer: Answer, seen: Set<Unit>) {
         whole = units_in([Line { addition: unit.addition, gone: 0 }])
         facts.added.extend(whole)
         facts.gone.extend(whole[..=unit.index])
-        facts.taken.extend(whole[..=unit.index].map(gone => (answer.request.cart, gone)))
+        facts.taken.extend(whole[..=unit.index].map(gone => (answer.request.viewpoint.cart, gone)))
         if answer.action is :checkout { @sales.increment(unit) }
       }
 
@@ -380,9 +380,9 @@ fn History.check_refusal(self, answer: Answer, seen: Set<Unit>, knows: Facts, an
   // Between them, the device and the region had no reason to think the order another shopper's.
   if saved_at is some(at)
       and answer.action is :cancel(name)
-      and answer.request.cart is :shopper(_) {
+      and answer.request.viewpoint.cart is :shopper(_) {
     both = Facts { sign_ins: knows.sign_ins.union(@heard[at].sign_ins) }
-    expect both.home(knows.orders[name].cart) == answer.request.cart
+    expect both.home(knows.orders[name].cart) == answer.request.viewpoint.cart
   }
 }
 
@@ -522,7 +522,7 @@ fn Viewer.check_answer(edit self, answer: Answer, seen: Set<Unit>, region: Facts
   expect @actions.pop_front() == answer.action and @mistake(answer.action, seen) is none
   if answer.action is :sign_in(shopper) { @cart = :shopper(shopper) }
   if answer.action is :move_to(name) { @region = name }
-  expect answer.region == @region and answer.request.cart == @cart
+  expect answer.region == @region and answer.request.viewpoint.cart == @cart
   expect units_in(answer.before) == @screen()
   if answer.request.change is some(:sign_in(sign_in)) { @check_sign_in(answer, sign_in, region) }
 
@@ -579,12 +579,15 @@ fn check_events(story: Story, turns: [Turn], histories: Map<Text, History>, edit
 
         if answer.refusal is some(:already_settled(_)) { reached.already_settled += 1 }
         if answer.refusal is some(:not_own_order(_)) { reached.not_own_order += 1 }
-        if not region.lost_by(answer.request.cart).is_empty() { reached.lost_guest_cart += 1 }
+        if not region.lost_by(answer.request.viewpoint.cart).is_empty() {
+          reached.lost_guest_cart += 1
+        }
+
         if answer.request.change is some(:cancel(cancel)) and not region.orders.has(cancel.order) {
           reached.cancel_before_order += 1
         }
 
-        if units_in(answer.after) != region.cart(answer.request.cart) {
+        if units_in(answer.after) != region.cart(answer.request.viewpoint.cart) {
           reached.ahead_of_region += 1
         }
 
@@ -611,7 +614,7 @@ fn carts_used(story: Story, turns: [Turn]) -> List<Cart> {
   for turn in turns {
     match turn.event {
       :answered(answer) =>
-        asked_about.get_or_insert(answer.device, Deque()).push_back(answer.request.cart)
+        asked_about.get_or_insert(answer.device, Deque()).push_back(answer.request.viewpoint.cart)
       :turned_down(device, _, _) => asked_about[device].push_back(none)
       :crashed(_) => {}
     }

@@ -1,7 +1,7 @@
 // The spec's promises, proved of the real replica. Nothing calls these functions.
 part proofs/promises, proofs/answers, proofs/removals
 
-import ./carts { Carts, Summary, Viewpoint }
+import ./carts { Carts, Summary }
 import ./changes {
   Cancel, Change, Checkout, Handover, OrderName, choose_units, shown_quantity, shown_units,
 }
@@ -434,8 +434,7 @@ fn answered(device: Device, region: Region) -> Answered {
   claim result.device.pending is none and result.device.cart == device.cart
   claim is_answer(result.reply.summary, device.carts, device.cart, result.region.carts)
   claim every unit: Unit {
-    viewpoint = Viewpoint { cart: device.cart, opened_with: device.opened_with }
-    if result.region.carts.was_taken_from(viewpoint, unit, result.region.disk.unshared()) {
+    if result.region.carts.was_taken_from(device.viewpoint(), unit, result.region.disk.unshared()) {
       result.reply.summary.takes(unit)
         or remembers(device.carts, unit.addition)
         or any line in result.reply.summary.lines { line.addition == unit.addition }

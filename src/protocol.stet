@@ -15,16 +15,13 @@ pub data Listing { orders: List<Order> = [], sign_ins: List<SignIn> = [] }
 
 pub data Request {
   number: Int,  // A device repeats a request with the same number until it's answered.
-  cart: Cart,
-  opened_with: Cart,           // A guest's device may yet see that cart's units, as any shopper's.
+  viewpoint: Viewpoint,
   remembered: List<Addition>,  // The device wants to know what has become of these.
   change: Change?,             // None just looks at the cart.
   // The earliest that the device has heard of from its guest cart, or for a cancel, the order's.
   known_sign_in: SignIn? = none,
   query: OrderQuery? = none,
 }
-
-pub fn Request.viewpoint(self) -> Viewpoint { Viewpoint { cart: @cart, opened_with: @opened_with } }
 
 pub type Refusal =
   | out_of_date  // Some of the checkout's units have been bought or removed.

@@ -229,7 +229,7 @@ pub fn Region.serve(edit self, request: Request) -> Reply {
 
   // The reply is to this request, and shows the cart as it is after the change.
   claim result.number == request.number
-  claim result.summary.describes(@carts, request.viewpoint(), request.remembered, @disk.unshared())
+  claim result.summary.describes(@carts, request.viewpoint, request.remembered, @disk.unshared())
 
   claim every peer: Text { @disk.copied_from(peer) == (old @disk).copied_from(peer) }
   claim every peer: Text {
@@ -246,8 +246,13 @@ pub fn Region.serve(edit self, request: Request) -> Reply {
   }
 
   // The device may move to a peer that's behind, which would offer it units that are gone.
-  summary = @carts.summary(request.viewpoint(), request.remembered, @disk.unshared())
-  listing = if request.query is some(query) { @listing(request.cart, query) } else { Listing {} }
+  summary = @carts.summary(request.viewpoint, request.remembered, @disk.unshared())
+  listing = if request.query is some(query) {
+    @listing(request.viewpoint.cart, query)
+  } else {
+    Listing {}
+  }
+
   Reply { number: request.number, refusal, summary, listing }
 }
 

@@ -1,3 +1,4 @@
+import ./carts { Viewpoint }
 import ./changes { Cut }
 import ./guests { SignIn }
 import ./samples { addition, ann, at, line }
@@ -11,8 +12,7 @@ fn checkout(time: Int) -> Change {
 fn Region.ask(edit self, change: Change?) -> Reply {
   @serve(Request {
     number: 1,
-    cart: ann,
-    opened_with: ann,
+    viewpoint: Viewpoint { cart: ann, opened_with: ann },
     remembered: [addition(1, 3, "milk")],
     change,
   })
@@ -55,11 +55,20 @@ test "a reply says that a remembered addition is used up" {
 
 test "a reply tells of an addition that left the cart, until every peer knows that" {
   var region = region_after([milk, checkout(2)])
-  look = Request { number: 1, cart: ann, opened_with: ann, remembered: [], change: none }
+  look = Request {
+    number: 1,
+    viewpoint: Viewpoint { cart: ann, opened_with: ann },
+    remembered: [],
+    change: none,
+  }
+
   region.note_fetch("west", Fetch { start: 2 })
   expect region.serve(look).summary.taken == [line(1, 3, "milk", gone: 3)]
   bob = Cart.shopper("bob")
-  expect region.serve(Request { ..look, cart: bob, opened_with: bob }).summary.taken == []
+  expect region.serve(Request {
+    ..look,
+    viewpoint: Viewpoint { cart: bob, opened_with: bob },
+  }).summary.taken == []
 
   region.note_fetch("north", Fetch { start: 2 })
   expect region.serve(look).summary.taken == []
@@ -89,8 +98,7 @@ test "a sign-in that's refused on the device's word saves nothing, however often
   first = SignIn { stamp: at(2), shopper: "ann", guest: "visitor" }
   request = Request {
     number: 3,
-    cart: :shopper("bob"),
-    opened_with: :guest("visitor"),
+    viewpoint: Viewpoint { cart: :shopper("bob"), opened_with: :guest("visitor") },
     remembered: [],
     change: :sign_in(SignIn { ..first, stamp: at(3), shopper: "bob" }),
     known_sign_in: first,
@@ -227,8 +235,7 @@ fn Region.cancel_as_bob(edit self, time: Int) -> Refusal? {
   cancel = Cancel { stamp: at(time), order: changes.OrderName { device: "phone", number: 1 } }
   request = Request {
     number: time,
-    cart: :shopper("bob"),
-    opened_with: :shopper("bob"),
+    viewpoint: Viewpoint { cart: :shopper("bob"), opened_with: :shopper("bob") },
     remembered: [],
     change: :cancel(cancel),
     known_sign_in: signed_in(5, "bob"),

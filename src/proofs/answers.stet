@@ -106,10 +106,9 @@ proof fn is_told_or_shared(device: Device, region: Region, unit: Unit) {
       or any change in disk.journal[..disk.shared_size()] { change.ends(unit) }
   }
 
-  viewpoint = Viewpoint { cart: device.cart, opened_with: device.opened_with }
   if has_left(after.region, device, unit) {
-    prove after.region.carts.was_taken_from(viewpoint, unit, disk.journal)
-    if after.region.carts.was_taken_from(viewpoint, unit, disk.unshared())
+    prove after.region.carts.was_taken_from(device.viewpoint(), unit, disk.journal)
+    if after.region.carts.was_taken_from(device.viewpoint(), unit, disk.unshared())
         and after.region.carts.tally.gone(unit.addition) is some(gone) {
       prove after.reply.summary.takes(unit)
         or after.reply.summary.lines.has(Line { addition: unit.addition, gone })
