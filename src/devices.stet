@@ -1,9 +1,9 @@
 // The rules that a phone or a laptop follows. It has one request open at a time.
 import ./carts { Carts, Viewpoint }
-import ./changes { Cancel, Change, Checkout, OrderName }
+import ./changes { Cancel, Checkout, OrderName }
 import ./guests { Guests, SignIn }
 import ./orders { Order, Orders }
-import ./protocol { OrderQuery, Reply, Request }
+import ./protocol { Operation, OrderQuery, Reply, Request }
 import ./screens { Screens }
 import ./units { Addition, Cart, Count, Line, Stamp, Unit }
 
@@ -67,7 +67,7 @@ pub type Device {
   }
 
   // It removes or buys only units that the device knows of, so the reply will cover them.
-  claim if @pending?.change is some(change) {
+  claim if @pending?.change() is some(change) {
     every unit: Unit {
       if change.ends(unit) { @carts.knows(unit) }
     }
@@ -89,16 +89,15 @@ pub type Device {
     }
   }
 
-  claim if @pending is some(request) and request.change is some(:sign_in(sign_in)) {
-    request.known_sign_in == @owners.winner(sign_in.guest)
+  claim if @pending is some(request) and request.operation is :sign_in(sign_in, known_owner) {
+    known_owner == @owners.winner(sign_in.guest)
   }
 
   // An open cancel is of an order that the device takes for its cart's, and says on what grounds.
-  claim if @pending is some(request) and request.change is some(:cancel(cancel)) {
+  claim if @pending is some(request) and request.operation is :cancel(cancel, own_sign_in) {
     @orders.placed.get(cancel.order) is some(checkout)
       and @owners.home(checkout.cart) == @cart
-      and request.known_sign_in
-        == if checkout.cart is :guest(guest) { @owners.winner(guest) } else { none }
+      and own_sign_in == if checkout.cart is :guest(guest) { @owners.winner(guest) } else { none }
   }
 
   // `owners` covers any sign-in that has had a say in its screens.
@@ -185,9 +184,11 @@ pub fn Device.seen_lines(self, asked_at: Size) -> List<Line> {
   })
 }
 
-fn Device.change_for(self, intent: Intent, stamp: Stamp) -> Change? {
+fn Device.operation_for(self, intent: Intent, stamp: Stamp) -> Operation {
   match intent.action {
-    :look | :move_to(_) | :orders => none
+    :look | :move_to(_) => :look
+    :orders =>
+      :list_orders(OrderQuery { carts: @owners.sources(@cart).keys(), known: @orders.all() })
     :add(count, item) => :add(Addition { stamp, cart: @cart, item, count })
     :remove(count, item) => {
       cuts = changes.choose_units(@seen_lines(intent.asked_at), item, count) else {
@@ -207,22 +208,18 @@ fn Device.change_for(self, intent: Intent, stamp: Stamp) -> Change? {
     }
     :sign_in(shopper) => {
       :guest(guest) = @opened_with else fail Mistake.no_guest_cart
-      :sign_in(SignIn { stamp, shopper, guest })
+      :sign_in(SignIn { stamp, shopper, guest }, @owners.winner(guest))
     }
     :cancel(order) => {
       if not @can_cancel(order) { fail Mistake.no_such_order }
-      if @orders.settlements.has(order) { none } else { :cancel(Cancel { stamp, order }) }
+      if @orders.settlements.has(order) { return :look }
+      source = @orders.placed[order].cart
+      :cancel(
+        Cancel { stamp, order },
+        if source is :guest(guest) { @owners.winner(guest) } else { none },
+      )
     }
   }
-}
-
-fn Device.known_sign_in(self, action: Action) -> SignIn? {
-  source = if action is :cancel(order) { @orders.placed[order].cart } else { @opened_with }
-  if source is :guest(guest) { @owners.winner(guest) } else { none }
-}
-
-fn Device.order_query(self) -> OrderQuery {
-  OrderQuery { carts: @owners.sources(@cart).keys(), known: @orders.all() }
 }
 
 // Opens a request, which is to be sent to the device's region until `finish` takes a reply. The
@@ -274,17 +271,19 @@ pub fn Device.begin(edit self, intent: Intent, now: Int) {
 
   // A checkout is for exactly the units on the screen that count as seen.
   claim if succeeds and action is :checkout {
-    @pending is some(request) and request.change is some(:checkout(checkout)) and every unit: Unit {
-      checkout.buys(unit)
-        == ((old @carts).holds(old @cart, unit)
-          and ((old @screens).had_shown(unit.addition, intent.asked_at)
-            or unit.addition.stamp.device == @name))
-    }
+    @pending is some(request)
+      and request.change() is some(:checkout(checkout))
+      and every unit: Unit {
+        checkout.buys(unit)
+          == ((old @carts).holds(old @cart, unit)
+            and ((old @screens).had_shown(unit.addition, intent.asked_at)
+              or unit.addition.stamp.device == @name))
+      }
   }
 
   // A removal is for the oldest of those.
   claim if succeeds and action is :remove(count, item) {
-    @pending?.change is some(:remove(cuts, from))
+    @pending?.change() is some(:remove(cuts, from))
       and from == @cart
       and changes.takes_top_units(cuts, seen, item, count)
       and every cut in cuts { seen.has(cut.line) }
@@ -294,20 +293,20 @@ pub fn Device.begin(edit self, intent: Intent, now: Int) {
   claim if succeeds {
     stamp = Stamp { time: @clock, device: @name }
     match action {
-      :look | :move_to(_) | :orders => @pending?.change is none
-      :add(count, item) => @pending?.change == :add(Addition { stamp, cart: @cart, item, count })
+      :look | :move_to(_) | :orders => @pending?.change() is none
+      :add(count, item) => @pending?.change() == :add(Addition { stamp, cart: @cart, item, count })
       :sign_in(shopper) => @opened_with is :guest(guest)
-        and @pending?.change == :sign_in(SignIn { stamp, shopper, guest })
-      :checkout => @pending?.change
+        and @pending?.change() == :sign_in(SignIn { stamp, shopper, guest })
+      :checkout => @pending?.change()
         == :checkout(Checkout { stamp, cart: @cart, lines: seen, number: @next_order })
-      :cancel(order) if @orders.settlements.has(order) => @pending?.change is none
-      :cancel(order) => @pending?.change == :cancel(Cancel { stamp, order })
+      :cancel(order) if @orders.settlements.has(order) => @pending?.change() is none
+      :cancel(order) => @pending?.change() == :cancel(Cancel { stamp, order })
       :remove(_, _) => true
     }
   }
 
   time = max(now, @clock + 1)
-  change = @change_for(intent, Stamp { time, device: @name })
+  operation = @operation_for(intent, Stamp { time, device: @name })
   if intent.action is :sign_in(shopper) {
     @cart = :shopper(shopper)
     @screens.record(@carts.screen(@cart))
@@ -319,9 +318,7 @@ pub fn Device.begin(edit self, intent: Intent, now: Int) {
     number: time,
     viewpoint: @viewpoint(),
     remembered: @carts.tally.open_additions(),
-    change,
-    known_sign_in: @known_sign_in(intent.action),
-    query: if intent.action is :orders { @order_query() } else { none },
+    operation,
   }
 }
 
@@ -342,7 +339,7 @@ pub fn Device.finish(edit self, reply: Reply) -> Request? {
         or reply.listing.sign_ins.has(sign_in)
         or reply.refusal == :already_folded(sign_in)
         or reply.refusal == :not_own_order(sign_in)
-        or (reply.refusal is none and request.change == :sign_in(sign_in))
+        or (reply.refusal is none and request.change() == :sign_in(sign_in))
       if is_told {
         @owners.has_heard(sign_in)
       } else {
@@ -352,7 +349,7 @@ pub fn Device.finish(edit self, reply: Reply) -> Request? {
   }
 
   // It keeps an order or a cancel that was accepted, and a settlement that a refusal tells of.
-  claim if result?.change is some(change) and reply.refusal is none {
+  claim if result?.change() is some(change) and reply.refusal is none {
     match change {
       :checkout(checkout) if checkout.order_name() is some(name) => @orders.placed.has(name)
       :cancel(cancel) => @orders.cancelled.has(cancel.order)
@@ -365,7 +362,7 @@ pub fn Device.finish(edit self, reply: Reply) -> Request? {
   }
 
   // Only a checkout that's accepted uses up an order's number.
-  claim if result?.change is some(:checkout(_))
+  claim if result?.change() is some(:checkout(_))
       and reply.refusal is none
       and old @next_order is some(number) {
     @next_order is some(next) and next == number + 1
@@ -390,7 +387,7 @@ pub fn Device.finish(edit self, reply: Reply) -> Request? {
   @owners.fold_all(reply.listing.sign_ins)
   if reply.named_sign_in(request) is some(sign_in) { @owners.fold(sign_in) }
   @screens.record(@carts.screen(@cart))
-  if request.change is some(change) and reply.refusal is none {
+  if reply.refusal is none and request.change() is some(change) {
     @orders.apply(change)
     if change is :checkout(_) and @next_order is some(number) { @next_order = number + 1 }
   }

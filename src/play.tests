@@ -76,7 +76,7 @@ fn Witness.note_event(edit self, event: Event) {
   if event is :answered(answer) {
     edit watched = @devices.get_or_insert(answer.device, Watched {})
     watched.known.extend(units_in(answer.before + answer.after))
-    if answer.request.change is some(:add(addition)) {
+    if answer.request.change() is some(:add(addition)) {
       added = units_in([Line { addition, gone: 0 }])
       watched.known.extend(added)
       for at in 0..watched.asked.size { watched.asked[at].extend(added) }
@@ -97,7 +97,7 @@ data Owner { warehouse: Text?, orders: Set<OrderName> = Set(), cancels: Set<Orde
 fn Owner.note_event(edit self, event: Event) {
   :answered(answer) = event else return
   if answer.region != @warehouse or answer.refusal is not none { return }
-  match answer.request.change {
+  match answer.request.change() {
     some(:checkout(checkout)) => if checkout.order_name() is some(name) { @orders.add(name) }
     some(:cancel(cancel)) => @cancels.add(cancel.order)
     else => {}
@@ -226,7 +226,7 @@ fn Facts.refusal(self, answer: Answer, seen: Set<Unit>, knows: Facts) -> Refusal
     return :out_of_date
   }
 
-  if answer.request.change is some(:cancel(cancel)) {
+  if answer.request.change() is some(:cancel(cancel)) {
     if @settlements.get(cancel.order) is some(settlement) { return :already_settled(settlement) }
     :guest(guest) = knows.orders[cancel.order].cart else return none
     :shopper(shopper) = answer.request.viewpoint.cart else return none
@@ -234,7 +234,7 @@ fn Facts.refusal(self, answer: Answer, seen: Set<Unit>, knows: Facts) -> Refusal
     return if first.shopper == shopper { none } else { :not_own_order(first) }
   }
 
-  :sign_in(sign_in) = try answer.request.change else return none
+  :sign_in(sign_in) = try answer.request.change() else return none
   if @first_sign_in(sign_in.guest) is some(first) { return :already_folded(first) }
   known = try knows.first_sign_in(sign_in.guest)
   if known.shopper != sign_in.shopper { :already_folded(known) } else { none }
@@ -252,7 +252,7 @@ fn units_taken(answer: Answer, seen: Set<Unit>) -> List<Unit> {
 
 // The units that the request really removes or buys.
 fn units_named(answer: Answer) -> List<Unit> {
-  match answer.request.change {
+  match answer.request.change() {
     some(:remove(cuts, _)) => units_cut(cuts)
     some(:checkout(checkout)) => units_in(checkout.lines)
     else => []
@@ -273,7 +273,7 @@ fn Books.note(edit self, answer: Answer, seen: Set<Unit>) {
   expect units_named(answer) == units_taken(answer, seen)
   if answer.refusal is not none { return }
   var facts = Facts {}
-  match (answer.action, answer.request.change) {
+  match (answer.action, answer.request.change()) {
     (:add(count, item), some(:add(addition))) => {
       expect addition.count == count and addition.item == item
       expect addition.cart == answer.request.viewpoint.cart and not @changes.has(:add(addition))
@@ -289,7 +289,7 @@ fn Books.note(edit self, answer: Answer, seen: Set<Unit>) {
         if answer.action is :checkout { @sales.increment(unit) }
       }
 
-      if answer.request.change is some(:checkout(checkout)) {
+      if answer.request.change() is some(:checkout(checkout)) {
         earlier = @all.orders.count((name, _) => name.device == answer.device)
         name = OrderName { device: answer.device, number: earlier + 1 }
         expect checkout.order_name() == if @has_warehouse { name } else { none }
@@ -305,11 +305,11 @@ fn Books.note(edit self, answer: Answer, seen: Set<Unit>) {
       facts.cancels.add(order)
     }
     else => expect answer.action is :look | :move_to(_) | :orders | :cancel(_)
-      and answer.request.change is none
+      and answer.request.change() is none
   }
 
   @all.include(facts)
-  if answer.request.change is some(change) { @changes[change] = facts }
+  if answer.request.change() is some(change) { @changes[change] = facts }
 }
 
 // Goes through a region's journal once the story is over, for what was settled while it had the
@@ -365,7 +365,7 @@ fn Books.history(self, journal: [Change]) -> History {
 // accepted must have had none when it was saved. `answered_at` is the size of the journal when the
 // region last answered the device.
 fn History.check_refusal(self, answer: Answer, seen: Set<Unit>, knows: Facts, answered_at: Size) {
-  saved_at = @journal[..answer.journal_size].find_where(change => answer.request.change == change)
+  saved_at = @journal[..answer.journal_size].find_where(change => answer.request.change() == change)
   if answer.refusal is some(:not_own_order(_)) and answer.action is :cancel(name) {
     // The reason may have been true only for an earlier copy, whose reply was lost.
     since = @heard[answered_at..=answer.journal_size]
@@ -375,7 +375,7 @@ fn History.check_refusal(self, answer: Answer, seen: Set<Unit>, knows: Facts, an
     expect answer.refusal == @heard[saved_at else answer.journal_size].refusal(answer, seen, knows)
   }
 
-  expect (saved_at is not none) == (answer.request.change is not none and answer.refusal is none)
+  expect (saved_at is not none) == (answer.request.change() is not none and answer.refusal is none)
 
   // Between them, the device and the region had no reason to think the order another shopper's.
   if saved_at is some(at)
@@ -467,10 +467,10 @@ fn Viewer.check_listing(edit self, answer: Answer, region: Facts) {
 fn Viewer.check_orders(edit self, answer: Answer, region: Facts) {
   if answer.action is :orders { @check_listing(answer, region) }
   if answer.action is :cancel(name) {
-    expect (answer.request.change is none) == @heard.settlements.has(name)
+    expect (answer.request.change() is none) == @heard.settlements.has(name)
   }
 
-  match (answer.request.change, answer.refusal) {
+  match (answer.request.change(), answer.refusal) {
     (some(:checkout(checkout)), none) => if checkout.order_name() is some(name) {
       @heard.orders[name] = checkout
     }
@@ -524,7 +524,7 @@ fn Viewer.check_answer(edit self, answer: Answer, seen: Set<Unit>, region: Facts
   if answer.action is :move_to(name) { @region = name }
   expect answer.region == @region and answer.request.viewpoint.cart == @cart
   expect units_in(answer.before) == @screen()
-  if answer.request.change is some(:sign_in(sign_in)) { @check_sign_in(answer, sign_in, region) }
+  if answer.request.change() is some(:sign_in(sign_in)) { @check_sign_in(answer, sign_in, region) }
 
   @answered_at = answer.journal_size
   @check_orders(answer, region)
@@ -583,7 +583,8 @@ fn check_events(story: Story, turns: [Turn], histories: Map<Text, History>, edit
           reached.lost_guest_cart += 1
         }
 
-        if answer.request.change is some(:cancel(cancel)) and not region.orders.has(cancel.order) {
+        if answer.request.change() is some(:cancel(cancel))
+            and not region.orders.has(cancel.order) {
           reached.cancel_before_order += 1
         }
 
@@ -635,7 +636,7 @@ fn carts_used(story: Story, turns: [Turn]) -> List<Cart> {
 fn check_stamps(turns: [Turn]) {
   stamps = turns.sorted_by(turn => turn.sent).filter_map(turn => {
     :answered(answer) = turn.event else return none
-    match try answer.request.change {
+    match try answer.request.change() {
       :add(addition) => addition.stamp
       :checkout(checkout) => checkout.stamp
       :sign_in(sign_in) => sign_in.stamp

@@ -66,7 +66,7 @@ pub proof fn waiting_takes_nothing_unseen(
   require later.pending is none, later.screens.extends(asked.screens)
 
   claim if opened(later, asked.intent(action), now) returns some(request)
-      and request.change is some(change)
+      and request.change() is some(change)
       and change.ends(unit) {
     asked.screens.has_shown(unit.addition) or unit.addition.stamp.device == later.name
   }
@@ -136,7 +136,7 @@ fn removal(device: Device, count: Count, item: Text, asked_at: Size, now: Int) -
   claim (result is none) == (shown_quantity(seen, item) < count)
   claim if result is some(change) { removes_top_units(change, seen, item, count) }
 
-  opened(device, Intent { action: :remove(count, item), asked_at }, now)?.change
+  opened(device, Intent { action: :remove(count, item), asked_at }, now)?.change()
 }
 
 // Wherever a device's removal is applied, the top units that it had seen go. Every other unit
@@ -311,10 +311,11 @@ pub proof fn first_sign_in_folds_the_guest_cart(
   region: Region,
   request: Request,
   sign_in: SignIn,
+  known_owner: SignIn?,
   unit: Unit,
 ) {
-  require request.change == :sign_in(sign_in)
-  require request.known_sign_in is none or request.known_sign_in?.shopper == sign_in.shopper
+  require request.operation == :sign_in(sign_in, known_owner)
+  require known_owner is none or known_owner?.shopper == sign_in.shopper
   require every change in region.disk.journal {
     not (change is :sign_in(other) and other.guest == sign_in.guest)
   }
@@ -336,7 +337,7 @@ pub proof fn first_sign_in_folds_the_guest_cart(
 // of the region's carts, whoever sends it and whatever their clock says.
 pub proof fn later_sign_in_changes_nothing(region: Region, request: Request, earlier: SignIn) {
   require region.disk.journal.has(:sign_in(earlier))
-  require request.change is some(:sign_in(again)) and again.guest == earlier.guest
+  require request.change() is some(:sign_in(again)) and again.guest == earlier.guest
 
   claim identical(served(region, request).region.carts, region.carts)
 }
@@ -349,7 +350,7 @@ pub proof fn device_folds_for_no_other_shopper(
   request: Request,
   sign_in: SignIn,
 ) {
-  require device.pending == request, request.change == :sign_in(sign_in)
+  require device.pending == request, request.change() == :sign_in(sign_in)
   require device.owners.winner(sign_in.guest) is some(first) and first.shopper != sign_in.shopper
 
   spec after = served(region, request).region
@@ -365,7 +366,7 @@ pub proof fn stranger_cannot_cancel(
   cancel: Cancel,
   first: SignIn,
 ) {
-  require device.pending == request, request.change == :cancel(cancel)
+  require device.pending == request, request.change() == :cancel(cancel)
   require device.orders.placed.get(cancel.order)?.cart == :guest(first.guest)
   require device.cart is :shopper(shopper) and shopper != first.shopper
 
@@ -405,7 +406,7 @@ pub proof fn earliest_sign_in_wins(replica: Carts, heard: [Change], sign_in: Sig
 // Region's own claims say that its disk keeps its journal and its refused cancels.
 pub proof fn refusal_is_final(region: Region, later: Region, request: Request) {
   require every change in region.disk.journal { later.disk.journal.has(change) }
-  require request.change is some(change) and not later.disk.journal.has(change)
+  require request.change() is some(change) and not later.disk.journal.has(change)
 
   spec first = served(region, request)
   claim if first.reply.refusal is not none
@@ -417,7 +418,7 @@ pub proof fn refusal_is_final(region: Region, later: Region, request: Request) {
 
   prove later.carts.covers(region.carts)
 
-  if request.change is some(:cancel(cancel))
+  if request.change() is some(:cancel(cancel))
       and region.orders.settlements.get(cancel.order) is some(settlement) {
     prove later.disk.journal.has(:settle(settlement))
     prove later.orders.settlements.has(cancel.order)
@@ -444,7 +445,7 @@ fn answered(device: Device, region: Region) -> Answered {
   claim result.reply.summary.names_lost_carts(result.region.carts, device.cart)
   claim result.device.carts.has_merged(device.carts, result.reply.summary)
   claim result.device.shows_its_cart()
-  claim if device.pending?.change is some(change) and result.reply.refusal is none {
+  claim if device.pending?.change() is some(change) and result.reply.refusal is none {
     result.region.disk.journal.has(change)
   }
 
@@ -457,7 +458,7 @@ fn answered(device: Device, region: Region) -> Answered {
 // However a sign-in is answered, the device has then heard whose its guest cart is, even if that
 // cart is empty.
 pub proof fn signing_in_tells_the_owner(device: Device, region: Region, sign_in: SignIn) {
-  require device.pending?.change == :sign_in(sign_in)
+  require device.pending?.change() == :sign_in(sign_in)
 
   claim answered(device, region).device.owners.winner(sign_in.guest) is not none
 }
@@ -560,7 +561,7 @@ pub proof fn what_was_taken_leaves_the_screen(device: Device, region: Region, un
   require device.pending is not none
 
   spec after = answered(device, region)
-  claim if device.pending?.change is some(change)
+  claim if device.pending?.change() is some(change)
       and change.ends(unit)
       and after.reply.refusal is none {
     after.device.carts.is_gone(unit)

@@ -1,6 +1,6 @@
 // The messages that devices and regions exchange. Any of them may be lost, repeated or late.
 import ./carts { Summary, Viewpoint }
-import ./changes { Change, Settlement }
+import ./changes { Cancel, Change, Checkout, Cut, Settlement }
 import ./guests { SignIn }
 import ./orders { Order }
 import ./units { Addition, Cart }
@@ -13,14 +13,36 @@ pub data OrderQuery { carts: List<Cart>, known: List<Order> }
 // What the region has heard of each order that may be the cart's, and whose their guest carts are.
 pub data Listing { orders: List<Order> = [], sign_ins: List<SignIn> = [] }
 
+// What a device asks its region to do. The device may have heard more than the region has, so a
+// sign-in and a cancel each bring what it knows. `known_owner` is the earliest sign-in that it has
+// heard of from its guest cart, and `own_sign_in` is the one that made a guest's order its
+// shopper's.
+pub type Operation =
+  | look
+  | list_orders(OrderQuery)
+  | add(Addition)
+  | remove(List<Cut>, from: Cart)
+  | checkout(Checkout)
+  | sign_in(SignIn, known_owner: SignIn?)
+  | cancel(Cancel, own_sign_in: SignIn?)
+
 pub data Request {
   number: Int,  // A device repeats a request with the same number until it's answered.
   viewpoint: Viewpoint,
   remembered: List<Addition>,  // The device wants to know what has become of these.
-  change: Change?,             // None just looks at the cart.
-  // The earliest that the device has heard of from its guest cart, or for a cancel, the order's.
-  known_sign_in: SignIn? = none,
-  query: OrderQuery? = none,
+  operation: Operation,
+}
+
+// What the region saves if it accepts the request.
+pub fn Request.change(self) -> Change? {
+  match @operation {
+    :look | :list_orders(_) => none
+    :add(addition) => :add(addition)
+    :remove(cuts, from) => :remove(cuts, from)
+    :checkout(checkout) => :checkout(checkout)
+    :sign_in(sign_in, _) => :sign_in(sign_in)
+    :cancel(cancel, _) => :cancel(cancel)
+  }
 }
 
 pub type Refusal =
@@ -34,9 +56,9 @@ pub data Reply { number: Int, refusal: Refusal?, summary: Summary, listing: List
 // The answer to a sign-in, or to a cancel of another shopper's order, says whose the guest cart is,
 // even if there are no units to show from it.
 pub fn Reply.named_sign_in(self, request: Request) -> SignIn? {
-  match (@refusal, request.change) {
+  match (@refusal, request.operation) {
     (some(:already_folded(first) | :not_own_order(first)), _) => first
-    (none, some(:sign_in(accepted))) => accepted
+    (none, :sign_in(accepted, _)) => accepted
     else => none
   }
 }

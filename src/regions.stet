@@ -3,7 +3,7 @@ import ./carts { Carts }
 import ./changes { Cancel, Change, Checkout, Handover, Settlement }
 import ./guests { SignIn }
 import ./orders { Order, Orders }
-import ./protocol { Batch, Fetch, Listing, OrderQuery, Refusal, Reply, Request }
+import ./protocol { Batch, Fetch, Listing, Operation, OrderQuery, Refusal, Reply, Request }
 import ./units { Cart, Unit }
 import ./warehouse { has_cancel, is_last_handover, is_sound }
 
@@ -123,20 +123,19 @@ fn Region.rival_of(self, own: SignIn) -> SignIn? {
 
 // No reason for refusing can stop being true, so a late copy of a refused request is refused
 // too. A copy of an accepted request is accepted again, in case the first reply was lost.
-fn Region.refusal(self, change: Change, known_sign_in: SignIn?) -> Refusal? {
-  if @saved.has(change) { return none }
-  match change {
-    :add(_) | :remove(_, _) | :settle(_) | :hand_over(_) => none
+fn Region.refusal(self, operation: Operation) -> Refusal? {
+  match operation {
+    :look | :list_orders(_) | :add(_) | :remove(_, _) => none
     :checkout(checkout) => if @is_out_of_date(checkout) { :out_of_date } else { none }
-    :sign_in(sign_in) => {
+    :sign_in(sign_in, known_owner) => {
       if @carts.guests.winner(sign_in.guest) is some(first) { return :already_folded(first) }
-      known = try known_sign_in
+      known = try known_owner
       if known.shopper == sign_in.shopper { none } else { :already_folded(known) }
     }
-    :cancel(cancel) => {
+    :cancel(cancel, own_sign_in) => {
       if @orders.settlements.get(cancel.order) is some(done) { return :already_settled(done) }
       if @disk.refused_cancels.get(cancel) is some(first) { return :not_own_order(first) }
-      :not_own_order(try @rival_of(try known_sign_in))
+      :not_own_order(try @rival_of(try own_sign_in))
     }
   }
 }
@@ -155,30 +154,31 @@ pub fn Region.serve(edit self, request: Request) -> Reply {
   spec journal = old @disk.journal
 
   // A change is saved, once, before it's reported as done. Nothing else is saved.
-  claim if request.change is some(change) and result.refusal is none and not journal.has(change) {
+  claim if request.change() is some(change) and result.refusal is none and not journal.has(change) {
     @disk.journal == journal + [change]
   } else {
     @disk.journal == journal
   }
 
   // Additions and removals are never refused, and nor is a repeat of anything that was accepted.
-  claim if request.change is some(change)
+  claim if request.change() is some(change)
       and (change is :add(_) | :remove(_, _) or journal.has(change)) {
     result.refusal is none
   }
 
   // A new checkout is refused just if the region knows that one of its units is gone.
-  claim if request.change is some(:checkout(checkout)) and not journal.has(:checkout(checkout)) {
+  claim if request.change() is some(:checkout(checkout)) and not journal.has(:checkout(checkout)) {
     (result.refusal is not none)
       == any unit: Unit { checkout.buys(unit) and (old @carts).is_gone(unit) }
   }
 
   // A new sign-in is refused just if the region knows whose the guest cart is, or else the device
   // has heard that it's another shopper's. The refusal says whose.
-  claim if request.change is some(:sign_in(sign_in)) and not journal.has(:sign_in(sign_in)) {
+  claim if request.operation is :sign_in(sign_in, known_owner)
+      and not journal.has(:sign_in(sign_in)) {
     match (old @carts).guests.winner(sign_in.guest) {
       some(first) => result.refusal == :already_folded(first)
-      none if request.known_sign_in is some(known) and known.shopper != sign_in.shopper =>
+      none if known_owner is some(known) and known.shopper != sign_in.shopper =>
         result.refusal == :already_folded(known)
       none => result.refusal is none
     }
@@ -187,12 +187,12 @@ pub fn Region.serve(edit self, request: Request) -> Reply {
   // A new cancel is refused if the region has heard that the order is settled, and is told how.
   // Otherwise it's refused just if it has been before, or the region knows that another shopper
   // signed in before the device's did. That refusal names the sign-in, and is saved.
-  claim if request.change is some(:cancel(cancel)) and not journal.has(:cancel(cancel)) {
+  claim if request.operation is :cancel(cancel, own_sign_in) and not journal.has(:cancel(cancel)) {
     if (old @orders).settlements.get(cancel.order) is some(settlement) {
       result.refusal == :already_settled(settlement)
     } else if (old @disk.refused_cancels).get(cancel) is some(first) {
       result.refusal == :not_own_order(first)
-    } else if request.known_sign_in is some(own)
+    } else if own_sign_in is some(own)
         and (old @carts).guests.winner(own.guest) is some(first)
         and first < own
         and first.shopper != own.shopper {
@@ -205,15 +205,15 @@ pub fn Region.serve(edit self, request: Request) -> Reply {
   // No other cancel is marked as refused.
   claim every cancel, _ in @disk.refused_cancels {
     (old @disk.refused_cancels).has(cancel)
-      or (request.change == :cancel(cancel) and result.refusal is not none)
+      or (request.change() == :cancel(cancel) and result.refusal is not none)
   }
 
   // A look is never refused, and a checkout for only one reason.
-  claim if request.change is none { result.refusal is none }
-  claim if request.change is some(:checkout(_)) { result.refusal is none | some(:out_of_date) }
+  claim if request.change() is none { result.refusal is none }
+  claim if request.change() is some(:checkout(_)) { result.refusal is none | some(:out_of_date) }
 
   // A region never sells a unit if it has heard of another checkout that bought it.
-  claim if request.change is some(:checkout(checkout)) and @disk.journal != journal {
+  claim if request.change() is some(:checkout(checkout)) and @disk.journal != journal {
     every unit: Unit {
       every change in journal {
         if change is :checkout(earlier) { not (earlier.buys(unit) and checkout.buys(unit)) }
@@ -221,7 +221,7 @@ pub fn Region.serve(edit self, request: Request) -> Reply {
     }
   }
 
-  claim if request.change is some(change) and @disk.journal != journal {
+  claim if request.change() is some(change) and @disk.journal != journal {
     @carts.follows(old @carts, change)
   } else {
     identical(@carts, old @carts)
@@ -237,8 +237,8 @@ pub fn Region.serve(edit self, request: Request) -> Reply {
   }
 
   var refusal: Refusal? = none
-  if request.change is some(change) {
-    refusal = @refusal(change, request.known_sign_in)
+  if request.change() is some(change) and not @saved.has(change) {
+    refusal = @refusal(request.operation)
     if refusal is none { @record(change) }
     if change is :cancel(cancel) and refusal is some(:not_own_order(first)) {
       @disk.refused_cancels[cancel] = first
@@ -247,7 +247,7 @@ pub fn Region.serve(edit self, request: Request) -> Reply {
 
   // The device may move to a peer that's behind, which would offer it units that are gone.
   summary = @carts.summary(request.viewpoint, request.remembered, @disk.unshared())
-  listing = if request.query is some(query) {
+  listing = if request.operation is :list_orders(query) {
     @listing(request.viewpoint.cart, query)
   } else {
     Listing {}
