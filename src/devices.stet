@@ -3,7 +3,7 @@ import ./carts { Carts, Viewpoint }
 import ./changes { Cancel, Checkout, OrderName }
 import ./guests { Guests, SignIn }
 import ./orders { Order, Orders }
-import ./protocol { Operation, OrderQuery, Reply, Request }
+import ./protocol { KnownOfOrder, Operation, OrderQuery, Reply, Request }
 import ./screens { Screens }
 import ./units { Addition, Cart, Count, Line, Stamp, Unit }
 
@@ -94,10 +94,12 @@ pub type Device {
   }
 
   // An open cancel is of an order that the device takes for its cart's, and says on what grounds.
-  claim if @pending is some(request) and request.operation is :cancel(cancel, own_sign_in) {
+  claim if @pending is some(request) and request.operation is :cancel(cancel, known) {
     @orders.placed.get(cancel.order) is some(checkout)
       and @owners.home(checkout.cart) == @cart
-      and own_sign_in == if checkout.cart is :guest(guest) { @owners.winner(guest) } else { none }
+      and known.settlement == @orders.settlements.get(cancel.order)
+      and known.own_sign_in
+        == if checkout.cart is :guest(guest) { @owners.winner(guest) } else { none }
   }
 
   // `owners` covers any sign-in that has had a say in its screens.
@@ -152,8 +154,14 @@ pub fn Device.listed_orders(self) -> List<Order> {
   @orders.placed_from(@owners.sources(@cart))
 }
 
-fn Device.can_cancel(self, order: OrderName) -> Bool {
-  @orders.placed.get(order) is some(checkout) and @owners.home(checkout.cart) == @cart
+// None unless the device holds the order as its present cart's.
+fn Device.known_of_own_order(self, order: OrderName) -> KnownOfOrder? {
+  checkout = try @orders.placed.get(order)
+  if @owners.home(checkout.cart) != @cart { return none }
+  KnownOfOrder {
+    own_sign_in: if checkout.cart is :guest(guest) { @owners.winner(guest) } else { none },
+    settlement: @orders.settlements.get(order),
+  }
 }
 
 // To be called when the shopper asks, even if the action has to wait for its turn.
@@ -211,13 +219,8 @@ fn Device.operation_for(self, intent: Intent, stamp: Stamp) -> Operation {
       :sign_in(SignIn { stamp, shopper, guest }, @owners.winner(guest))
     }
     :cancel(order) => {
-      if not @can_cancel(order) { fail Mistake.no_such_order }
-      if @orders.settlements.has(order) { return :look }
-      source = @orders.placed[order].cart
-      :cancel(
-        Cancel { stamp, order },
-        if source is :guest(guest) { @owners.winner(guest) } else { none },
-      )
+      known = @known_of_own_order(order) else fail Mistake.no_such_order
+      :cancel(Cancel { stamp, order }, known)
     }
   }
 }
@@ -299,7 +302,6 @@ pub fn Device.begin(edit self, intent: Intent, now: Int) {
         and @pending?.change() == :sign_in(SignIn { stamp, shopper, guest })
       :checkout => @pending?.change()
         == :checkout(Checkout { stamp, cart: @cart, lines: seen, number: @next_order })
-      :cancel(order) if @orders.settlements.has(order) => @pending?.change() is none
       :cancel(order) => @pending?.change() == :cancel(Cancel { stamp, order })
       :remove(_, _) => true
     }

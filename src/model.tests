@@ -378,7 +378,6 @@ fn Trial.perform(edit self, gadget: Gadget, action: Action) -> (Outcome, List<Ro
         if answer.request.change() is some(:add(added)) { @presses[added.stamp] = @model.presses }
         rows = @rows(answer.listed)
         outcomes.push(match answer.refusal {
-          none if action is :cancel(_) and answer.request.change() is none => :already_settled
           none => :done
           some(:out_of_date) => :out_of_date
           some(:already_folded(first)) => :already_folded(first.shopper)

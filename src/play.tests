@@ -227,7 +227,8 @@ fn Facts.refusal(self, answer: Answer, seen: Set<Unit>, knows: Facts) -> Refusal
   }
 
   if answer.request.change() is some(:cancel(cancel)) {
-    if @settlements.get(cancel.order) is some(settlement) { return :already_settled(settlement) }
+    settled = knows.settlements.get(cancel.order) else @settlements.get(cancel.order)
+    if settled is some(settlement) { return :already_settled(settlement) }
     :guest(guest) = knows.orders[cancel.order].cart else return none
     :shopper(shopper) = answer.request.viewpoint.cart else return none
     first = try Facts { sign_ins: @sign_ins.union(knows.sign_ins) }.first_sign_in(guest)
@@ -304,8 +305,8 @@ fn Books.note(edit self, answer: Answer, seen: Set<Unit>) {
       expect cancel.order == order
       facts.cancels.add(order)
     }
-    else => expect answer.action is :look | :move_to(_) | :orders | :cancel(_)
-      and answer.request.change() is none
+    else =>
+      expect answer.action is :look | :move_to(_) | :orders and answer.request.change() is none
   }
 
   @all.include(facts)
@@ -467,7 +468,7 @@ fn Viewer.check_listing(edit self, answer: Answer, region: Facts) {
 fn Viewer.check_orders(edit self, answer: Answer, region: Facts) {
   if answer.action is :orders { @check_listing(answer, region) }
   if answer.action is :cancel(name) {
-    expect (answer.request.change() is none) == @heard.settlements.has(name)
+    expect answer.request.change() is some(:cancel(cancel)) and cancel.order == name
   }
 
   match (answer.request.change(), answer.refusal) {
@@ -476,7 +477,7 @@ fn Viewer.check_orders(edit self, answer: Answer, region: Facts) {
     }
     (some(:cancel(cancel)), none) => @heard.cancels.add(cancel.order)
     (_, some(:not_own_order(first))) => @told.add(first)
-    (some(:cancel(cancel)), some(_)) =>
+    (some(:cancel(cancel)), some(_)) if not @heard.settlements.has(cancel.order) =>
       @heard.settlements[cancel.order] = region.settlements[cancel.order]
     else => {}
   }
@@ -566,7 +567,12 @@ fn check_events(story: Story, turns: [Turn], histories: Map<Text, History>, edit
       :answered(answer) => {
         history = histories[answer.region]
         edit viewer = viewers[answer.device]
-        knows = Facts { ..viewer.sign_ins(), orders: viewer.heard.orders }
+        knows = Facts {
+          ..viewer.sign_ins(),
+          orders: viewer.heard.orders,
+          settlements: viewer.heard.settlements,
+        }
+
         history.check_refusal(answer, turn.seen, knows, viewer.answered_at)
         region = history.heard[answer.journal_size]
         viewer.check_answer(answer, turn.seen, region)
@@ -577,15 +583,14 @@ fn check_events(story: Story, turns: [Turn], histories: Map<Text, History>, edit
           reached.only_device_knew += 1
         }
 
-        if answer.refusal is some(:already_settled(_)) { reached.already_settled += 1 }
+        if answer.action is :cancel(name) and not knows.settlements.has(name) {
+          if answer.refusal is some(:already_settled(_)) { reached.already_settled += 1 }
+          if not region.orders.has(name) { reached.cancel_before_order += 1 }
+        }
+
         if answer.refusal is some(:not_own_order(_)) { reached.not_own_order += 1 }
         if not region.lost_by(answer.request.viewpoint.cart).is_empty() {
           reached.lost_guest_cart += 1
-        }
-
-        if answer.request.change() is some(:cancel(cancel))
-            and not region.orders.has(cancel.order) {
-          reached.cancel_before_order += 1
         }
 
         if units_in(answer.after) != region.cart(answer.request.viewpoint.cart) {

@@ -379,6 +379,21 @@ pub proof fn stranger_cannot_cancel(
   }
 }
 
+// A device that has heard that an order is settled can't cancel it, even in a region that hasn't.
+pub proof fn settled_order_cannot_be_cancelled(
+  device: Device,
+  region: Region,
+  request: Request,
+  cancel: Cancel,
+) {
+  require device.pending == request, request.change() == :cancel(cancel)
+  require device.orders.settlements.has(cancel.order)
+
+  spec after = served(region, request)
+  claim after.region.disk.journal == region.disk.journal
+  claim region.disk.journal.has(:cancel(cancel)) or after.reply.refusal is some(:already_settled(_))
+}
+
 // Whatever a replica hears, a unit that a shopper added while signed in is in no other cart, and a
 // guest's is in no other guest's, nor with a shopper who never signed in from that guest cart.
 pub proof fn no_unit_goes_to_a_stranger(replica: Carts, heard: [Change], cart: Cart, unit: Unit) {

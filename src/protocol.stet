@@ -13,10 +13,13 @@ pub data OrderQuery { carts: List<Cart>, known: List<Order> }
 // What the region has heard of each order that may be the cart's, and whose their guest carts are.
 pub data Listing { orders: List<Order> = [], sign_ins: List<SignIn> = [] }
 
+// What a device has heard of the order that it cancels. `own_sign_in` is the one by which a guest's
+// order is its shopper's.
+pub data KnownOfOrder { own_sign_in: SignIn? = none, settlement: Settlement? = none }
+
 // What a device asks its region to do. The device may have heard more than the region has, so a
 // sign-in and a cancel each bring what it knows. `known_owner` is the earliest sign-in that it has
-// heard of from its guest cart, and `own_sign_in` is the one that made a guest's order its
-// shopper's.
+// heard of from its guest cart.
 pub type Operation =
   | look
   | list_orders(OrderQuery)
@@ -24,7 +27,7 @@ pub type Operation =
   | remove(List<Cut>, from: Cart)
   | checkout(Checkout)
   | sign_in(SignIn, known_owner: SignIn?)
-  | cancel(Cancel, own_sign_in: SignIn?)
+  | cancel(Cancel, KnownOfOrder)
 
 pub data Request {
   number: Int,  // A device repeats a request with the same number until it's answered.

@@ -3,7 +3,7 @@ import ./carts { Carts }
 import ./changes { Cancel, Change, Checkout, Handover, Settlement }
 import ./guests { SignIn }
 import ./orders { Order, Orders }
-import ./protocol { Batch, Fetch, Listing, Operation, OrderQuery, Refusal, Reply, Request }
+import ./protocol { Batch, Fetch, KnownOfOrder, Listing, OrderQuery, Refusal, Reply, Request }
 import ./units { Cart, Unit }
 import ./warehouse { has_cancel, is_last_handover, is_sound }
 
@@ -115,29 +115,43 @@ fn Region.is_out_of_date(self, checkout: Checkout) -> Bool {
   checkout.lines.any(line => @carts.tally.gone(line.addition) is some(gone) and gone > line.gone)
 }
 
-// The first sign-in from the same guest cart, if that was earlier and another shopper's.
-fn Region.rival_of(self, own: SignIn) -> SignIn? {
-  first = try @carts.guests.winner(own.guest)
-  if first < own and first.shopper != own.shopper { first } else { none }
+fn Region.sign_in_refusal(self, sign_in: SignIn, known_owner: SignIn?) -> Refusal? {
+  if @carts.guests.winner(sign_in.guest) is some(first) { return :already_folded(first) }
+  known = known_owner else return none
+  if known.shopper == sign_in.shopper { none } else { :already_folded(known) }
 }
 
-// No reason for refusing can stop being true, so a late copy of a refused request is refused
-// too. A copy of an accepted request is accepted again, in case the first reply was lost.
-fn Region.refusal(self, operation: Operation) -> Refusal? {
-  match operation {
-    :look | :list_orders(_) | :add(_) | :remove(_, _) => none
-    :checkout(checkout) => if @is_out_of_date(checkout) { :out_of_date } else { none }
-    :sign_in(sign_in, known_owner) => {
-      if @carts.guests.winner(sign_in.guest) is some(first) { return :already_folded(first) }
-      known = try known_owner
-      if known.shopper == sign_in.shopper { none } else { :already_folded(known) }
-    }
-    :cancel(cancel, own_sign_in) => {
-      if @orders.settlements.get(cancel.order) is some(done) { return :already_settled(done) }
-      if @disk.refused_cancels.get(cancel) is some(first) { return :not_own_order(first) }
-      :not_own_order(try @rival_of(try own_sign_in))
-    }
+// Returns the refusal, if there is one. Whose an order is can change when a still earlier sign-in
+// turns up, so a refusal for that reason is saved.
+fn Region.judge_cancel(edit self, cancel: Cancel, known: KnownOfOrder) -> Refusal? {
+  if (@orders.settlements.get(cancel.order) else known.settlement) is some(settlement) {
+    return :already_settled(settlement)
   }
+
+  if @disk.refused_cancels.get(cancel) is some(first) { return :not_own_order(first) }
+  own = known.own_sign_in else return none
+  first = @carts.guests.winner(own.guest) else return none
+  if own <= first or first.shopper == own.shopper { return none }
+  @disk.refused_cancels[cancel] = first
+  :not_own_order(first)
+}
+
+// Saves the request's change, or says why not. A late copy of a refused request is refused too,
+// since each reason either stays true or is saved.
+fn Region.carry_out(edit self, request: Request) -> Refusal? {
+  change = request.change() else return none
+
+  // A copy of an accepted request is accepted again, in case the first reply was lost.
+  if @saved.has(change) { return none }
+  refusal: Refusal? = match request.operation {
+    :checkout(checkout) => if @is_out_of_date(checkout) { :out_of_date } else { none }
+    :sign_in(sign_in, known_owner) => @sign_in_refusal(sign_in, known_owner)
+    :cancel(cancel, known) => @judge_cancel(cancel, known)
+    :look | :list_orders(_) | :add(_) | :remove(_, _) => none
+  }
+
+  if refusal is none { @record(change) }
+  refusal
 }
 
 fn Region.listing(self, cart: Cart, query: OrderQuery) -> Listing {
@@ -184,15 +198,15 @@ pub fn Region.serve(edit self, request: Request) -> Reply {
     }
   }
 
-  // A new cancel is refused if the region has heard that the order is settled, and is told how.
+  // A new cancel is refused if the region or the device has heard that the order is settled.
   // Otherwise it's refused just if it has been before, or the region knows that another shopper
   // signed in before the device's did. That refusal names the sign-in, and is saved.
-  claim if request.operation is :cancel(cancel, own_sign_in) and not journal.has(:cancel(cancel)) {
-    if (old @orders).settlements.get(cancel.order) is some(settlement) {
+  claim if request.operation is :cancel(cancel, known) and not journal.has(:cancel(cancel)) {
+    if ((old @orders).settlements.get(cancel.order) else known.settlement) is some(settlement) {
       result.refusal == :already_settled(settlement)
     } else if (old @disk.refused_cancels).get(cancel) is some(first) {
       result.refusal == :not_own_order(first)
-    } else if own_sign_in is some(own)
+    } else if known.own_sign_in is some(own)
         and (old @carts).guests.winner(own.guest) is some(first)
         and first < own
         and first.shopper != own.shopper {
@@ -236,14 +250,7 @@ pub fn Region.serve(edit self, request: Request) -> Reply {
     @disk.acknowledged_by(peer) == (old @disk).acknowledged_by(peer)
   }
 
-  var refusal: Refusal? = none
-  if request.change() is some(change) and not @saved.has(change) {
-    refusal = @refusal(request.operation)
-    if refusal is none { @record(change) }
-    if change is :cancel(cancel) and refusal is some(:not_own_order(first)) {
-      @disk.refused_cancels[cancel] = first
-    }
-  }
+  refusal = @carry_out(request)
 
   // The device may move to a peer that's behind, which would offer it units that are gone.
   summary = @carts.summary(request.viewpoint, request.remembered, @disk.unshared())

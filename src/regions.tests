@@ -1,4 +1,5 @@
 import ./changes { Cut }
+import ./protocol { Operation }
 import ./samples { addition, ann, bob, cancel, line, region_named, request, sign_in, visitor }
 
 const milk = addition(1, 3, "milk")
@@ -158,10 +159,10 @@ test "what was shipped before a crash isn't shipped again" {
 }
 
 test "a repeat of a cancel is accepted after the order is settled, and a new one is refused" {
-  var east = region_after([:cancel(cancel(6, 1), none), :checkout(buy_milk(5, 1))])
+  var east = region_after([:cancel(cancel(6, 1), KnownOfOrder {}), :checkout(buy_milk(5, 1))])
   expect east.ship_counts() == [(1, 0)]
-  expect east.ask(:cancel(cancel(6, 1), none)).refusal is none
-  expect east.ask(:cancel(cancel(7, 1), none)).refusal is some(:already_settled(_))
+  expect east.ask(:cancel(cancel(6, 1), KnownOfOrder {})).refusal is none
+  expect east.ask(:cancel(cancel(7, 1), KnownOfOrder {})).refusal is some(:already_settled(_))
 }
 
 fn Region.copy_from(edit self, peer: Region) {
@@ -208,7 +209,9 @@ test "old news of a handover doesn't bring the warehouse back" {
 
 // Bob's device knows only of his sign-in at time 5, and cancels the guest's order at `time`.
 fn Region.cancel_as_bob(edit self, time: Int) -> Refusal? {
-  @serve(request(:cancel(cancel(time, 1), sign_in(5, "bob")), bob)).refusal
+  @serve(
+    request(:cancel(cancel(time, 1), KnownOfOrder { own_sign_in: sign_in(5, "bob") }), bob)
+  ).refusal
 }
 
 test "a cancel goes by the earliest sign-in, even if the region hasn't heard of the order" {
@@ -231,4 +234,12 @@ test "that an order is settled is said before whose it is" {
   var east = region_after([:sign_in(sign_in(4, "ann"), none), :checkout(buy_milk(2, 1))])
   expect east.ship_counts() == [(1, 3)]
   expect east.cancel_as_bob(7) is some(:already_settled(_))
+}
+
+test "a cancel is refused on the device's word that the order is settled, and nothing is saved" {
+  var east = region_after([:checkout(buy_milk(2, 1))]), west = region_named("west")
+  settlement = east.ship()[0].settlement else panic("ship returns settled orders")
+  reply = west.ask(:cancel(cancel(7, 1), KnownOfOrder { settlement }))
+  expect reply.refusal == :already_settled(settlement)
+  expect west.disk.journal.is_empty() and west.disk.refused_cancels.is_empty()
 }

@@ -85,12 +85,7 @@ fn answer_text(answer: Answer) -> Text {
     some(:already_folded(first)) => "the guest cart was already {first.shopper}'s; {shows}"
     some(:already_settled(_)) => "already settled; {shows}"
     some(:not_own_order(first)) => "the order is {first.shopper}'s; {shows}"
-    // A device that knows that the order is settled only looks.
-    none if answer.action is :cancel(_) => if answer.request.operation is :look {
-      "already settled; {shows}"
-    } else {
-      "asked to cancel; {shows}"
-    }
+    none if answer.action is :cancel(_) => "asked to cancel; {shows}"
     none if answer.action is :orders =>
       with_rows("lists {answer.listed.size}; {shows}", answer.listed)
     none => if answer.request.operation is :checkout(checkout) {
