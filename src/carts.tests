@@ -1,5 +1,5 @@
-import ./changes { Checkout, choose_units, quantity }
-import ./samples { addition, ann, at }
+import ./changes { choose_units, quantity }
+import ./samples { addition, ann, bob, checkout, sign_in, visitor }
 
 fn milk_after(history: [Change], cart: Cart = ann) -> i128 {
   quantity(Carts.of(history).screen(cart), "milk")
@@ -9,9 +9,7 @@ fn remove_one(seen: [Change]) -> Change {
   :remove(choose_units(Carts.of(seen).screen(ann), "milk", 1) else panic("there's no milk"), ann)
 }
 
-fn check_out(seen: [Change]) -> Change {
-  :checkout(Checkout { stamp: at(99), cart: ann, lines: Carts.of(seen).screen(ann) })
-}
+fn check_out(seen: [Change]) -> Change { :checkout(checkout(99, Carts.of(seen).screen(ann))) }
 
 const three: Change = :add(addition(1, 3, "milk"))
 const two_more: Change = :add(addition(2, 2, "milk"))
@@ -28,7 +26,7 @@ test "two devices that remove the same unit lower the quantity by one" {
   expect milk_after([three, remove_one([three]), remove_one([three])]) == 2
 }
 
-test "they choose the same unit even if one has seen more, and in another order" {
+test "two devices choose the same unit even if one has seen more, and in another order" {
   expect milk_after([three, two_more, remove_one([three]), remove_one([two_more, three])]) == 4
 }
 
@@ -37,36 +35,36 @@ test "a removal that had seen another removal takes a second unit" {
   expect milk_after([three, first, remove_one([three, first])]) == 1
 }
 
-const visitor: Cart = :guest("visitor")
 const guest_milk: Change = :add(addition(3, 2, "milk", visitor))
 
-fn sign_in(time: Int, shopper: Str) -> Change {
-  :sign_in(guests.SignIn { stamp: at(time), shopper, guest: "visitor" })
-}
-
 test "signing in moves a guest's units to the shopper's cart" {
-  history = [three, guest_milk, sign_in(4, "ann")]
+  history = [three, guest_milk, :sign_in(sign_in(4, "ann"))]
   expect milk_after(history) == 5 and milk_after(history, visitor) == 0
 }
 
 test "a guest's units that the sign-in hadn't seen follow it" {
-  expect milk_after([sign_in(4, "ann"), guest_milk]) == 2
+  expect milk_after([:sign_in(sign_in(4, "ann")), guest_milk]) == 2
 }
 
 test "folding a guest cart in twice adds nothing, even after its units were bought" {
-  first = sign_in(4, "ann")
-  expect milk_after([guest_milk, first, sign_in(5, "ann")]) == 2
-  expect milk_after([guest_milk, first, check_out([guest_milk, first]), sign_in(5, "ann")]) == 0
+  first = Change.sign_in(sign_in(4, "ann"))
+  expect milk_after([guest_milk, first, :sign_in(sign_in(5, "ann"))]) == 2
+  expect milk_after([
+    guest_milk,
+    first,
+    check_out([guest_milk, first]),
+    :sign_in(sign_in(5, "ann")),
+  ]) == 0
 }
 
 test "of two shoppers, the one who signed in first gets the guest's units" {
-  var history = [guest_milk, sign_in(4, "bob"), sign_in(5, "ann")]
+  var history = [guest_milk, :sign_in(sign_in(4, "bob")), :sign_in(sign_in(5, "ann"))]
   if each(false, true) { history.reverse() }
-  expect milk_after(history, :shopper("bob")) == 2 and milk_after(history, ann) == 0
+  expect milk_after(history, bob) == 2 and milk_after(history, ann) == 0
 }
 
 test "sign-ins at the same time are settled the same way in either order" {
-  var history = [guest_milk, sign_in(4, "bob"), sign_in(4, "ann")]
+  var history = [guest_milk, :sign_in(sign_in(4, "bob")), :sign_in(sign_in(4, "ann"))]
   if each(false, true) { history.reverse() }
-  expect milk_after(history, :shopper("bob")) == 0 and milk_after(history, ann) == 2
+  expect milk_after(history, bob) == 0 and milk_after(history, ann) == 2
 }

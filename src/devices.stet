@@ -31,9 +31,13 @@ pub type Mistake =
 // A device merges each reply into a replica of its own. If it just showed the latest reply, units
 // would come back when it moved to a region that hadn't heard they were gone.
 //
-// `owners` has the replica's sign-ins, and also those that only a refusal, a sign-in or a listing
-// has named. It decides who the device may fold its guest cart in for, and whose an order is, and
-// has no say in which units are shown. `orders` has those that the device has placed or listed.
+// It keeps sign-ins for two jobs, which need different ones:
+// - `carts.guests` decides which units it shows. That has only those that came in a summary.
+// - `owners` decides who it may fold its guest cart in for, and whose an order is. That has every
+//   one that any reply has told of, since a summary may say nothing of an empty guest cart.
+//
+// With `carts.guests` alone, it could fold its guest cart in for a second shopper. With `owners`
+// alone, a refusal or a listing in one region would hide units that another has in the cart.
 pub type Device {
   pub readonly name: Text,
   pub readonly opened_with: Cart,
@@ -41,7 +45,7 @@ pub type Device {
   pub readonly region: Text,
   pub readonly carts: Carts,
   pub readonly owners: Guests,
-  pub readonly orders: Orders,
+  pub readonly orders: Orders,  // Those that it has placed or listed.
   pub readonly screens: Screens,
   pub readonly clock: Int = 0,
   pub readonly pending: Request? = none,
@@ -335,14 +339,9 @@ pub fn Device.finish(edit self, reply: Reply) -> Request? {
   claim result is none or @shows_its_cart()
 
   // The device hears of the sign-ins that the answer tells of, and makes up no others.
-  claim if result is some(request) {
+  claim if result is not none {
     every sign_in: SignIn {
-      is_told = reply.summary.sign_ins.has(sign_in)
-        or reply.listing.sign_ins.has(sign_in)
-        or reply.refusal == :already_folded(sign_in)
-        or reply.refusal == :not_own_order(sign_in)
-        or (reply.refusal is none and request.change() == :sign_in(sign_in))
-      if is_told {
+      if reply.summary.sign_ins.has(sign_in) or reply.owners.has(sign_in) {
         @owners.has_heard(sign_in)
       } else {
         @owners.winner(sign_in.guest) != sign_in or (old @owners).winner(sign_in.guest) == sign_in
@@ -385,9 +384,7 @@ pub fn Device.finish(edit self, reply: Reply) -> Request? {
   if @pending?.number != reply.number { return none }
   request = try @pending.take()
   @carts.merge(reply.summary)
-  @owners.fold_all(reply.summary.sign_ins)
-  @owners.fold_all(reply.listing.sign_ins)
-  if reply.named_sign_in(request) is some(sign_in) { @owners.fold(sign_in) }
+  @owners.fold_all(reply.sign_ins())
   @screens.record(@carts.screen(@cart))
   if reply.refusal is none and request.change() is some(change) {
     @orders.apply(change)
@@ -395,7 +392,7 @@ pub fn Device.finish(edit self, reply: Reply) -> Request? {
   }
 
   if reply.refusal is some(:already_settled(settlement)) { @orders.apply(:settle(settlement)) }
-  for order in reply.listing.orders {
+  for order in reply.orders {
     if @owners.home(order.checkout.cart) == @cart { @orders.merge(order) }
   }
 

@@ -478,6 +478,18 @@ pub proof fn signing_in_tells_the_owner(device: Device, region: Region, sign_in:
   claim answered(device, region).device.owners.winner(sign_in.guest) is not none
 }
 
+// A device that's refused because a guest cart or an order is another shopper's has then heard
+// that.
+pub proof fn refusal_tells_the_owner(device: Device, region: Region, first: SignIn) {
+  require device.pending is not none
+
+  spec after = answered(device, region)
+  claim if after.reply.refusal == :already_folded(first)
+      or after.reply.refusal == :not_own_order(first) {
+    after.device.owners.has_heard(first)
+  }
+}
+
 // An answer leaves nothing on the screen that the region knows is gone.
 pub proof fn screen_drops_what_is_gone(device: Device, region: Region, unit: Unit) {
   require device.pending is not none

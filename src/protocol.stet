@@ -10,9 +10,6 @@ import ./units { Addition, Cart }
 // knows.
 pub data OrderQuery { carts: List<Cart>, known: List<Order> }
 
-// What the region has heard of each order that may be the cart's, and whose their guest carts are.
-pub data Listing { orders: List<Order> = [], sign_ins: List<SignIn> = [] }
-
 // What a device has heard of the order that it cancels. `own_sign_in` is the one by which a guest's
 // order is its shopper's.
 pub data KnownOfOrder { own_sign_in: SignIn? = none, settlement: Settlement? = none }
@@ -54,17 +51,16 @@ pub type Refusal =
   | already_settled(Settlement)
   | not_own_order(first: SignIn)  // Another shopper has the guest cart that it was placed from.
 
-pub data Reply { number: Int, refusal: Refusal?, summary: Summary, listing: Listing }
-
-// The answer to a sign-in, or to a cancel of another shopper's order, says whose the guest cart is,
-// even if there are no units to show from it.
-pub fn Reply.named_sign_in(self, request: Request) -> SignIn? {
-  match (@refusal, request.operation) {
-    (some(:already_folded(first) | :not_own_order(first)), _) => first
-    (none, :sign_in(accepted, _)) => accepted
-    else => none
-  }
+pub data Reply {
+  number: Int,
+  refusal: Refusal?,
+  summary: Summary,      // All that has a say in the device's screen.
+  orders: List<Order>,   // For a listing, each order that may be the cart's.
+  owners: List<SignIn>,  // Whose each guest cart is that the sign-in, refusal or listing is about.
 }
+
+// Every sign-in that the reply tells of.
+pub fn Reply.sign_ins(self) -> List<SignIn> { @summary.sign_ins + @owners }
 
 // Asks a region for its journal from this position on. The position also acknowledges all before
 // it.

@@ -3,7 +3,7 @@ import ./carts { Carts }
 import ./changes { Cancel, Change, Checkout, Handover, Settlement }
 import ./guests { SignIn }
 import ./orders { Order, Orders }
-import ./protocol { Batch, Fetch, KnownOfOrder, Listing, OrderQuery, Refusal, Reply, Request }
+import ./protocol { Batch, Fetch, KnownOfOrder, Operation, OrderQuery, Refusal, Reply, Request }
 import ./units { Cart, Unit }
 import ./warehouse { has_cancel, is_last_handover, is_sound }
 
@@ -154,14 +154,28 @@ fn Region.carry_out(edit self, request: Request) -> Refusal? {
   refusal
 }
 
-fn Region.listing(self, cart: Cart, query: OrderQuery) -> Listing {
+fn Region.listing(self, cart: Cart, query: OrderQuery) -> List<Order> {
   carts = @carts.guests.sources(cart).union(Set.of(query.carts))
   others = query.known
     .filter(known => not (@orders.placed.has(known.name) and carts.has(known.checkout.cart)))
     .map(known => @orders.order(known.name, known.checkout))
-  listed = @orders.placed_from(carts) + others
-  sign_ins = @carts.guests.winners_of(Set.of(listed.map(order => order.checkout.cart)))
-  Listing { orders: listed, sign_ins }
+  @orders.placed_from(carts) + others
+}
+
+// An answer that turns on whose a guest cart is says whose, even if it has no units to show.
+fn Region.owners_to_name(
+  self,
+  operation: Operation,
+  refusal: Refusal?,
+  listed: [Order],
+) -> List<SignIn> {
+  match (refusal, operation) {
+    (some(:already_folded(first) | :not_own_order(first)), _) => [first]
+    (none, :sign_in(accepted, _)) => [accepted]
+    (none, :list_orders(_)) =>
+      @carts.guests.winners_of(Set.of(listed.map(order => order.checkout.cart)))
+    else => []
+  }
 }
 
 pub fn Region.serve(edit self, request: Request) -> Reply {
@@ -245,6 +259,17 @@ pub fn Region.serve(edit self, request: Request) -> Reply {
   claim result.number == request.number
   claim result.summary.describes(@carts, request.viewpoint, request.remembered, @disk.unshared())
 
+  // It names the sign-in that was accepted or that a refusal gives, and those that have the guest
+  // carts of the orders that it lists, and no others.
+  claim every sign_in: SignIn {
+    result.owners.has(sign_in)
+      == (result.refusal == :already_folded(sign_in)
+        or result.refusal == :not_own_order(sign_in)
+        or (result.refusal is none and request.change() == :sign_in(sign_in))
+        or (@carts.guests.winner(sign_in.guest) == sign_in
+          and any order in result.orders { order.checkout.cart == :guest(sign_in.guest) }))
+  }
+
   claim every peer: Text { @disk.copied_from(peer) == (old @disk).copied_from(peer) }
   claim every peer: Text {
     @disk.acknowledged_by(peer) == (old @disk).acknowledged_by(peer)
@@ -254,13 +279,14 @@ pub fn Region.serve(edit self, request: Request) -> Reply {
 
   // The device may move to a peer that's behind, which would offer it units that are gone.
   summary = @carts.summary(request.viewpoint, request.remembered, @disk.unshared())
-  listing = if request.operation is :list_orders(query) {
+  listed: List<Order> = if request.operation is :list_orders(query) {
     @listing(request.viewpoint.cart, query)
   } else {
-    Listing {}
+    []
   }
 
-  Reply { number: request.number, refusal, summary, listing }
+  owners = @owners_to_name(request.operation, refusal, listed)
+  Reply { number: request.number, refusal, summary, orders: listed, owners }
 }
 
 pub fn Region.has_warehouse(self) -> Bool {

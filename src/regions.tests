@@ -1,5 +1,4 @@
 import ./changes { Cut }
-import ./protocol { Operation }
 import ./samples { addition, ann, bob, cancel, line, region_named, request, sign_in, visitor }
 
 const milk = addition(1, 3, "milk")
