@@ -11,10 +11,12 @@ pub type Carts { pub readonly tally: Tally, pub readonly guests: Guests }
     }
   }
 
-pub spec fn Carts.knows(self, unit: Unit) -> Bool { @tally.gone(unit.addition) is not none }
+pub spec fn Carts.knows(self, unit: Unit) -> Bool {
+  @tally.gone_if_given(unit.addition) is not none
+}
 
 pub spec fn Carts.is_gone(self, unit: Unit) -> Bool {
-  unit.index < @tally.known_gone(unit.addition)
+  unit.index < @tally.gone_with_hearsay(unit.addition)
 }
 
 pub spec fn Carts.holds(self, cart: Cart, unit: Unit) -> Bool {
@@ -121,7 +123,7 @@ fn Carts.merge_lines(edit self, lines: [Line]) {
 
 pub spec fn Carts.shows(self, cart: Cart, line: Line) -> Bool {
   @guests.home(line.addition.cart) == cart
-    and @tally.gone(line.addition) == line.gone
+    and @tally.gone_if_given(line.addition) == line.gone
     and line.gone < line.addition.count
 }
 
@@ -160,7 +162,7 @@ pub fn Carts.screen(self, cart: Cart) -> List<Line> {
   var lines = @unsorted_lines(cart)
   lines.sort_by(line => line.addition.stamp)
   prove every unit: Unit {
-    if @holds(cart, unit) and @tally.gone(unit.addition) is some(gone) {
+    if @holds(cart, unit) and @tally.gone_if_given(unit.addition) is some(gone) {
       lines.has(Line { addition: unit.addition, gone })
     }
   }
@@ -224,7 +226,8 @@ pub spec fn Summary.describes(
   (every line: Line {
     @lines.has(line)
       == (replica.shows(viewpoint.cart, line)
-        or (replica.tally.gone(line.addition) == line.gone and remembered.has(line.addition)))
+        or (replica.tally.gone_if_given(line.addition) == line.gone
+          and remembered.has(line.addition)))
   })
     and (every unit: Unit {
       is_listed = remembered.has(unit.addition)
@@ -278,7 +281,7 @@ pub fn Carts.summary(
   }
 
   prove every line: Line {
-    if @tally.gone(line.addition) == line.gone {
+    if @tally.gone_if_given(line.addition) == line.gone {
       additions.has(line.addition) == (remembered.has(line.addition) or @shows(cart, line))
     }
   }

@@ -49,7 +49,8 @@ pub type Device {
   pub readonly screens: Screens,
   pub readonly clock: Int = 0,
   pub readonly pending: Request? = none,
-  pub readonly next_order: Count?,  // None if there's no warehouse.
+  pub readonly has_warehouse: Bool,       // With one, its checkouts are orders, and have numbers.
+  pub readonly next_checkout: Count = 1,  // Only those that are accepted count.
 }
   claim @screens.latest == @carts.screen(@cart)
 
@@ -66,7 +67,7 @@ pub type Device {
   claim if @pending is some(request) {
     request.viewpoint == @viewpoint() and every addition: Addition {
       request.remembered.has(addition)
-        == (@carts.tally.gone(addition) is some(gone) and gone < addition.count)
+        == (@carts.tally.gone_if_given(addition) is some(gone) and gone < addition.count)
     }
   }
 
@@ -121,7 +122,7 @@ pub fn Device.new(name: Str, cart: Cart, region: Str, has_warehouse: Bool = fals
   claim every guest: Text { result.carts.guests.winner(guest) is none }
   claim every guest: Text { result.owners.winner(guest) is none }
   claim every addition: Addition { not result.screens.has_shown(addition) }
-  claim if has_warehouse { result.next_order == 1 } else { result.next_order is none }
+  claim result.has_warehouse == has_warehouse and result.next_checkout == 1
 
   Device {
     name,
@@ -132,7 +133,7 @@ pub fn Device.new(name: Str, cart: Cart, region: Str, has_warehouse: Bool = fals
     owners: Guests.new(),
     orders: Orders.new(),
     screens: Screens.new(),
-    next_order: if has_warehouse { 1 } else { none },
+    has_warehouse,
   }
 }
 
@@ -216,7 +217,8 @@ fn Device.operation_for(self, intent: Intent, stamp: Stamp) -> Operation {
         fail if @screen().is_empty() { Mistake.empty_cart } else { Mistake.changed_while_waiting }
       }
 
-      :checkout(Checkout { stamp, cart: @cart, lines, number: @next_order })
+      number: Count? = if @has_warehouse { @next_checkout } else { none }
+      :checkout(Checkout { stamp, cart: @cart, lines, number })
     }
     :sign_in(shopper) => {
       :guest(guest) = @opened_with else fail Mistake.no_guest_cart
@@ -266,7 +268,8 @@ pub fn Device.begin(edit self, intent: Intent, now: Int) {
   }
 
   claim identical(@owners, old @owners)
-  claim identical(@orders, old @orders) and @next_order == old @next_order
+  claim identical(@orders, old @orders) and @next_checkout == old @next_checkout
+  claim @has_warehouse == old @has_warehouse
 
   // No two requests share a time, even if the device's clock stops or goes back.
   claim if succeeds {
@@ -304,8 +307,12 @@ pub fn Device.begin(edit self, intent: Intent, now: Int) {
       :add(count, item) => @pending?.change() == :add(Addition { stamp, cart: @cart, item, count })
       :sign_in(shopper) => @opened_with is :guest(guest)
         and @pending?.change() == :sign_in(SignIn { stamp, shopper, guest })
-      :checkout => @pending?.change()
-        == :checkout(Checkout { stamp, cart: @cart, lines: seen, number: @next_order })
+      :checkout => @pending?.change() == :checkout(Checkout {
+        stamp,
+        cart: @cart,
+        lines: seen,
+        number: if @has_warehouse { @next_checkout } else { none },
+      })
       :cancel(order) => @pending?.change() == :cancel(Cancel { stamp, order })
       :remove(_, _) => true
     }
@@ -362,14 +369,10 @@ pub fn Device.finish(edit self, reply: Reply) -> Request? {
     @orders.settlements.has(settlement.order)
   }
 
-  // Only a checkout that's accepted uses up an order's number.
-  claim if result?.change() is some(:checkout(_))
-      and reply.refusal is none
-      and old @next_order is some(number) {
-    @next_order is some(next) and next == number + 1
-  } else {
-    @next_order == old @next_order
-  }
+  // Only a checkout that's accepted uses up a number.
+  claim @next_checkout
+    == old @next_checkout
+      + if result?.change() is some(:checkout(_)) and reply.refusal is none { 1 } else { 0 }
 
   claim identical(self, Device {
     ..old self,
@@ -378,7 +381,7 @@ pub fn Device.finish(edit self, reply: Reply) -> Request? {
     orders: @orders,
     screens: @screens,
     pending: @pending,
-    next_order: @next_order,
+    next_checkout: @next_checkout,
   })
 
   if @pending?.number != reply.number { return none }
@@ -388,7 +391,7 @@ pub fn Device.finish(edit self, reply: Reply) -> Request? {
   @screens.record(@carts.screen(@cart))
   if reply.refusal is none and request.change() is some(change) {
     @orders.apply(change)
-    if change is :checkout(_) and @next_order is some(number) { @next_order = number + 1 }
+    if change is :checkout(_) { @next_checkout += 1 }
   }
 
   if reply.refusal is some(:already_settled(settlement)) { @orders.apply(:settle(settlement)) }

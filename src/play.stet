@@ -17,7 +17,7 @@ pub fn run(story: Story, faults: Faults, seed: Int, tell: fn(Str)) -> Text {
   }
 
   tell("the story is over, so every outage ends and every device looks")
-  play.world.settle()
+  play.world.recover()
   for event in play.world.take_events() { tell(report.event_text(event)) }
   if story.warehouse is not none {
     for note in play.ship() { tell(note) }
@@ -117,13 +117,13 @@ fn Play.show(self, cart: Cart) -> List<Text> {
   rows
 }
 
-fn Play.settled_region(self, name: Str) -> read Region {
-  @world.region(name) else panic("every region is up once the world has settled")
+fn Play.recovered_region(self, name: Str) -> read Region {
+  @world.region(name) else panic("every region is up once the world has recovered")
 }
 
 fn Play.agrees_with(self, first: Region) -> Bool {
   regions_agree = @world.region_names.all(name => {
-    @carts.all(cart => @settled_region(name).carts.screen(cart) == first.carts.screen(cart))
+    @carts.all(cart => @recovered_region(name).carts.screen(cart) == first.carts.screen(cart))
   })
 
   regions_agree and @world.device_names().all(name => {
@@ -133,7 +133,7 @@ fn Play.agrees_with(self, first: Region) -> Bool {
 }
 
 fn Play.closing_report(self) -> Text {
-  first = @settled_region(@world.region_names[0])
+  first = @recovered_region(@world.region_names[0])
   if not @agrees_with(first) {
     panic("regions and devices that have caught up show the same carts")
   }
@@ -144,7 +144,7 @@ fn Play.closing_report(self) -> Text {
   ]
 
   if @world.warehouse is some(name) {
-    sections.push(report.settled_section(@settled_region(name).orders.all()))
+    sections.push(report.settled_section(@recovered_region(name).orders.all()))
   }
 
   traffic = @world.network.traffic

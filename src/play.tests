@@ -92,9 +92,13 @@ fn Witness.note_event(edit self, event: Event) {
 
 // Where the transcript last said that the warehouse is, and the orders and cancels that were
 // accepted in whichever region it said at the time.
-data Owner { warehouse: Text?, orders: Set<OrderName> = Set(), cancels: Set<OrderName> = Set() }
+data WarehouseWatch {
+  warehouse: Text?,
+  orders: Set<OrderName> = Set(),
+  cancels: Set<OrderName> = Set(),
+}
 
-fn Owner.note_event(edit self, event: Event) {
+fn WarehouseWatch.note_event(edit self, event: Event) {
   :answered(answer) = event else return
   if answer.region != @warehouse or answer.refusal is not none { return }
   match answer.request.change() {
@@ -104,7 +108,7 @@ fn Owner.note_event(edit self, event: Event) {
   }
 }
 
-fn Owner.check_step(edit self, step: Step, notes: [Text], play: Play) {
+fn WarehouseWatch.check_step(edit self, step: Step, notes: [Text], play: Play) {
   warehouse = copy @warehouse else return
   if step is :move_warehouse(to) and notes[0].ends_with("moved from {warehouse}") {
     @warehouse = to
@@ -126,7 +130,7 @@ fn Owner.check_step(edit self, step: Step, notes: [Text], play: Play) {
 }
 
 fn Play.watch(edit self, story: Story) -> List<Turn> {
-  var witness = Witness {}, owner = Owner { warehouse: story.warehouse }
+  var witness = Witness {}, watch = WarehouseWatch { warehouse: story.warehouse }
   for step in story.steps {
     if step is :open(device, _, _) { witness.note_line(device, :look, []) }
     if step is :act(device, action, _) {
@@ -136,14 +140,14 @@ fn Play.watch(edit self, story: Story) -> List<Turn> {
     notes = @perform(step)
     for event in @world.take_events() {
       witness.note_event(event)
-      owner.note_event(event)
+      watch.note_event(event)
     }
 
-    owner.check_step(step, notes, self)
+    watch.check_step(step, notes, self)
   }
 
   for device in @world.device_names() { witness.note_line(device, :look, []) }
-  @world.settle()
+  @world.recover()
   for event in @world.take_events() { witness.note_event(event) }
   if story.warehouse is not none {
     _ = @ship()
@@ -675,7 +679,7 @@ fn audit(text: Str, seed: Int, edit reached: Reached) {
   if story.warehouse is some(first) {
     for name in story.regions {
       settled_before = books.all.settlements.size
-      books.note_settlements(name, first, play.settled_region(name).disk.journal)
+      books.note_settlements(name, first, play.recovered_region(name).disk.journal)
       if name != first {
         reached.settled_after_move += books.all.settlements.size - settled_before
       }
@@ -694,7 +698,7 @@ fn audit(text: Str, seed: Int, edit reached: Reached) {
   reached.bought_twice += bought_twice.size
   var histories = Map<Text, History>()
   for name in story.regions {
-    region = play.settled_region(name)
+    region = play.recovered_region(name)
     expect play.agrees_with(region)
     expect Set.of(units_in(double_buys.find(region.checkouts()))) == bought_twice
     for cart in play.carts {

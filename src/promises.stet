@@ -289,10 +289,10 @@ pub proof fn acknowledgments_are_true(
 ) {
   require sender.has_copied(name, region.disk.journal)
   require every change in sender.disk.journal { sender_has_now.has(change) }
-  require region.has_handed_over(sender_name, sender_has_now)
+  require region.has_delivered(sender_name, sender_has_now)
 
   claim noted(region, sender_name, sender.fetch_from(name))
-    .has_handed_over(sender_name, sender_has_now)
+    .has_delivered(sender_name, sender_has_now)
 }
 
 // A region just after it has served a request, and its reply.
@@ -541,7 +541,7 @@ pub proof fn moving_brings_nothing_back(
   spec first = answered(device, region)
   claim if has_left(first.region, device, unit)
       and later_device.carts.covers(first.device.carts)
-      and (first.region.has_handed_over(next_name, next.disk.journal)
+      and (first.region.has_delivered(next_name, next.disk.journal)
         or next.carts.covers(first.region.carts)) {
     every line in answered(later_device, next).device.screen() { not line.holds(unit) }
   }

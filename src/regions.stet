@@ -112,7 +112,9 @@ fn Region.is_out_of_date(self, checkout: Checkout) -> Bool {
     }
   }
 
-  checkout.lines.any(line => @carts.tally.gone(line.addition) is some(gone) and gone > line.gone)
+  checkout.lines.any(
+    line => @carts.tally.gone_if_given(line.addition) is some(gone) and gone > line.gone
+  )
 }
 
 fn Region.sign_in_refusal(self, sign_in: SignIn, known_owner: SignIn?) -> Refusal? {
@@ -405,7 +407,7 @@ pub fn Region.note_fetch(edit self, peer: Str, fetch: Fetch) {
 }
 
 // Whether this is a peer, and all that the region counts as acknowledged is really in its journal.
-pub spec fn Region.has_handed_over(self, peer: Str, journal: [Change]) -> Bool {
+pub spec fn Region.has_delivered(self, peer: Str, journal: [Change]) -> Bool {
   @disk.acknowledged_by(peer) is some(size)
     and size <= @disk.journal.size
     and every i in 0..size { journal.has(@disk.journal[i]) }

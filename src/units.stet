@@ -88,39 +88,39 @@ pub type Tally {
 
 pub fn Tally.new() -> Tally {
   claim every addition: Addition {
-    result.gone(addition) is none and result.known_gone(addition) == 0
+    result.gone_if_given(addition) is none and result.gone_with_hearsay(addition) == 0
   }
 
   Tally {}
 }
 
 // How many of the addition's units are gone, or none if the tally hasn't been given it.
-pub fn Tally.gone(self, addition: Addition) -> Int? {
+pub fn Tally.gone_if_given(self, addition: Addition) -> Int? {
   claim if result is some(gone) { 0 <= gone <= addition.count }
 
   if @spent.has(addition) { return addition.count }
   (try @open.get(addition.cart)).get(addition)
 }
 
-// The same, but counting hearsay.
-pub fn Tally.known_gone(self, addition: Addition) -> Int {
+// The same, but for an addition that it hasn't been given, it goes by hearsay, or else says 0.
+pub fn Tally.gone_with_hearsay(self, addition: Addition) -> Int {
   claim 0 <= result <= addition.count
-  claim if @gone(addition) is some(gone) { result == gone }
+  claim if @gone_if_given(addition) is some(gone) { result == gone }
 
-  @gone(addition) else @hearsay.get(addition) else 0
+  @gone_if_given(addition) else @hearsay.get(addition) else 0
 }
 
 // A line carries its whole addition, so a removal can arrive before the addition does.
 pub fn Tally.merge(edit self, line: Line) {
-  claim @gone(line.addition) == max((old self).known_gone(line.addition), line.gone)
+  claim @gone_if_given(line.addition) == max((old self).gone_with_hearsay(line.addition), line.gone)
   claim every other: Addition {
     other == line.addition
-      or (@gone(other) == (old self).gone(other)
-        and @known_gone(other) == (old self).known_gone(other))
+      or (@gone_if_given(other) == (old self).gone_if_given(other)
+        and @gone_with_hearsay(other) == (old self).gone_with_hearsay(other))
   }
 
   addition = line.addition
-  gone = max(@known_gone(addition), line.gone)
+  gone = max(@gone_with_hearsay(addition), line.gone)
   edit additions = @open.get_or_insert(addition.cart, Map())
   if gone < addition.count {
     additions[addition] = gone
@@ -132,21 +132,29 @@ pub fn Tally.merge(edit self, line: Line) {
 
 // Takes in which of the line's units are gone, and adds none of the rest to any cart.
 pub fn Tally.note_gone(edit self, line: Line) {
-  claim @known_gone(line.addition) == max((old self).known_gone(line.addition), line.gone)
+  claim @gone_with_hearsay(line.addition)
+    == max((old self).gone_with_hearsay(line.addition), line.gone)
   claim every other: Addition {
-    (@gone(other) is none) == ((old self).gone(other) is none)
-      and (other == line.addition or @known_gone(other) == (old self).known_gone(other))
+    (@gone_if_given(other) is none) == ((old self).gone_if_given(other) is none)
+      and (other == line.addition
+        or @gone_with_hearsay(other) == (old self).gone_with_hearsay(other))
   }
 
-  if line.gone <= @known_gone(line.addition) { return }
-  if @gone(line.addition) is none { @hearsay[line.addition] = line.gone } else { @merge(line) }
+  if line.gone <= @gone_with_hearsay(line.addition) { return }
+  if @gone_if_given(line.addition) is none {
+    @hearsay[line.addition] = line.gone
+  } else {
+    @merge(line)
+  }
 }
 
 // What's left of the additions that were made to this cart, in no particular order.
 pub fn Tally.lines(self, cart: Cart) -> List<Line> {
   claim every line: Line {
     result.has(line)
-      == (line.addition.cart == cart and @gone(line.addition) == line.gone and line.quantity() > 0)
+      == (line.addition.cart == cart
+        and @gone_if_given(line.addition) == line.gone
+        and line.quantity() > 0)
   }
 
   claim has_no_repeats(result)
@@ -158,16 +166,17 @@ pub fn Tally.lines(self, cart: Cart) -> List<Line> {
 // How each of these additions stands, leaving out those that the tally hasn't been given.
 pub fn Tally.lines_of(self, additions: Set<Addition>) -> List<Line> {
   claim every line: Line {
-    result.has(line) == (additions.has(line.addition) and @gone(line.addition) == line.gone)
+    result.has(line)
+      == (additions.has(line.addition) and @gone_if_given(line.addition) == line.gone)
   }
 
-  additions.filter_map(addition => Line { addition, gone: try @gone(addition) })
+  additions.filter_map(addition => Line { addition, gone: try @gone_if_given(addition) })
 }
 
 // The additions that have units left, in every cart.
 pub fn Tally.open_additions(self) -> List<Addition> {
   claim every addition: Addition {
-    result.has(addition) == (@gone(addition) is some(gone) and gone < addition.count)
+    result.has(addition) == (@gone_if_given(addition) is some(gone) and gone < addition.count)
   }
 
   var all = List<Addition>()

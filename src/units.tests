@@ -23,7 +23,7 @@ test "two reports of the same unit going count once" {
 }
 
 test "a late addition doesn't bring units back" {
-  expect tally_of([2, 0]).gone(milk) == 2
+  expect tally_of([2, 0]).gone_if_given(milk) == 2
   expect tally_of([3, 0]).lines(ann).is_empty()
 }
 

@@ -171,7 +171,7 @@ pub fn World.sync(edit self) {
 }
 
 // Ends every outage, lets the regions catch up, and has each device look at its cart.
-pub fn World.settle(edit self) {
+pub fn World.recover(edit self) {
   @heal_all()
   for name in copy @region_names { @restart(name) }
   @sync()

@@ -22,7 +22,7 @@ test "each addition counts once, through losses, repeats and crashes" (seed: Int
     world.start("laptop", :add(100, "milk"))
   }
 
-  world.settle()
+  world.recover()
   expect world.region_names.all(name => world.milk_in(name) == 1010)
   expect changes.quantity(world.device("phone").screen(), "milk") == 1010
 }
@@ -90,7 +90,7 @@ test "of two checkouts that race in one region, just one goes through" (seed: In
   world.start("laptop", :move_to("east"))
   world.sync()
   for device in ["phone", "laptop"] { world.start(device, :checkout) }
-  world.settle()
+  world.recover()
 
   answers =
     world.take_events().filter_map(event => if event is :answered(answer) { answer } else { none })
@@ -160,6 +160,6 @@ test "a move that can't be made says why, and isn't made once it could be" (seed
   world.crash("west")
   expect world.move_warehouse("west") fails :down("west")
 
-  world.settle()
+  world.recover()
   expect world.holders() == ["east"] and world.warehouse == "east"
 }

@@ -3,17 +3,18 @@ part of promises
 
 // Whether a device that has this replica asks what has become of the addition.
 spec fn remembers(device: Carts, addition: Addition) -> Bool {
-  device.tally.gone(addition) is some(gone) and gone < addition.count
+  device.tally.gone_if_given(addition) is some(gone) and gone < addition.count
 }
 
 spec fn is_answer(summary: Summary, before: Carts, cart: Cart, region: Carts) -> Bool {
   (every line: Line {
     if region.shows(cart, line)
-        or (remembers(before, line.addition) and region.tally.gone(line.addition) == line.gone) {
+        or (remembers(before, line.addition)
+          and region.tally.gone_if_given(line.addition) == line.gone) {
       summary.lines.has(line)
     }
   })
-    and (every line in summary.lines { region.tally.gone(line.addition) == line.gone })
+    and (every line in summary.lines { region.tally.gone_if_given(line.addition) == line.gone })
     and (every sign_in in summary.sign_ins { region.guests.winner(sign_in.guest) == sign_in })
     and (every line in summary.lines { summary.names_winner(region, line.addition.cart) })
     and (every unit: Unit {
@@ -46,7 +47,7 @@ proof fn learns_of_unit(
 
   claim if region.covers(before) { after.holds(cart, unit) == region.holds(cart, unit) }
 
-  if region.tally.gone(unit.addition) is some(gone) {
+  if region.tally.gone_if_given(unit.addition) is some(gone) {
     line = Line { addition: unit.addition, gone }
     if summary.lines.has(line)
         and line.quantity() > 0
@@ -109,7 +110,7 @@ proof fn is_told_or_shared(device: Device, region: Region, unit: Unit) {
   if has_left(after.region, device, unit) {
     prove after.region.carts.was_taken_from(device.viewpoint(), unit, disk.journal)
     if after.region.carts.was_taken_from(device.viewpoint(), unit, disk.unshared())
-        and after.region.carts.tally.gone(unit.addition) is some(gone) {
+        and after.region.carts.tally.gone_if_given(unit.addition) is some(gone) {
       prove after.reply.summary.takes(unit)
         or after.reply.summary.lines.has(Line { addition: unit.addition, gone })
     }

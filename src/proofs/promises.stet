@@ -10,10 +10,10 @@ proof fn same_units_same_count(a: Carts, b: Carts, addition: Addition) {
     if unit.addition == addition { agree_on(a, b, unit) }
   }
 
-  claim a.tally.gone(addition) == b.tally.gone(addition)
+  claim a.tally.gone_if_given(addition) == b.tally.gone_if_given(addition)
 
   // If the counts differed, so would the unit just past the smaller one.
-  index = min(a.tally.gone(addition) else 0, b.tally.gone(addition) else 0)
+  index = min(a.tally.gone_if_given(addition) else 0, b.tally.gone_if_given(addition) else 0)
   prove agree_on(a, b, Unit { addition, index: min(index, addition.count - 1) })
 }
 
@@ -67,7 +67,9 @@ proof fn one_unit_gone(before: Carts, after: Carts, cart: Cart, top: Line) {
   claim shown_quantity(after.screen(cart), item) == shown_quantity(before.screen(cart), item) - 1
 
   prove every addition: Addition {
-    if addition != top.addition { before.tally.gone(addition) == after.tally.gone(addition) }
+    if addition != top.addition {
+      before.tally.gone_if_given(addition) == after.tally.gone_if_given(addition)
+    }
   } by {
     same_units_same_count(before, after, addition)
   }
