@@ -1,9 +1,11 @@
 // The rules that a phone or a laptop follows. It has one request open at a time.
+part specs/devices
+
 import ./carts { Carts, Viewpoint }
 import ./changes { Cancel, Checkout, OrderName }
 import ./guests { Guests, SignIn }
 import ./orders { Order, Orders }
-import ./protocol { KnownOfOrder, Operation, OrderQuery, Reply, Request }
+import ./protocol { KnownOfOrder, Operation, OrderQuery, Refusal, Reply, Request }
 import ./screens { Screens }
 import ./units { Addition, Cart, Count, Line, Stamp, Unit }
 
@@ -141,15 +143,6 @@ pub fn Device.viewpoint(self) -> Viewpoint { Viewpoint { cart: @cart, opened_wit
 pub fn Device.screen(self) -> List<Line> { @screens.latest }
 pub fn Device.can_sign_in(self) -> Bool { @opened_with is :guest(_) }
 
-// Device's first claim says this too, but a proof can use that only if it sees `Carts.screen`
-// return.
-pub spec fn Device.shows_its_cart(self) -> Bool {
-  (every line: Line { @screens.latest.has(line) == @carts.shows(@cart, line) })
-    and every unit: Unit {
-      @carts.holds(@cart, unit) == any line in @screens.latest { line.holds(unit) }
-    }
-}
-
 // The orders that it knows and that are its present cart's, oldest first.
 pub fn Device.listed_orders(self) -> List<Order> {
   claim every order in result {
@@ -236,86 +229,17 @@ fn Device.operation_for(self, intent: Intent, stamp: Stamp) -> Operation {
 pub fn Device.begin(edit self, intent: Intent, now: Int) {
   require @pending is none
 
-  spec action = intent.action
   spec screen = (old @carts).screen(old @cart)
   spec seen = (old self).seen_lines(intent.asked_at)
+  claim fails == (old self).turns_down(intent.action, seen)
+  claim (fails Mistake.changed_while_waiting) == (fails and shows_enough(screen, intent.action))
   claim if fails { identical(self, old self) }
-
-  // An action is turned down just when too little was seen, the kind of device rules it out, or the
-  // order isn't one that it knows as its present cart's.
-  claim fails == match action {
-    :remove(count, item) => changes.shown_quantity(seen, item) < count
-    :checkout => seen.is_empty()
-    :sign_in(_) => @opened_with is :shopper(_)
-    :cancel(order) =>
-      not (@orders.placed.get(order) is some(checkout) and @owners.home(checkout.cart) == old @cart)
-    :look | :add(_, _) | :move_to(_) | :orders => false
-  }
-
-  // The wait is given as the reason only if the screen itself shows enough.
-  claim (fails Mistake.changed_while_waiting)
-    == (fails and match action {
-      :remove(count, item) => changes.shown_quantity(screen, item) >= count
-      :checkout => not screen.is_empty()
-      else => false
-    })
-
-  // The screen doesn't change until there's an answer, unless it's now of another cart.
-  claim identical(@carts, old @carts) and @name == old @name and @opened_with == old @opened_with
   claim if succeeds {
-    @cart == (if action is :sign_in(shopper) { :shopper(shopper) } else { old @cart })
-      and @region == (if action is :move_to(region) { region } else { old @region })
+    @has_begun(old self, intent.action) and @has_new_time(old self, now)
   }
 
-  claim identical(@owners, old @owners)
-  claim identical(@orders, old @orders) and @next_checkout == old @next_checkout
-  claim @has_warehouse == old @has_warehouse
-
-  // No two requests share a time, even if the device's clock stops or goes back.
   claim if succeeds {
-    @clock > old @clock and @pending is some(request) and request.number == @clock
-  }
-
-  // Otherwise a request has the real time, which decides what counts as oldest and as first.
-  claim if succeeds and now > old @clock { @clock == now }
-
-  // A checkout is for exactly the units on the screen that count as seen.
-  claim if succeeds and action is :checkout {
-    @pending is some(request)
-      and request.change() is some(:checkout(checkout))
-      and every unit: Unit {
-        checkout.buys(unit)
-          == ((old @carts).holds(old @cart, unit)
-            and ((old @screens).had_shown(unit.addition, intent.asked_at)
-              or unit.addition.stamp.device == @name))
-      }
-  }
-
-  // A removal is for the oldest of those.
-  claim if succeeds and action is :remove(count, item) {
-    @pending?.change() is some(:remove(cuts, from))
-      and from == @cart
-      and changes.takes_top_units(cuts, seen, item, count)
-      and every cut in cuts { seen.has(cut.line) }
-  }
-
-  // The other changes say what the shopper asked for, under a stamp that's new.
-  claim if succeeds {
-    stamp = Stamp { time: @clock, device: @name }
-    match action {
-      :look | :move_to(_) | :orders => @pending?.change() is none
-      :add(count, item) => @pending?.change() == :add(Addition { stamp, cart: @cart, item, count })
-      :sign_in(shopper) => @opened_with is :guest(guest)
-        and @pending?.change() == :sign_in(SignIn { stamp, shopper, guest })
-      :checkout => @pending?.change() == :checkout(Checkout {
-        stamp,
-        cart: @cart,
-        lines: seen,
-        number: if @has_warehouse { @next_checkout } else { none },
-      })
-      :cancel(order) => @pending?.change() == :cancel(Cancel { stamp, order })
-      :remove(_, _) => true
-    }
+    @asks_for(intent.action, seen) and @buys_just_what_was_seen(old self, intent)
   }
 
   time = max(now, @clock + 1)
@@ -337,52 +261,15 @@ pub fn Device.begin(edit self, intent: Intent, now: Int) {
 
 // Returns the request that the reply answers, or none if the reply is a late or repeated one.
 pub fn Device.finish(edit self, reply: Reply) -> Request? {
-  claim if old @pending is some(request) and request.number == reply.number {
-    result == request and @pending is none and @carts.has_merged(old @carts, reply.summary)
-  } else {
-    result is none and identical(self, old self)
+  claim result == if (old @pending)?.number == reply.number { old @pending } else { none }
+  claim if result is none { identical(self, old self) }
+  claim if result is some(request) {
+    @has_finished(old self)
+      and @carts.has_merged(old @carts, reply.summary)
+      and @shows_its_cart()
+      and @has_heard_owners(old self, reply)
+      and @has_noted_orders(old self, request, reply.refusal)
   }
-
-  claim result is none or @shows_its_cart()
-
-  // The device hears of the sign-ins that the answer tells of, and makes up no others.
-  claim if result is not none {
-    every sign_in: SignIn {
-      if reply.summary.sign_ins.has(sign_in) or reply.owners.has(sign_in) {
-        @owners.has_heard(sign_in)
-      } else {
-        @owners.winner(sign_in.guest) != sign_in or (old @owners).winner(sign_in.guest) == sign_in
-      }
-    }
-  }
-
-  // It keeps an order or a cancel that was accepted, and a settlement that a refusal tells of.
-  claim if result?.change() is some(change) and reply.refusal is none {
-    match change {
-      :checkout(checkout) if checkout.order_name() is some(name) => @orders.placed.has(name)
-      :cancel(cancel) => @orders.cancelled.has(cancel.order)
-      else => true
-    }
-  }
-
-  claim if result is not none and reply.refusal is some(:already_settled(settlement)) {
-    @orders.settlements.has(settlement.order)
-  }
-
-  // Only a checkout that's accepted uses up a number.
-  claim @next_checkout
-    == old @next_checkout
-      + if result?.change() is some(:checkout(_)) and reply.refusal is none { 1 } else { 0 }
-
-  claim identical(self, Device {
-    ..old self,
-    carts: @carts,
-    owners: @owners,
-    orders: @orders,
-    screens: @screens,
-    pending: @pending,
-    next_checkout: @next_checkout,
-  })
 
   if @pending?.number != reply.number { return none }
   request = try @pending.take()

@@ -1,4 +1,6 @@
 // The rules that a region follows. It answers devices without waiting for any other region.
+part specs/regions
+
 import ./carts { Carts }
 import ./changes { Cancel, Change, Checkout, Handover, Settlement }
 import ./guests { SignIn }
@@ -85,9 +87,7 @@ pub fn Region.start(take disk: Disk) -> Region {
 fn Region.record(edit self, change: Change) {
   spec journal = old @disk.journal
   claim @disk.journal == if journal.has(change) { journal } else { journal + [change] }
-  claim identical(@disk.copied, old @disk.copied)
-  claim identical(@disk.acknowledged, old @disk.acknowledged)
-  claim identical(@disk.refused_cancels, old @disk.refused_cancels)
+  claim @disk.changed_only(old @disk, [:journal])
   claim if journal.has(change) {
     identical(@carts, old @carts)
   } else {
@@ -181,101 +181,14 @@ fn Region.owners_to_name(
 }
 
 pub fn Region.serve(edit self, request: Request) -> Reply {
-  spec journal = old @disk.journal
+  claim result.number == request.number and result.refusal == (old self).due_refusal(request)
+  claim @has_saved(old self, request, result.refusal)
+  claim @resells_nothing(old self, request)
+  claim @disk.changed_only(old @disk, [:journal, :refused_cancels])
 
-  // A change is saved, once, before it's reported as done. Nothing else is saved.
-  claim if request.change() is some(change) and result.refusal is none and not journal.has(change) {
-    @disk.journal == journal + [change]
-  } else {
-    @disk.journal == journal
-  }
-
-  // Additions and removals are never refused, and nor is a repeat of anything that was accepted.
-  claim if request.change() is some(change)
-      and (change is :add(_) | :remove(_, _) or journal.has(change)) {
-    result.refusal is none
-  }
-
-  // A new checkout is refused just if the region knows that one of its units is gone.
-  claim if request.change() is some(:checkout(checkout)) and not journal.has(:checkout(checkout)) {
-    (result.refusal is not none)
-      == any unit: Unit { checkout.buys(unit) and (old @carts).is_gone(unit) }
-  }
-
-  // A new sign-in is refused just if the region knows whose the guest cart is, or else the device
-  // has heard that it's another shopper's. The refusal says whose.
-  claim if request.operation is :sign_in(sign_in, known_owner)
-      and not journal.has(:sign_in(sign_in)) {
-    match (old @carts).guests.winner(sign_in.guest) {
-      some(first) => result.refusal == :already_folded(first)
-      none if known_owner is some(known) and known.shopper != sign_in.shopper =>
-        result.refusal == :already_folded(known)
-      none => result.refusal is none
-    }
-  }
-
-  // A new cancel is refused if the region or the device has heard that the order is settled.
-  // Otherwise it's refused just if it has been before, or the region knows that another shopper
-  // signed in before the device's did. That refusal names the sign-in, and is saved.
-  claim if request.operation is :cancel(cancel, known) and not journal.has(:cancel(cancel)) {
-    if ((old @orders).settlements.get(cancel.order) else known.settlement) is some(settlement) {
-      result.refusal == :already_settled(settlement)
-    } else if (old @disk.refused_cancels).get(cancel) is some(first) {
-      result.refusal == :not_own_order(first)
-    } else if known.own_sign_in is some(own)
-        and (old @carts).guests.winner(own.guest) is some(first)
-        and first < own
-        and first.shopper != own.shopper {
-      result.refusal == :not_own_order(first) and @disk.refused_cancels.has(cancel)
-    } else {
-      result.refusal is none
-    }
-  }
-
-  // No other cancel is marked as refused.
-  claim every cancel, _ in @disk.refused_cancels {
-    (old @disk.refused_cancels).has(cancel)
-      or (request.change() == :cancel(cancel) and result.refusal is not none)
-  }
-
-  // A look is never refused, and a checkout for only one reason.
-  claim if request.change() is none { result.refusal is none }
-  claim if request.change() is some(:checkout(_)) { result.refusal is none | some(:out_of_date) }
-
-  // A region never sells a unit if it has heard of another checkout that bought it.
-  claim if request.change() is some(:checkout(checkout)) and @disk.journal != journal {
-    every unit: Unit {
-      every change in journal {
-        if change is :checkout(earlier) { not (earlier.buys(unit) and checkout.buys(unit)) }
-      }
-    }
-  }
-
-  claim if request.change() is some(change) and @disk.journal != journal {
-    @carts.follows(old @carts, change)
-  } else {
-    identical(@carts, old @carts)
-  }
-
-  // The reply is to this request, and shows the cart as it is after the change.
-  claim result.number == request.number
+  // The reply shows the cart as it is after the change.
   claim result.summary.describes(@carts, request.viewpoint, request.remembered, @disk.unshared())
-
-  // It names the sign-in that was accepted or that a refusal gives, and those that have the guest
-  // carts of the orders that it lists, and no others.
-  claim every sign_in: SignIn {
-    result.owners.has(sign_in)
-      == (result.refusal == :already_folded(sign_in)
-        or result.refusal == :not_own_order(sign_in)
-        or (result.refusal is none and request.change() == :sign_in(sign_in))
-        or (@carts.guests.winner(sign_in.guest) == sign_in
-          and any order in result.orders { order.checkout.cart == :guest(sign_in.guest) }))
-  }
-
-  claim every peer: Text { @disk.copied_from(peer) == (old @disk).copied_from(peer) }
-  claim every peer: Text {
-    @disk.acknowledged_by(peer) == (old @disk).acknowledged_by(peer)
-  }
+  claim @names_just_the_owners(request, result)
 
   refusal = @carry_out(request)
 
@@ -305,10 +218,7 @@ pub fn Region.hand_over(edit self, peer: Str) {
     and handover.to == peer
     and handover.number == ((old @last_handover)?.number else 0) + 1
     and @disk.journal == old @disk.journal + [:hand_over(handover)]
-  claim every other: Text {
-    @disk.copied_from(other) == (old @disk).copied_from(other)
-      and @disk.acknowledged_by(other) == (old @disk).acknowledged_by(other)
-  }
+  claim @disk.changed_only(old @disk, [:journal])
 
   @record(:hand_over(Handover { number: (@last_handover?.number else 0) + 1, to: peer }))
 }
@@ -321,9 +231,7 @@ fn Region.settle(edit self, order: Order) -> Settlement {
   claim @orders.follows(old @orders, :settle(result))
   claim if has_cancel(journal, order.name) { result.shipped.is_empty() }
   claim if is_sound(journal) { is_sound(@disk.journal) }
-  claim identical(@disk.copied, old @disk.copied)
-  claim identical(@disk.acknowledged, old @disk.acknowledged)
-  claim identical(@disk.refused_cancels, old @disk.refused_cancels)
+  claim @disk.changed_only(old @disk, [:journal])
 
   settlement = warehouse.settle(order, @orders.shipped)
   @record(:settle(settlement))
@@ -335,28 +243,11 @@ fn Region.settle(edit self, order: Order) -> Settlement {
 pub fn Region.ship(edit self) -> List<Order> {
   require @has_warehouse()
 
-  claim @has_warehouse()
   spec journal = old @disk.journal
+  claim @has_warehouse() and @has_settled_every_order()
   claim if is_sound(journal) { is_sound(@disk.journal) }
-
-  // No order is left waiting.
-  claim every change in @disk.journal {
-    if change is :checkout(checkout) and checkout.order_name() is some(name) {
-      @orders.settlements.has(name)
-    }
-  }
-
-  // It only adds settlements, and one ships nothing if the region had heard of a cancel.
-  claim every change in @disk.journal {
-    journal.has(change)
-      or (change is :settle(settlement)
-        and (settlement.shipped.is_empty() or not has_cancel(journal, settlement.order)))
-  }
-
-  claim every peer: Text {
-    @disk.copied_from(peer) == (old @disk).copied_from(peer)
-      and @disk.acknowledged_by(peer) == (old @disk).acknowledged_by(peer)
-  }
+  claim adds_only_settlements(@disk.journal, journal)
+  claim @disk.changed_only(old @disk, [:journal])
 
   var settled = List<Order>()
   waiting = @orders.waiting()
@@ -366,11 +257,7 @@ pub fn Region.ship(edit self) -> List<Order> {
       @orders.settlements.has(name) or any i in at..waiting.size { waiting[i].name == name }
     }
 
-    invariant every change in @disk.journal {
-      journal.has(change)
-        or (change is :settle(settlement)
-          and (settlement.shipped.is_empty() or not has_cancel(journal, settlement.order)))
-    }
+    invariant adds_only_settlements(@disk.journal, journal)
 
     settlement = @settle(order)
     settled.push(Order { ..order, settlement })
@@ -395,37 +282,10 @@ pub fn Region.note_fetch(edit self, peer: Str, fetch: Fetch) {
   require @disk.acknowledged_by(peer) is not none
 
   claim @disk.acknowledged_by(peer) == max((old @disk).acknowledged_by(peer) else 0, fetch.start)
-  claim every other: Text {
-    other == peer or @disk.acknowledged_by(other) == (old @disk).acknowledged_by(other)
-  }
-
-  claim @disk.journal == old @disk.journal and identical(@carts, old @carts)
-  claim every other: Text { @disk.copied_from(other) == (old @disk).copied_from(other) }
+  claim @disk.changed_only(old @disk, [:acknowledged(peer)]) and identical(@carts, old @carts)
 
   edit size = @disk.acknowledged[peer]
   size = max(size, fetch.start)
-}
-
-// Whether this is a peer, and all that the region counts as acknowledged is really in its journal.
-pub spec fn Region.has_delivered(self, peer: Str, journal: [Change]) -> Bool {
-  @disk.acknowledged_by(peer) is some(size)
-    and size <= @disk.journal.size
-    and every i in 0..size { journal.has(@disk.journal[i]) }
-}
-
-// Whether all that the region counts as copied from this peer's journal is really in its own.
-pub spec fn Region.has_copied(self, peer: Str, journal: [Change]) -> Bool {
-  @disk.copied_from(peer) <= journal.size
-    and every i in 0..@disk.copied_from(peer) { @disk.journal.has(journal[i]) }
-}
-
-// Whether each change from `start` on is in the source, and follows all that it follows there.
-pub spec fn keeps_order(journal: [Change], start: Size, source: [Change]) -> Bool {
-  every at in start..journal.size {
-    any origin in 0..source.size {
-      source[origin] == journal[at] and every i in 0..origin { journal[..at].has(source[i]) }
-    }
-  }
 }
 
 pub fn Region.learn(edit self, peer: Str, batch: Batch) {
@@ -451,13 +311,7 @@ pub fn Region.learn(edit self, peer: Str, batch: Batch) {
     @disk.copied_from(peer) == max((old @disk).copied_from(peer), batch.start + batch.changes.size)
   }
 
-  claim every other: Text {
-    other == peer or @disk.copied_from(other) == (old @disk).copied_from(other)
-  }
-
-  claim every other: Text {
-    @disk.acknowledged_by(other) == (old @disk).acknowledged_by(other)
-  }
+  claim @disk.changed_only(old @disk, [:journal, :copied(peer)])
 
   copied = @disk.copied_from(peer)
   end = batch.start + batch.changes.size
