@@ -1,4 +1,4 @@
-// Lemmas that lead from facts about single units to facts about lines and quantities.
+// A lemma that leads from facts about single units to the count of those that are gone.
 part of promises
 
 spec fn agree_on(a: Carts, b: Carts, unit: Unit) -> Bool {
