@@ -5,7 +5,7 @@ const apart: [u8] = embed "../stories/apart.txt"
 const twice: [u8] = embed "../stories/twice.txt"
 const guest: [u8] = embed "../stories/guest.txt"
 
-fn with_tool(scene: fn()) {
+pub fn with_tool(scene: fn()) {
   scenarios.run(
     main,
     autostart: false,
@@ -14,50 +14,50 @@ fn with_tool(scene: fn()) {
   )
 }
 
-// The closing report without its last line, which counts messages.
-fn outcome(arguments: Str, input: Str = "") -> Text {
-  ran = run_command("play {arguments} --quiet", input: input)
-  expect ran.exit_code == 0 and ran.stderr == ""
-  ran.stdout.cut_text("\nNetwork: ").0
-}
+pub const calm = "--loss 0 --repeats 0 --crashes 0"
 
-// All that's printed on a network with no faults, without the last newline.
-fn calm_run(arguments: Str, story: Str) -> Text {
-  ran = run_command("play --loss 0 --repeats 0 --crashes 0 {arguments}", input: story)
-  expect ran.exit_code == 0 and ran.stderr == ""
-  ran.stdout.trim_suffix("\n")
-}
+// All that `play` printed. The last line's counts are kept apart, since few tests are about them.
+pub data Printed { text: Text, network: Text }
 
-fn without_network(printed: Str) -> Text { printed.cut_text("\nNetwork: ").0 }
+// Plays a story that has no mistakes, by default on a network with no faults.
+pub fn played(story: Str, options: Str = calm) -> Printed {
+  var stdout = ""
+  with_tool(() => {
+    ran = run_command("play {options}", input: story)
+    expect ran.exit_code == 0 and ran.stderr == ""
+    stdout = ran.stdout
+  })
+
+  (text, network) = stdout.trim_suffix("\n").cut_text("\nNetwork: ")
+  Printed { text, network: network else panic("the report ends with the network") }
+}
 
 test "the sample stories end the same way whatever the network does" (seed: Int) with scenarios {
   faults = "--seed={seed} --loss 50 --repeats 50 --crashes 20"
-  with_tool(() => {
-    expect outcome("apart {faults}") == """
-      Carts:
-        ann: 12 eggs
-      Checkouts:
-        #1 ann on laptop: 2 milk
-      Bought more than once: none
-      """
-    expect outcome("twice {faults}") == """
-      Carts:
-        ann: nothing
-      Checkouts:
-        #1 ann on phone: 1 bread, 3 milk
-        #2 ann on laptop: 2 milk
-      Bought more than once:
-        2 milk, of the 3 added on phone: #1 bought 3, #2 bought 2
-      """
-    expect outcome("guest {faults}") == """
-      Carts:
-        guest visitor: folded into ann's cart
-        ann: 1 honey, 1 lemon
-      Checkouts:
-        #1 ann on phone: 2 tea
-      Bought more than once: none
-      """
-  })
+  expect played("", "apart --quiet {faults}").text == """
+    Carts:
+      ann: 12 eggs
+    Checkouts:
+      #1 ann on laptop: 2 milk
+    Bought more than once: none
+    """
+  expect played("", "twice --quiet {faults}").text == """
+    Carts:
+      ann: nothing
+    Checkouts:
+      #1 ann on phone: 1 bread, 3 milk
+      #2 ann on laptop: 2 milk
+    Bought more than once:
+      2 milk, of the 3 added on phone: #1 bought 3, #2 bought 2
+    """
+  expect played("", "guest --quiet {faults}").text == """
+    Carts:
+      guest visitor: folded into ann's cart
+      ann: 1 honey, 1 lemon
+    Checkouts:
+      #1 ann on phone: 2 tea
+    Bought more than once: none
+    """
 }
 
 test "what was removed on one device isn't sold to another that moves" with scenarios {
@@ -74,15 +74,13 @@ test "what was removed on one device isn't sold to another that moves" with scen
     laptop: move to west
     laptop: checkout
     """
-  with_tool(() => {
-    expect outcome("", story) == """
-      Carts:
-        ann: nothing
-      Checkouts:
-        #1 ann on laptop: 1 milk
-      Bought more than once: none
-      """
-  })
+  expect played(story, "--quiet").text == """
+    Carts:
+      ann: nothing
+    Checkouts:
+      #1 ann on laptop: 1 milk
+    Bought more than once: none
+    """
 }
 
 test "a checkout that had to wait doesn't buy what came in meanwhile" with scenarios {
@@ -96,16 +94,15 @@ test "a checkout that had to wait doesn't buy what came in meanwhile" with scena
     phone: add 1 tea
     phone: checkout
     """
-  with_tool(() => {
-    expect calm_run("--quiet", story) == """
-      Carts:
-        ann: 5 caviar
-      Checkouts:
-        #1 ann on phone: 1 milk, 1 tea
-      Bought more than once: none
-      Network: 16 sent, 0 lost, 0 repeated, 1 crash
-      """
-  })
+  printed = played(story, "--quiet {calm}")
+  expect printed.text == """
+    Carts:
+      ann: 5 caviar
+    Checkouts:
+      #1 ann on phone: 1 milk, 1 tea
+    Bought more than once: none
+    """
+  expect printed.network == "16 sent, 0 lost, 0 repeated, 1 crash"
 }
 
 test "a removal that had to wait takes the oldest of the units that were seen" with scenarios {
@@ -122,16 +119,15 @@ test "a removal that had to wait takes the oldest of the units that were seen" w
     phone: remove 1 milk &
     phone: checkout
     """
-  with_tool(() => {
-    expect calm_run("--quiet", story) == """
-      Carts:
-        ann: 2 milk
-      Checkouts:
-        #1 ann on phone: 2 milk
-      Bought more than once: none
-      Network: 59 sent, 0 lost, 0 repeated, 0 crashes
-      """
-  })
+  printed = played(story, "--quiet {calm}")
+  expect printed.text == """
+    Carts:
+      ann: 2 milk
+    Checkouts:
+      #1 ann on phone: 2 milk
+    Bought more than once: none
+    """
+  expect printed.network == "59 sent, 0 lost, 0 repeated, 0 crashes"
 }
 
 test "an action that had to wait is turned down if too few units were seen" with scenarios {
@@ -146,28 +142,27 @@ test "an action that had to wait is turned down if too few units were seen" with
     phone: checkout
     phone: checkout
     """
-  with_tool(() => {
-    expect calm_run("", story) == """
-      phone: look -> shows nothing
-      laptop: look -> shows nothing
-      laptop: add 5 caviar -> shows 5 caviar
-      phone: look -> shows 5 caviar
-      phone: remove 1 caviar -> can't, as the cart changed while it waited
-      phone: remove 6 caviar -> can't, as the screen shows 5
-      phone: checkout -> can't, as the cart changed while it waited
-      phone: checkout -> bought 5 caviar; shows nothing
-      the story is over, so every outage ends and every device looks
-      laptop: look -> shows nothing
-      phone: look -> shows nothing
+  printed = played(story)
+  expect printed.text == """
+    phone: look -> shows nothing
+    laptop: look -> shows nothing
+    laptop: add 5 caviar -> shows 5 caviar
+    phone: look -> shows 5 caviar
+    phone: remove 1 caviar -> can't, as the cart changed while it waited
+    phone: remove 6 caviar -> can't, as the screen shows 5
+    phone: checkout -> can't, as the cart changed while it waited
+    phone: checkout -> bought 5 caviar; shows nothing
+    the story is over, so every outage ends and every device looks
+    laptop: look -> shows nothing
+    phone: look -> shows nothing
 
-      Carts:
-        ann: nothing
-      Checkouts:
-        #1 ann on phone: 5 caviar
-      Bought more than once: none
-      Network: 14 sent, 0 lost, 0 repeated, 0 crashes
-      """
-  })
+    Carts:
+      ann: nothing
+    Checkouts:
+      #1 ann on phone: 5 caviar
+    Bought more than once: none
+    """
+  expect printed.network == "14 sent, 0 lost, 0 repeated, 0 crashes"
 }
 
 test "an action that had to wait takes what its own device added meanwhile" with scenarios {
@@ -183,29 +178,28 @@ test "an action that had to wait takes what its own device added meanwhile" with
     phone: remove 1 tea &
     phone: checkout
     """
-  with_tool(() => {
-    expect calm_run("", story) == """
-      phone: look -> shows nothing
-      laptop: look -> shows nothing
-      phone: add 3 milk -> shows 3 milk
-      laptop: look -> shows 3 milk
-      laptop: remove 1 milk -> shows 2 milk
-      laptop: add 1 eggs -> shows 1 eggs, 2 milk
-      phone: add 2 tea -> shows 1 eggs, 2 milk, 2 tea
-      phone: remove 1 tea -> shows 1 eggs, 2 milk, 1 tea
-      phone: checkout -> bought 2 milk, 1 tea; shows 1 eggs
-      the story is over, so every outage ends and every device looks
-      phone: look -> shows 1 eggs
-      laptop: look -> shows 1 eggs
+  printed = played(story)
+  expect printed.text == """
+    phone: look -> shows nothing
+    laptop: look -> shows nothing
+    phone: add 3 milk -> shows 3 milk
+    laptop: look -> shows 3 milk
+    laptop: remove 1 milk -> shows 2 milk
+    laptop: add 1 eggs -> shows 1 eggs, 2 milk
+    phone: add 2 tea -> shows 1 eggs, 2 milk, 2 tea
+    phone: remove 1 tea -> shows 1 eggs, 2 milk, 1 tea
+    phone: checkout -> bought 2 milk, 1 tea; shows 1 eggs
+    the story is over, so every outage ends and every device looks
+    phone: look -> shows 1 eggs
+    laptop: look -> shows 1 eggs
 
-      Carts:
-        ann: 1 eggs
-      Checkouts:
-        #1 ann on phone: 2 milk, 1 tea
-      Bought more than once: none
-      Network: 22 sent, 0 lost, 0 repeated, 0 crashes
-      """
-  })
+    Carts:
+      ann: 1 eggs
+    Checkouts:
+      #1 ann on phone: 2 milk, 1 tea
+    Bought more than once: none
+    """
+  expect printed.network == "22 sent, 0 lost, 0 repeated, 0 crashes"
 }
 
 test "a checkout behind a sign-in buys the guest's units, and not the shopper's" with scenarios {
@@ -220,17 +214,16 @@ test "a checkout behind a sign-in buys the guest's units, and not the shopper's"
     tab: sign in as ann &
     tab: checkout
     """
-  with_tool(() => {
-    expect calm_run("--quiet", story) == """
-      Carts:
-        ann: 5 caviar
-        guest g: folded into ann's cart
-      Checkouts:
-        #1 ann on tab: 1 bread, 2 tea
-      Bought more than once: none
-      Network: 22 sent, 0 lost, 0 repeated, 0 crashes
-      """
-  })
+  printed = played(story, "--quiet {calm}")
+  expect printed.text == """
+    Carts:
+      ann: 5 caviar
+      guest g: folded into ann's cart
+    Checkouts:
+      #1 ann on tab: 1 bread, 2 tea
+    Bought more than once: none
+    """
+  expect printed.network == "22 sent, 0 lost, 0 repeated, 0 crashes"
 }
 
 test "a device that signed in as one shopper doesn't fold its guest cart in for another"
@@ -249,34 +242,33 @@ test "a device that signed in as one shopper doesn't fold its guest cart in for 
     phone: checkout
     laptop: checkout
     """
-  with_tool(() => {
-    expect calm_run("", story) == """
-      tab: look -> shows nothing
-      tab: add 2 tea -> shows 2 tea
-      regions that can reach each other have caught up
-      the link between east and west is cut
-      tab: sign in as ann -> shows 2 tea
-      tab: move to west -> shows 2 tea
-      tab: sign in as bob -> the guest cart was already ann's; shows nothing
-      phone: look -> shows 2 tea
-      laptop: look -> shows nothing
-      phone: checkout -> bought 2 tea; shows nothing
-      laptop: checkout -> can't, as the screen shows nothing
-      the story is over, so every outage ends and every device looks
-      laptop: look -> shows nothing
-      tab: look -> shows nothing
-      phone: look -> shows nothing
+  printed = played(story)
+  expect printed.text == """
+    tab: look -> shows nothing
+    tab: add 2 tea -> shows 2 tea
+    regions that can reach each other have caught up
+    the link between east and west is cut
+    tab: sign in as ann -> shows 2 tea
+    tab: move to west -> shows 2 tea
+    tab: sign in as bob -> the guest cart was already ann's; shows nothing
+    phone: look -> shows 2 tea
+    laptop: look -> shows nothing
+    phone: checkout -> bought 2 tea; shows nothing
+    laptop: checkout -> can't, as the screen shows nothing
+    the story is over, so every outage ends and every device looks
+    laptop: look -> shows nothing
+    tab: look -> shows nothing
+    phone: look -> shows nothing
 
-      Carts:
-        guest g: folded into ann's cart
-        ann: nothing
-        bob: nothing
-      Checkouts:
-        #1 ann on phone: 2 tea
-      Bought more than once: none
-      Network: 66 sent, 0 lost, 0 repeated, 0 crashes
-      """
-  })
+    Carts:
+      guest g: folded into ann's cart
+      ann: nothing
+      bob: nothing
+    Checkouts:
+      #1 ann on phone: 2 tea
+    Bought more than once: none
+    """
+  expect printed.network == "66 sent, 0 lost, 0 repeated, 0 crashes"
 }
 
 test "it does fold it in for the same shopper, in a region that hasn't heard" with scenarios {
@@ -291,28 +283,27 @@ test "it does fold it in for the same shopper, in a region that hasn't heard" wi
     tab: sign in as ann
     open laptop as ann in west
     """
-  with_tool(() => {
-    expect calm_run("", story) == """
-      tab: look -> shows nothing
-      tab: add 2 tea -> shows 2 tea
-      regions that can reach each other have caught up
-      the link between east and west is cut
-      tab: sign in as ann -> shows 2 tea
-      tab: move to west -> shows 2 tea
-      tab: sign in as ann -> shows 2 tea
-      laptop: look -> shows 2 tea
-      the story is over, so every outage ends and every device looks
-      tab: look -> shows 2 tea
-      laptop: look -> shows 2 tea
+  printed = played(story)
+  expect printed.text == """
+    tab: look -> shows nothing
+    tab: add 2 tea -> shows 2 tea
+    regions that can reach each other have caught up
+    the link between east and west is cut
+    tab: sign in as ann -> shows 2 tea
+    tab: move to west -> shows 2 tea
+    tab: sign in as ann -> shows 2 tea
+    laptop: look -> shows 2 tea
+    the story is over, so every outage ends and every device looks
+    tab: look -> shows 2 tea
+    laptop: look -> shows 2 tea
 
-      Carts:
-        guest g: folded into ann's cart
-        ann: 2 tea
-      Checkouts: none
-      Bought more than once: none
-      Network: 57 sent, 0 lost, 0 repeated, 0 crashes
-      """
-  })
+    Carts:
+      guest g: folded into ann's cart
+      ann: 2 tea
+    Checkouts: none
+    Bought more than once: none
+    """
+  expect printed.network == "57 sent, 0 lost, 0 repeated, 0 crashes"
 }
 
 // With no units in the guest cart, only the answer to its sign-in tells the device whose that is.
@@ -330,12 +321,10 @@ test "a device remembers whose an empty guest cart is" with scenarios {
     tab: sign in as bob
     kiosk: look
     """
-  with_tool(() => {
-    expect calm_run("", story).contains("""
-      tab: sign in as bob -> the guest cart was already ann's; shows nothing
-      kiosk: look -> shows 2 tea
-      """)
-  })
+  expect played(story).text.contains("""
+    tab: sign in as bob -> the guest cart was already ann's; shows nothing
+    kiosk: look -> shows 2 tea
+    """)
 }
 
 test "a region that has heard of a sign-in answers by that, whatever the device heard"
@@ -351,10 +340,8 @@ test "a region that has heard of a sign-in answers by that, whatever the device 
     tab: move to west
     tab: sign in as bob
     """
-  with_tool(() => {
-    expect calm_run("", story)
-      .contains("tab: sign in as bob -> the guest cart was already bob's; shows 2 tea")
-  })
+  expect played(story).text
+    .contains("tab: sign in as bob -> the guest cart was already bob's; shows 2 tea")
 }
 
 test "two devices can fold a guest cart in for two shoppers while regions are apart"
@@ -373,19 +360,17 @@ test "two devices can fold a guest cart in for two shoppers while regions are ap
     phone: checkout
     laptop: checkout
     """
-  with_tool(() => {
-    expect outcome("", story) == """
-      Carts:
-        guest g: folded into ann's cart
-        ann: nothing
-        bob: nothing
-      Checkouts:
-        #1 ann on phone: 2 tea
-        #2 bob on laptop: 2 tea
-      Bought more than once:
-        2 tea, of the 2 added on tab: #1 bought 2, #2 bought 2
-      """
-  })
+  expect played(story, "--quiet").text == """
+    Carts:
+      guest g: folded into ann's cart
+      ann: nothing
+      bob: nothing
+    Checkouts:
+      #1 ann on phone: 2 tea
+      #2 bob on laptop: 2 tea
+    Bought more than once:
+      2 tea, of the 2 added on tab: #1 bought 2, #2 bought 2
+    """
 }
 
 test "the earlier sign-in wins, even if it waited for a region that was down" with scenarios {
@@ -402,16 +387,14 @@ test "the earlier sign-in wins, even if it waited for a region that was down" wi
     restart east
     sync
     """
-  with_tool(() => {
-    expect outcome("", story) == """
-      Carts:
-        guest g: folded into ann's cart
-        ann: 2 tea
-        bob: nothing
-      Checkouts: none
-      Bought more than once: none
-      """
-  })
+  expect played(story, "--quiet").text == """
+    Carts:
+      guest g: folded into ann's cart
+      ann: 2 tea
+      bob: nothing
+    Checkouts: none
+    Bought more than once: none
+    """
 }
 
 test "a sign-in that's turned down lists no cart" with scenarios {
@@ -424,30 +407,29 @@ test "a sign-in that's turned down lists no cart" with scenarios {
     open pad as cy in east
     open laptop as bob in east
     """
-  with_tool(() => {
-    expect calm_run("", story) == """
-      phone: look -> shows nothing
-      phone: sign in as bob -> can't, as it wasn't opened as a guest
-      phone: sign in as dee -> can't, as it wasn't opened as a guest
-      cart of ann
-        in east: nothing
-        on phone: nothing
-      pad: look -> shows nothing
-      laptop: look -> shows nothing
-      the story is over, so every outage ends and every device looks
-      laptop: look -> shows nothing
-      pad: look -> shows nothing
-      phone: look -> shows nothing
+  printed = played(story)
+  expect printed.text == """
+    phone: look -> shows nothing
+    phone: sign in as bob -> can't, as it wasn't opened as a guest
+    phone: sign in as dee -> can't, as it wasn't opened as a guest
+    cart of ann
+      in east: nothing
+      on phone: nothing
+    pad: look -> shows nothing
+    laptop: look -> shows nothing
+    the story is over, so every outage ends and every device looks
+    laptop: look -> shows nothing
+    pad: look -> shows nothing
+    phone: look -> shows nothing
 
-      Carts:
-        ann: nothing
-        cy: nothing
-        bob: nothing
-      Checkouts: none
-      Bought more than once: none
-      Network: 12 sent, 0 lost, 0 repeated, 0 crashes
-      """
-  })
+    Carts:
+      ann: nothing
+      cy: nothing
+      bob: nothing
+    Checkouts: none
+    Bought more than once: none
+    """
+  expect printed.network == "12 sent, 0 lost, 0 repeated, 0 crashes"
 }
 
 test "the transcript says what each step did" with scenarios {
@@ -468,43 +450,41 @@ test "the transcript says what each step did" with scenarios {
     crash west
     show
     """
-  with_tool(() => {
-    expect run_command("play --crashes 0", input: story).stdout.cut_text("\nNetwork: ").0 == """
-      tab: look -> shows nothing
-      tab: checkout -> can't, as the screen shows nothing
-      tab: add 2 tea -> shows 2 tea
-      tab: remove 3 tea -> can't, as the screen shows 2
-      tab: sign in as ann -> shows 2 tea
-      tab: sign in as bob -> the guest cart was already ann's; shows nothing
-      the link between east and west is cut
-      east is down
-      tab is waiting for east, which is down
-      the link between east and west is healed
-      east is up
-      tab: add 1 jam -> shows 1 jam
-      regions that can reach each other have caught up
-      west is down
-      cart of guest g
-        in east: folded into ann's cart
-        in west: (down)
-      cart of ann
-        in east: 2 tea
-        in west: (down)
-      cart of bob
-        in east: 1 jam
-        in west: (down)
-        on tab: 1 jam
-      the story is over, so every outage ends and every device looks
-      tab: look -> shows 1 jam
+  expect played(story, "--crashes 0").text == """
+    tab: look -> shows nothing
+    tab: checkout -> can't, as the screen shows nothing
+    tab: add 2 tea -> shows 2 tea
+    tab: remove 3 tea -> can't, as the screen shows 2
+    tab: sign in as ann -> shows 2 tea
+    tab: sign in as bob -> the guest cart was already ann's; shows nothing
+    the link between east and west is cut
+    east is down
+    tab is waiting for east, which is down
+    the link between east and west is healed
+    east is up
+    tab: add 1 jam -> shows 1 jam
+    regions that can reach each other have caught up
+    west is down
+    cart of guest g
+      in east: folded into ann's cart
+      in west: (down)
+    cart of ann
+      in east: 2 tea
+      in west: (down)
+    cart of bob
+      in east: 1 jam
+      in west: (down)
+      on tab: 1 jam
+    the story is over, so every outage ends and every device looks
+    tab: look -> shows 1 jam
 
-      Carts:
-        guest g: folded into ann's cart
-        ann: 2 tea
-        bob: 1 jam
-      Checkouts: none
-      Bought more than once: none
-      """
-  })
+    Carts:
+      guest g: folded into ann's cart
+      ann: 2 tea
+      bob: 1 jam
+    Checkouts: none
+    Bought more than once: none
+    """
 }
 
 test "a mistake in the story exits with 1, and a wrong option or file with 2" with scenarios {
@@ -528,12 +508,9 @@ test "an invented story plays the same way twice" with scenarios {
 
 test "the network's counts are all plain numbers" with scenarios {
   story = "regions east\nopen phone as ann in east\n{"phone: look\n".repeat(30)}"
-  with_tool(() => {
-    report = run_command("play --quiet --crashes 99", input: story).stdout
-    counts = report.cut_text("\nNetwork: ").1 else panic("the report ends with the network")
-    numbers = counts.split_text(", ").map(count => count.cut(' ').0.to_int())
-    expect numbers is [some(_), some(_), some(_), some(crashes)] and crashes >= 1000
-  })
+  counts = played(story, "--quiet --crashes 99").network
+  numbers = counts.split_text(", ").map(count => count.cut(' ').0.to_int())
+  expect numbers is [some(_), some(_), some(_), some(crashes)] and crashes >= 1000
 }
 
 test "an order is named by its device, and refused checkouts aren't counted" with scenarios {
@@ -551,14 +528,12 @@ test "an order is named by its device, and refused checkouts aren't counted" wit
     phone: add 1 jam
     phone: checkout
     """
-  with_tool(() => {
-    expect calm_run("", story).lines().filter(line => line.contains(": checkout")) == [
-      "laptop: checkout -> refused, as the screen was out of date; shows 1 milk",
-      "laptop: checkout -> bought 1 milk as laptop/1; shows nothing",
-      "laptop: checkout -> bought 1 tea as laptop/2; shows nothing",
-      "phone: checkout -> bought 1 jam as phone/1; shows nothing",
-    ]
-  })
+  expect played(story).text.lines().filter(line => line.contains(": checkout")) == [
+    "laptop: checkout -> refused, as the screen was out of date; shows 1 milk",
+    "laptop: checkout -> bought 1 milk as laptop/1; shows nothing",
+    "laptop: checkout -> bought 1 tea as laptop/2; shows nothing",
+    "phone: checkout -> bought 1 jam as phone/1; shows nothing",
+  ]
 }
 
 test "the last ship sends each unit once, and refunds the rest" with scenarios {
@@ -576,20 +551,18 @@ test "the last ship sends each unit once, and refunds the rest" with scenarios {
     laptop: add 1 tea
     laptop: checkout
     """
-  with_tool(() => {
-    expect without_network(calm_run("--quiet", story)) == """
-      Carts:
-        ann: nothing
-      Checkouts:
-        #1 ann on phone: 1 bread, 3 milk
-        #2 ann on laptop: 2 milk, 1 tea
-      Bought more than once:
-        2 milk, of the 3 added on phone: #1 bought 3, #2 bought 2
-      Settled:
-        #1 phone/1: shipped 1 bread, 3 milk; refunded nothing
-        #2 laptop/1: shipped 1 tea; refunded 2 milk
-      """
-  })
+  expect played(story, "--quiet {calm}").text == """
+    Carts:
+      ann: nothing
+    Checkouts:
+      #1 ann on phone: 1 bread, 3 milk
+      #2 ann on laptop: 2 milk, 1 tea
+    Bought more than once:
+      2 milk, of the 3 added on phone: #1 bought 3, #2 bought 2
+    Settled:
+      #1 phone/1: shipped 1 bread, 3 milk; refunded nothing
+      #2 laptop/1: shipped 1 tea; refunded 2 milk
+    """
 }
 
 test "ship settles what its region has heard of, unless that's down" with scenarios {
@@ -615,53 +588,49 @@ test "ship settles what its region has heard of, unless that's down" with scenar
     sync
     phone: orders
     """
-  with_tool(() => {
-    expect without_network(calm_run("", story)) == """
-      phone: look -> shows nothing
-      phone: add 3 milk -> shows 3 milk
-      regions that can reach each other have caught up
-      laptop: look -> shows 3 milk
-      the link between east and west is cut
-      phone: checkout -> bought 3 milk as phone/1; shows nothing
-      laptop: remove 1 milk -> shows 2 milk
-      laptop: checkout -> bought 2 milk as laptop/1; shows nothing
-      ship -> settled 1
-        laptop/1: shipped 2 milk; refunded nothing
-      west is down
-      ship -> can't, as west is down
-      west is up
-      ship -> settled 0
-      every link is healed
-      regions that can reach each other have caught up
-      ship -> settled 1
-        phone/1: shipped 1 milk; refunded 2 milk
-      regions that can reach each other have caught up
-      phone: orders -> lists 2; shows nothing
-        phone/1: shipped 1 milk; refunded 2 milk
-        laptop/1: shipped 2 milk; refunded nothing
-      the story is over, so every outage ends and every device looks
-      phone: look -> shows nothing
-      laptop: look -> shows nothing
-      ship -> settled 0
+  expect played(story).text == """
+    phone: look -> shows nothing
+    phone: add 3 milk -> shows 3 milk
+    regions that can reach each other have caught up
+    laptop: look -> shows 3 milk
+    the link between east and west is cut
+    phone: checkout -> bought 3 milk as phone/1; shows nothing
+    laptop: remove 1 milk -> shows 2 milk
+    laptop: checkout -> bought 2 milk as laptop/1; shows nothing
+    ship -> settled 1
+      laptop/1: shipped 2 milk; refunded nothing
+    west is down
+    ship -> can't, as west is down
+    west is up
+    ship -> settled 0
+    every link is healed
+    regions that can reach each other have caught up
+    ship -> settled 1
+      phone/1: shipped 1 milk; refunded 2 milk
+    regions that can reach each other have caught up
+    phone: orders -> lists 2; shows nothing
+      phone/1: shipped 1 milk; refunded 2 milk
+      laptop/1: shipped 2 milk; refunded nothing
+    the story is over, so every outage ends and every device looks
+    phone: look -> shows nothing
+    laptop: look -> shows nothing
+    ship -> settled 0
 
-      Carts:
-        ann: nothing
-      Checkouts:
-        #1 ann on phone: 3 milk
-        #2 ann on laptop: 2 milk
-      Bought more than once:
-        2 milk, of the 3 added on phone: #1 bought 3, #2 bought 2
-      Settled:
-        #1 phone/1: shipped 1 milk; refunded 2 milk
-        #2 laptop/1: shipped 2 milk; refunded nothing
-      """
-  })
+    Carts:
+      ann: nothing
+    Checkouts:
+      #1 ann on phone: 3 milk
+      #2 ann on laptop: 2 milk
+    Bought more than once:
+      2 milk, of the 3 added on phone: #1 bought 3, #2 bought 2
+    Settled:
+      #1 phone/1: shipped 1 milk; refunded 2 milk
+      #2 laptop/1: shipped 2 milk; refunded nothing
+    """
 }
 
 test "with no orders, the report says that none were settled" with scenarios {
-  with_tool(() => {
-    expect outcome("", "regions east\nwarehouse east").ends_with("\nSettled: none")
-  })
+  expect played("regions east\nwarehouse east", "--quiet").text.ends_with("\nSettled: none")
 }
 
 test "a device keeps the orders that it has listed, in a region that hasn't heard of them"
@@ -681,15 +650,13 @@ test "a device keeps the orders that it has listed, in a region that hasn't hear
     phone: orders
     laptop: orders
     """
-  with_tool(() => {
-    expect calm_run("", story).contains("""
-      laptop: move to west -> shows nothing
-      phone: orders -> lists 1; shows nothing
-        phone/1: ordered 2 milk
-      laptop: orders -> lists 1; shows nothing
-        phone/1: shipped 2 milk; refunded nothing
-      """)
-  })
+  expect played(story).text.contains("""
+    laptop: move to west -> shows nothing
+    phone: orders -> lists 1; shows nothing
+      phone/1: ordered 2 milk
+    laptop: orders -> lists 1; shows nothing
+      phone/1: shipped 2 milk; refunded nothing
+    """)
 }
 
 test "a guest's orders follow a sign-in that only the device has heard of" with scenarios {
@@ -708,16 +675,14 @@ test "a guest's orders follow a sign-in that only the device has heard of" with 
     sync
     kiosk: orders
     """
-  with_tool(() => {
-    expect calm_run("", story).contains("""
-      tab: orders -> lists 1; shows nothing
-        kiosk/1: ordered 2 tea
-      every link is healed
-      regions that can reach each other have caught up
-      kiosk: orders -> lists 0; shows nothing
-      the story is over
-      """)
-  })
+  expect played(story).text.contains("""
+    tab: orders -> lists 1; shows nothing
+      kiosk/1: ordered 2 tea
+    every link is healed
+    regions that can reach each other have caught up
+    kiosk: orders -> lists 0; shows nothing
+    the story is over
+    """)
 }
 
 test "a cancelled order is refunded whole, and a later one ships its units" with scenarios {
@@ -742,48 +707,46 @@ test "a cancelled order is refunded whole, and a later one ships its units" with
     ship
     phone: cancel laptop/1
     """
-  with_tool(() => {
-    expect without_network(calm_run("", story)) == """
-      phone: look -> shows nothing
-      phone: add 2 milk -> shows 2 milk
-      regions that can reach each other have caught up
-      laptop: look -> shows 2 milk
-      the link between east and west is cut
-      phone: checkout -> bought 2 milk as phone/1; shows nothing
-      laptop: checkout -> bought 2 milk as laptop/1; shows nothing
-      every link is healed
-      regions that can reach each other have caught up
-      laptop: cancel phone/1 -> can't, as it knows no such order
-      laptop: orders -> lists 2; shows nothing
-        phone/1: ordered 2 milk
-        laptop/1: ordered 2 milk
-      laptop: cancel phone/1 -> asked to cancel; shows nothing
-      laptop: cancel phone/1 -> asked to cancel; shows nothing
-      regions that can reach each other have caught up
-      phone: orders -> lists 2; shows nothing
-        phone/1: cancelling 2 milk
-        laptop/1: ordered 2 milk
-      ship -> settled 2
-        phone/1: shipped nothing; refunded 2 milk
-        laptop/1: shipped 2 milk; refunded nothing
-      phone: cancel laptop/1 -> already settled; shows nothing
-      the story is over, so every outage ends and every device looks
-      laptop: look -> shows nothing
-      phone: look -> shows nothing
-      ship -> settled 0
+  expect played(story).text == """
+    phone: look -> shows nothing
+    phone: add 2 milk -> shows 2 milk
+    regions that can reach each other have caught up
+    laptop: look -> shows 2 milk
+    the link between east and west is cut
+    phone: checkout -> bought 2 milk as phone/1; shows nothing
+    laptop: checkout -> bought 2 milk as laptop/1; shows nothing
+    every link is healed
+    regions that can reach each other have caught up
+    laptop: cancel phone/1 -> can't, as it knows no such order
+    laptop: orders -> lists 2; shows nothing
+      phone/1: ordered 2 milk
+      laptop/1: ordered 2 milk
+    laptop: cancel phone/1 -> asked to cancel; shows nothing
+    laptop: cancel phone/1 -> asked to cancel; shows nothing
+    regions that can reach each other have caught up
+    phone: orders -> lists 2; shows nothing
+      phone/1: cancelling 2 milk
+      laptop/1: ordered 2 milk
+    ship -> settled 2
+      phone/1: shipped nothing; refunded 2 milk
+      laptop/1: shipped 2 milk; refunded nothing
+    phone: cancel laptop/1 -> already settled; shows nothing
+    the story is over, so every outage ends and every device looks
+    laptop: look -> shows nothing
+    phone: look -> shows nothing
+    ship -> settled 0
 
-      Carts:
-        ann: nothing
-      Checkouts:
-        #1 ann on phone: 2 milk
-        #2 ann on laptop: 2 milk
-      Bought more than once:
-        2 milk, of the 2 added on phone: #1 bought 2, #2 bought 2
-      Settled:
-        #1 phone/1: shipped nothing; refunded 2 milk
-        #2 laptop/1: shipped 2 milk; refunded nothing
-      """
-  })
+    Carts:
+      ann: nothing
+    Checkouts:
+      #1 ann on phone: 2 milk
+      #2 ann on laptop: 2 milk
+    Bought more than once:
+      2 milk, of the 2 added on phone: #1 bought 2, #2 bought 2
+    Settled:
+      #1 phone/1: shipped nothing; refunded 2 milk
+      #2 laptop/1: shipped 2 milk; refunded nothing
+    """
 }
 
 test "a cancel that hadn't reached the warehouse is too late" with scenarios {
@@ -806,42 +769,40 @@ test "a cancel that hadn't reached the warehouse is too late" with scenarios {
     laptop: orders
     phone: orders
     """
-  with_tool(() => {
-    expect without_network(calm_run("", story)) == """
-      phone: look -> shows nothing
-      phone: add 2 milk -> shows 2 milk
-      phone: checkout -> bought 2 milk as phone/1; shows nothing
-      regions that can reach each other have caught up
-      laptop: look -> shows nothing
-      the link between east and west is cut
-      ship -> settled 1
-        phone/1: shipped 2 milk; refunded nothing
-      phone: cancel phone/1 -> already settled; shows nothing
-      phone: move to west -> shows nothing
-      phone: orders -> lists 1; shows nothing
-        phone/1: shipped 2 milk; refunded nothing
-      phone: cancel phone/1 -> already settled; shows nothing
-      laptop: orders -> lists 1; shows nothing
-        phone/1: ordered 2 milk
-      laptop: cancel phone/1 -> asked to cancel; shows nothing
-      laptop: orders -> lists 1; shows nothing
-        phone/1: cancelling 2 milk
-      phone: orders -> lists 1; shows nothing
-        phone/1: shipped 2 milk; refunded nothing; cancelled too late
-      the story is over, so every outage ends and every device looks
-      laptop: look -> shows nothing
-      phone: look -> shows nothing
-      ship -> settled 0
+  expect played(story).text == """
+    phone: look -> shows nothing
+    phone: add 2 milk -> shows 2 milk
+    phone: checkout -> bought 2 milk as phone/1; shows nothing
+    regions that can reach each other have caught up
+    laptop: look -> shows nothing
+    the link between east and west is cut
+    ship -> settled 1
+      phone/1: shipped 2 milk; refunded nothing
+    phone: cancel phone/1 -> already settled; shows nothing
+    phone: move to west -> shows nothing
+    phone: orders -> lists 1; shows nothing
+      phone/1: shipped 2 milk; refunded nothing
+    phone: cancel phone/1 -> already settled; shows nothing
+    laptop: orders -> lists 1; shows nothing
+      phone/1: ordered 2 milk
+    laptop: cancel phone/1 -> asked to cancel; shows nothing
+    laptop: orders -> lists 1; shows nothing
+      phone/1: cancelling 2 milk
+    phone: orders -> lists 1; shows nothing
+      phone/1: shipped 2 milk; refunded nothing; cancelled too late
+    the story is over, so every outage ends and every device looks
+    laptop: look -> shows nothing
+    phone: look -> shows nothing
+    ship -> settled 0
 
-      Carts:
-        ann: nothing
-      Checkouts:
-        #1 ann on phone: 2 milk
-      Bought more than once: none
-      Settled:
-        #1 phone/1: shipped 2 milk; refunded nothing; cancelled too late
-      """
-  })
+    Carts:
+      ann: nothing
+    Checkouts:
+      #1 ann on phone: 2 milk
+    Bought more than once: none
+    Settled:
+      #1 phone/1: shipped 2 milk; refunded nothing; cancelled too late
+    """
 }
 
 test "a region keeps a cancel until its order arrives" with scenarios {
@@ -861,36 +822,34 @@ test "a region keeps a cancel until its order arrives" with scenarios {
     open laptop as ann in east
     laptop: orders
     """
-  with_tool(() => {
-    expect without_network(calm_run("", story)) == """
-      the link between east and west is cut
-      phone: look -> shows nothing
-      phone: add 2 milk -> shows 2 milk
-      phone: checkout -> bought 2 milk as phone/1; shows nothing
-      phone: move to east -> shows nothing
-      phone: cancel phone/1 -> asked to cancel; shows nothing
-      east is down
-      east is up
-      ship -> settled 0
-      phone: orders -> lists 1; shows nothing
-        phone/1: cancelling 2 milk
-      laptop: look -> shows nothing
-      laptop: orders -> lists 0; shows nothing
-      the story is over, so every outage ends and every device looks
-      laptop: look -> shows nothing
-      phone: look -> shows nothing
-      ship -> settled 1
-        phone/1: shipped nothing; refunded 2 milk
+  expect played(story).text == """
+    the link between east and west is cut
+    phone: look -> shows nothing
+    phone: add 2 milk -> shows 2 milk
+    phone: checkout -> bought 2 milk as phone/1; shows nothing
+    phone: move to east -> shows nothing
+    phone: cancel phone/1 -> asked to cancel; shows nothing
+    east is down
+    east is up
+    ship -> settled 0
+    phone: orders -> lists 1; shows nothing
+      phone/1: cancelling 2 milk
+    laptop: look -> shows nothing
+    laptop: orders -> lists 0; shows nothing
+    the story is over, so every outage ends and every device looks
+    laptop: look -> shows nothing
+    phone: look -> shows nothing
+    ship -> settled 1
+      phone/1: shipped nothing; refunded 2 milk
 
-      Carts:
-        ann: nothing
-      Checkouts:
-        #1 ann on phone: 2 milk
-      Bought more than once: none
-      Settled:
-        #1 phone/1: shipped nothing; refunded 2 milk
-      """
-  })
+    Carts:
+      ann: nothing
+    Checkouts:
+      #1 ann on phone: 2 milk
+    Bought more than once: none
+    Settled:
+      #1 phone/1: shipped nothing; refunded 2 milk
+    """
 }
 
 test "a guest's orders go to the shopper who gets the guest cart" with scenarios {
@@ -912,42 +871,40 @@ test "a guest's orders go to the shopper who gets the guest cart" with scenarios
     tab: orders
     phone: cancel tab/1
     """
-  with_tool(() => {
-    expect without_network(calm_run("", story)) == """
-      tab: look -> shows nothing
-      tab: add 2 tea -> shows 2 tea
-      tab: checkout -> bought 2 tea as tab/1; shows nothing
-      tab: orders -> lists 1; shows nothing
-        tab/1: ordered 2 tea
-      tab: sign in as ann -> shows nothing
-      phone: look -> shows nothing
-      pad: look -> shows nothing
-      pad: orders -> lists 0; shows nothing
-      pad: cancel tab/1 -> can't, as it knows no such order
-      phone: orders -> lists 1; shows nothing
-        tab/1: ordered 2 tea
-      tab: sign in as bob -> the guest cart was already ann's; shows nothing
-      tab: cancel tab/1 -> can't, as it knows no such order
-      tab: orders -> lists 0; shows nothing
-      phone: cancel tab/1 -> asked to cancel; shows nothing
-      the story is over, so every outage ends and every device looks
-      tab: look -> shows nothing
-      phone: look -> shows nothing
-      pad: look -> shows nothing
-      ship -> settled 1
-        tab/1: shipped nothing; refunded 2 tea
+  expect played(story).text == """
+    tab: look -> shows nothing
+    tab: add 2 tea -> shows 2 tea
+    tab: checkout -> bought 2 tea as tab/1; shows nothing
+    tab: orders -> lists 1; shows nothing
+      tab/1: ordered 2 tea
+    tab: sign in as ann -> shows nothing
+    phone: look -> shows nothing
+    pad: look -> shows nothing
+    pad: orders -> lists 0; shows nothing
+    pad: cancel tab/1 -> can't, as it knows no such order
+    phone: orders -> lists 1; shows nothing
+      tab/1: ordered 2 tea
+    tab: sign in as bob -> the guest cart was already ann's; shows nothing
+    tab: cancel tab/1 -> can't, as it knows no such order
+    tab: orders -> lists 0; shows nothing
+    phone: cancel tab/1 -> asked to cancel; shows nothing
+    the story is over, so every outage ends and every device looks
+    tab: look -> shows nothing
+    phone: look -> shows nothing
+    pad: look -> shows nothing
+    ship -> settled 1
+      tab/1: shipped nothing; refunded 2 tea
 
-      Carts:
-        guest g: folded into ann's cart
-        ann: nothing
-        bob: nothing
-      Checkouts:
-        #1 guest g on tab: 2 tea
-      Bought more than once: none
-      Settled:
-        #1 tab/1: shipped nothing; refunded 2 tea
-      """
-  })
+    Carts:
+      guest g: folded into ann's cart
+      ann: nothing
+      bob: nothing
+    Checkouts:
+      #1 guest g on tab: 2 tea
+    Bought more than once: none
+    Settled:
+      #1 tab/1: shipped nothing; refunded 2 tea
+    """
 }
 
 test "orders and cancels wait their turn" with scenarios {
@@ -966,39 +923,37 @@ test "orders and cancels wait their turn" with scenarios {
     laptop: cancel laptop/1 &
     laptop: orders
     """
-  with_tool(() => {
-    expect without_network(calm_run("", story)) == """
-      phone: look -> shows nothing
-      phone: add 2 milk -> shows 2 milk
-      laptop: look -> shows 2 milk
-      phone: remove 1 milk -> shows 1 milk
-      laptop: checkout -> refused, as the screen was out of date; shows 1 milk
-      laptop: cancel laptop/1 -> can't, as it knows no such order
-      laptop: checkout -> bought 1 milk as laptop/1; shows nothing
-      laptop: add 1 tea -> shows 1 tea
-      laptop: checkout -> bought 1 tea as laptop/2; shows nothing
-      laptop: cancel laptop/1 -> asked to cancel; shows nothing
-      laptop: orders -> lists 2; shows nothing
-        laptop/1: cancelling 1 milk
-        laptop/2: ordered 1 tea
-      the story is over, so every outage ends and every device looks
-      phone: look -> shows nothing
-      laptop: look -> shows nothing
-      ship -> settled 2
-        laptop/1: shipped nothing; refunded 1 milk
-        laptop/2: shipped 1 tea; refunded nothing
+  expect played(story).text == """
+    phone: look -> shows nothing
+    phone: add 2 milk -> shows 2 milk
+    laptop: look -> shows 2 milk
+    phone: remove 1 milk -> shows 1 milk
+    laptop: checkout -> refused, as the screen was out of date; shows 1 milk
+    laptop: cancel laptop/1 -> can't, as it knows no such order
+    laptop: checkout -> bought 1 milk as laptop/1; shows nothing
+    laptop: add 1 tea -> shows 1 tea
+    laptop: checkout -> bought 1 tea as laptop/2; shows nothing
+    laptop: cancel laptop/1 -> asked to cancel; shows nothing
+    laptop: orders -> lists 2; shows nothing
+      laptop/1: cancelling 1 milk
+      laptop/2: ordered 1 tea
+    the story is over, so every outage ends and every device looks
+    phone: look -> shows nothing
+    laptop: look -> shows nothing
+    ship -> settled 2
+      laptop/1: shipped nothing; refunded 1 milk
+      laptop/2: shipped 1 tea; refunded nothing
 
-      Carts:
-        ann: nothing
-      Checkouts:
-        #1 ann on laptop: 1 milk
-        #2 ann on laptop: 1 tea
-      Bought more than once: none
-      Settled:
-        #1 laptop/1: shipped nothing; refunded 1 milk
-        #2 laptop/2: shipped 1 tea; refunded nothing
-      """
-  })
+    Carts:
+      ann: nothing
+    Checkouts:
+      #1 ann on laptop: 1 milk
+      #2 ann on laptop: 1 tea
+    Bought more than once: none
+    Settled:
+      #1 laptop/1: shipped nothing; refunded 1 milk
+      #2 laptop/2: shipped 1 tea; refunded nothing
+    """
 }
 
 test "without a warehouse, ship, orders and cancel are mistakes" with scenarios {
@@ -1038,39 +993,37 @@ test "once the warehouse has moved, it ships while its old region is down" with 
     ship
     phone: orders
     """
-  with_tool(() => {
-    expect without_network(calm_run("", story)) == """
-      phone: look -> shows nothing
-      phone: add 2 milk -> shows 2 milk
-      phone: checkout -> bought 2 milk as phone/1; shows nothing
-      regions that can reach each other have caught up
-      ship -> settled 1
-        phone/1: shipped 2 milk; refunded nothing
-      regions that can reach each other have caught up
-      move warehouse to west -> moved from east
-      east is down
-      phone: add 1 tea -> shows 1 tea
-      phone: checkout -> bought 1 tea as phone/2; shows nothing
-      ship -> settled 1
-        phone/2: shipped 1 tea; refunded nothing
-      phone: orders -> lists 2; shows nothing
-        phone/1: shipped 2 milk; refunded nothing
-        phone/2: shipped 1 tea; refunded nothing
-      the story is over, so every outage ends and every device looks
-      phone: look -> shows nothing
-      ship -> settled 0
+  expect played(story).text == """
+    phone: look -> shows nothing
+    phone: add 2 milk -> shows 2 milk
+    phone: checkout -> bought 2 milk as phone/1; shows nothing
+    regions that can reach each other have caught up
+    ship -> settled 1
+      phone/1: shipped 2 milk; refunded nothing
+    regions that can reach each other have caught up
+    move warehouse to west -> moved from east
+    east is down
+    phone: add 1 tea -> shows 1 tea
+    phone: checkout -> bought 1 tea as phone/2; shows nothing
+    ship -> settled 1
+      phone/2: shipped 1 tea; refunded nothing
+    phone: orders -> lists 2; shows nothing
+      phone/1: shipped 2 milk; refunded nothing
+      phone/2: shipped 1 tea; refunded nothing
+    the story is over, so every outage ends and every device looks
+    phone: look -> shows nothing
+    ship -> settled 0
 
-      Carts:
-        ann: nothing
-      Checkouts:
-        #1 ann on phone: 2 milk
-        #2 ann on phone: 1 tea
-      Bought more than once: none
-      Settled:
-        #1 phone/1: shipped 2 milk; refunded nothing
-        #2 phone/2: shipped 1 tea; refunded nothing
-      """
-  })
+    Carts:
+      ann: nothing
+    Checkouts:
+      #1 ann on phone: 2 milk
+      #2 ann on phone: 1 tea
+    Bought more than once: none
+    Settled:
+      #1 phone/1: shipped 2 milk; refunded nothing
+      #2 phone/2: shipped 1 tea; refunded nothing
+    """
 }
 
 test "a moved warehouse settles only what its new region has heard of" with scenarios {
@@ -1089,39 +1042,37 @@ test "a moved warehouse settles only what its new region has heard of" with scen
     ship
     phone: orders
     """
-  with_tool(() => {
-    expect without_network(calm_run("", story)) == """
-      phone: look -> shows nothing
-      laptop: look -> shows nothing
-      regions that can reach each other have caught up
-      move warehouse to west -> moved from east
-      the link between east and west is cut
-      phone: add 2 milk -> shows 2 milk
-      phone: checkout -> bought 2 milk as phone/1; shows nothing
-      laptop: add 1 tea -> shows 1 tea
-      laptop: checkout -> bought 1 tea as laptop/1; shows nothing
-      ship -> settled 1
-        laptop/1: shipped 1 tea; refunded nothing
-      phone: orders -> lists 1; shows nothing
-        phone/1: ordered 2 milk
-      the story is over, so every outage ends and every device looks
-      phone: look -> shows nothing
-      laptop: look -> shows nothing
-      ship -> settled 1
-        phone/1: shipped 2 milk; refunded nothing
+  expect played(story).text == """
+    phone: look -> shows nothing
+    laptop: look -> shows nothing
+    regions that can reach each other have caught up
+    move warehouse to west -> moved from east
+    the link between east and west is cut
+    phone: add 2 milk -> shows 2 milk
+    phone: checkout -> bought 2 milk as phone/1; shows nothing
+    laptop: add 1 tea -> shows 1 tea
+    laptop: checkout -> bought 1 tea as laptop/1; shows nothing
+    ship -> settled 1
+      laptop/1: shipped 1 tea; refunded nothing
+    phone: orders -> lists 1; shows nothing
+      phone/1: ordered 2 milk
+    the story is over, so every outage ends and every device looks
+    phone: look -> shows nothing
+    laptop: look -> shows nothing
+    ship -> settled 1
+      phone/1: shipped 2 milk; refunded nothing
 
-      Carts:
-        ann: nothing
-        bob: nothing
-      Checkouts:
-        #1 ann on phone: 2 milk
-        #2 bob on laptop: 1 tea
-      Bought more than once: none
-      Settled:
-        #1 phone/1: shipped 2 milk; refunded nothing
-        #2 laptop/1: shipped 1 tea; refunded nothing
-      """
-  })
+    Carts:
+      ann: nothing
+      bob: nothing
+    Checkouts:
+      #1 ann on phone: 2 milk
+      #2 bob on laptop: 1 tea
+    Bought more than once: none
+    Settled:
+      #1 phone/1: shipped 2 milk; refunded nothing
+      #2 laptop/1: shipped 1 tea; refunded nothing
+    """
 }
 
 test "a move to the present region, or to one that's down, changes nothing" with scenarios {
@@ -1142,35 +1093,33 @@ test "a move to the present region, or to one that's down, changes nothing" with
     move warehouse to east
     ship
     """
-  with_tool(() => {
-    expect without_network(calm_run("", story)) == """
-      phone: look -> shows nothing
-      phone: add 3 eggs -> shows 3 eggs
-      phone: checkout -> bought 3 eggs as phone/1; shows nothing
-      regions that can reach each other have caught up
-      move warehouse to east -> already there
-      west is down
-      move warehouse to west -> can't, as west is down
-      ship -> settled 1
-        phone/1: shipped 3 eggs; refunded nothing
-      west is up
-      regions that can reach each other have caught up
-      east is down
-      move warehouse to east -> already there
-      ship -> can't, as east is down
-      the story is over, so every outage ends and every device looks
-      phone: look -> shows nothing
-      ship -> settled 0
+  expect played(story).text == """
+    phone: look -> shows nothing
+    phone: add 3 eggs -> shows 3 eggs
+    phone: checkout -> bought 3 eggs as phone/1; shows nothing
+    regions that can reach each other have caught up
+    move warehouse to east -> already there
+    west is down
+    move warehouse to west -> can't, as west is down
+    ship -> settled 1
+      phone/1: shipped 3 eggs; refunded nothing
+    west is up
+    regions that can reach each other have caught up
+    east is down
+    move warehouse to east -> already there
+    ship -> can't, as east is down
+    the story is over, so every outage ends and every device looks
+    phone: look -> shows nothing
+    ship -> settled 0
 
-      Carts:
-        ann: nothing
-      Checkouts:
-        #1 ann on phone: 3 eggs
-      Bought more than once: none
-      Settled:
-        #1 phone/1: shipped 3 eggs; refunded nothing
-      """
-  })
+    Carts:
+      ann: nothing
+    Checkouts:
+      #1 ann on phone: 3 eggs
+    Bought more than once: none
+    Settled:
+      #1 phone/1: shipped 3 eggs; refunded nothing
+    """
 }
 
 test "no crash puts the warehouse back" with scenarios {
@@ -1191,35 +1140,33 @@ test "no crash puts the warehouse back" with scenarios {
     crash east
     ship
     """
-  with_tool(() => {
-    expect without_network(calm_run("", story)) == """
-      phone: look -> shows nothing
-      phone: add 1 jam -> shows 1 jam
-      phone: checkout -> bought 1 jam as phone/1; shows nothing
-      regions that can reach each other have caught up
-      move warehouse to west -> moved from east
-      east is down
-      west is down
-      east is up
-      ship -> can't, as west is down
-      west is up
-      move warehouse to west -> already there
-      east is down
-      ship -> settled 1
-        phone/1: shipped 1 jam; refunded nothing
-      the story is over, so every outage ends and every device looks
-      phone: look -> shows nothing
-      ship -> settled 0
+  expect played(story).text == """
+    phone: look -> shows nothing
+    phone: add 1 jam -> shows 1 jam
+    phone: checkout -> bought 1 jam as phone/1; shows nothing
+    regions that can reach each other have caught up
+    move warehouse to west -> moved from east
+    east is down
+    west is down
+    east is up
+    ship -> can't, as west is down
+    west is up
+    move warehouse to west -> already there
+    east is down
+    ship -> settled 1
+      phone/1: shipped 1 jam; refunded nothing
+    the story is over, so every outage ends and every device looks
+    phone: look -> shows nothing
+    ship -> settled 0
 
-      Carts:
-        ann: nothing
-      Checkouts:
-        #1 ann on phone: 1 jam
-      Bought more than once: none
-      Settled:
-        #1 phone/1: shipped 1 jam; refunded nothing
-      """
-  })
+    Carts:
+      ann: nothing
+    Checkouts:
+      #1 ann on phone: 1 jam
+    Bought more than once: none
+    Settled:
+      #1 phone/1: shipped 1 jam; refunded nothing
+    """
 }
 
 test "the warehouse can move again and again, and back to where it was" with scenarios {
@@ -1246,47 +1193,45 @@ test "the warehouse can move again and again, and back to where it was" with sce
     phone: checkout
     ship
     """
-  with_tool(() => {
-    expect without_network(calm_run("", story)) == """
-      phone: look -> shows nothing
-      phone: add 2 milk -> shows 2 milk
-      phone: checkout -> bought 2 milk as phone/1; shows nothing
-      phone: add 1 tea -> shows 1 tea
-      phone: checkout -> bought 1 tea as phone/2; shows nothing
-      regions that can reach each other have caught up
-      move warehouse to west -> moved from east
-      phone: cancel phone/1 -> asked to cancel; shows nothing
-      regions that can reach each other have caught up
-      move warehouse to north -> moved from west
-      ship -> settled 2
-        phone/1: shipped nothing; refunded 2 milk
-        phone/2: shipped 1 tea; refunded nothing
-      regions that can reach each other have caught up
-      move warehouse to east -> moved from north
-      west is down
-      north is down
-      phone: cancel phone/2 -> already settled; shows nothing
-      phone: add 4 eggs -> shows 4 eggs
-      phone: checkout -> bought 4 eggs as phone/3; shows nothing
-      ship -> settled 1
-        phone/3: shipped 4 eggs; refunded nothing
-      the story is over, so every outage ends and every device looks
-      phone: look -> shows nothing
-      ship -> settled 0
+  expect played(story).text == """
+    phone: look -> shows nothing
+    phone: add 2 milk -> shows 2 milk
+    phone: checkout -> bought 2 milk as phone/1; shows nothing
+    phone: add 1 tea -> shows 1 tea
+    phone: checkout -> bought 1 tea as phone/2; shows nothing
+    regions that can reach each other have caught up
+    move warehouse to west -> moved from east
+    phone: cancel phone/1 -> asked to cancel; shows nothing
+    regions that can reach each other have caught up
+    move warehouse to north -> moved from west
+    ship -> settled 2
+      phone/1: shipped nothing; refunded 2 milk
+      phone/2: shipped 1 tea; refunded nothing
+    regions that can reach each other have caught up
+    move warehouse to east -> moved from north
+    west is down
+    north is down
+    phone: cancel phone/2 -> already settled; shows nothing
+    phone: add 4 eggs -> shows 4 eggs
+    phone: checkout -> bought 4 eggs as phone/3; shows nothing
+    ship -> settled 1
+      phone/3: shipped 4 eggs; refunded nothing
+    the story is over, so every outage ends and every device looks
+    phone: look -> shows nothing
+    ship -> settled 0
 
-      Carts:
-        ann: nothing
-      Checkouts:
-        #1 ann on phone: 2 milk
-        #2 ann on phone: 1 tea
-        #3 ann on phone: 4 eggs
-      Bought more than once: none
-      Settled:
-        #1 phone/1: shipped nothing; refunded 2 milk
-        #2 phone/2: shipped 1 tea; refunded nothing
-        #3 phone/3: shipped 4 eggs; refunded nothing
-      """
-  })
+    Carts:
+      ann: nothing
+    Checkouts:
+      #1 ann on phone: 2 milk
+      #2 ann on phone: 1 tea
+      #3 ann on phone: 4 eggs
+    Bought more than once: none
+    Settled:
+      #1 phone/1: shipped nothing; refunded 2 milk
+      #2 phone/2: shipped 1 tea; refunded nothing
+      #3 phone/3: shipped 4 eggs; refunded nothing
+    """
 }
 
 test "a move with no warehouse, or to no region, is a mistake" with scenarios {
@@ -1324,23 +1269,21 @@ test "the warehouse stays with a region that may have shipped what the other has
     crash east
     ship
     """
-  with_tool(() => {
-    ran = run_command("play --seed={seed} --loss 50 --repeats 50 --crashes 20", input: story)
-    told = ran.stdout.lines().filter(line => line.starts_with("move") or line.contains("ship"))
-    expect told.join("\n") == """
-      ship -> settled 1
-        phone/1: shipped 2 milk; refunded nothing
-      move warehouse to west -> can't, as east can't reach west
-      move warehouse to west -> can't, as east is down
-      ship -> can't, as east is down
-      move warehouse to west -> moved from east
-      ship -> settled 1
-        laptop/1: shipped nothing; refunded 2 milk
-      ship -> settled 0
-        #1 phone/1: shipped 2 milk; refunded nothing
-        #2 laptop/1: shipped nothing; refunded 2 milk
-      """
-  })
+  printed = played(story, "--seed={seed} --loss 50 --repeats 50 --crashes 20").text
+  told = printed.lines().filter(line => line.starts_with("move") or line.contains("ship"))
+  expect told.join("\n") == """
+    ship -> settled 1
+      phone/1: shipped 2 milk; refunded nothing
+    move warehouse to west -> can't, as east can't reach west
+    move warehouse to west -> can't, as east is down
+    ship -> can't, as east is down
+    move warehouse to west -> moved from east
+    ship -> settled 1
+      laptop/1: shipped nothing; refunded 2 milk
+    ship -> settled 0
+      #1 phone/1: shipped 2 milk; refunded nothing
+      #2 laptop/1: shipped nothing; refunded 2 milk
+    """
 }
 
 test "a cancel that the old region answers during a move is in time" (seed: Int) with scenarios {
@@ -1355,13 +1298,11 @@ test "a cancel that the old region answers during a move is in time" (seed: Int)
     cut east west
     ship
     """
-  with_tool(() => {
-    printed = run_command("play --seed={seed} --loss 30", input: story).stdout
-    expect printed.contains("moved from east")
-    if printed.cut_text("moved from east").0.contains("asked to cancel") {
-      expect printed.contains("#1 phone/1: shipped nothing; refunded 2 milk")
-    }
-  })
+  printed = played(story, "--seed={seed} --loss 30").text
+  expect printed.contains("moved from east")
+  if printed.cut_text("moved from east").0.contains("asked to cancel") {
+    expect printed.contains("#1 phone/1: shipped nothing; refunded 2 milk")
+  }
 }
 
 test "what was bought from a folded guest cart stays gone on a device that opens it"
@@ -1379,30 +1320,28 @@ test "what was bought from a folded guest cart stays gone on a device that opens
     tab: sign in as ann
     tab: checkout
     """
-  with_tool(() => {
-    expect without_network(calm_run("", story)) == """
-      pc: look -> shows nothing
-      pc: add 2 milk -> shows 2 milk
-      regions that can reach each other have caught up
-      the link between east and west is cut
-      pc: checkout -> bought 2 milk; shows nothing
-      pc: sign in as ann -> shows nothing
-      tab: look -> shows nothing
-      tab: move to west -> shows nothing
-      tab: sign in as ann -> shows nothing
-      tab: checkout -> can't, as the screen shows nothing
-      the story is over, so every outage ends and every device looks
-      pc: look -> shows nothing
-      tab: look -> shows nothing
+  expect played(story).text == """
+    pc: look -> shows nothing
+    pc: add 2 milk -> shows 2 milk
+    regions that can reach each other have caught up
+    the link between east and west is cut
+    pc: checkout -> bought 2 milk; shows nothing
+    pc: sign in as ann -> shows nothing
+    tab: look -> shows nothing
+    tab: move to west -> shows nothing
+    tab: sign in as ann -> shows nothing
+    tab: checkout -> can't, as the screen shows nothing
+    the story is over, so every outage ends and every device looks
+    pc: look -> shows nothing
+    tab: look -> shows nothing
 
-      Carts:
-        guest g: folded into ann's cart
-        ann: nothing
-      Checkouts:
-        #1 guest g on pc: 2 milk
-      Bought more than once: none
-      """
-  })
+    Carts:
+      guest g: folded into ann's cart
+      ann: nothing
+    Checkouts:
+      #1 guest g on pc: 2 milk
+    Bought more than once: none
+    """
 }
 
 test "so does what was removed, and the rest of its addition is still there" with scenarios {
@@ -1420,34 +1359,32 @@ test "so does what was removed, and the rest of its addition is still there" wit
     tab: sign in as ann
     tab: checkout
     """
-  with_tool(() => {
-    expect without_network(calm_run("", story)) == """
-      pc: look -> shows nothing
-      pc: add 3 milk -> shows 3 milk
-      regions that can reach each other have caught up
-      the link between east and west is cut
-      pc: remove 2 milk -> shows 1 milk
-      pc: sign in as ann -> shows 1 milk
-      tab: look -> shows nothing
-      tab: move to west -> shows nothing
-      tab: sign in as ann -> shows 1 milk
-      tab: checkout -> bought 1 milk as tab/1; shows nothing
-      the story is over, so every outage ends and every device looks
-      tab: look -> shows nothing
-      pc: look -> shows nothing
-      ship -> settled 1
-        tab/1: shipped 1 milk; refunded nothing
+  expect played(story).text == """
+    pc: look -> shows nothing
+    pc: add 3 milk -> shows 3 milk
+    regions that can reach each other have caught up
+    the link between east and west is cut
+    pc: remove 2 milk -> shows 1 milk
+    pc: sign in as ann -> shows 1 milk
+    tab: look -> shows nothing
+    tab: move to west -> shows nothing
+    tab: sign in as ann -> shows 1 milk
+    tab: checkout -> bought 1 milk as tab/1; shows nothing
+    the story is over, so every outage ends and every device looks
+    tab: look -> shows nothing
+    pc: look -> shows nothing
+    ship -> settled 1
+      tab/1: shipped 1 milk; refunded nothing
 
-      Carts:
-        guest g: folded into ann's cart
-        ann: nothing
-      Checkouts:
-        #1 ann on tab: 1 milk
-      Bought more than once: none
-      Settled:
-        #1 tab/1: shipped 1 milk; refunded nothing
-      """
-  })
+    Carts:
+      guest g: folded into ann's cart
+      ann: nothing
+    Checkouts:
+      #1 ann on tab: 1 milk
+    Bought more than once: none
+    Settled:
+      #1 tab/1: shipped 1 milk; refunded nothing
+    """
 }
 
 test "they stay gone if the device has left the guest cart for another shopper's" with scenarios {
@@ -1465,17 +1402,15 @@ test "they stay gone if the device has left the guest cart for another shopper's
     tab: sign in as ann
     tab: checkout
     """
-  with_tool(() => {
-    expect outcome("", story) == """
-      Carts:
-        guest g: folded into ann's cart
-        ann: nothing
-        bob: nothing
-      Checkouts:
-        #1 ann on pc: 2 milk
-      Bought more than once: none
-      """
-  })
+  expect played(story, "--quiet").text == """
+    Carts:
+      guest g: folded into ann's cart
+      ann: nothing
+      bob: nothing
+    Checkouts:
+      #1 ann on pc: 2 milk
+    Bought more than once: none
+    """
 }
 
 test "what a shopper bought stays gone after they lose the guest cart" with scenarios {
@@ -1497,37 +1432,35 @@ test "what a shopper bought stays gone after they lose the guest cart" with scen
     phone: move to west
     phone: checkout
     """
-  with_tool(() => {
-    expect without_network(calm_run("", story)) == """
-      the link between north and east is cut
-      the link between north and west is cut
-      tab: look -> shows nothing
-      tab: sign in as ann -> shows nothing
-      pc: look -> shows nothing
-      pc: add 2 milk -> shows 2 milk
-      pc: sign in as bob -> shows 2 milk
-      regions that can reach each other have caught up
-      the link between east and west is cut
-      pc: checkout -> bought 2 milk; shows nothing
-      the link between north and east is healed
-      regions that can reach each other have caught up
-      phone: look -> shows nothing
-      phone: move to west -> shows nothing
-      phone: checkout -> can't, as the screen shows nothing
-      the story is over, so every outage ends and every device looks
-      pc: look -> shows nothing
-      phone: look -> shows nothing
-      tab: look -> shows nothing
+  expect played(story).text == """
+    the link between north and east is cut
+    the link between north and west is cut
+    tab: look -> shows nothing
+    tab: sign in as ann -> shows nothing
+    pc: look -> shows nothing
+    pc: add 2 milk -> shows 2 milk
+    pc: sign in as bob -> shows 2 milk
+    regions that can reach each other have caught up
+    the link between east and west is cut
+    pc: checkout -> bought 2 milk; shows nothing
+    the link between north and east is healed
+    regions that can reach each other have caught up
+    phone: look -> shows nothing
+    phone: move to west -> shows nothing
+    phone: checkout -> can't, as the screen shows nothing
+    the story is over, so every outage ends and every device looks
+    pc: look -> shows nothing
+    phone: look -> shows nothing
+    tab: look -> shows nothing
 
-      Carts:
-        guest g: folded into ann's cart
-        ann: nothing
-        bob: nothing
-      Checkouts:
-        #1 bob on pc: 2 milk
-      Bought more than once: none
-      """
-  })
+    Carts:
+      guest g: folded into ann's cart
+      ann: nothing
+      bob: nothing
+    Checkouts:
+      #1 bob on pc: 2 milk
+    Bought more than once: none
+    """
 }
 
 test "so does what they removed, and the rest is the other shopper's" with scenarios {
@@ -1551,39 +1484,37 @@ test "so does what they removed, and the rest is the other shopper's" with scena
     phone: move to west
     phone: checkout
     """
-  with_tool(() => {
-    expect without_network(calm_run("", story)) == """
-      the link between north and east is cut
-      the link between north and west is cut
-      tab: look -> shows nothing
-      tab: sign in as ann -> shows nothing
-      pc: look -> shows nothing
-      pc: add 2 milk -> shows 2 milk
-      pc: add 1 tea -> shows 2 milk, 1 tea
-      pc: sign in as bob -> shows 2 milk, 1 tea
-      regions that can reach each other have caught up
-      the link between east and west is cut
-      pc: remove 2 milk -> shows 1 tea
-      the link between north and east is healed
-      regions that can reach each other have caught up
-      phone: look -> shows nothing
-      phone: move to west -> shows nothing
-      phone: checkout -> can't, as the screen shows nothing
-      the story is over, so every outage ends and every device looks
-      tab: look -> shows 1 tea
-      phone: look -> shows nothing
-      pc: look -> shows nothing
-      ship -> settled 0
+  expect played(story).text == """
+    the link between north and east is cut
+    the link between north and west is cut
+    tab: look -> shows nothing
+    tab: sign in as ann -> shows nothing
+    pc: look -> shows nothing
+    pc: add 2 milk -> shows 2 milk
+    pc: add 1 tea -> shows 2 milk, 1 tea
+    pc: sign in as bob -> shows 2 milk, 1 tea
+    regions that can reach each other have caught up
+    the link between east and west is cut
+    pc: remove 2 milk -> shows 1 tea
+    the link between north and east is healed
+    regions that can reach each other have caught up
+    phone: look -> shows nothing
+    phone: move to west -> shows nothing
+    phone: checkout -> can't, as the screen shows nothing
+    the story is over, so every outage ends and every device looks
+    tab: look -> shows 1 tea
+    phone: look -> shows nothing
+    pc: look -> shows nothing
+    ship -> settled 0
 
-      Carts:
-        guest g: folded into ann's cart
-        ann: 1 tea
-        bob: nothing
-      Checkouts: none
-      Bought more than once: none
-      Settled: none
-      """
-  })
+    Carts:
+      guest g: folded into ann's cart
+      ann: 1 tea
+      bob: nothing
+    Checkouts: none
+    Bought more than once: none
+    Settled: none
+    """
 }
 
 test "only an even earlier sign-in brings back what's left of a lost guest cart" with scenarios {
@@ -1613,10 +1544,8 @@ test "only an even earlier sign-in brings back what's left of a lost guest cart"
     open phone as bob in east
     phone: move to south
     """
-  with_tool(() => {
-    told = calm_run("", story).lines().filter(line => line.starts_with("phone: "))
-    expect told[..2] == ["phone: look -> shows nothing", "phone: move to south -> shows 1 milk"]
-  })
+  told = played(story).text.lines().filter(line => line.starts_with("phone: "))
+  expect told[..2] == ["phone: look -> shows nothing", "phone: move to south -> shows 1 milk"]
 }
 
 test "what a shopper took stays gone even if that region hasn't heard of their sign-in"
@@ -1632,9 +1561,7 @@ test "what a shopper took stays gone even if that region hasn't heard of their s
     open phone as bob in east
     phone: move to west
     """
-  with_tool(() => {
-    expect calm_run("", story).contains("phone: move to west -> shows nothing")
-  })
+  expect played(story).text.contains("phone: move to west -> shows nothing")
 }
 
 test "a shopper can't cancel an order that their region knows is another's" with scenarios {
@@ -1657,42 +1584,40 @@ test "a shopper can't cancel an order that their region knows is another's" with
     sync
     pc: orders
     """
-  with_tool(() => {
-    expect without_network(calm_run("", story)) == """
-      pc: look -> shows nothing
-      pc: add 2 milk -> shows 2 milk
-      pc: checkout -> bought 2 milk as pc/1; shows nothing
-      regions that can reach each other have caught up
-      the link between east and west is cut
-      pc: sign in as ann -> shows nothing
-      tab: look -> shows nothing
-      tab: sign in as bob -> shows nothing
-      tab: orders -> lists 1; shows nothing
-        pc/1: ordered 2 milk
-      every link is healed
-      regions that can reach each other have caught up
-      tab: cancel pc/1 -> the order is ann's; shows nothing
-      tab: cancel pc/1 -> can't, as it knows no such order
-      regions that can reach each other have caught up
-      pc: orders -> lists 1; shows nothing
-        pc/1: ordered 2 milk
-      the story is over, so every outage ends and every device looks
-      pc: look -> shows nothing
-      tab: look -> shows nothing
-      ship -> settled 1
-        pc/1: shipped 2 milk; refunded nothing
+  expect played(story).text == """
+    pc: look -> shows nothing
+    pc: add 2 milk -> shows 2 milk
+    pc: checkout -> bought 2 milk as pc/1; shows nothing
+    regions that can reach each other have caught up
+    the link between east and west is cut
+    pc: sign in as ann -> shows nothing
+    tab: look -> shows nothing
+    tab: sign in as bob -> shows nothing
+    tab: orders -> lists 1; shows nothing
+      pc/1: ordered 2 milk
+    every link is healed
+    regions that can reach each other have caught up
+    tab: cancel pc/1 -> the order is ann's; shows nothing
+    tab: cancel pc/1 -> can't, as it knows no such order
+    regions that can reach each other have caught up
+    pc: orders -> lists 1; shows nothing
+      pc/1: ordered 2 milk
+    the story is over, so every outage ends and every device looks
+    pc: look -> shows nothing
+    tab: look -> shows nothing
+    ship -> settled 1
+      pc/1: shipped 2 milk; refunded nothing
 
-      Carts:
-        guest g: folded into ann's cart
-        ann: nothing
-        bob: nothing
-      Checkouts:
-        #1 guest g on pc: 2 milk
-      Bought more than once: none
-      Settled:
-        #1 pc/1: shipped 2 milk; refunded nothing
-      """
-  })
+    Carts:
+      guest g: folded into ann's cart
+      ann: nothing
+      bob: nothing
+    Checkouts:
+      #1 guest g on pc: 2 milk
+    Bought more than once: none
+    Settled:
+      #1 pc/1: shipped 2 milk; refunded nothing
+    """
 }
 
 test "a device that's still on the guest cart cancels its order, whoever has that now"
@@ -1707,9 +1632,7 @@ test "a device that's still on the guest cart cancels its order, whoever has tha
     tab: sign in as ann
     pc: cancel pc/1
     """
-  with_tool(() => {
-    expect outcome("", story).ends_with("#1 pc/1: shipped nothing; refunded 2 milk")
-  })
+  expect played(story, "--quiet").text.ends_with("#1 pc/1: shipped nothing; refunded 2 milk")
 }
 
 test "the sign-in that was sent first wins, whatever its device is called" with scenarios {
@@ -1727,32 +1650,30 @@ test "the sign-in that was sent first wins, whatever its device is called" with 
     restart east
     sync
     """
-  with_tool(() => {
-    expect without_network(calm_run("", story)) == """
-      phone: look -> shows nothing
-      phone: add 2 milk -> shows 2 milk
-      regions that can reach each other have caught up
-      laptop: look -> shows 2 milk
-      the link between east and west is cut
-      east is down
-      phone is waiting for east, which is down
-      regions that can reach each other have caught up
-      laptop: sign in as bob -> shows 2 milk
-      east is up
-      phone: sign in as ann -> shows 2 milk
-      regions that can reach each other have caught up
-      the story is over, so every outage ends and every device looks
-      laptop: look -> shows nothing
-      phone: look -> shows 2 milk
+  expect played(story).text == """
+    phone: look -> shows nothing
+    phone: add 2 milk -> shows 2 milk
+    regions that can reach each other have caught up
+    laptop: look -> shows 2 milk
+    the link between east and west is cut
+    east is down
+    phone is waiting for east, which is down
+    regions that can reach each other have caught up
+    laptop: sign in as bob -> shows 2 milk
+    east is up
+    phone: sign in as ann -> shows 2 milk
+    regions that can reach each other have caught up
+    the story is over, so every outage ends and every device looks
+    laptop: look -> shows nothing
+    phone: look -> shows 2 milk
 
-      Carts:
-        guest g: folded into ann's cart
-        ann: 2 milk
-        bob: nothing
-      Checkouts: none
-      Bought more than once: none
-      """
-  })
+    Carts:
+      guest g: folded into ann's cart
+      ann: 2 milk
+      bob: nothing
+    Checkouts: none
+    Bought more than once: none
+    """
 }
 
 test "the order that was sent first ships, even with &" with scenarios {
@@ -1767,20 +1688,18 @@ test "the order that was sent first ships, even with &" with scenarios {
     phone: checkout &
     laptop: checkout
     """
-  with_tool(() => {
-    expect without_network(calm_run("--quiet", story)) == """
-      Carts:
-        ann: nothing
-      Checkouts:
-        #1 ann on phone: 2 milk
-        #2 ann on laptop: 2 milk
-      Bought more than once:
-        2 milk, of the 2 added on phone: #1 bought 2, #2 bought 2
-      Settled:
-        #1 phone/1: shipped 2 milk; refunded nothing
-        #2 laptop/1: shipped nothing; refunded 2 milk
-      """
-  })
+  expect played(story, "--quiet {calm}").text == """
+    Carts:
+      ann: nothing
+    Checkouts:
+      #1 ann on phone: 2 milk
+      #2 ann on laptop: 2 milk
+    Bought more than once:
+      2 milk, of the 2 added on phone: #1 bought 2, #2 bought 2
+    Settled:
+      #1 phone/1: shipped 2 milk; refunded nothing
+      #2 laptop/1: shipped nothing; refunded 2 milk
+    """
 }
 
 test "a slip in an item's name is a mistake in the story" with scenarios {
@@ -1814,32 +1733,31 @@ test "signing in at a region that's behind can sell the shopper's bought units a
     tab: sign in as ann
     tab: checkout
     """
-  with_tool(() => {
-    expect calm_run("", story) == """
-      pc: look -> shows nothing
-      pc: add 2 milk -> shows 2 milk
-      regions that can reach each other have caught up
-      the link between east and west is cut
-      pc: checkout -> bought 2 milk; shows nothing
-      tab: look -> shows nothing
-      tab: move to west -> shows nothing
-      tab: sign in as ann -> shows 2 milk
-      tab: checkout -> bought 2 milk; shows nothing
-      the story is over, so every outage ends and every device looks
-      pc: look -> shows nothing
-      tab: look -> shows nothing
+  printed = played(story)
+  expect printed.text == """
+    pc: look -> shows nothing
+    pc: add 2 milk -> shows 2 milk
+    regions that can reach each other have caught up
+    the link between east and west is cut
+    pc: checkout -> bought 2 milk; shows nothing
+    tab: look -> shows nothing
+    tab: move to west -> shows nothing
+    tab: sign in as ann -> shows 2 milk
+    tab: checkout -> bought 2 milk; shows nothing
+    the story is over, so every outage ends and every device looks
+    pc: look -> shows nothing
+    tab: look -> shows nothing
 
-      Carts:
-        ann: nothing
-        guest g: folded into ann's cart
-      Checkouts:
-        #1 ann on pc: 2 milk
-        #2 ann on tab: 2 milk
-      Bought more than once:
-        2 milk, of the 2 added on pc: #1 bought 2, #2 bought 2
-      Network: 62 sent, 0 lost, 0 repeated, 0 crashes
-      """
-  })
+    Carts:
+      ann: nothing
+      guest g: folded into ann's cart
+    Checkouts:
+      #1 ann on pc: 2 milk
+      #2 ann on tab: 2 milk
+    Bought more than once:
+      2 milk, of the 2 added on pc: #1 bought 2, #2 bought 2
+    """
+  expect printed.network == "62 sent, 0 lost, 0 repeated, 0 crashes"
 }
 
 test "what a shopper removed in a region that's behind stays gone on their other device"
@@ -1855,28 +1773,27 @@ test "what a shopper removed in a region that's behind stays gone on their other
     open phone as bob in east
     phone: move to west
     """
-  with_tool(() => {
-    expect calm_run("", story) == """
-      pc: look -> shows nothing
-      pc: add 3 milk -> shows 3 milk
-      the link between east and west is cut
-      pc: sign in as bob -> shows 3 milk
-      pc: move to east -> shows 3 milk
-      pc: remove 2 milk -> shows 1 milk
-      phone: look -> shows nothing
-      phone: move to west -> shows 1 milk
-      the story is over, so every outage ends and every device looks
-      pc: look -> shows 1 milk
-      phone: look -> shows 1 milk
+  printed = played(story)
+  expect printed.text == """
+    pc: look -> shows nothing
+    pc: add 3 milk -> shows 3 milk
+    the link between east and west is cut
+    pc: sign in as bob -> shows 3 milk
+    pc: move to east -> shows 3 milk
+    pc: remove 2 milk -> shows 1 milk
+    phone: look -> shows nothing
+    phone: move to west -> shows 1 milk
+    the story is over, so every outage ends and every device looks
+    pc: look -> shows 1 milk
+    phone: look -> shows 1 milk
 
-      Carts:
-        guest g: folded into bob's cart
-        bob: 1 milk
-      Checkouts: none
-      Bought more than once: none
-      Network: 49 sent, 0 lost, 0 repeated, 0 crashes
-      """
-  })
+    Carts:
+      guest g: folded into bob's cart
+      bob: 1 milk
+    Checkouts: none
+    Bought more than once: none
+    """
+  expect printed.network == "49 sent, 0 lost, 0 repeated, 0 crashes"
 }
 
 test "what one shopper removed from a guest cart stays gone when another wins it" with scenarios {
@@ -1899,39 +1816,38 @@ test "what one shopper removed from a guest cart stays gone when another wins it
     open phone as bob in east
     phone: move to north
     """
-  with_tool(() => {
-    expect calm_run("", story) == """
-      pc: look -> shows nothing
-      pc: add 3 milk -> shows 3 milk
-      regions that can reach each other have caught up
-      the link between east and west is cut
-      the link between east and north is cut
-      the link between west and north is cut
-      kiosk: look -> shows 3 milk
-      kiosk: sign in as bob -> shows 3 milk
-      pc: sign in as ann -> shows 3 milk
-      pc: remove 2 milk -> shows 1 milk
-      pad: look -> shows 3 milk
-      pad: sign in as bob -> shows 3 milk
-      the link between east and west is healed
-      regions that can reach each other have caught up
-      phone: look -> shows nothing
-      phone: move to north -> shows 1 milk
-      the story is over, so every outage ends and every device looks
-      pad: look -> shows 1 milk
-      kiosk: look -> shows 1 milk
-      pc: look -> shows nothing
-      phone: look -> shows 1 milk
+  printed = played(story)
+  expect printed.text == """
+    pc: look -> shows nothing
+    pc: add 3 milk -> shows 3 milk
+    regions that can reach each other have caught up
+    the link between east and west is cut
+    the link between east and north is cut
+    the link between west and north is cut
+    kiosk: look -> shows 3 milk
+    kiosk: sign in as bob -> shows 3 milk
+    pc: sign in as ann -> shows 3 milk
+    pc: remove 2 milk -> shows 1 milk
+    pad: look -> shows 3 milk
+    pad: sign in as bob -> shows 3 milk
+    the link between east and west is healed
+    regions that can reach each other have caught up
+    phone: look -> shows nothing
+    phone: move to north -> shows 1 milk
+    the story is over, so every outage ends and every device looks
+    pad: look -> shows 1 milk
+    kiosk: look -> shows 1 milk
+    pc: look -> shows nothing
+    phone: look -> shows 1 milk
 
-      Carts:
-        guest g: folded into bob's cart
-        bob: 1 milk
-        ann: nothing
-      Checkouts: none
-      Bought more than once: none
-      Network: 190 sent, 0 lost, 0 repeated, 0 crashes
-      """
-  })
+    Carts:
+      guest g: folded into bob's cart
+      bob: 1 milk
+      ann: nothing
+    Checkouts: none
+    Bought more than once: none
+    """
+  expect printed.network == "190 sent, 0 lost, 0 repeated, 0 crashes"
 }
 
 test "a device that has heard that it lost the guest cart knows none of that cart's orders"
@@ -1956,45 +1872,44 @@ test "a device that has heard that it lost the guest cart knows none of that car
     pc: cancel pc/1
     laptop: orders
     """
-  with_tool(() => {
-    expect calm_run("", story) == """
-      pc: look -> shows nothing
-      pc: add 2 milk -> shows 2 milk
-      pc: checkout -> bought 2 milk as pc/1; shows nothing
-      regions that can reach each other have caught up
-      the link between east and west is cut
-      laptop: look -> shows nothing
-      laptop: sign in as ann -> shows nothing
-      tab: look -> shows nothing
-      tab: sign in as bob -> shows nothing
-      tab: orders -> lists 1; shows nothing
-        pc/1: ordered 2 milk
-      every link is healed
-      regions that can reach each other have caught up
-      tab: look -> shows nothing
-      tab: cancel pc/1 -> can't, as it knows no such order
-      pc: cancel pc/1 -> asked to cancel; shows nothing
-      laptop: orders -> lists 1; shows nothing
-        pc/1: cancelling 2 milk
-      the story is over, so every outage ends and every device looks
-      tab: look -> shows nothing
-      laptop: look -> shows nothing
-      pc: look -> shows nothing
-      ship -> settled 1
-        pc/1: shipped nothing; refunded 2 milk
+  printed = played(story)
+  expect printed.text == """
+    pc: look -> shows nothing
+    pc: add 2 milk -> shows 2 milk
+    pc: checkout -> bought 2 milk as pc/1; shows nothing
+    regions that can reach each other have caught up
+    the link between east and west is cut
+    laptop: look -> shows nothing
+    laptop: sign in as ann -> shows nothing
+    tab: look -> shows nothing
+    tab: sign in as bob -> shows nothing
+    tab: orders -> lists 1; shows nothing
+      pc/1: ordered 2 milk
+    every link is healed
+    regions that can reach each other have caught up
+    tab: look -> shows nothing
+    tab: cancel pc/1 -> can't, as it knows no such order
+    pc: cancel pc/1 -> asked to cancel; shows nothing
+    laptop: orders -> lists 1; shows nothing
+      pc/1: cancelling 2 milk
+    the story is over, so every outage ends and every device looks
+    tab: look -> shows nothing
+    laptop: look -> shows nothing
+    pc: look -> shows nothing
+    ship -> settled 1
+      pc/1: shipped nothing; refunded 2 milk
 
-      Carts:
-        guest g: folded into ann's cart
-        ann: nothing
-        bob: nothing
-      Checkouts:
-        #1 guest g on pc: 2 milk
-      Bought more than once: none
-      Settled:
-        #1 pc/1: shipped nothing; refunded 2 milk
-      Network: 92 sent, 0 lost, 0 repeated, 0 crashes
-      """
-  })
+    Carts:
+      guest g: folded into ann's cart
+      ann: nothing
+      bob: nothing
+    Checkouts:
+      #1 guest g on pc: 2 milk
+    Bought more than once: none
+    Settled:
+      #1 pc/1: shipped nothing; refunded 2 milk
+    """
+  expect printed.network == "92 sent, 0 lost, 0 repeated, 0 crashes"
 }
 
 test "show lists each region's carts, before and after a move of the warehouse brings them together"
@@ -2014,48 +1929,47 @@ test "show lists each region's carts, before and after a move of the warehouse b
     move warehouse to west
     show
     """
-  with_tool(() => {
-    expect calm_run("", story) == """
-      tab: look -> shows nothing
-      tab: add 2 tea -> shows 2 tea
-      regions that can reach each other have caught up
-      the link between east and west is cut
-      north is down
-      tab: sign in as ann -> shows 2 tea
-      move warehouse to west -> can't, as east can't reach west
-      cart of guest g
-        in east: folded into ann's cart
-        in west: 2 tea
-        in north: (down)
-      cart of ann
-        in east: 2 tea
-        in west: nothing
-        in north: (down)
-        on tab: 2 tea
-      north is up
-      move warehouse to west -> moved from east
-      cart of guest g
-        in east: folded into ann's cart
-        in west: folded into ann's cart
-        in north: folded into ann's cart
-      cart of ann
-        in east: 2 tea
-        in west: 2 tea
-        in north: 2 tea
-        on tab: 2 tea
-      the story is over, so every outage ends and every device looks
-      tab: look -> shows 2 tea
-      ship -> settled 0
+  printed = played(story)
+  expect printed.text == """
+    tab: look -> shows nothing
+    tab: add 2 tea -> shows 2 tea
+    regions that can reach each other have caught up
+    the link between east and west is cut
+    north is down
+    tab: sign in as ann -> shows 2 tea
+    move warehouse to west -> can't, as east can't reach west
+    cart of guest g
+      in east: folded into ann's cart
+      in west: 2 tea
+      in north: (down)
+    cart of ann
+      in east: 2 tea
+      in west: nothing
+      in north: (down)
+      on tab: 2 tea
+    north is up
+    move warehouse to west -> moved from east
+    cart of guest g
+      in east: folded into ann's cart
+      in west: folded into ann's cart
+      in north: folded into ann's cart
+    cart of ann
+      in east: 2 tea
+      in west: 2 tea
+      in north: 2 tea
+      on tab: 2 tea
+    the story is over, so every outage ends and every device looks
+    tab: look -> shows 2 tea
+    ship -> settled 0
 
-      Carts:
-        guest g: folded into ann's cart
-        ann: 2 tea
-      Checkouts: none
-      Bought more than once: none
-      Settled: none
-      Network: 100 sent, 0 lost, 0 repeated, 1 crash
-      """
-  })
+    Carts:
+      guest g: folded into ann's cart
+      ann: 2 tea
+    Checkouts: none
+    Bought more than once: none
+    Settled: none
+    """
+  expect printed.network == "100 sent, 0 lost, 0 repeated, 1 crash"
 }
 
 test "a seed decides every loss, repeat and crash" with scenarios {
