@@ -1,10 +1,12 @@
 // Plays invented stories, in which devices act at the same time and move between regions, and
 // checks the rules unit by unit. It goes by what each shopper did, saw and was told, and takes from
 // a region's journal only the order in which it heard of those things.
-import random
 import ./changes { Change, Checkout, Cut, OrderName, Settlement }
 import ./devices { Action, Mistake }
 import ./double_buys
+import ./drawn_stories {
+  disputed_story, restless_story, restless_story_with_orders, restless_story_with_warehouse_moves,
+}
 import ./guests { SignIn }
 import ./invent
 import ./orders { Order }
@@ -723,62 +725,6 @@ test "invented stories do reach double buys, refusals, and devices that are ahea
   expect reached.out_of_date > 0 and reached.already_folded > 0
 }
 
-fn pick(edit rng: random.Rng, words: [Text]) -> Text { words[rng.below(words.size)] }
-
-// A few devices share one guest cart and two shoppers, and a third shopper has no device. They
-// seldom wait for an answer, and any may move or sign in at any time, unlike in invented stories.
-fn restless_story(seed: Int, has_warehouse: Bool = false, moves_it: Bool = false) -> Text {
-  var rng = random.new(seed)
-  var lines: List<Text> = [
-    "regions east west north",
-    "open phone as ann in east",
-    "open laptop as bob in west",
-    "open tab as guest g in east",
-    "open pad as guest g in west",
-    "open kiosk as guest g in north",
-  ]
-
-  if has_warehouse { lines.insert(1, "warehouse east") }
-  links: List<Text> = ["east west", "west north", "north east"]
-  if rng.below(2) == 0 { lines.append(links.map(link => "cut {link}")) }
-  for _ in 0..60 {
-    device = pick(edit rng, ["phone", "laptop", "tab", "pad", "kiosk"])
-    region = pick(edit rng, ["east", "west", "north"])
-    item = pick(edit rng, ["milk", "tea"])
-    ending = pick(edit rng, ["", " &", " &"])
-    lines.push(match rng.below(40) {
-      0..=10 => "{device}: add {rng.below(3) + 1} {item}{ending}"
-      11..=16 => "{device}: remove {rng.below(3) + 1} {item}{ending}"
-      17..=21 => "{device}: checkout{ending}"
-      22..=23 => "{device}: look{ending}"
-      24..=29 => "{device}: move to {region}{ending}"
-      30..=34 => "{device}: sign in as {pick(edit rng, ["ann", "bob", "cy"])}{ending}"
-      35 => "crash {region}"
-      36..=37 => "restart {region}"
-      38 => "cut {pick(edit rng, links)}"
-      else => "heal {pick(edit rng, links)}"
-    })
-
-    if has_warehouse {
-      lines.push(match rng.below(20) {
-        0..=1 => "ship"
-        2..=6 => "{device}: orders{ending}"
-        7..=11 => "{device}: cancel {device}/{rng.below(2) + 1}{ending}"
-        12..=15 => "{device}: cancel {pick(edit rng, ["phone", "tab", "pad"])}/1{ending}"
-        16..=18 => "{device}: checkout{ending}"
-        else => "sync"
-      })
-    }
-
-    if moves_it and rng.below(4) == 0 {
-      lines.push("move warehouse to {pick(edit rng, ["east", "west", "north"])}")
-      if rng.below(2) == 0 { lines.push("ship") }
-    }
-  }
-
-  lines.join("\n")
-}
-
 test "they follow too when devices are asked to act while they're busy" (seed: Int) {
   var reached = Reached {}
   audit(restless_story(seed), seed, edit reached)
@@ -798,14 +744,14 @@ test "with a warehouse, so does every listing, cancel and settlement" (seed: Int
 
 test "those follow too when devices are asked to act while they're busy" (seed: Int) {
   var reached = Reached {}
-  audit(restless_story(seed, has_warehouse: true), seed, edit reached)
+  audit(restless_story_with_orders(seed), seed, edit reached)
 }
 
 test "stories with a warehouse do reach early and late cancels, and partial refunds" {
   var reached = Reached {}
   for seed in 1..=8 {
     audit(invent.story(3, 2, 120, seed, has_warehouse: true), seed, edit reached)
-    audit(restless_story(seed, has_warehouse: true), seed, edit reached)
+    audit(restless_story_with_orders(seed), seed, edit reached)
   }
 
   expect reached.cancel_before_order > 0 and reached.cancelled_too_late > 0
@@ -814,58 +760,17 @@ test "stories with a warehouse do reach early and late cancels, and partial refu
 
 test "and they follow when the warehouse moves while devices are busy" (seed: Int) {
   var reached = Reached {}
-  audit(restless_story(seed, has_warehouse: true, moves_it: true), seed, edit reached)
+  audit(restless_story_with_warehouse_moves(seed), seed, edit reached)
 }
 
 test "stories that move the warehouse do settle elsewhere, with double buys and late cancels" {
   var reached = Reached {}
   for seed in 1..=20 {
-    audit(restless_story(seed, has_warehouse: true, moves_it: true), seed, edit reached)
+    audit(restless_story_with_warehouse_moves(seed), seed, edit reached)
   }
 
   expect reached.settled_after_move > 0 and reached.bought_twice > 0
   expect reached.cancelled_too_late > 0
-}
-
-// Regions that only ever meet in pairs all know of a guest's units, and each may fold the cart in.
-// New devices keep coming, which haven't seen those units, and each goes from region to region.
-fn disputed_story(seed: Int) -> Text {
-  var rng = random.new(seed)
-  regions: List<Text> = ["east", "west", "north"]
-  links: List<Text> = ["east west", "west north", "north east"]
-  var lines: List<Text> = ["regions east west north", "warehouse east"]
-  lines.append(["open pc as guest g in east", "pc: add 1 jam", "pc: checkout"])
-  lines.append(["pc: add 5 milk", "pc: add 2 tea", "sync"])
-  lines.append(links.map(link => "cut {link}"))
-  for number in 1..=14 {
-    device = "tab{number}"
-    shopper = pick(edit rng, ["ann", "bob"])
-    is_guest = number <= 4 or rng.below(3) == 0
-    lines.push(
-      "open {device} as {if is_guest { "guest g" } else { shopper }} in {pick(edit rng, regions)}"
-    )
-    if number <= 4 { lines.push("{device}: sign in as {shopper}") }
-    regions_meet = number % 5 == 0
-    lists_orders = regions_meet or rng.below(3) == 0
-    if lists_orders { lines.push("{device}: orders") }
-    for _ in 0..if number <= 4 { 1 } else { 4 } {
-      lines.push(match rng.below(20) {
-        0..=3 if is_guest => "{device}: sign in as {pick(edit rng, ["ann", "bob"])}"
-        4..=7 => "{device}: remove 1 {pick(edit rng, ["milk", "tea"])}"
-        8 => "{device}: checkout"
-        9..=10 => "{device}: add 2 milk"
-        else => "{device}: move to {pick(edit rng, regions)}"
-      })
-    }
-
-    link = pick(edit rng, links)
-    if regions_meet { lines.append(["heal {link}", "sync", "cut {link}"]) }
-    if lists_orders {
-      lines.push("{device}: cancel pc/1{pick(edit rng, ["", " &"])}")
-    }
-  }
-
-  lines.join("\n")
 }
 
 test "and they follow when new devices roam between regions that dispute a guest cart" (seed: Int) {
@@ -904,6 +809,6 @@ fn renamed(text: Str) -> Text {
 }
 
 test "renaming the devices changes nothing but their names" (seed: Int) {
-  story = restless_story(seed, has_warehouse: true)
+  story = restless_story_with_orders(seed)
   expect printed(renamed(story), seed) == renamed(printed(story, seed))
 }
