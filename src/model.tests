@@ -483,7 +483,7 @@ test "screens, refusals, carts and flags match the model" (moves: List<Move>, se
 }
 
 // Generated lists seldom get two regions to fight over the same units, so these start there.
-test "they match from a cart that every device has seen" (moves: List<Move>, seed: Int) {
+test "the model matches from a cart that every device has seen" (moves: List<Move>, seed: Int) {
   start: List<Move> = [
     :add(:phone, 3, :milk),
     :add(:west_tab, 3, :milk),
@@ -508,7 +508,7 @@ fn roaming_move(edit rng: random.Rng) -> Move {
   }
 }
 
-test "they match while devices roam between regions that seldom meet" (seed: Int) {
+test "the model matches while devices roam between regions that seldom meet" (seed: Int) {
   var rng = random.new(seed), moves = List<Move>()
   for _ in 0..40 { moves.push(roaming_move(edit rng)) }
   compare(moves, seed)
@@ -567,6 +567,6 @@ test "listings, cancels and settlements match the model" (seed: Int) {
   compare_deals(seed, moves_warehouse: false)
 }
 
-test "they match while the warehouse moves between regions that seldom meet" (seed: Int) {
+test "the model matches while the warehouse moves between regions that seldom meet" (seed: Int) {
   compare_deals(seed, moves_warehouse: true)
 }

@@ -229,7 +229,7 @@ test "a refused cancel stays refused, after a crash and a still earlier sign-in"
   expect east.cancel_as_bob(8) is none
 }
 
-test "that an order is settled is said before whose it is" {
+test "a cancel is told that the order is settled, even if it's another shopper's" {
   var east = region_after([:sign_in(sign_in(4, "ann"), none), :checkout(buy_milk(2, 1))])
   expect east.ship_counts() == [(1, 3)]
   expect east.cancel_as_bob(7) is some(:already_settled(_))
