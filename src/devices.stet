@@ -104,7 +104,7 @@ pub type Device {
   claim if @pending is some(request) and request.operation is :cancel(cancel, known) {
     @orders.placed.get(cancel.order) is some(checkout)
       and @owners.home(checkout.cart) == @cart
-      and known.settlement == @orders.settlements.get(cancel.order)
+      and known.is_settled == @orders.settlements.has(cancel.order)
       and known.own_sign_in
         == if checkout.cart is :guest(guest) { @owners.winner(guest) } else { none }
   }
@@ -158,7 +158,7 @@ fn Device.known_of_own_order(self, order: OrderName) -> KnownOfOrder? {
   if @owners.home(checkout.cart) != @cart { return none }
   KnownOfOrder {
     own_sign_in: if checkout.cart is :guest(guest) { @owners.winner(guest) } else { none },
-    settlement: @orders.settlements.get(order),
+    is_settled: @orders.settlements.has(order),
   }
 }
 
@@ -281,7 +281,10 @@ pub fn Device.finish(edit self, reply: Reply) -> Request? {
     if change is :checkout(_) { @next_checkout += 1 }
   }
 
-  if reply.refusal is some(:already_settled(settlement)) { @orders.apply(:settle(settlement)) }
+  if reply.refusal is some(:already_settled(some(settlement))) {
+    @orders.apply(:settle(settlement))
+  }
+
   for order in reply.orders {
     if @owners.home(order.checkout.cart) == @cart { @orders.merge(order) }
   }

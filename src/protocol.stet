@@ -12,7 +12,7 @@ pub data OrderQuery { carts: List<Cart>, known: List<Order> }
 
 // What a device has heard of the order that it cancels. `own_sign_in` is the one by which a guest's
 // order is its shopper's.
-pub data KnownOfOrder { own_sign_in: SignIn? = none, settlement: Settlement? = none }
+pub data KnownOfOrder { own_sign_in: SignIn? = none, is_settled: Bool = false }
 
 // What a device asks its region to do. The device may have heard more than the region has, so a
 // sign-in and a cancel each bring what it knows. `known_owner` is the earliest sign-in that it has
@@ -48,7 +48,7 @@ pub fn Request.change(self) -> Change? {
 pub type Refusal =
   | out_of_date  // Some of the checkout's units have been bought or removed.
   | already_folded(first: SignIn)
-  | already_settled(Settlement)
+  | already_settled(news: Settlement?)  // None if the device has the settlement already.
   | not_own_order(first: SignIn)  // Another shopper has the guest cart that it was placed from.
 
 pub data Reply {

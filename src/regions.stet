@@ -126,10 +126,8 @@ fn Region.sign_in_refusal(self, sign_in: SignIn, known_owner: SignIn?) -> Refusa
 // Returns the refusal, if there is one. Whose an order is can change when a still earlier sign-in
 // turns up, so a refusal for that reason is saved.
 fn Region.judge_cancel(edit self, cancel: Cancel, known: KnownOfOrder) -> Refusal? {
-  if (@orders.settlements.get(cancel.order) else known.settlement) is some(settlement) {
-    return :already_settled(settlement)
-  }
-
+  if known.is_settled { return :already_settled(none) }
+  if @orders.settlements.get(cancel.order) is some(done) { return :already_settled(done) }
   if @disk.refused_cancels.get(cancel) is some(first) { return :not_own_order(first) }
   own = known.own_sign_in else return none
   first = @carts.guests.winner(own.guest) else return none

@@ -161,7 +161,7 @@ test "a repeat of a cancel is accepted after the order is settled, and a new one
   var east = region_after([:cancel(cancel(6, 1), KnownOfOrder {}), :checkout(buy_milk(5, 1))])
   expect east.ship_counts() == [(1, 0)]
   expect east.ask(:cancel(cancel(6, 1), KnownOfOrder {})).refusal is none
-  expect east.ask(:cancel(cancel(7, 1), KnownOfOrder {})).refusal is some(:already_settled(_))
+  expect east.ask(:cancel(cancel(7, 1), KnownOfOrder {})).refusal is some(:already_settled(some(_)))
 }
 
 fn Region.copy_from(edit self, peer: Region) {
@@ -232,13 +232,12 @@ test "a refused cancel stays refused, after a crash and a still earlier sign-in"
 test "a cancel is told that the order is settled, even if it's another shopper's" {
   var east = region_after([:sign_in(sign_in(4, "ann"), none), :checkout(buy_milk(2, 1))])
   expect east.ship_counts() == [(1, 3)]
-  expect east.cancel_as_bob(7) is some(:already_settled(_))
+  expect east.cancel_as_bob(7) is some(:already_settled(some(_)))
 }
 
 test "a cancel is refused on the device's word that the order is settled, and nothing is saved" {
-  var east = region_after([:checkout(buy_milk(2, 1))]), west = region_named("west")
-  settlement = east.ship()[0].settlement else panic("ship returns settled orders")
-  reply = west.ask(:cancel(cancel(7, 1), KnownOfOrder { settlement }))
-  expect reply.refusal == :already_settled(settlement)
+  var west = region_named("west")
+  reply = west.ask(:cancel(cancel(7, 1), KnownOfOrder { is_settled: true }))
+  expect reply.refusal == :already_settled(none)
   expect west.disk.journal.is_empty() and west.disk.refused_cancels.is_empty()
 }

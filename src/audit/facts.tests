@@ -80,8 +80,8 @@ pub fn Facts.refusal(self, answer: Answer, seen: Set<Unit>, knows: Facts) -> Ref
   }
 
   if answer.request.change() is some(:cancel(cancel)) {
-    settled = knows.settlements.get(cancel.order) else @settlements.get(cancel.order)
-    if settled is some(settlement) { return :already_settled(settlement) }
+    if knows.settlements.has(cancel.order) { return :already_settled(none) }
+    if @settlements.get(cancel.order) is some(settlement) { return :already_settled(settlement) }
     :guest(guest) = knows.orders[cancel.order].cart else return none
     :shopper(shopper) = answer.request.viewpoint.cart else return none
     first = try Facts { sign_ins: @sign_ins.union(knows.sign_ins) }.first_sign_in(guest)

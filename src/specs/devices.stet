@@ -124,7 +124,7 @@ pub spec fn Device.has_noted_orders(
     and match (refusal, request.operation) {
       (none, :checkout(checkout)) if checkout.order_name() is some(name) => @orders.placed.has(name)
       (none, :cancel(cancel, _)) => @orders.cancelled.has(cancel.order)
-      (some(:already_settled(settlement)), _) => @orders.settlements.has(settlement.order)
+      (some(:already_settled(some(settlement))), _) => @orders.settlements.has(settlement.order)
       else => true
     }
 }

@@ -46,13 +46,13 @@ pub spec fn Region.due_sign_in_refusal(self, sign_in: SignIn, known_owner: SignI
   }
 }
 
-// A new cancel is refused if the region or the device has heard that the order is settled, and is
-// told how. Otherwise it's refused just if it has been before, or the region knows that another
-// shopper signed in before the device's did. That refusal names the sign-in.
+// A new cancel is refused if the device or the region has heard that the order is settled, and a
+// device that hadn't is told how. Otherwise it's refused just if it has been before, or the region
+// knows that another shopper signed in before the device's did. That refusal names the sign-in.
 pub spec fn Region.due_cancel_refusal(self, cancel: Cancel, known: KnownOfOrder) -> Refusal? {
-  if @orders.settlements.get(cancel.order) is some(settlement) {
-    :already_settled(settlement)
-  } else if known.settlement is some(settlement) {
+  if known.is_settled {
+    :already_settled(none)
+  } else if @orders.settlements.get(cancel.order) is some(settlement) {
     :already_settled(settlement)
   } else if @disk.refused_cancels.get(cancel) is some(first) {
     :not_own_order(first)
