@@ -274,7 +274,8 @@ pub fn Device.finish(edit self, reply: Reply) -> Request? {
   if @pending?.number != reply.number { return none }
   request = try @pending.take()
   @carts.merge(reply.summary)
-  @owners.fold_all(reply.sign_ins())
+  @owners.fold_all(reply.summary.sign_ins)
+  @owners.fold_all(reply.owners)
   @screens.record(@carts.screen(@cart))
   if reply.refusal is none and request.change() is some(change) {
     @orders.apply(change)

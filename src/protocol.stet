@@ -59,9 +59,6 @@ pub data Reply {
   owners: List<SignIn>,  // Whose each guest cart is that the sign-in, refusal or listing is about.
 }
 
-// Every sign-in that the reply tells of.
-pub fn Reply.sign_ins(self) -> List<SignIn> { @summary.sign_ins + @owners }
-
 // Asks a region for its journal from this position on. The position also acknowledges all before
 // it.
 pub data Fetch { start: Size }
