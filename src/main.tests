@@ -273,3 +273,16 @@ test "a story that's invented with a warehouse ships, lists and cancels orders" 
     }
   })
 }
+
+const readme: [u8] = embed "../README.md"
+
+// Whether README.md has this text as an indented block.
+fn readme_shows(text: Str) -> Bool {
+  block = text.lines().map(line => if line.is_empty() { "" } else { "    {line}" }).join("\n")
+  readme.contains("\n\n{block}\n\n")
+}
+
+test "the story in README.md runs as shown" with scenarios {
+  expect readme_shows(twice.utf8() else panic("a story is text"))
+  with_tool(() => { expect readme_shows(run_command("play twice").stdout) })
+}
