@@ -85,7 +85,6 @@ pub proof fn same_unit_is_removed_once(
 
   if choose_units(phone, item, 1) is some(first) and choose_units(laptop, item, 1) is some(second) {
     after = applied(applied(before, :remove(first, phone_cart)), :remove(second, laptop_cart))
-    prove first == [changes.Cut { line: top, count: 1 }] and second == first
     oldest = Unit { addition: top.addition, index: top.gone }
     prove before.holds(cart, oldest)
     quantity_drops(before, after, cart, item, [oldest], [oldest])

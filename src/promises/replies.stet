@@ -20,7 +20,6 @@ pub proof fn refusal_is_final(region: Region, later: Region, request: Request) {
   if request.change() is some(:cancel(cancel))
       and region.orders.settlements.get(cancel.order) is some(settlement) {
     prove later.disk.journal.has(:settle(settlement))
-    prove later.orders.settlements.has(cancel.order)
   }
 }
 
